@@ -1,0 +1,125 @@
+// The table of states against events, and what an event does.
+//
+// States, events and outputs are known by their positions. Outputs are latched: one stays as it is
+// until a cell switches it.
+
+pub type Switch = keep | on | off
+
+// `switches` has an entry for each output.
+pub data Transition { next: Size, switches: List<Switch> }
+
+// `empty` means that nobody has decided what happens, and `ignore` that nothing is meant to.
+pub type Cell = empty | ignore | go(Transition)
+
+// `cells` has an entry for each event.
+pub data State { name: Text, cells: List<Cell> }
+
+// All that the running thermostat remembers: its state, and whether each output is on.
+pub data Combination { state: Size, outputs: List<Bool> }
+
+// At power-up every output is off, and then `startup` is applied.
+pub type Machine {
+  pub readonly states: List<State>,
+  pub readonly events: List<Text>,
+  pub readonly outputs: List<Text>,
+  pub readonly startup: Transition,
+}
+  claim @startup.fits(@states.size, @outputs.size)
+  claim every state in @states { state.cells.size == @events.size }
+  claim every state in @states {
+    every cell in state.cells { cell.fits(@states.size, @outputs.size) }
+  }
+
+pub spec fn Transition.fits(self, state_count: Int, output_count: Int) -> Bool {
+  @next < state_count and @switches.size == output_count
+}
+
+pub spec fn Cell.fits(self, state_count: Int, output_count: Int) -> Bool {
+  if self is :go(transition) { transition.fits(state_count, output_count) } else { true }
+}
+
+pub fn Machine.new(first_state: Str) -> Machine {
+  Machine {
+    states: [State { name: first_state, cells: [] }],
+    events: [],
+    outputs: [],
+    startup: Transition { next: 0, switches: [] },
+  }
+}
+
+pub fn Machine.cell(self, state: Size, event: Size) -> read Cell { @states[state].cells[event] }
+
+pub fn Machine.add_state(edit self, name: Str) {
+  @states.push(State { name, cells: List.filled(@events.size, Cell.empty) })
+}
+
+pub fn Machine.add_event(edit self, name: Str) {
+  @events.push(name)
+  for edit state in @states { state.cells.push(:empty) }
+}
+
+pub fn Machine.add_output(edit self, name: Str) {
+  @outputs.push(name)
+  @startup.switches.push(:keep)
+  for edit state in @states {
+    state.cells = state.cells.map(cell => cell.with_new_output())
+  }
+}
+
+fn Cell.with_new_output(self) -> Cell {
+  :go(to) = self else return self
+  :go(Transition { next: to.next, switches: to.switches + [:keep] })
+}
+
+pub fn Machine.set_cell(edit self, state: Size, event: Size, take cell: Cell) {
+  require if cell is :go(to) { to.next < @states.size and to.switches.size == @outputs.size }
+
+  @states[state].cells[event] = cell
+}
+
+pub fn Machine.set_startup(edit self, take startup: Transition) {
+  require startup.next < @states.size and startup.switches.size == @outputs.size
+
+  @startup = startup
+}
+
+// Whether the combination has a state of this machine, and a value for each of its outputs.
+pub spec fn Machine.has(self, combination: Combination) -> Bool {
+  combination.state < @states.size and combination.outputs.size == @outputs.size
+}
+
+pub spec fn is_on_after(switch: Switch, was_on: Bool) -> Bool {
+  switch is :on or (was_on and switch is not :off)
+}
+
+fn Transition.apply(self, outputs: [Bool]) -> Combination {
+  require outputs.size == @switches.size
+  claim result.state == @next and result.outputs.size == outputs.size
+  claim every i, was_on in outputs { result.outputs[i] == is_on_after(@switches[i], was_on) }
+
+  switched = List.filled_by(outputs.size, i => match @switches[i] {
+    :keep => outputs[i]
+    :on => true
+    :off => false
+  })
+
+  Combination { state: @next, outputs: switched }
+}
+
+pub fn Machine.start(self) -> Combination {
+  claim @has(result)
+
+  @startup.apply(List.filled(@outputs.size, false))
+}
+
+// Returns none if the cell is empty, since nobody has said what the firmware does then.
+pub fn Machine.step(self, from: Combination, event: Size) -> Combination? {
+  claim (result is none) == (@cell(from.state, event) is :empty)
+  claim if @cell(from.state, event) is :ignore { result == from }
+
+  match @cell(from.state, event) {
+    :empty => none
+    :ignore => from
+    :go(transition) => transition.apply(from.outputs)
+  }
+}
