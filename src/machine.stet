@@ -2,6 +2,8 @@
 //
 // States, events and outputs are known by their positions. Outputs are latched: one stays as it is
 // until a cell switches it.
+import ./formula { Formula }
+import ./names { Kind, Refusal }
 
 pub type Switch = keep | on | off
 
@@ -17,12 +19,14 @@ pub data State { name: Text, cells: List<Cell> }
 // All that the running thermostat remembers: its state, and whether each output is on.
 pub data Combination { state: Size, outputs: List<Bool> }
 
-// At power-up every output is off, and then `startup` is applied.
+// At power-up every output is off, and then `startup` is applied. Each of `conditions` is something
+// that must never be true.
 pub type Machine {
   pub readonly states: List<State>,
   pub readonly events: List<Text>,
   pub readonly outputs: List<Text>,
   pub readonly startup: Transition,
+  pub conditions: List<Formula> = [],
 }
   claim @startup.fits(@states.size, @outputs.size)
   claim every state in @states { state.cells.size == @events.size }
@@ -39,6 +43,7 @@ pub spec fn Cell.fits(self, state_count: Int, output_count: Int) -> Bool {
 }
 
 pub fn Machine.new(first_state: Str) -> Machine {
+  names.check_spelling(first_state)
   Machine {
     states: [State { name: first_state, cells: [] }],
     events: [],
@@ -49,16 +54,43 @@ pub fn Machine.new(first_state: Str) -> Machine {
 
 pub fn Machine.cell(self, state: Size, event: Size) -> read Cell { @states[state].cells[event] }
 
-pub fn Machine.add_state(edit self, name: Str) {
+pub fn Machine.find(self, kind: Kind, name: Str) -> Size? {
+  match kind {
+    :state => @states.find_where(state => state.name == name)
+    :event => @events.find_where(event => event == name)
+    :output => @outputs.find_where(output => output == name)
+  }
+}
+
+fn Machine.check_new_name(self, kind: Kind, name: Str) {
+  names.check_spelling(name)
+  for other in Kind.all {
+    if not names.can_share_name(kind, other) and @find(other, name) is not none {
+      fail Refusal { message: "there's already {other.with_article} called '{name}'" }
+    }
+  }
+}
+
+// The cells of a new state or event are empty, and no cell switches a new output.
+pub fn Machine.add(edit self, kind: Kind, name: Str) {
+  @check_new_name(kind, name)
+  match kind {
+    :state => @add_state(name)
+    :event => @add_event(name)
+    :output => @add_output(name)
+  }
+}
+
+fn Machine.add_state(edit self, name: Str) {
   @states.push(State { name, cells: List.filled(@events.size, Cell.empty) })
 }
 
-pub fn Machine.add_event(edit self, name: Str) {
+fn Machine.add_event(edit self, name: Str) {
   @events.push(name)
   for edit state in @states { state.cells.push(:empty) }
 }
 
-pub fn Machine.add_output(edit self, name: Str) {
+fn Machine.add_output(edit self, name: Str) {
   @outputs.push(name)
   @startup.switches.push(:keep)
   for edit state in @states {

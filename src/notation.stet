@@ -1,0 +1,148 @@
+// How cells and conditions are written, both on the screen and in a table's file.
+import scan
+import ./formula { Formula }
+import ./machine { Cell, Machine, Switch, Transition }
+import ./names { Kind, Refusal }
+
+// Each switch is a sign and an output, as in "+heat -fan".
+pub fn switches_text(machine: Machine, switches: [Switch]) -> Text {
+  var words = List<Text>()
+  for output, switch in switches {
+    match switch {
+      :keep => {}
+      :on => words.push("+{machine.outputs[output]}")
+      :off => words.push("-{machine.outputs[output]}")
+    }
+  }
+
+  words.join(" ")
+}
+
+pub fn transition_text(machine: Machine, transition: Transition) -> Text {
+  "{machine.states[transition.next].name} {switches_text(machine, transition.switches)}".trim_end()
+}
+
+pub fn cell_text(machine: Machine, cell: Cell) -> Text {
+  match cell {
+    :empty => "?"
+    :ignore => "ignore"
+    :go(transition) => transition_text(machine, transition)
+  }
+}
+
+pub fn look_up(machine: Machine, kind: Kind, name: Str) -> Size {
+  machine.find(kind, name) else fail Refusal { message: "there's no {kind.name} called '{name}'" }
+}
+
+pub fn read_transition(machine: Machine, text: Str) -> Transition {
+  words = text.words().list()
+  [state, ..] = words else fail Refusal { message: "expected a state" }
+  next = look_up(machine, :state, state)
+  var switches = List.filled(machine.outputs.size, Switch.keep)
+  for word in words[1..] {
+    switch: Switch = match word[0] {
+      '+' => :on
+      '-' => :off
+      else => fail Refusal { message: "expected + or - before '{word}'" }
+    }
+
+    output = look_up(machine, :output, word[1..])
+    if switches[output] is not :keep { fail Refusal { message: "'{word[1..]}' is switched twice" } }
+
+    switches[output] = switch
+  }
+
+  Transition { next, switches }
+}
+
+pub fn read_cell(machine: Machine, text: Str) -> Cell {
+  match text.trim() {
+    "" | "?" => :empty
+    "ignore" => :ignore
+    else => :go(read_transition(machine, text))
+  }
+}
+
+pub fn formula_text(machine: Machine, formula: Formula) -> Text {
+  match formula {
+    :signal(:state(state)) => machine.states[state].name
+    :signal(:output(output)) => machine.outputs[output]
+    :negated(inner) => "not {operand_text(machine, inner)}"
+    :any_of(parts) => parts.map(part => operand_text(machine, part)).join(" or ")
+    :all_of(parts) => {
+      var text = operand_text(machine, parts[0])
+      for part in parts[1..] {
+        text.add(
+          if part is :negated(inner) {
+            " without {operand_text(machine, inner)}"
+          } else {
+            " and {operand_text(machine, part)}"
+          }
+        )
+      }
+
+      text
+    }
+  }
+}
+
+fn operand_text(machine: Machine, formula: Formula) -> Text {
+  text = formula_text(machine, formula)
+  if formula is :all_of(_) | :any_of(_) { "({text})" } else { text }
+}
+
+pub fn read_formula(machine: Machine, text: Str) -> Formula {
+  var input = scan.new(text)
+  formula = read_group(machine, edit input) catch TooDeep(_) {
+    fail Refusal { message: "the condition is nested too deeply" }
+  }
+
+  if input.skip_to_token() is not none { fail Refusal { message: "expected and, or or without" } }
+  formula
+}
+
+// "heat or cool without fan" reads one way in English and another in C, so there's no precedence:
+// mixing `or` with the others takes parentheses.
+fn read_group(machine: Machine, edit input: scan.Scanner) -> Formula {
+  var parts: List<Formula> = [read_operand(machine, edit input)], has_and = false, has_or = false
+  loop {
+    if input.eat_keyword("or", names.name_characters) {
+      has_or = true
+      parts.push(read_operand(machine, edit input))
+    } else if input.eat_keyword("and", names.name_characters) {
+      has_and = true
+      parts.push(read_operand(machine, edit input))
+    } else if input.eat_keyword("without", names.name_characters) {
+      has_and = true
+      parts.push(:negated(read_operand(machine, edit input)))
+    } else {
+      break
+    }
+  }
+
+  if has_and and has_or {
+    fail Refusal { message: "use parentheses to mix 'or' with 'and' or 'without'" }
+  }
+
+  if has_and { :all_of(parts) } else if has_or { :any_of(parts) } else { parts[0] }
+}
+
+fn read_operand(machine: Machine, edit input: scan.Scanner) -> Formula {
+  max_depth 1000  // Without this, a long run of parentheses would overflow the stack.
+
+  if input.eat_keyword("not", names.name_characters) {
+    return :negated(read_operand(machine, edit input))
+  }
+
+  if input.eat_token("(") {
+    group = read_group(machine, edit input)
+    if not input.eat_token(")") { fail Refusal { message: "expected )" } }
+    return group
+  }
+
+  name = input.eat_word(names.name_characters)
+  if name.is_empty() { fail Refusal { message: "expected a state or an output" } }
+  if machine.find(:state, name) is some(state) { return :signal(:state(state)) }
+  if machine.find(:output, name) is some(output) { return :signal(:output(output)) }
+  fail Refusal { message: "there's no state or output called '{name}'" }
+}

@@ -1,0 +1,64 @@
+fn thermostat() -> Machine {
+  var machine = Machine.new("idle")
+  machine.add(:state, "heating")
+  for name in ["heat", "cool", "fan"] { machine.add(:output, name) }
+  machine
+}
+
+fn rewritten_cell(text: Str) -> Text { cell_text(thermostat(), read_cell(thermostat(), text)) }
+
+fn rewritten(text: Str) -> Text { formula_text(thermostat(), read_formula(thermostat(), text)) }
+
+test "a cell is empty, ignored or a transition" {
+  expect read_cell(thermostat(), each("", " ?")) == :empty
+  expect read_cell(thermostat(), " ignore") == :ignore
+  expect read_cell(thermostat(), "heating -fan +heat")
+    == :go(Transition { next: 1, switches: [:on, :keep, :off] })
+  text = each("?", "ignore", "idle", "heating +heat -fan")
+  expect rewritten_cell(text) == text
+}
+
+test "a cell that can't be right is refused" {
+  (text, message) = each(
+    ("warm", "there's no state called 'warm'"),
+    ("idle +pump", "there's no output called 'pump'"),
+    ("idle fan", "expected + or - before 'fan'"),
+    ("idle é", "expected + or - before 'é'"),
+    ("idle +fan -fan", "'fan' is switched twice"),
+    ("ignore +fan", "there's no state called 'ignore'"),
+  )
+  expect rewritten_cell(text) fails Refusal { message }
+}
+
+test "a condition means what it says" {
+  (state, heat, cool, fan) = (each(0, 1), each(false, true), each(false, true), each(false, true))
+  (text, expected) = each(
+    ("heat without fan", heat and not fan),
+    ("heating and not heat", state == 1 and not heat),
+    ("not heat and fan", (not heat) and fan),
+    ("(heat or cool) without fan", (heat or cool) and not fan),
+    ("idle without (heat or cool) and fan", state == 0 and not heat and not cool and fan),
+    ("not (heat and cool) or idle", not (heat and cool) or state == 0),
+  )
+  formula = read_formula(thermostat(), text)
+  expect formula.is_true(state, [heat, cool, fan]) == expected
+  expect read_formula(thermostat(), formula_text(thermostat(), formula)) == formula
+}
+
+expect rewritten(" ((heat)or cool)and not fan ") == "(heat or cool) without fan"
+
+test "a condition that's unclear or incomplete is refused" {
+  (text, message) = each(
+    ("heat or cool without fan", "use parentheses to mix 'or' with 'and' or 'without'"),
+    ("", "expected a state or an output"),
+    ("heat and", "expected a state or an output"),
+    ("(heat", "expected )"),
+    ("heat fan", "expected and, or or without"),
+    ("notfan", "there's no state or output called 'notfan'"),
+  )
+  expect rewritten(text) fails Refusal { message }
+}
+
+expect rewritten("(".repeat(100_000)) fails Refusal {
+  message: "the condition is nested too deeply",
+}
