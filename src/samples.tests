@@ -1,0 +1,65 @@
+// Tables for the tests.
+import random
+import ./formula { Formula }
+import ./machine { Cell, Machine, Switch, Transition }
+import ./table_file
+
+const thermostat_bytes: [u8] = embed "../examples/thermostat.table"
+
+pub fn thermostat_text() -> Text { thermostat_bytes.utf8_lossy() }
+
+pub fn thermostat() -> Machine { table_file.read(thermostat_text()) }
+
+// Returns a table that's small enough to try every short sequence on. Its cells often do little, so
+// that some states behave alike and some can't be reached.
+pub fn random_machine(seed: u32) -> Machine {
+  var rng = random.new(u64(seed)), machine = Machine.new("s0")
+  for i in 0..rng.below(5) { machine.add(:state, "s{i + 1}") }
+  for i in 0..rng.below(4) { machine.add(:event, "e{i}") }
+  for i in 0..rng.below(4) { machine.add(:output, "o{i}") }
+  machine.set_startup(random_transition(edit rng, machine))
+  for state in 0..machine.states.size {
+    for event in 0..machine.events.size {
+      cell: Cell = match rng.below(8) {
+        0 => :empty
+        1 => :ignore
+        else => :go(random_transition(edit rng, machine))
+      }
+
+      machine.set_cell(state, event, cell)
+    }
+  }
+
+  for _ in 0..rng.below(4) {
+    machine.conditions.push(random_formula(edit rng, machine, 3))
+  }
+
+  machine
+}
+
+fn random_transition(edit rng: random.Rng, machine: Machine) -> Transition {
+  switches = List.filled_by(machine.outputs.size, _ => match rng.below(5) {
+    0 => Switch.on
+    1 => Switch.off
+    else => Switch.keep
+  })
+
+  Transition { next: rng.below(machine.states.size), switches }
+}
+
+fn random_formula(edit rng: random.Rng, machine: Machine, depth: Int) -> Formula {
+  if depth > 0 {
+    match rng.below(5) {
+      0 => return :negated(random_formula(edit rng, machine, depth - 1))
+      1 => return :any_of(List.filled_by(2, _ => random_formula(edit rng, machine, depth - 1)))
+      2 | 3 => return :all_of(List.filled_by(2, _ => random_formula(edit rng, machine, depth - 1)))
+      else => {}
+    }
+  }
+
+  if machine.outputs.is_empty() or rng.below(3) == 0 {
+    :signal(:state(rng.below(machine.states.size)))
+  } else {
+    :signal(:output(rng.below(machine.outputs.size)))
+  }
+}
