@@ -2,6 +2,7 @@
 //
 // States, events and outputs are known by their positions. Outputs are latched: one stays as it is
 // until a cell switches it.
+import ./behavior
 import ./formula { Formula }
 import ./names { Kind, Refusal }
 
@@ -115,43 +116,34 @@ pub fn Machine.set_startup(edit self, take startup: Transition) {
   @startup = startup
 }
 
-// Whether the combination has a state of this machine, and a value for each of its outputs.
-pub spec fn Machine.has(self, combination: Combination) -> Bool {
-  combination.state < @states.size and combination.outputs.size == @outputs.size
-}
+fn Transition.apply(self, from: Combination) -> Combination {
+  require from.outputs.size == @switches.size
+  claim result == behavior.applied(self, from)
 
-pub spec fn is_on_after(switch: Switch, was_on: Bool) -> Bool {
-  switch is :on or (was_on and switch is not :off)
-}
-
-fn Transition.apply(self, outputs: [Bool]) -> Combination {
-  require outputs.size == @switches.size
-  claim result.state == @next and result.outputs.size == outputs.size
-  claim every i, was_on in outputs { result.outputs[i] == is_on_after(@switches[i], was_on) }
-
-  switched = List.filled_by(outputs.size, i => match @switches[i] {
-    :keep => outputs[i]
+  outputs = List.filled_by(@switches.size, i => match @switches[i] {
+    :keep => from.outputs[i]
     :on => true
     :off => false
   })
 
-  Combination { state: @next, outputs: switched }
+  Combination { state: @next, outputs }
 }
 
 pub fn Machine.start(self) -> Combination {
-  claim @has(result)
+  claim result == behavior.at_startup(self)
 
-  @startup.apply(List.filled(@outputs.size, false))
+  @startup.apply(Combination { state: 0, outputs: List.filled(@outputs.size, false) })
 }
 
 // Returns none if the cell is empty, since nobody has said what the firmware does then.
 pub fn Machine.step(self, from: Combination, event: Size) -> Combination? {
   claim (result is none) == (@cell(from.state, event) is :empty)
   claim if @cell(from.state, event) is :ignore { result == from }
+  claim result == behavior.after_event(self, from, event)
 
   match @cell(from.state, event) {
     :empty => none
     :ignore => from
-    :go(transition) => transition.apply(from.outputs)
+    :go(transition) => transition.apply(from)
   }
 }

@@ -1,0 +1,32 @@
+// What a table means, for claims to refer to. None of this is built into the program.
+import ./machine { Combination, Machine, Switch, Transition }
+
+pub spec fn is_on_after(switch: Switch, was_on: Bool) -> Bool {
+  switch is :on or (was_on and switch is not :off)
+}
+
+pub spec fn applied(transition: Transition, from: Combination) -> Combination {
+  outputs = range_list(0, from.outputs.size)
+    .map(i => is_on_after(transition.switches.get(i) else :keep, from.outputs[i]))
+  Combination { state: transition.next, outputs }
+}
+
+pub spec fn at_startup(machine: Machine) -> Combination {
+  applied(machine.startup, Combination { state: 0, outputs: machine.outputs.map(_ => false) })
+}
+
+// It's none if the cell is empty, or isn't in the table.
+pub spec fn after_event(machine: Machine, from: Combination, event: Int) -> Combination? {
+  state = try machine.states.get(from.state)
+  match try state.cells.get(event) {
+    :empty => none
+    :ignore => from
+    :go(transition) => applied(transition, from)
+  }
+}
+
+// Where these events lead from startup. It's none if one of them meets an empty cell.
+pub spec fn after_events(machine: Machine, events: [Size]) -> Combination? {
+  last = events.last() else return at_startup(machine)
+  after_event(machine, try after_events(machine, events[..events.size - 1]), last)
+}

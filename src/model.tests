@@ -1,0 +1,50 @@
+// A slow, plain thermostat, to compare the real code with. It reads a table's fields, and calls
+// none of its code.
+import ./machine { Machine, Transition }
+
+// Bit i of `lit` is set while output i is on.
+pub data Position { state: Size, lit: u64 }
+
+pub fn Position.outputs(self, machine: Machine) -> List<Bool> {
+  List.filled_by(machine.outputs.size, i => ((@lit >> i) & 1) == 1)
+}
+
+fn follow(transition: Transition, was_lit: u64) -> Position {
+  var lit = was_lit
+  for i, switch in transition.switches {
+    if switch is :on { lit = lit | (u64(1) << i) }
+    if switch is :off { lit = lit & ~(u64(1) << i) }
+  }
+
+  Position { state: transition.next, lit }
+}
+
+pub fn step(machine: Machine, from: Position, event: Size) -> Position? {
+  cell = machine.states[from.state].cells[event]
+  if cell is :go(transition) { return follow(transition, from.lit) }
+  if cell is :ignore { from } else { none }
+}
+
+pub fn run(machine: Machine, events: [Size]) -> Position? {
+  var position = follow(machine.startup, 0)
+  for event in events { position = try step(machine, position, event) }
+  position
+}
+
+// Item n has every position that exactly n events can lead to. A sequence that's longer than the
+// number of positions has a loop in it, so it finds nothing new.
+pub fn layers(machine: Machine) -> List<Set<Position>> {
+  var all: List<Set<Position>> = [Set.of([follow(machine.startup, 0)])]
+  for n in 0..(machine.states.size << machine.outputs.size) {
+    var layer = Set<Position>()
+    for from in all[n] {
+      for event in 0..machine.events.size {
+        if step(machine, from, event) is some(to) { layer.add(to) }
+      }
+    }
+
+    all.push(layer)
+  }
+
+  all
+}
