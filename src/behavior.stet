@@ -1,4 +1,5 @@
 // What a table means, for claims to refer to. None of this is built into the program.
+import ./formula { Formula }
 import ./machine { Combination, Machine, Switch, Transition }
 
 pub spec fn is_on_after(switch: Switch, was_on: Bool) -> Bool {
@@ -29,4 +30,23 @@ pub spec fn after_event(machine: Machine, from: Combination, event: Int) -> Comb
 pub spec fn after_events(machine: Machine, events: [Size]) -> Combination? {
   last = events.last() else return at_startup(machine)
   after_event(machine, try after_events(machine, events[..events.size - 1]), last)
+}
+
+pub spec fn is_true(formula: Formula, state: Size, outputs: [Bool]) -> Bool {
+  match formula {
+    :signal(:state(named)) => state == named
+    :signal(:output(named)) => outputs.get(named) == true
+    :negated(inner) => not is_true(inner, state, outputs)
+    :all_of(parts) => every part in parts { is_true(part, state, outputs) }
+    :any_of(parts) => any part in parts { is_true(part, state, outputs) }
+  }
+}
+
+pub spec fn leads_to_state(machine: Machine, events: [Size], state: Size) -> Bool {
+  after_events(machine, events) is some(reached) and reached.state == state
+}
+
+// Whether the last of these events arrives while the thermostat is in this state.
+pub spec fn ends_in_cell(machine: Machine, events: [Size], state: Size, event: Size) -> Bool {
+  events.last() == event and leads_to_state(machine, events[..events.size - 1], state)
 }

@@ -1,5 +1,6 @@
 // A slow, plain thermostat, to compare the real code with. It reads a table's fields, and calls
 // none of its code.
+import ./formula { Formula }
 import ./machine { Machine, Transition }
 
 // Bit i of `lit` is set while output i is on.
@@ -47,4 +48,14 @@ pub fn layers(machine: Machine) -> List<Set<Position>> {
   }
 
   all
+}
+
+pub fn is_true(formula: Formula, position: Position) -> Bool {
+  match formula {
+    :signal(:state(state)) => position.state == state
+    :signal(:output(output)) => ((position.lit >> output) & 1) == 1
+    :negated(inner) => not is_true(inner, position)
+    :all_of(parts) => parts.count(part => is_true(part, position)) == parts.size
+    :any_of(parts) => parts.count(part => is_true(part, position)) > 0
+  }
 }

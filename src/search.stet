@@ -1,5 +1,5 @@
 // A breadth-first search of the combinations of state and outputs that startup can lead to.
-import ./behavior { after_event, after_events, at_startup }
+import ./behavior { after_event, after_events, at_startup, leads_to_state }
 import ./machine { Combination, Machine }
 
 // `depth` events lead here from startup. The last is `event`, from the visit at position `parent`.
@@ -79,6 +79,21 @@ pub fn Search.events_to(self, machine: Machine, position: Size) -> List<Size> {
 
   proof path_leads_there(machine, @visits, position)
   backward.reversed()
+}
+
+// Returns a shortest sequence that leads from startup to this state, if the search has found one.
+pub fn Search.events_to_state(self, machine: Machine, state: Size) -> List<Size>? {
+  proved require @is_of(machine)
+  claim if result is some(events) { leads_to_state(machine, events, state) }
+  claim every other: List<Size> {
+    if leads_to_state(machine, other, state) {
+      if result is some(events) { events.size <= other.size } else { not @is_complete() }
+    }
+  } by {
+    misses_nothing(machine, self, other)
+  }
+
+  @events_to(machine, try @visits.find_where(visit => visit.combination.state == state))
 }
 
 pub spec fn Search.is_of(self, machine: Machine) -> Bool {

@@ -1,0 +1,124 @@
+// Finds the conditions that can be broken and the empty cells that can be reached.
+import ./behavior { after_events, ends_in_cell }
+import ./machine { Machine }
+import ./search { Search, misses_nothing }
+
+pub type Problem = broken(condition: Size) | unhandled(state: Size, event: Size)
+
+// `events` reproduces the problem from startup.
+pub data Failure { problem: Problem, events: List<Size> }
+
+pub spec fn reproduces(machine: Machine, events: [Size], problem: Problem) -> Bool {
+  match problem {
+    :broken(condition) => machine.conditions.get(condition) is some(forbidden)
+      and after_events(machine, events) is some(reached)
+      and behavior.is_true(forbidden, reached.state, reached.outputs)
+    :unhandled(state, event) => machine.states.get(state) is some(row)
+      and row.cells.get(event) is some(:empty)
+      and ends_in_cell(machine, events, state, event)
+  }
+}
+
+pub spec fn is_shortest(machine: Machine, failure: Failure) -> Bool {
+  reproduces(machine, failure.events, failure.problem) and every other: List<Size> {
+    if reproduces(machine, other, failure.problem) { failure.events.size <= other.size }
+  }
+}
+
+pub spec fn cannot_happen(machine: Machine, problem: Problem) -> Bool {
+  every events: List<Size> { not reproduces(machine, events, problem) }
+}
+
+pub spec fn is_accounted_for(machine: Machine, failures: [Failure], problem: Problem) -> Bool {
+  (any failure in failures { failure.problem == problem }) or cannot_happen(machine, problem)
+}
+
+// Returns the broken conditions and then the unhandled cells, each in the table's order.
+pub fn find(machine: Machine, search: Search) -> List<Failure> {
+  proved require search.is_of(machine)
+  claim every failure in result { is_shortest(machine, failure) }
+  claim if search.is_complete() {
+    every problem: Problem { is_accounted_for(machine, result, problem) }
+  }
+
+  var failures = List<Failure>()
+  for condition in 0..machine.conditions.size {
+    invariant every failure in failures { is_shortest(machine, failure) }
+    invariant if search.is_complete() {
+      every done in 0..condition { is_accounted_for(machine, failures, :broken(done)) }
+    }
+
+    if broken_condition(machine, search, condition) is some(failure) { failures.push(failure) }
+  }
+
+  for state in 0..machine.states.size {
+    invariant every failure in failures { is_shortest(machine, failure) }
+    invariant if search.is_complete() {
+      (every done in 0..machine.conditions.size {
+        is_accounted_for(machine, failures, :broken(done))
+      })
+        and every done in 0..state {
+          every event in 0..machine.events.size {
+            is_accounted_for(machine, failures, :unhandled(done, event))
+          }
+        }
+    }
+
+    failures.append(unhandled_events(machine, search, state))
+  }
+
+  failures
+}
+
+fn broken_condition(machine: Machine, search: Search, condition: Size) -> Failure? {
+  proved require search.is_of(machine)
+  claim match result {
+    some(failure) => failure.problem == :broken(condition) and is_shortest(machine, failure)
+    none => not search.is_complete() or cannot_happen(machine, :broken(condition))
+  }
+
+  forbidden = machine.conditions[condition]
+  found = search.visits.find_where(
+    visit => forbidden.is_true(visit.combination.state, visit.combination.outputs)
+  )
+  prove every other: List<Size> {
+    if reproduces(machine, other, :broken(condition)) {
+      if found is some(at) {
+        search.visits[at].depth <= other.size
+      } else {
+        not search.is_complete()
+      }
+    }
+  } by {
+    misses_nothing(machine, search, other)
+  }
+
+  Failure { problem: :broken(condition), events: search.events_to(machine, try found) }
+}
+
+fn unhandled_events(machine: Machine, search: Search, state: Size) -> List<Failure> {
+  proved require search.is_of(machine)
+  claim every failure in result { is_shortest(machine, failure) }
+  claim if search.is_complete() {
+    every event in 0..machine.events.size {
+      is_accounted_for(machine, result, :unhandled(state, event))
+    }
+  }
+
+  approach = search.events_to_state(machine, state) else return []
+  var failures = List<Failure>()
+  for event in 0..machine.events.size {
+    invariant every failure in failures { is_shortest(machine, failure) }
+    invariant every done in 0..event {
+      is_accounted_for(machine, failures, :unhandled(state, done))
+    }
+
+    if machine.cell(state, event) is :empty {
+      events = approach + [event]
+      prove events[..events.size - 1] == approach
+      failures.push(Failure { problem: :unhandled(state, event), events })
+    }
+  }
+
+  failures
+}

@@ -1,0 +1,58 @@
+import ./model
+import ./samples
+import ./search { explore }
+import ./table_file
+
+// Returns the names of the events in each failure's sequence.
+fn sequences(text: Str) -> List<Text> {
+  machine = table_file.read(text)
+  find(machine, explore(machine, 1000))
+    .map(failure => failure.events.map(event => machine.events[event]).join(" "))
+}
+
+test "the example leaves the heat on in a fault, and has an unhandled event" {
+  expect sequences(samples.thermostat_text())
+    == ["cold timer fail", "cold timer fail", "cold warm fail"]
+}
+
+test "a condition that startup breaks takes no events" {
+  expect sequences("outputs heat\nstartup a +heat\nnever heat\nstate a") == [""]
+}
+
+test "an empty cell is a failure only if it can be reached, and an ignored one never is" {
+  expect sequences("events x y\nstate a\n x: ignore\nstate b") == ["y"]
+}
+
+test "the failures are those of the model, and their sequences are as short" (seed: u32) {
+  machine = samples.random_machine(seed)
+  layers = model.layers(machine)
+  var expected = List<(Problem, Int)>()
+  for condition, forbidden in machine.conditions {
+    length = layers.find_where(layer => layer.any(at => model.is_true(forbidden, at))) else continue
+    expected.push((:broken(condition), length))
+  }
+
+  for state, row in machine.states {
+    length = layers.find_where(layer => layer.any(at => at.state == state)) else continue
+    for event, cell in row.cells {
+      if cell is :empty { expected.push((:unhandled(state, event), length + 1)) }
+    }
+  }
+
+  failures = find(machine, explore(machine, 1000))
+  expect failures.map(failure => (failure.problem, failure.events.size)) == expected
+  for failure in failures {
+    expect match failure.problem {
+      :broken(condition) => model.run(machine, failure.events) is some(end)
+        and model.is_true(machine.conditions[condition], end)
+      :unhandled(state, event) => failure.events.last() == event
+        and model.run(machine, failure.events[..failure.events.size - 1])?.state == state
+    }
+  }
+}
+
+test "a search that stops early reports some of the same failures" (seed: u32, budget: u8) {
+  machine = samples.random_machine(seed)
+  all = find(machine, explore(machine, 1000))
+  expect find(machine, explore(machine, Int(budget) % 8)).all(failure => all.has(failure))
+}
