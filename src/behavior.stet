@@ -50,3 +50,22 @@ pub spec fn leads_to_state(machine: Machine, events: [Size], state: Size) -> Boo
 pub spec fn ends_in_cell(machine: Machine, events: [Size], state: Size, event: Size) -> Bool {
   events.last() == event and leads_to_state(machine, events[..events.size - 1], state)
 }
+
+// The outputs after these events, from any combination. It's none if one meets an empty cell.
+pub spec fn outputs_after(machine: Machine, from: Combination, events: [Size]) -> [Bool]? {
+  first = events.first() else return from.outputs
+  outputs_after(machine, try after_event(machine, from, first), events[1..])
+}
+
+// Whatever outputs are on at first, no sequence gives different outputs from the two states, or
+// meets an empty cell from just one of them.
+pub spec fn behave_alike(machine: Machine, first: Size, second: Size) -> Bool {
+  every from: Combination {
+    every events: List<Size> {
+      if from.state == first and from.outputs.size == machine.outputs.size {
+        outputs_after(machine, from, events)
+          == outputs_after(machine, Combination { ..from, state: second }, events)
+      }
+    }
+  }
+}

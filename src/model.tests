@@ -59,3 +59,28 @@ pub fn is_true(formula: Formula, position: Position) -> Bool {
     :any_of(parts) => parts.count(part => is_true(part, position)) > 0
   }
 }
+
+// Runs both states side by side from every setting of the outputs, until there's nothing new.
+pub fn behave_alike(machine: Machine, first: Size, second: Size) -> Bool {
+  var pending = List<(Position, Position)>(), seen = Set<(Position, Position)>()
+  for lit in 0..(1 << machine.outputs.size) {
+    pending.push(
+      (Position { state: first, lit: u64(lit) }, Position { state: second, lit: u64(lit) })
+    )
+  }
+
+  while pending.pop() is some((a, b)) {
+    if a.lit != b.lit { return false }
+    if seen.has((a, b)) { continue }
+    seen.add((a, b))
+    for event in 0..machine.events.size {
+      match (step(machine, a, event), step(machine, b, event)) {
+        (some(next_a), some(next_b)) => pending.push((next_a, next_b))
+        (none, none) => {}
+        else => return false
+      }
+    }
+  }
+
+  true
+}

@@ -1,0 +1,188 @@
+// Why states whose nodes have the same leaders behave alike.
+part of twins
+
+spec fn node_of(state: Int, is_on: Bool) -> Int {
+  2 * state + if is_on { 1 } else { 0 }
+}
+
+spec fn node_after(machine: Machine, output: Int, node: Int, event: Int) -> Int? {
+  state = try machine.states.get(node / 2)
+  match try state.cells.get(event) {
+    :empty => none
+    :ignore => node
+    :go(to) =>
+      node_of(to.next, behavior.is_on_after(to.switches.get(output) else :keep, node % 2 == 1))
+  }
+}
+
+spec fn class_after(
+  machine: Machine,
+  output: Int,
+  leaders: [Size],
+  node: Int,
+  event: Int,
+) -> Size? {
+  leaders.get(try node_after(machine, output, node, event))
+}
+
+spec fn is_sound(machine: Machine, output: Int, leaders: [Size]) -> Bool {
+  leaders.size == 2 * machine.states.size and every node, leader in leaders {
+    leader < leaders.size and leader % 2 == node % 2 and every event in 0..machine.events.size {
+      class_after(machine, output, leaders, node, event)
+        == class_after(machine, output, leaders, leader, event)
+    }
+  }
+}
+
+spec fn class_of(leaders: [Size], node: Size?) -> Size? { leaders.get(try node) }
+
+spec fn follows_leader(moves: Moves, leaders: [Size], node: Int) -> Bool {
+  leaders.get(node) is some(leader)
+    and leader % 2 == node % 2
+    and moves.get(node) is some(own)
+    and moves.get(leader) is some(other)
+    and own.size == other.size
+    and every event, next in own { class_of(leaders, next) == class_of(leaders, other[event]) }
+}
+
+proof fn stable_is_sound(machine: Machine, output: Int, moves: Moves, leaders: [Size]) {
+  require leaders.size == moves.size, moves.size == 2 * machine.states.size
+  require every node in 0..moves.size { follows_leader(moves, leaders, node) }
+  require every node, row in moves {
+    row.size == machine.events.size
+      and every event, next in row { next == node_after(machine, output, node, event) }
+  }
+
+  claim is_sound(machine, output, leaders)
+
+  prove every node, leader in leaders {
+    leader < leaders.size and leader % 2 == node % 2 and every event in 0..machine.events.size {
+      class_after(machine, output, leaders, node, event)
+        == class_after(machine, output, leaders, leader, event)
+    }
+  } by {
+    prove follows_leader(moves, leaders, node)
+  }
+}
+
+spec fn are_sound(machine: Machine, classes: [List<Size>]) -> Bool {
+  classes.size == machine.outputs.size > 0
+    and every output, leaders in classes { is_sound(machine, output, leaders) }
+}
+
+spec fn class_in(leaders: [Size], output: Int, combination: Combination) -> Size? {
+  leaders.get(node_of(combination.state, combination.outputs.get(output) == true))
+}
+
+spec fn is_in(machine: Machine, combination: Combination) -> Bool {
+  combination.state < machine.states.size and combination.outputs.size == machine.outputs.size
+}
+
+spec fn are_related(
+  machine: Machine,
+  classes: [List<Size>],
+  a: Combination,
+  b: Combination,
+) -> Bool {
+  is_in(machine, a) and is_in(machine, b) and every output, leaders in classes {
+    class_in(leaders, output, a) == class_in(leaders, output, b)
+  }
+}
+
+proof fn one_step(
+  machine: Machine,
+  output: Int,
+  leaders: [Size],
+  a: Combination,
+  b: Combination,
+  event: Size,
+) {
+  require is_sound(machine, output, leaders), 0 <= output < machine.outputs.size
+  require is_in(machine, a),
+    is_in(machine, b),
+    class_in(leaders, output, a) == class_in(leaders, output, b)
+  claim a.outputs[output] == b.outputs[output]
+  claim (after_event(machine, a, event) is none) == (after_event(machine, b, event) is none)
+  claim if after_event(machine, a, event) is some(x) and after_event(machine, b, event) is some(y) {
+    class_in(leaders, output, x) == class_in(leaders, output, y)
+  }
+
+  follows_node(machine, output, leaders, a, event)
+  follows_node(machine, output, leaders, b, event)
+}
+
+proof fn follows_node(
+  machine: Machine,
+  output: Int,
+  leaders: [Size],
+  from: Combination,
+  event: Size,
+) {
+  require leaders.size == 2 * machine.states.size,
+    0 <= output < machine.outputs.size,
+    is_in(machine, from)
+  claim match after_event(machine, from, event) {
+    some(to) => is_in(machine, to)
+      and class_after(machine, output, leaders, node_of(from.state, from.outputs[output]), event)
+        == class_in(leaders, output, to)
+    none => class_after(machine, output, leaders, node_of(from.state, from.outputs[output]), event)
+      is none
+  }
+}
+
+proof fn related_outputs_match(
+  machine: Machine,
+  classes: [List<Size>],
+  a: Combination,
+  b: Combination,
+  events: [Size],
+) {
+  require are_sound(machine, classes), are_related(machine, classes, a, b)
+  claim outputs_after(machine, a, events) == outputs_after(machine, b, events)
+  decreases events.size
+
+  if events.first() is some(event) {
+    one_step(machine, 0, classes[0], a, b, event)
+    if after_event(machine, a, event) is some(x) and after_event(machine, b, event) is some(y) {
+      prove every output, leaders in classes {
+        class_in(leaders, output, x) == class_in(leaders, output, y)
+      } by {
+        one_step(machine, output, leaders, a, b, event)
+      }
+
+      related_outputs_match(machine, classes, x, y, events[1..])
+    }
+  } else {
+    prove every output, leaders in classes { a.outputs[output] == b.outputs[output] } by {
+      one_step(machine, output, leaders, a, b, 0)
+    }
+
+    prove a.outputs == b.outputs
+  }
+}
+
+proof fn agreeing_states_behave_alike(
+  machine: Machine,
+  classes: [List<Size>],
+  first: Size,
+  second: Size,
+) {
+  require are_sound(machine, classes), first < machine.states.size, second < machine.states.size
+  require every leaders in classes {
+    leaders.get(2 * first) == leaders.get(2 * second)
+      and leaders.get(2 * first + 1) == leaders.get(2 * second + 1)
+  }
+
+  claim behave_alike(machine, first, second)
+
+  prove every from: Combination {
+    every events: List<Size> {
+      if from.state == first and from.outputs.size == machine.outputs.size {
+        outputs_after(machine, from, events)
+          == outputs_after(machine, Combination { ..from, state: second }, events)
+      }
+    }
+  } by {
+    related_outputs_match(machine, classes, from, Combination { ..from, state: second }, events)
+  }
+}

@@ -1,0 +1,115 @@
+// Finds states that behave identically.
+//
+// Comparing rows isn't enough. One row may switch on an output that's certain to be on already, or
+// lead to a different state that itself behaves the same. Trying every setting of the outputs would
+// take too long, but an output never affects another, or the next state. So each output is followed
+// by itself, through *nodes* that pair a state with that output's value.
+part proofs/twins
+
+import ./behavior { after_event, behave_alike, outputs_after }
+import ./machine { Combination, Machine }
+
+// `original` comes before `state` in the table.
+pub data Twin { state: Size, original: Size }
+
+// Returns each state that behaves like an earlier one, with the first such state.
+pub fn find(machine: Machine) -> List<Twin> {
+  claim every twin in result { are_twins(machine, twin) }
+
+  // A table with no outputs yet, or a row with nothing in it, isn't ready to be compared.
+  if machine.outputs.is_empty() { return [] }
+  classes = List.filled_by(machine.outputs.size, output => classify(machine, output))
+  var twins = List<Twin>()
+  for state, row in machine.states {
+    invariant every twin in twins { are_twins(machine, twin) }
+
+    if row.cells.all(cell => cell is :empty) { continue }
+    for original in 0..state {
+      invariant every twin in twins { are_twins(machine, twin) }
+
+      if classes.all(leaders => agree(leaders, original, state)) {
+        proof agreeing_states_behave_alike(machine, classes, original, state)
+        twins.push(Twin { state, original })
+        break
+      }
+    }
+  }
+
+  twins
+}
+
+pub spec fn are_twins(machine: Machine, twin: Twin) -> Bool {
+  twin.original < twin.state < machine.states.size
+    and behave_alike(machine, twin.original, twin.state)
+}
+
+// A state's first node has the output off, and its second has it on.
+fn agree(leaders: [Size], first: Size, second: Size) -> Bool {
+  leaders[2 * first] == leaders[2 * second] and leaders[2 * first + 1] == leaders[2 * second + 1]
+}
+
+// For each node and event, the next node, or none if the cell is empty.
+type Moves = List<List<Size?>>
+
+// Returns each node's *leader*, which is the first node that no sequence can tell from it. This is
+// Moore's algorithm: begin with the nodes that are off and those that are on, and keep splitting.
+fn classify(machine: Machine, output: Size) -> List<Size> {
+  claim is_sound(machine, output, result)
+
+  moves: Moves = List.filled_by(
+    2 * machine.states.size,
+    node => List.filled_by(machine.events.size, event => next_node(machine, output, node, event)),
+  )
+  var leaders: List<Size> = List.filled_by(moves.size, node => node % 2)
+  while not is_stable(moves, leaders) { leaders = split(moves, leaders) }
+  proof stable_is_sound(machine, output, moves, leaders)
+  leaders
+}
+
+fn next_node(machine: Machine, output: Size, node: Size, event: Size) -> Size? {
+  claim result == node_after(machine, output, node, event)
+
+  match machine.cell(node / 2, event) {
+    :empty => none
+    :ignore => node
+    :go(transition) => 2 * transition.next + match transition.switches[output] {
+      :keep => node % 2
+      :on => 1
+      :off => 0
+    }
+  }
+}
+
+// Whether each node has the same output as its leader, and moves to the same classes.
+fn is_stable(moves: Moves, leaders: [Size]) -> Bool {
+  claim if result {
+    leaders.size == moves.size
+      and every node in 0..moves.size { follows_leader(moves, leaders, node) }
+  }
+
+  if leaders.size != moves.size { return false }
+  for node, leader in leaders {
+    invariant every done in 0..node { follows_leader(moves, leaders, done) }
+
+    if leader % 2 != node % 2
+        or next_classes(moves, leaders, node) != next_classes(moves, leaders, leader) {
+      return false
+    }
+  }
+
+  true
+}
+
+fn next_classes(moves: Moves, leaders: [Size], node: Size) -> List<Size?> {
+  claim node < moves.size and result == moves[node].map(next => class_of(leaders, next))
+
+  moves[node].map(next => if next is some(to) { leaders[to] } else { none })
+}
+
+fn split(moves: Moves, leaders: [Size]) -> List<Size> {
+  var first_with = Map<(Size, List<Size?>), Size>()
+  List.filled_by(
+    moves.size,
+    node => first_with.get_or_insert((leaders[node], next_classes(moves, leaders, node)), node),
+  )
+}

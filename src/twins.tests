@@ -1,0 +1,56 @@
+import ./model
+import ./samples
+import ./table_file
+
+// Each state is written as its name and its cell for the one event, such as "a: b +heat".
+fn pairs(states: [Str]) -> List<Text> {
+  rows = states.map(state => "state {state.replace(":", "\n e:")}\n")
+  machine = table_file.read("events e\noutputs heat fan\n" + rows.join(""))
+  find(machine).map(twin => machine.states[twin.original].name + machine.states[twin.state].name)
+}
+
+expect find(samples.thermostat()) == [Twin { state: 5, original: 0 }]
+
+test "an empty cell isn't like an ignored event, however far off it is" {
+  expect pairs(["a: ignore", "b: ?"]).is_empty()
+  expect pairs(["a: b", "b: c", "c: ?", "d: d"]).is_empty()
+  expect pairs(["a: c", "b: c", "c: ?"]) == ["ab"]
+}
+
+test "ignoring an event is like staying put and switching nothing" {
+  expect pairs(["a: ignore", "b: b", "c: a"]) == ["ab", "ac"]
+}
+
+test "switching on what's certain to be on makes no difference" {
+  expect pairs(["a: c +heat", "b: d +heat", "c: c +heat", "d: ignore"]) == ["ab", "ac"]
+}
+
+test "a difference counts if it shows late, or only from some outputs" {
+  expect pairs(["a: b", "b: c", "c: c +fan", "d: ignore"]).is_empty()
+  expect pairs(["a: a -heat", "b: ignore"]).is_empty()
+}
+
+test "blank rows, and tables with no outputs, aren't compared" {
+  expect pairs(["a: ?", "b: ?"]).is_empty()
+  expect find(table_file.read("events e\nstate a\n e: a\nstate b\n e: b")).is_empty()
+}
+
+test "the twins are just those of the model" {
+  var total = 0
+  for seed in 0..5000 {
+    machine = samples.random_machine(u32(seed))
+    if machine.outputs.is_empty() { continue }
+    var expected = List<Twin>()
+    for state, row in machine.states {
+      if not row.cells.any(cell => cell is not :empty) { continue }
+      earlier = List.filled_by(state, original => model.behave_alike(machine, original, state))
+      if earlier.find(true) is some(original) { expected.push(Twin { state, original }) }
+    }
+
+    expect find(machine) == expected
+    total += expected.size
+  }
+
+  // Otherwise the samples would show little.
+  expect total > 100
+}
