@@ -2,8 +2,10 @@
 //
 // States, events and outputs are known by their positions. Outputs are latched: one stays as it is
 // until a cell switches it.
+part machine_edits
+
 import ./behavior
-import ./formula { Formula }
+import ./formula { Formula, Signal }
 import ./names { Kind, Refusal }
 
 pub type Switch = keep | on | off
@@ -55,53 +57,20 @@ pub fn Machine.new(first_state: Str) -> Machine {
 
 pub fn Machine.cell(self, state: Size, event: Size) -> read Cell { @states[state].cells[event] }
 
+pub fn Machine.name(self, kind: Kind, position: Size) -> Str {
+  match kind {
+    :state => @states[position].name
+    :event => @events[position]
+    :output => @outputs[position]
+  }
+}
+
 pub fn Machine.find(self, kind: Kind, name: Str) -> Size? {
   match kind {
     :state => @states.find_where(state => state.name == name)
     :event => @events.find_where(event => event == name)
     :output => @outputs.find_where(output => output == name)
   }
-}
-
-fn Machine.check_new_name(self, kind: Kind, name: Str) {
-  names.check_spelling(name)
-  for other in Kind.all {
-    if not names.can_share_name(kind, other) and @find(other, name) is not none {
-      fail Refusal { message: "there's already {other.with_article} called '{name}'" }
-    }
-  }
-}
-
-// The cells of a new state or event are empty, and no cell switches a new output.
-pub fn Machine.add(edit self, kind: Kind, name: Str) {
-  @check_new_name(kind, name)
-  match kind {
-    :state => @add_state(name)
-    :event => @add_event(name)
-    :output => @add_output(name)
-  }
-}
-
-fn Machine.add_state(edit self, name: Str) {
-  @states.push(State { name, cells: List.filled(@events.size, Cell.empty) })
-}
-
-fn Machine.add_event(edit self, name: Str) {
-  @events.push(name)
-  for edit state in @states { state.cells.push(:empty) }
-}
-
-fn Machine.add_output(edit self, name: Str) {
-  @outputs.push(name)
-  @startup.switches.push(:keep)
-  for edit state in @states {
-    state.cells = state.cells.map(cell => cell.with_new_output())
-  }
-}
-
-fn Cell.with_new_output(self) -> Cell {
-  :go(to) = self else return self
-  :go(Transition { next: to.next, switches: to.switches + [:keep] })
 }
 
 pub fn Machine.set_cell(edit self, state: Size, event: Size, take cell: Cell) {

@@ -1,3 +1,6 @@
+import ./samples
+import ./table_file
+
 // It starts idle with the fan on. Heating ignores the cold, and every other cell but one is empty.
 fn heater() -> Machine {
   var machine = Machine.new("idle")
@@ -44,4 +47,69 @@ test "an event can share its name with a state" {
   var machine = heater()
   machine.add(:event, "idle")
   expect machine.find(:event, "idle") == 2 and machine.find(:state, "idle") == 0
+}
+
+const plant = """
+  events x y
+  outputs pump heat
+  startup b +heat
+
+  never heat without c
+
+  state a
+    x: c +pump
+    y: ignore
+
+  state b
+    x: a -heat
+    y: c -pump +heat
+
+  state c
+    x: ?
+    y: b
+
+  """
+
+fn after_removing(kind: Kind, position: Size) -> Text {
+  var machine = table_file.read(plant)
+  machine.remove(kind, position)
+  table_file.write(machine)
+}
+
+test "removing a state empties the cells that led to it, and keeps the rest" {
+  expect after_removing(:state, 0)
+    == plant.replace("state a\n  x: c +pump\n  y: ignore\n\n", "").replace("a -heat", "?")
+}
+
+test "removing an output or an event leaves the others as they were" {
+  expect after_removing(:output, 0)
+    == plant.replace(" +pump", "").replace(" -pump", "").replace(" pump", "")
+  expect after_removing(:event, 0).lines()
+    == plant.replace("events x", "events").lines().filter(line => not line.contains("x:"))
+}
+
+test "what startup or a condition needs can't be removed" {
+  var machine = table_file.read(plant)
+  (kind, position, message) = each(
+    (Kind.state, 1, "startup leads to 'b'"),
+    (Kind.state, 2, "a condition names 'c', so change that first"),
+    (Kind.output, 1, "a condition names 'heat', so change that first"),
+  )
+  expect machine.remove(kind, position) fails Refusal { message }
+  expect table_file.write(machine) == plant
+}
+
+test "a new name shows everywhere, and can't be one that's taken" {
+  var machine = table_file.read(plant)
+  expect machine.rename(:output, 1, "a") fails Refusal { .. }
+  machine.rename(:output, 1, "heat")
+  machine.rename(:output, 1, "burner")
+  expect table_file.write(machine) == plant.replace("heat", "burner")
+}
+
+test "adding something and removing it again changes nothing" (seed: u32, kind: Kind) {
+  var machine = samples.random_machine(seed)
+  machine.add(kind, "extra")
+  machine.remove(kind, machine.find(kind, "extra") else panic("it was just added"))
+  expect machine == samples.random_machine(seed)
 }

@@ -1,0 +1,128 @@
+// Adding, renaming and removing states, events and outputs. An edit that's refused changes nothing.
+part of machine
+
+fn Machine.check_new_name(self, kind: Kind, name: Str) {
+  names.check_spelling(name)
+  for other in Kind.all {
+    if not names.can_share_name(kind, other) and @find(other, name) is not none {
+      fail Refusal { message: "there's already {other.with_article} called '{name}'" }
+    }
+  }
+}
+
+// The cells of a new state or event are empty, and no cell switches a new output.
+pub fn Machine.add(edit self, kind: Kind, name: Str) {
+  @check_new_name(kind, name)
+  match kind {
+    :state => @add_state(name)
+    :event => @add_event(name)
+    :output => @add_output(name)
+  }
+}
+
+fn Machine.add_state(edit self, name: Str) {
+  @states.push(State { name, cells: List.filled(@events.size, Cell.empty) })
+}
+
+fn Machine.add_event(edit self, name: Str) {
+  @events.push(name)
+  for edit state in @states { state.cells.push(:empty) }
+}
+
+fn Machine.add_output(edit self, name: Str) {
+  @outputs.push(name)
+  @startup.switches.push(:keep)
+  for edit state in @states {
+    state.cells = state.cells.map(cell => cell.with_new_output())
+  }
+}
+
+fn Cell.with_new_output(self) -> Cell {
+  :go(to) = self else return self
+  :go(Transition { next: to.next, switches: to.switches + [:keep] })
+}
+
+pub fn Machine.rename(edit self, kind: Kind, position: Size, name: Str) {
+  if @name(kind, position) == name { return }
+  @check_new_name(kind, name)
+  match kind {
+    :state => @states[position].name = name
+    :event => @events[position] = name
+    :output => @outputs[position] = name
+  }
+}
+
+// The cells that led to a removed state become empty, so that the search reports them.
+pub fn Machine.remove(edit self, kind: Kind, position: Size) {
+  match kind {
+    :state => {
+      if position == @startup.next {
+        fail Refusal { message: "startup leads to '{@states[position].name}'" }
+      }
+
+      @check_unmentioned(:state(position))
+      @remove_state(position, none)
+    }
+    :event => @remove_event(position)
+    :output => {
+      @check_unmentioned(:output(position))
+      @remove_output(position)
+    }
+  }
+}
+
+// Quietly changing what a condition means could hide a failure, so the user has to do that.
+fn Machine.check_unmentioned(self, signal: Signal) {
+  if @conditions.any(condition => condition.mentions(signal)) {
+    name = match signal {
+      :state(state) => @name(:state, state)
+      :output(output) => @name(:output, output)
+    }
+
+    fail Refusal { message: "a condition names '{name}', so change that first" }
+  }
+}
+
+fn Machine.remove_event(edit self, event: Size) {
+  _ = @events.remove(event)
+  for edit state in @states { _ = state.cells.remove(event) }
+}
+
+fn Machine.remove_output(edit self, output: Size) {
+  _ = @outputs.remove(output)
+  _ = @startup.switches.remove(output)
+  for edit state in @states {
+    state.cells = state.cells.map(cell => cell.without_output(output))
+  }
+
+  @conditions = @conditions.map(condition => condition.after_removing(:output(output)))
+}
+
+fn Cell.without_output(self, output: Size) -> Cell {
+  :go(to) = self else return self
+  :go(Transition { next: to.next, switches: to.switches[..output] + to.switches[output + 1..] })
+}
+
+// What led to the removed state now leads to `heir`, which comes before it, or else nowhere.
+fn Machine.remove_state(edit self, removed: Size, heir: Size?) {
+  require removed < @states.size and (heir is none or heir is some(earlier) and earlier < removed)
+
+  @startup.next = renumbered(@startup.next, removed, heir) else panic("startup needs a state")
+  _ = @states.remove(removed)
+  @states = @states.map(state => State {
+    name: state.name,
+    cells: state.cells.map(cell => cell.without_state(removed, heir)),
+  })
+
+  @conditions = @conditions.map(condition => condition.after_removing(:state(removed)))
+}
+
+fn renumbered(state: Size, removed: Size, heir: Size?) -> Size? {
+  if state == removed { heir } else if state > removed { state - 1 } else { state }
+}
+
+fn Cell.without_state(self, removed: Size, heir: Size?) -> Cell {
+  :go(to) = self else return self
+  next = renumbered(to.next, removed, heir) else return :empty
+  :go(Transition { next, switches: to.switches })
+}
