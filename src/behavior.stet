@@ -69,3 +69,11 @@ pub spec fn behave_alike(machine: Machine, first: Size, second: Size) -> Bool {
     }
   }
 }
+
+// From startup, every sequence gives the same outputs in both, or meets an empty cell in both.
+pub spec fn acts_like(first: Machine, second: Machine) -> Bool {
+  every events: List<Size> {
+    outputs_after(first, at_startup(first), events)
+      == outputs_after(second, at_startup(second), events)
+  }
+}

@@ -85,6 +85,14 @@ pub fn Machine.set_startup(edit self, take startup: Transition) {
   @startup = startup
 }
 
+pub fn Machine.next_state(self, state: Size, event: Size) -> Size? {
+  match @cell(state, event) {
+    :empty => none
+    :ignore => state
+    :go(transition) => transition.next
+  }
+}
+
 fn Transition.apply(self, from: Combination) -> Combination {
   require from.outputs.size == @switches.size
   claim result == behavior.applied(self, from)

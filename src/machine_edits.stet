@@ -71,8 +71,39 @@ pub fn Machine.remove(edit self, kind: Kind, position: Size) {
   }
 }
 
+// Removes `state`, and sends whatever led to it to `original`. Call it through `twins.merge`, which
+// makes sure that neither the outputs nor the conditions can tell them apart.
+pub fn Machine.merge(edit self, state: Size, original: Size) {
+  require original < state < @states.size
+  claim is_merged(old self, self, state, original)
+
+  @remove_state(state, original)
+}
+
+pub spec fn merged_position(position: Size, state: Size, original: Size) -> Size {
+  if position == state { original } else if position > state { position - 1 } else { position }
+}
+
+pub spec fn merged_cell(cell: Cell, state: Size, original: Size) -> Cell {
+  :go(to) = cell else return cell
+  :go(Transition { ..to, next: merged_position(to.next, state, original) })
+}
+
+pub spec fn is_merged(before: Machine, after: Machine, state: Size, original: Size) -> Bool {
+  after.events == before.events
+    and after.outputs == before.outputs
+    and after.startup.switches == before.startup.switches
+    and after.startup.next == merged_position(before.startup.next, state, original)
+    and after.states.size == before.states.size - 1
+    and every position, row in after.states {
+      row.cells == before.states[if position < state { position } else { position + 1 }].cells.map(
+        cell => merged_cell(cell, state, original)
+      )
+    }
+}
+
 // Quietly changing what a condition means could hide a failure, so the user has to do that.
-fn Machine.check_unmentioned(self, signal: Signal) {
+pub fn Machine.check_unmentioned(self, signal: Signal) {
   if @conditions.any(condition => condition.mentions(signal)) {
     name = match signal {
       :state(state) => @name(:state, state)
@@ -106,6 +137,7 @@ fn Cell.without_output(self, output: Size) -> Cell {
 // What led to the removed state now leads to `heir`, which comes before it, or else nowhere.
 fn Machine.remove_state(edit self, removed: Size, heir: Size?) {
   require removed < @states.size and (heir is none or heir is some(earlier) and earlier < removed)
+  claim if heir is some(original) { is_merged(old self, self, removed, original) }
 
   @startup.next = renumbered(@startup.next, removed, heir) else panic("startup needs a state")
   _ = @states.remove(removed)

@@ -6,8 +6,9 @@
 // by itself, through *nodes* that pair a state with that output's value.
 part proofs/twins
 
-import ./behavior { after_event, behave_alike, outputs_after }
-import ./machine { Combination, Machine }
+import graph
+import ./behavior { acts_like, after_event, at_startup, behave_alike, outputs_after }
+import ./machine { Combination, Machine, is_merged, merged_position }
 
 // `original` comes before `state` in the table.
 pub data Twin { state: Size, original: Size }
@@ -36,6 +37,43 @@ pub fn find(machine: Machine) -> List<Twin> {
   }
 
   twins
+}
+
+// Returns the table without the twin. It's refused if a condition can tell the two apart.
+pub fn merge(machine: Machine, twin: Twin) -> Machine {
+  proved require are_twins(machine, twin)
+  claim if succeeds {
+    result.states.size == machine.states.size - 1 and acts_like(result, machine)
+  }
+
+  check_conditions_agree(machine, twin)
+  var merged = copy machine
+  merged.merge(twin.state, twin.original)
+  proof merging_changes_nothing(machine, merged, twin)
+  merged
+}
+
+// Conditions see states as well as outputs. If one names a state that the same events lead to from
+// only one of the twins, merging them could hide a failure or make one up.
+fn check_conditions_agree(machine: Machine, twin: Twin) {
+  pairs = graph.reachable([(twin.original, twin.state)], ((first, second)) => {
+    var next = List<(Size, Size)>()
+    for event in 0..machine.events.size {
+      if machine.next_state(first, event) is some(a)
+          and machine.next_state(second, event) is some(b) {
+        next.push((a, b))
+      }
+    }
+
+    next
+  })
+
+  for (first, second) in pairs {
+    if first != second {
+      machine.check_unmentioned(:state(first))
+      machine.check_unmentioned(:state(second))
+    }
+  }
 }
 
 pub spec fn are_twins(machine: Machine, twin: Twin) -> Bool {

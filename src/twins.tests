@@ -1,4 +1,6 @@
+import random
 import ./model
+import ./names { Refusal }
 import ./samples
 import ./table_file
 
@@ -53,4 +55,53 @@ test "the twins are just those of the model" {
 
   // Otherwise the samples would show little.
   expect total > 100
+}
+
+test "merging sends what led to the twin to the original, startup included" {
+  machine = table_file.read(
+    "events e\noutputs heat\nstartup b\nnever c\nstate a\ne: c +heat\nstate b\ne: c +heat\nstate c\ne: b -heat"
+  )
+  expect table_file.write(merge(machine, find(machine)[0]))
+    == "events e\noutputs heat\nstartup a\n\nnever c\n\nstate a\n  e: c +heat\n\nstate c\n  e: a -heat\n"
+}
+
+test "a merge is refused if a condition names either state" {
+  name = each("idle", "standby")
+  machine = table_file.read(samples.thermostat_text() + "never {name} and heat")
+  expect merge(machine, find(machine)[0]) fails Refusal {
+    message: "a condition names '{name}', so change that first",
+  }
+}
+
+test "a merge is refused if just one twin leads to a state that a condition names" {
+  machine = table_file.read(
+    "events e\noutputs heat\nstartup b\nnever c\nstate a\ne: a\nstate b\ne: c\nstate c\ne: c"
+  )
+  expect merge(machine, find(machine)[0]) fails Refusal {
+    message: "a condition names 'c', so change that first",
+  }
+}
+
+test "merging changes no output, and no condition's verdict" {
+  var merges = 0, rng = random.new(1)
+  for seed in 0..5000 {
+    machine = samples.random_machine(u32(seed))
+    for twin in find(machine) {
+      merged = merge(machine, twin) catch _ { continue }
+      events: List<Size> = List.filled_by(12, _ => rng.below(machine.events.size))
+      for end in 0..=events.size {
+        expect observed(merged, events[..end]) == observed(machine, events[..end])
+      }
+
+      merges += 1
+    }
+  }
+
+  expect merges > 50
+}
+
+// Returns the outputs after these events, and which conditions are broken then.
+fn observed(machine: Machine, events: [Size]) -> (u64, List<Bool>)? {
+  position = try model.run(machine, events)
+  (position.lit, machine.conditions.map(condition => model.is_true(condition, position)))
 }

@@ -1,4 +1,4 @@
-// Why states whose nodes have the same leaders behave alike.
+// Why states whose nodes have the same leaders behave alike, and can be merged.
 part of twins
 
 spec fn node_of(state: Int, is_on: Bool) -> Int {
@@ -184,5 +184,66 @@ proof fn agreeing_states_behave_alike(
     }
   } by {
     related_outputs_match(machine, classes, from, Combination { ..from, state: second }, events)
+  }
+}
+
+spec fn after_merging(combination: Combination, twin: Twin) -> Combination {
+  Combination {
+    ..combination,
+    state: merged_position(combination.state, twin.state, twin.original),
+  }
+}
+
+proof fn merged_step(
+  machine: Machine,
+  merged: Machine,
+  twin: Twin,
+  from: Combination,
+  event: Size,
+) {
+  require twin.original < twin.state < machine.states.size
+  require is_merged(machine, merged, twin.state, twin.original)
+  require is_in(machine, from), from.state != twin.state
+  claim match after_event(machine, from, event) {
+    some(to) => is_in(machine, to)
+      and after_event(merged, after_merging(from, twin), event) == after_merging(to, twin)
+    none => after_event(merged, after_merging(from, twin), event) is none
+  }
+}
+
+proof fn merged_outputs_match(
+  machine: Machine,
+  merged: Machine,
+  twin: Twin,
+  from: Combination,
+  events: [Size],
+) {
+  require are_twins(machine, twin), is_merged(machine, merged, twin.state, twin.original)
+  require is_in(machine, from), events.size <= Size.max_items()
+  claim outputs_after(merged, after_merging(from, twin), events)
+    == outputs_after(machine, from, events)
+  decreases events.size
+
+  // The twin acts as the original does, so carry on from that.
+  kept = if from.state == twin.state { Combination { ..from, state: twin.original } } else { from }
+  prove outputs_after(machine, kept, events) == outputs_after(machine, from, events)
+  if events.first() is some(event) {
+    merged_step(machine, merged, twin, kept, event)
+    if after_event(machine, kept, event) is some(to) {
+      merged_outputs_match(machine, merged, twin, to, events[1..])
+    }
+  }
+}
+
+proof fn merging_changes_nothing(machine: Machine, merged: Machine, twin: Twin) {
+  require are_twins(machine, twin), is_merged(machine, merged, twin.state, twin.original)
+  claim acts_like(merged, machine)
+
+  prove at_startup(merged) == after_merging(at_startup(machine), twin)
+  prove every events: List<Size> {
+    outputs_after(merged, at_startup(merged), events)
+      == outputs_after(machine, at_startup(machine), events)
+  } by {
+    merged_outputs_match(machine, merged, twin, at_startup(machine), events)
   }
 }
