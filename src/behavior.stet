@@ -46,6 +46,10 @@ pub spec fn leads_to_state(machine: Machine, events: [Size], state: Size) -> Boo
   after_events(machine, events) is some(reached) and reached.state == state
 }
 
+pub spec fn is_unreachable(machine: Machine, state: Size) -> Bool {
+  every events: List<Size> { not leads_to_state(machine, events, state) }
+}
+
 // Whether the last of these events arrives while the thermostat is in this state.
 pub spec fn ends_in_cell(machine: Machine, events: [Size], state: Size, event: Size) -> Bool {
   events.last() == event and leads_to_state(machine, events[..events.size - 1], state)

@@ -1,0 +1,140 @@
+// Test sequences that between them try every reachable cell.
+import ./behavior { ends_in_cell, leads_to_state }
+import ./machine { Combination, Machine }
+import ./search { Search }
+
+// Each test is a list of events from startup. A cell is a state and an event.
+pub fn plan(machine: Machine, search: Search) -> List<List<Size>> {
+  proved require search.is_of(machine) and search.is_complete()
+  claim every state in 0..machine.states.size { covers_row(machine, result, state) }
+
+  var tests = List<List<Size>>(), tried = Set<(Size, Size)>()
+  for state in 0..machine.states.size {
+    invariant every cell in tried { is_tested(machine, tests, cell) }
+    invariant every done in 0..state { is_row_tried(machine, tried, done) }
+
+    approach = search.events_to_state(machine, state) else continue
+    for event in 0..machine.events.size {
+      invariant every cell in tried { is_tested(machine, tests, cell) }
+      invariant every done in 0..state { is_row_tried(machine, tried, done) }
+      invariant every done in 0..event { tried.has((state, done)) }
+
+      if not tried.has((state, event)) {
+        tests.push(tour(machine, approach, (state, event), edit tried))
+      }
+    }
+  }
+
+  tests
+}
+
+// Follows `approach` with one cell, and then goes on for as long as it meets untried ones. An empty
+// cell ends a test, so it's only ever tried first, and doesn't spoil a test of the others.
+fn tour(
+  machine: Machine,
+  approach: [Size],
+  first: (Size, Size),
+  edit tried: Set<(Size, Size)>,
+) -> List<Size> {
+  proved require leads_to_state(machine, approach, first.0)
+  claim tried.has(first) and every cell in old tried { tried.has(cell) }
+  claim every cell in tried { (old tried).has(cell) or tries(machine, result, cell) }
+
+  var events = copy approach, cell = first
+  loop {
+    invariant leads_to_state(machine, events, cell.0)
+    invariant (cell == first or tried.has(first))
+      and every earlier in old tried { tried.has(earlier) }
+    invariant every done in tried { (old tried).has(done) or tries(machine, events, done) }
+
+    proof one_more_event(machine, events, cell)
+    events.push(cell.1)
+    tried.add(cell)
+    state = machine.next_state(cell.0, cell.1) else return events
+    event = untried_event(machine, state, tried) else return events
+    cell = (state, event)
+  }
+}
+
+// Events that stay in the state come first, since that saves coming back for them.
+fn untried_event(machine: Machine, state: Size, tried: Set<(Size, Size)>) -> Size? {
+  var leaving: Size? = none
+  for event in 0..machine.events.size {
+    next = machine.next_state(state, event) else continue
+    if tried.has((state, event)) { continue }
+    if next == state { return event }
+    if leaving is none { leaving = event }
+  }
+
+  leaving
+}
+
+// Returns a row for startup and for each step of each test, with the state and the outputs to
+// expect after it. There's nothing to expect of an empty cell.
+pub fn to_csv(machine: Machine, tests: [List<Size>]) -> Text {
+  var text = "test,step,event,cell,state"
+  for output in machine.outputs { text.add(",{output}") }
+  text.add("\n")
+  for index, events in tests {
+    var current = machine.start()
+    text.add("{index + 1},0,,startup,{expectation(machine, current)}\n")
+    for step, event in events {
+      kind = match machine.cell(current.state, event) {
+        :empty => "unhandled"
+        :ignore => "ignored"
+        :go(_) => "transition"
+      }
+
+      text.add("{index + 1},{step + 1},{machine.events[event]},{kind},")
+      if machine.step(current, event) is some(next) {
+        text.add(expectation(machine, next))
+        current = next
+      } else {
+        text.add(",".repeat(machine.outputs.size))
+      }
+
+      text.add("\n")
+    }
+  }
+
+  text
+}
+
+fn expectation(machine: Machine, combination: Combination) -> Text {
+  var text = copy machine.states[combination.state].name
+  for is_on in combination.outputs {
+    text.add(if is_on { ",1" } else { ",0" })
+  }
+
+  text
+}
+
+// Either no sequence leads to the state, or each of its cells is in a test.
+pub spec fn covers_row(machine: Machine, tests: [List<Size>], state: Size) -> Bool {
+  behavior.is_unreachable(machine, state)
+    or every event in 0..machine.events.size { is_tested(machine, tests, (state, event)) }
+}
+
+spec fn is_tested(machine: Machine, tests: [List<Size>], cell: (Size, Size)) -> Bool {
+  any events in tests { tries(machine, events, cell) }
+}
+
+spec fn tries(machine: Machine, events: [Size], cell: (Size, Size)) -> Bool {
+  if events.size == 0 { return false }
+  ends_in_cell(machine, events, cell.0, cell.1) or tries(machine, events[..events.size - 1], cell)
+}
+
+spec fn is_row_tried(machine: Machine, tried: Set<(Size, Size)>, state: Size) -> Bool {
+  behavior.is_unreachable(machine, state)
+    or every event in 0..machine.events.size { tried.has((state, event)) }
+}
+
+proof fn one_more_event(machine: Machine, events: [Size], cell: (Size, Size)) {
+  require leads_to_state(machine, events, cell.0)
+  claim tries(machine, events + [cell.1], cell)
+  claim every other: (Size, Size) {
+    if tries(machine, events, other) { tries(machine, events + [cell.1], other) }
+  }
+
+  prove (events + [cell.1])[..events.size] == events
+}
