@@ -1,0 +1,101 @@
+// A table together with all that's known about it. Keeping them in one value means that no result
+// can outlive the table that it's about.
+import ./behavior { acts_like }
+import ./coverage
+import ./failures { Failure, Problem, cannot_happen, is_accounted_for, is_shortest }
+import ./machine { Machine }
+import ./names { Refusal }
+import ./search { Search, explore }
+import ./twins { Twin, are_twins }
+
+// How many combinations a search may find before it stops to let the user carry on editing.
+pub const first_budget = 100_000
+
+pub type Analysis {
+  pub readonly machine: Machine,
+  pub readonly search: Search,
+  pub readonly failures: List<Failure>,
+  pub readonly twins: List<Twin>,
+  // For each state, whether the search got there.
+  pub readonly is_reached: List<Bool>,
+}
+  claim @search.is_of(@machine)
+  claim every failure in @failures { is_shortest(@machine, failure) }
+  claim if @search.is_complete() {
+    every problem: Problem { is_accounted_for(@machine, @failures, problem) }
+  }
+  claim every twin in @twins { are_twins(@machine, twin) }
+
+pub fn Analysis.of(take machine: Machine, budget: Size = first_budget) -> Analysis {
+  claim result.machine == old machine
+  claim result.search.is_complete() or result.search.visits.size >= budget
+
+  search = explore(machine, budget)
+  var is_reached = List.filled(machine.states.size, false)
+  for visit in search.visits { is_reached[visit.combination.state] = true }
+  failures = failures.find(machine, search)
+  twins = twins.find(machine)
+  Analysis { machine, search, failures, twins, is_reached }
+}
+
+// `failure` and `twin` hold positions in the analysis's lists.
+pub type Finding =
+  | failure(Size)
+  | undecided(condition: Size)
+  | twin(Size)
+  | unreachable(state: Size)
+  | holds(condition: Size)
+
+// Returns everything that there is to report, the most serious first.
+pub fn Analysis.findings(self) -> List<Finding> {
+  var findings = List.filled_by(@failures.size, position => Finding.failure(position))
+  verdicts = List.filled_by(@machine.conditions.size, condition => @verdict(condition))
+  for condition, verdict in verdicts {
+    if verdict is :undecided { findings.push(:undecided(condition)) }
+  }
+
+  for position in 0..@twins.size { findings.push(:twin(position)) }
+  for state in 0..@machine.states.size {
+    if @is_known_unreachable(state) { findings.push(:unreachable(state)) }
+  }
+
+  for condition, verdict in verdicts {
+    if verdict is :holds { findings.push(:holds(condition)) }
+  }
+
+  findings
+}
+
+pub type Verdict = holds | broken | undecided
+
+pub fn Analysis.verdict(self, condition: Size) -> Verdict {
+  claim if result is :holds { cannot_happen(@machine, :broken(condition)) }
+  claim if result is :undecided { not @search.is_complete() }
+
+  if @failures.any(failure => failure.problem == :broken(condition)) { return :broken }
+  if @search.is_complete() { :holds } else { :undecided }
+}
+
+pub fn Analysis.is_known_unreachable(self, state: Size) -> Bool {
+  @search.is_complete() and not @is_reached[state]
+}
+
+// Returns the table with the twin at this position merged into its original.
+pub fn Analysis.merged(self, position: Size) -> Machine {
+  claim if succeeds { acts_like(result, @machine) }
+
+  twins.merge(@machine, @twins[position])
+}
+
+pub fn Analysis.test_sequences(self) -> List<List<Size>> {
+  claim succeeds == @search.is_complete()
+  claim if succeeds {
+    every state in 0..@machine.states.size { coverage.covers_row(@machine, result, state) }
+  }
+
+  if not @search.is_complete() {
+    fail Refusal { message: "the search isn't finished, so tests could miss cells" }
+  }
+
+  coverage.plan(@machine, @search)
+}
