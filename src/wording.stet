@@ -1,0 +1,52 @@
+// The sentences that describe a table and what was found in it.
+import ./analysis { Analysis }
+import ./machine { Machine }
+import ./notation
+
+// More than this wouldn't fit on a line.
+const max_listed_combinations = 30
+
+// Returns the names of the outputs that are on.
+pub fn outputs_text(machine: Machine, outputs: [Bool]) -> Text {
+  var lit = List<Str>()
+  for output, is_on in outputs {
+    if is_on { lit.push(machine.outputs[output]) }
+  }
+
+  "[{lit.join(" ")}]"
+}
+
+pub fn cursor_detail(analysis: Analysis, row: Size?, column: Size?) -> Text {
+  machine = analysis.machine
+  match (row, column) {
+    (none, none) => "Startup → {notation.transition_text(machine, machine.startup)}"
+    (none, some(event)) => "Event {machine.events[event]}"
+    (some(state), none) => state_detail(analysis, state)
+    (some(state), some(event)) => {
+      place = "{machine.events[event]} in {machine.states[state].name}"
+      match machine.cell(state, event) {
+        :empty => "{place} is empty: nobody has decided what happens"
+        :ignore => "{place} is ignored on purpose"
+        :go(to) => "{place} → {notation.transition_text(machine, to)}"
+      }
+    }
+  }
+}
+
+fn state_detail(analysis: Analysis, state: Size) -> Text {
+  name = analysis.machine.states[state].name
+  if analysis.is_known_unreachable(state) { return "State {name} can't be reached" }
+  if not analysis.is_reached[state] { return "State {name} hasn't been reached so far" }
+  var settings = List<Text>(), count = 0
+  for visit in analysis.search.visits {
+    if visit.combination.state != state { continue }
+    count += 1
+    if count <= max_listed_combinations {
+      settings.push(outputs_text(analysis.machine, visit.combination.outputs))
+    }
+  }
+
+  so_far = if analysis.search.is_complete() { "" } else { " so far" }
+  total = count.with_noun("setting", "settings")
+  "State {name} is reached with {total} of the outputs{so_far}: {settings.join(" ")}"
+}
