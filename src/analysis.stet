@@ -3,7 +3,7 @@
 import ./behavior { acts_like }
 import ./coverage
 import ./failures { Failure, Problem, cannot_happen, is_accounted_for, is_shortest }
-import ./machine { Machine }
+import ./machine { Combination, Machine }
 import ./names { Refusal }
 import ./search { Search, explore }
 import ./twins { Twin, are_twins }
@@ -78,6 +78,21 @@ pub fn Analysis.verdict(self, condition: Size) -> Verdict {
 
 pub fn Analysis.is_known_unreachable(self, state: Size) -> Bool {
   @search.is_complete() and not @is_reached[state]
+}
+
+// One step of a sequence. `state` and `event` are its cell, and are none for startup. `after` is
+// none if that cell is empty.
+pub data Step { state: Size? = none, event: Size? = none, after: Combination? }
+
+// Returns startup, and then a step for each event of the failure at this position.
+pub fn Analysis.replay(self, position: Size) -> List<Step> {
+  var steps: List<Step> = [Step { after: @machine.start() }]
+  for event in @failures[position].events {
+    before = steps[steps.size - 1].after else panic("only the last event can be unhandled")
+    steps.push(Step { state: before.state, event, after: @machine.step(before, event) })
+  }
+
+  steps
 }
 
 // Returns the table with the twin at this position merged into its original.

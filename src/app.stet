@@ -1,7 +1,10 @@
 // The editor's state, and what the user can do to it. It knows nothing about the screen or the
 // keys.
-import ./analysis { Analysis }
+import ./analysis { Analysis, Finding, Step }
 import ./machine { Machine }
+
+// The part of the screen that the arrow keys act on.
+pub type Focus = grid | findings
 
 // `row` and `column` are the cursor's state and event. A row of none is the events' headings, a
 // column of none is the states' headings, and the corner where they meet is startup.
@@ -9,19 +12,76 @@ pub type App {
   pub readonly analysis: Frozen<Analysis>,
   pub readonly row: Size? = 0,
   pub readonly column: Size? = none,
+  pub readonly focus: Focus = :grid,
+  // The position of the selected finding, and how many events of its sequence have been replayed.
+  pub readonly finding: Size = 0,
+  pub readonly step: Size = 0,
 }
 
-pub fn App.new(take machine: Machine) -> App {
+pub fn App.new(take machine: Machine, budget: Size = analysis.first_budget) -> App {
   column: Size? = if machine.events.is_empty() { none } else { 0 }
-  App { analysis: Frozen.of(Analysis.of(machine)), column }
+  App { analysis: Frozen.of(Analysis.of(machine, budget)), column }
 }
 
 pub fn App.machine(self) -> read Machine { @analysis.machine }
 
-pub fn App.move_cursor(edit self, rows: Int, columns: Int) {
-  @row = moved(@row, rows, @machine().states.size)
-  @column = moved(@column, columns, @machine().events.size)
+pub fn App.selected_finding(self) -> Finding? { @analysis.findings().get(@finding) }
+
+// Returns the selected failure's sequence, or nothing if what's selected isn't a failure.
+pub fn App.replay(self) -> List<Step> {
+  if @selected_finding() is some(:failure(position)) { @analysis.replay(position) } else { [] }
 }
+
+pub fn App.next_focus(edit self) {
+  @focus = match @focus {
+    :grid => :findings
+    :findings => :grid
+  }
+
+  if @focus is :findings { @select_finding(@finding) }
+}
+
+pub fn App.move_cursor(edit self, rows: Int, columns: Int) {
+  match @focus {
+    :grid => {
+      @row = moved(@row, rows, @machine().states.size)
+      @column = moved(@column, columns, @machine().events.size)
+    }
+    :findings => if rows != 0 {
+      @select_finding(@finding + rows)
+    } else {
+      @select_step(@step + columns)
+    }
+  }
+}
+
+// Moves the table's cursor to what the finding is about.
+fn App.select_finding(edit self, position: Int) {
+  @finding = within(position, @analysis.findings().size)
+  selected = @selected_finding() else return
+  match selected {
+    :failure(failure) => @select_step(@analysis.failures[failure].events.size)
+    :twin(twin) => (@row, @column) = (@analysis.twins[twin].state, none)
+    :unreachable(state) => (@row, @column) = (state, none)
+    :holds(_) | :undecided(_) => {}
+  }
+}
+
+fn App.select_step(edit self, position: Int) {
+  steps = @replay()
+  if steps.is_empty() { return }
+  @step = within(position, steps.size)
+  (@row, @column) = (steps[@step].state, steps[@step].event)
+}
+
+// Lets a search that stopped early find twice as many combinations.
+pub fn App.search_further(edit self) {
+  @analysis = Frozen.of(Analysis.of(@machine(), 2 * @analysis.search.visits.size))
+  if @focus is :findings { @select_finding(@finding) }
+}
+
+// A selection stops at each end of its list.
+fn within(position: Int, count: Size) -> Size { max(min(position, count - 1), 0) }
 
 // The cursor stops at the last item, and at the heading that comes before the first.
 fn moved(position: Size?, distance: Int, count: Size) -> Size? {

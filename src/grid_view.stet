@@ -19,6 +19,7 @@ pub fn draw(edit frame: Frame, app: App) {
   first_row = look.first_visible(app.row else 0, machine.states.size, room)
   end_row = min(first_row + room, machine.states.size)
 
+  path = app.replay()
   heading_width = state_column_width(machine)
   draw_heading(edit frame, 0, heading_width, startup_label, app.row is none and app.column is none)
   for state in first_row..end_row {
@@ -39,7 +40,11 @@ pub fn draw(edit frame: Frame, app: App) {
     frame.put(x, 0, if event == first_column and event > 0 { "‹" } else { "│" }, look.faint)
     draw_heading(edit frame, x + 1, width, machine.events[event], is_selected)
     for state in first_row..end_row {
-      draw_cell(edit frame, (x, 1 + (state - first_row) * row_height), width, app, state, event)
+      y = 1 + (state - first_row) * row_height
+      draw_cell(edit frame, (x, y), width, app, state, event)
+      if path.any(step => step.state == state and step.event == event) {
+        frame.put(x, y, "▶", look.bad)
+      }
     }
 
     x += width + 1

@@ -2,6 +2,7 @@
 import extra/term_ui as ui
 import extra/tui { Key }
 import ./app { App }
+import ./findings_view
 import ./grid_view
 import ./look
 import ./wording
@@ -10,14 +11,35 @@ const page_size = 10
 
 // This runs again after every key, so the state may only change inside a handler.
 pub fn show(edit app: App, file_name: Str) {
-  ui.label(file_name, style: look.strong)
+  title_line(app, file_name)
   ui.canvas((edit frame) => grid_view.draw(edit frame, app))
   ui.label(wording.cursor_detail(app.analysis, app.row, app.column))
+  findings_view.show(app)
   ui.key_help()
 
   (rows, columns) = arrow_keys()
   if rows != 0 or columns != 0 { app.move_cursor(rows, columns) }
+  if ui.is_pressed(:tab, help: "next pane") { app.next_focus() }
+  if not app.analysis.search.is_complete() and ui.is_pressed(:char('+'), help: "search further") {
+    app.search_further()
+  }
+
   if ui.is_pressed(:char('q'), help: "quit") { ui.quit() }
+}
+
+fn title_line(app: App, file_name: Str) {
+  style = if not app.analysis.failures.is_empty() {
+    look.bad
+  } else if app.analysis.search.is_complete() {
+    look.good
+  } else {
+    look.doubtful
+  }
+
+  ui.row(gap: 2, () => {
+    ui.label(file_name, style: look.strong, width: :fill)
+    ui.label(wording.summary(app.analysis), style: style, width: :fit)
+  })
 }
 
 // Returns how many rows and columns the key that was pressed moves by.

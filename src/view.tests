@@ -59,3 +59,49 @@ test "a screen of any size can be drawn" (seed: u32, columns: u8, rows: u8) {
   var editor = Editor.new(text, (Int(columns), Int(rows)))
   editor.press("jl")
 }
+
+// Whether these pieces of text are on the screen, in this order.
+fn shows(screen: Str, pieces: [Str]) -> Bool {
+  var rest = screen
+  for piece in pieces { rest = rest.cut_text(piece).1 else return false }
+  true
+}
+
+test "the findings are listed, with the first failure's sequence" {
+  screen = example().press("")
+  expect shows(screen, [
+    "3 failures in 7 combinations",
+    "✗ Broken: never heat without fan",
+    "✗ Broken: never fault and heat",
+    "✗ Unhandled: fail in cooldown",
+    "= Identical: standby and idle",
+    "✓ Holds: never heating and alarm",
+  ])
+  expect shows(screen, [
+    "Shortest sequence: 3 events",
+    "0 startup → idle []",
+    "1 cold    → purge [fan]",
+    "2 timer   → heating [heat fan]",
+    "3 fail    → fault [heat alarm]",
+  ])
+  expect shows(screen, ["▶purge", "▶heating", "▶fault"]) and screen.count("▶") == 3
+}
+
+test "stepping through a sequence moves the table's cursor along it" {
+  var editor = example()
+  expect editor.press("\t").contains("fail in heating → fault -fan +alarm")
+  expect editor.press(left).contains("timer in purge → heating +heat")
+  expect editor.press(left.repeat(5)).contains("Startup → idle")
+  expect shows(editor.press(down + down), ["fail in cooldown is empty", "3 fail    → ? EMPTY"])
+  expect shows(editor.press(down), ["State standby", "No sequence of events can tell"])
+}
+
+test "an unfinished search says so, and + carries it on" {
+  text = samples.thermostat_text()
+  var editor = Editor { ..example(), app: App.new(table_file.read(text), budget: 2) }
+  screen = editor.press("")
+  expect screen.contains("UNFINISHED")
+    and screen.contains("Undecided")
+    and not screen.contains("Holds")
+  expect editor.press("+++") == example().press("")
+}

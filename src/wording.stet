@@ -1,5 +1,5 @@
 // The sentences that describe a table and what was found in it.
-import ./analysis { Analysis }
+import ./analysis { Analysis, Finding }
 import ./machine { Machine }
 import ./notation
 
@@ -49,4 +49,55 @@ fn state_detail(analysis: Analysis, state: Size) -> Text {
   so_far = if analysis.search.is_complete() { "" } else { " so far" }
   total = count.with_noun("setting", "settings")
   "State {name} is reached with {total} of the outputs{so_far}: {settings.join(" ")}"
+}
+
+pub fn summary(analysis: Analysis) -> Text {
+  failures = analysis.failures.size.with_noun("failure", "failures")
+  combinations = analysis.search.visits.size.with_noun("combination", "combinations")
+  if analysis.search.is_complete() {
+    "{failures} in {combinations}"
+  } else {
+    "UNFINISHED: {failures} in the first {combinations}"
+  }
+}
+
+fn condition_text(machine: Machine, condition: Size) -> Text {
+  "never {notation.formula_text(machine, machine.conditions[condition])}"
+}
+
+pub fn headline(analysis: Analysis, finding: Finding) -> Text {
+  machine = analysis.machine
+  match finding {
+    :failure(position) => match analysis.failures[position].problem {
+      :broken(condition) => "✗ Broken: {condition_text(machine, condition)}"
+      :unhandled(state, event) =>
+        "✗ Unhandled: {machine.events[event]} in {machine.states[state].name}"
+    }
+    :undecided(condition) => "? Undecided: {condition_text(machine, condition)}"
+    :twin(position) => {
+      twin = analysis.twins[position]
+      "= Identical: {machine.states[twin.state].name} and {machine.states[twin.original].name}"
+    }
+    :unreachable(state) => "! Unreachable: {machine.states[state].name}"
+    :holds(condition) => "✓ Holds: {condition_text(machine, condition)}"
+  }
+}
+
+pub fn explanation(analysis: Analysis, finding: Finding) -> Text {
+  states = analysis.machine.states
+  match finding {
+    :failure(position) =>
+      "Shortest sequence: {analysis.failures[position].events.size.with_noun("event", "events")}"
+    :undecided(_) => "The search stopped early, and hasn't broken this condition so far. Press + to search further."
+    :twin(position) => {
+      twin = analysis.twins[position]
+      "No sequence of events can tell the outputs of {states[twin.state].name} from those of {states[twin.original].name}."
+    }
+    :unreachable(state) => {
+      empty_cells =
+        states[state].cells.count(cell => cell is :empty).with_noun("empty cell", "empty cells")
+      "No sequence of events leads from startup to {states[state].name}. It has {empty_cells}."
+    }
+    :holds(_) => "No sequence of events from startup breaks this condition."
+  }
 }
