@@ -1,10 +1,18 @@
 // The editor's state, and what the user can do to it. It knows nothing about the screen or the
 // keys.
+part app_edits
+
 import ./analysis { Analysis, Finding, Step }
-import ./machine { Machine }
+import ./cell_form { CellForm }
+import ./machine { Cell, Machine }
 
 // The part of the screen that the arrow keys act on.
 pub type Focus = grid | findings
+
+pub type Dialog = cell(CellForm)
+
+// A message about what the last key did.
+pub data Notice { text: Text, is_refusal: Bool = false }
 
 // `row` and `column` are the cursor's state and event. A row of none is the events' headings, a
 // column of none is the states' headings, and the corner where they meet is startup.
@@ -16,6 +24,11 @@ pub type App {
   // The position of the selected finding, and how many events of its sequence have been replayed.
   pub readonly finding: Size = 0,
   pub readonly step: Size = 0,
+  pub dialog: Dialog? = none,
+  pub notice: Notice? = none,
+  // The tables that undo and redo go back to, with the nearest last.
+  past: List<Frozen<Machine>> = [],
+  future: List<Frozen<Machine>> = [],
 }
 
 pub fn App.new(take machine: Machine, budget: Size = analysis.first_budget) -> App {
@@ -24,6 +37,8 @@ pub fn App.new(take machine: Machine, budget: Size = analysis.first_budget) -> A
 }
 
 pub fn App.machine(self) -> read Machine { @analysis.machine }
+
+pub fn App.selected_cell(self) -> (Size, Size)? { (try @row, try @column) }
 
 pub fn App.selected_finding(self) -> Finding? { @analysis.findings().get(@finding) }
 

@@ -2,6 +2,7 @@
 import extra/term_ui as ui
 import extra/tui { Key }
 import ./app { App }
+import ./dialogs
 import ./findings_view
 import ./grid_view
 import ./look
@@ -13,12 +14,33 @@ const page_size = 10
 pub fn show(edit app: App, file_name: Str) {
   title_line(app, file_name)
   ui.canvas((edit frame) => grid_view.draw(edit frame, app))
-  ui.label(wording.cursor_detail(app.analysis, app.row, app.column))
+  detail_line(app)
   findings_view.show(app)
   ui.key_help()
+  handle_keys(edit app)
+  dialogs.show(edit app)
+}
+
+fn handle_keys(edit app: App) {
+  // A notice stays until the next key, which is then handled as usual.
+  ui.intercept_keys(_ => {
+    app.notice = none
+    false
+  })
 
   (rows, columns) = arrow_keys()
   if rows != 0 or columns != 0 { app.move_cursor(rows, columns) }
+  if app.focus is :grid or not app.replay().is_empty() {
+    if ui.is_pressed(:enter, help: "edit") { app.open_selected() }
+    if ui.is_pressed(:char('i'), help: "ignore") { app.set_selected_cell(:ignore) }
+  }
+
+  if app.focus is :grid and ui.is_pressed(:char('x'), help: "empty") {
+    app.set_selected_cell(:empty)
+  }
+
+  if ui.is_pressed(:char('u'), help: "undo") { app.undo() }
+  if ui.is_pressed(:char('U')) { app.redo() }
   if ui.is_pressed(:tab, help: "next pane") { app.next_focus() }
   if not app.analysis.search.is_complete() and ui.is_pressed(:char('+'), help: "search further") {
     app.search_further()
@@ -40,6 +62,14 @@ fn title_line(app: App, file_name: Str) {
     ui.label(file_name, style: look.strong, width: :fill)
     ui.label(wording.summary(app.analysis), style: style, width: :fit)
   })
+}
+
+fn detail_line(app: App) {
+  if app.notice is some(notice) {
+    ui.label(notice.text, style: if notice.is_refusal { look.bad } else { look.good })
+  } else {
+    ui.label(wording.cursor_detail(app.analysis, app.row, app.column))
+  }
 }
 
 // Returns how many rows and columns the key that was pressed moves by.

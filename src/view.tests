@@ -6,6 +6,7 @@ const up = "\x1b[A"
 const down = "\x1b[B"
 const right = "\x1b[C"
 const left = "\x1b[D"
+const escape = "\x1b"
 
 type Editor { app: App, session: ui.Session }
 
@@ -104,4 +105,49 @@ test "an unfinished search says so, and + carries it on" {
     and screen.contains("Undecided")
     and not screen.contains("Holds")
   expect editor.press("+++") == example().press("")
+}
+
+fn Editor.table_text(self) -> Text { table_file.write(@app.machine()) }
+
+test "mending the failures from their list checks the table again after each edit" {
+  var editor = example()
+  expect shows(editor.press("\t\r"), ["fail in heating", "Next state", "‹ fault ›", "heat"])
+  screen = editor.press(down + "-\r")
+  expect screen.contains("1 failure in 6 combinations") and screen.contains("✓ Holds: never fault")
+  expect screen.contains("fail in cooldown is empty")
+  expect editor.press("\rf" + up + "+" + up + left + "\r").contains("0 failures in 6 combinations")
+  expect editor.table_text()
+    == samples.thermostat_text()
+      .replace("fail: ?", "fail: fault -fan +alarm")
+      .replace("timer: ignore\n  fail: fault -fan", "timer: ignore\n  fail: fault -heat -fan")
+}
+
+test "i ignores an event and x empties its cell, and only the empty one is a failure" {
+  var editor = example()
+  expect editor.press("x").contains("✗ Unhandled: cold in idle")
+  screen = editor.press("i")
+  expect not screen.contains("Unhandled: cold in idle")
+
+  // The heating can now only start by way of a fault.
+  expect shows(screen, ["5 events", "1 fail", "2 reset", "3 cold", "4 timer", "5 fail"])
+}
+
+test "Escape leaves a cell as it was, and a dialog takes the table's keys" {
+  var editor = example()
+  editor.press("jjjlll\rqxu" + right + escape)
+  expect editor.table_text() == samples.thermostat_text() and not editor.session.has_quit()
+}
+
+test "startup is edited from the table's corner" {
+  var editor = example()
+  expect editor.press("kh\rh" + down + " \r").contains("Startup → heating +heat")
+  expect editor.press("").contains("Shortest sequence: 0 events")
+}
+
+test "edits can be undone and redone, until a new one is made" {
+  var editor = example()
+  expect editor.press("ixuu") == example().press("")
+  expect editor.press("u").contains("nothing to undo")
+  expect editor.press("U").contains("cold in idle is ignored")
+  expect editor.press("lxU").contains("nothing to redo")
 }

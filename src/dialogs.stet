@@ -1,0 +1,76 @@
+// The boxes that open over the table. While one is open, it gets every key.
+import extra/term_ui as ui
+import extra/tui { Frame, Style }
+import ./app { App }
+import ./cell_form { CellForm }
+import ./look { fitted }
+import ./machine { Machine }
+
+const width = ui.Length.fixed(64)
+
+pub fn show(edit app: App) {
+  match app.dialog {
+    none => {}
+    some(:cell(_)) => cell_dialog(edit app)
+  }
+}
+
+fn cell_dialog(edit app: App) {
+  analysis = copy app.analysis  // This is shared, so the copy is cheap.
+  machine = analysis.machine
+  title = if app.selected_cell() is some((state, event)) {
+    "{machine.events[event]} in {machine.states[state].name}"
+  } else {
+    Text("Startup")
+  }
+
+  ui.dialog("cell", title, width: width, () => {
+    some(:cell(form)) = edit app.dialog else return
+    lines = min(machine.outputs.size + 1, 12)
+    ui.canvas(height: :fixed(lines), (edit frame) => draw_form(edit frame, machine, form))
+    ui.separator()
+    ui.label("↑↓ line   ←→ change   a-z find a state   + on   - off", style: look.faint)
+    ui.label("enter accept   esc cancel", style: look.faint)
+
+    if ui.is_pressed(:up) { form.move_line(-1) }
+    if ui.is_pressed(:down) { form.move_line(1) }
+    if ui.is_pressed(:left) { form.cycle(machine, -1) }
+    if ui.is_pressed(:right) { form.cycle(machine, 1) }
+    if ui.is_pressed(:char(' ')) { form.cycle(machine, 1) }
+    if ui.is_pressed(:char('+')) { form.set_switch(:on) }
+    if ui.is_pressed(:char('-')) { form.set_switch(:off) }
+    ui.on_event(event => {
+      :key(:char(letter), :plain) = event else return false
+      if letter is not 'a'..='z' | 'A'..='Z' | '_' { return false }
+      form.jump_to_state(machine, letter)
+      true
+    })
+
+    if ui.is_pressed(:enter) { app.accept_dialog() }
+    if ui.is_pressed(:escape) { app.dialog = none }
+  })
+}
+
+fn draw_form(edit frame: Frame, machine: Machine, form: CellForm) {
+  var lines: List<(Str, Str)> = [("Next state", machine.states[form.transition.next].name)]
+  for output, switch in form.transition.switches {
+    lines.push(
+      (
+        machine.outputs[output],
+        match switch {
+          :keep => "· leave as it is"
+          :on => "+ switch on"
+          :off => "- switch off"
+        },
+      )
+    )
+  }
+
+  first = look.first_visible(form.line(), lines.size, frame.rows)
+  label_width = frame.columns * 2 / 5
+  for row, (label, choice) in lines[first..].first_items(frame.rows) {
+    style = Style { reverse: first + row == form.line() }
+    frame.put(0, row, fitted(" {label}", label_width), style)
+    frame.put(label_width, row, fitted(" ‹ {choice} ›", frame.columns - label_width), style)
+  }
+}
