@@ -66,6 +66,14 @@ pub fn Analysis.findings(self) -> List<Finding> {
   findings
 }
 
+pub fn Analysis.condition_of(self, finding: Finding) -> Size? {
+  match finding {
+    :holds(condition) | :undecided(condition) => condition
+    :failure(at) => if @failures[at].problem is :broken(condition) { condition } else { none }
+    :twin(_) | :unreachable(_) => none
+  }
+}
+
 pub type Verdict = holds | broken | undecided
 
 pub fn Analysis.verdict(self, condition: Size) -> Verdict {

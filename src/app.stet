@@ -4,12 +4,18 @@ part app_edits
 
 import ./analysis { Analysis, Finding, Step }
 import ./cell_form { CellForm }
-import ./machine { Cell, Machine }
+import ./machine { Cell, Machine, Transition }
+import ./names { Kind }
+import ./notation
 
 // The part of the screen that the arrow keys act on.
-pub type Focus = grid | findings
+pub type Focus = grid | findings | outputs
 
-pub type Dialog = cell(CellForm)
+pub type Dialog = cell(CellForm) | prompt(Prompt)
+
+// Asks for a name or a condition. It replaces the one at `position`, or else is a new one.
+pub data Prompt { subject: Subject, position: Size? = none, text: Text = "", complaint: Text = "" }
+pub type Subject = name(Kind) | condition
 
 // A message about what the last key did.
 pub data Notice { text: Text, is_refusal: Bool = false }
@@ -24,6 +30,7 @@ pub type App {
   // The position of the selected finding, and how many events of its sequence have been replayed.
   pub readonly finding: Size = 0,
   pub readonly step: Size = 0,
+  pub readonly output: Size = 0,
   pub dialog: Dialog? = none,
   pub notice: Notice? = none,
   // The tables that undo and redo go back to, with the nearest last.
@@ -42,6 +49,31 @@ pub fn App.selected_cell(self) -> (Size, Size)? { (try @row, try @column) }
 
 pub fn App.selected_finding(self) -> Finding? { @analysis.findings().get(@finding) }
 
+// Returns the name or the condition that's selected in the pane that has the focus.
+pub fn App.selected_item(self) -> (Subject, Size)? {
+  match @focus {
+    :grid => match (@row, @column) {
+      (some(state), none) => (:name(:state), state)
+      (none, some(event)) => (:name(:event), event)
+      else => none
+    }
+    :outputs => if @machine().outputs.is_empty() { none } else { (:name(:output), @output) }
+    :findings => match try @selected_finding() {
+      :unreachable(state) => (:name(:state), state)
+      finding => (:condition, try @analysis.condition_of(finding))
+    }
+  }
+}
+
+// Whether the keys that edit a cell, or startup, apply to the table's cursor.
+pub fn App.is_on_transition(self) -> Bool {
+  match @focus {
+    :grid => (@row is none) == (@column is none)
+    :findings => @selected_finding() is some(:failure(_))
+    :outputs => false
+  }
+}
+
 // Returns the selected failure's sequence, or nothing if what's selected isn't a failure.
 pub fn App.replay(self) -> List<Step> {
   if @selected_finding() is some(:failure(position)) { @analysis.replay(position) } else { [] }
@@ -50,7 +82,8 @@ pub fn App.replay(self) -> List<Step> {
 pub fn App.next_focus(edit self) {
   @focus = match @focus {
     :grid => :findings
-    :findings => :grid
+    :findings => :outputs
+    :outputs => :grid
   }
 
   if @focus is :findings { @select_finding(@finding) }
@@ -62,6 +95,7 @@ pub fn App.move_cursor(edit self, rows: Int, columns: Int) {
       @row = moved(@row, rows, @machine().states.size)
       @column = moved(@column, columns, @machine().events.size)
     }
+    :outputs => @output = within(@output + rows + columns, @machine().outputs.size)
     :findings => if rows != 0 {
       @select_finding(@finding + rows)
     } else {

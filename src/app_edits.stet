@@ -5,6 +5,7 @@ part of app
 fn App.replace_machine(edit self, take machine: Machine) {
   @row = moved(@row, 0, machine.states.size)
   @column = moved(@column, 0, machine.events.size)
+  @output = within(@output, machine.outputs.size)
   @analysis = Frozen.of(Analysis.of(machine))
   @finding = within(@finding, @analysis.findings().size)
   if @focus is :findings { @select_finding(@finding) }
@@ -31,29 +32,98 @@ pub fn App.redo(edit self) {
 
 pub fn App.refuse(edit self, reason: Str) { @notice = Notice { text: reason, is_refusal: true } }
 
-// Opens the dialog for the cell that the cursor is on.
-pub fn App.open_selected(edit self) {
-  if (@row is none) == (@column is none) {
-    @dialog = :cell(CellForm.new(@machine(), @selected_cell()))
+pub fn App.open_cell_form(edit self) { @dialog = :cell(CellForm.new(@machine(), @selected_cell())) }
+
+pub fn App.ask_for_new(edit self, subject: Subject) { @dialog = :prompt(Prompt { subject }) }
+
+pub fn App.ask_for_replacement(edit self) {
+  (subject, position) = @selected_item() else return
+  text = match subject {
+    :name(kind) => Text(@machine().name(kind, position))
+    :condition => notation.formula_text(@machine(), @machine().conditions[position])
   }
+
+  @dialog = :prompt(Prompt { subject, position, text })
 }
 
 pub fn App.accept_dialog(edit self) {
   dialog = @dialog.take() else return
-  var machine = copy @machine()
   match dialog {
-    :cell(form) => if @selected_cell() is some((state, event)) {
-      machine.set_cell(state, event, :go(form.transition))
-    } else {
-      machine.set_startup(form.transition)
+    :cell(form) => @set_transition(form.transition)
+    :prompt(prompt) => @answer(prompt) catch refusal {
+      @dialog = :prompt(Prompt { ..prompt, complaint: refusal.message })
+    }
+  }
+}
+
+fn App.set_transition(edit self, transition: Transition) {
+  if @selected_cell() is not none { return @set_selected_cell(:go(transition)) }
+  var machine = copy @machine()
+  machine.set_startup(transition)
+  @commit(machine)
+}
+
+fn App.answer(edit self, prompt: Prompt) {
+  var machine = copy @machine()
+  text = prompt.text.trim()
+  match (prompt.subject, prompt.position) {
+    (:name(kind), some(position)) => machine.rename(kind, position, text)
+    (:name(kind), none) => machine.add(kind, text)
+    (:condition, some(position)) =>
+      machine.conditions[position] = notation.read_formula(machine, text)
+    (:condition, none) => machine.conditions.push(notation.read_formula(machine, text))
+  }
+
+  @commit(machine)
+  if prompt.position is none { @select_newest(prompt.subject) }
+}
+
+fn App.select_newest(edit self, subject: Subject) {
+  match subject {
+    :name(:state) => (@focus, @row) = (:grid, @machine().states.size - 1)
+    :name(:event) => (@focus, @column) = (:grid, @machine().events.size - 1)
+    :name(:output) => @output = @machine().outputs.size - 1
+    :condition => {
+      newest = @machine().conditions.size - 1
+      @finding = @analysis.findings()
+          .find_where(finding => @analysis.condition_of(finding) == newest)
+        else panic("every condition has a finding")
+      if @focus is :findings { @select_finding(@finding) }
+    }
+  }
+}
+
+pub fn App.remove_selected(edit self) {
+  (subject, position) = @selected_item() else return
+  var machine = copy @machine()
+  removed = match subject {
+    :name(kind) => {
+      name = "{kind.name} {machine.name(kind, position)}"
+      machine.remove(kind, position) catch refusal { return @refuse(refusal.message) }
+      name
+    }
+    :condition => {
+      condition = machine.conditions.remove(position)
+      "never {notation.formula_text(machine, condition)}"
     }
   }
 
   @commit(machine)
+  @notice = Notice { text: "removed {removed} (u undoes that)" }
+}
+
+pub fn App.merge_selected(edit self) {
+  some(:twin(position)) = @selected_finding() else return
+  twin = @analysis.twins[position]
+  text =
+    "merged {@machine().name(:state, twin.state)} into {@machine().name(:state, twin.original)}"
+  merged = @analysis.merged(position) catch refusal { return @refuse(refusal.message) }
+  @commit(merged)
+  @notice = Notice { text }
 }
 
 pub fn App.set_selected_cell(edit self, take cell: Cell) {
-  (state, event) = @selected_cell() else return @refuse("the cursor isn't on a cell")
+  (state, event) = @selected_cell() else panic("the cursor isn't on a cell")
   var machine = copy @machine()
   machine.set_cell(state, event, cell)
   @commit(machine)

@@ -12,6 +12,7 @@ pub fn show(edit app: App) {
   match app.dialog {
     none => {}
     some(:cell(_)) => cell_dialog(edit app)
+    some(:prompt(_)) => prompt_dialog(edit app)
   }
 }
 
@@ -73,4 +74,35 @@ fn draw_form(edit frame: Frame, machine: Machine, form: CellForm) {
     frame.put(0, row, fitted(" {label}", label_width), style)
     frame.put(label_width, row, fitted(" ‹ {choice} ›", frame.columns - label_width), style)
   }
+}
+
+fn prompt_dialog(edit app: App) {
+  some(:prompt(asked)) = app.dialog else return
+  is_new = asked.position is none
+  title = match asked.subject {
+    :name(kind) => "{if is_new { "New" } else { "Rename this" }} {kind.name}"
+    :condition => Text("What must never happen?")
+  }
+
+  ui.dialog("prompt", title, width: width, () => {
+    some(:prompt(prompt)) = edit app.dialog else return
+    var is_entered = false
+    ui.row(() => {
+      if prompt.subject is :condition { ui.label("never ", width: :fit) }
+      is_entered = ui.text_input("answer", edit prompt.text)
+    })
+
+    if not prompt.complaint.is_empty() { ui.text(prompt.complaint, style: look.bad) }
+    ui.separator()
+    if prompt.subject is :condition {
+      ui.text(
+        "Join states and outputs with and, or, not, without and parentheses, as in: (heat or cool) without fan",
+        style: look.faint,
+      )
+    }
+
+    ui.label("enter accept   esc cancel", style: look.faint)
+    if is_entered { app.accept_dialog() }
+    if ui.is_pressed(:escape) { app.dialog = none }
+  })
 }

@@ -57,8 +57,10 @@ pub fn draw(edit frame: Frame, app: App) {
     }
   }
 
-  if first_row > 0 { frame.put(0, 2, "↑", look.accent) }
-  if end_row < machine.states.size { frame.put(0, room * row_height, "↓", look.accent) }
+  if first_row > 0 { frame.put(heading_width - 1, 0, "↑", look.accent) }
+  if end_row < machine.states.size {
+    frame.put(heading_width - 1, room * row_height, "↓", look.accent)
+  }
 }
 
 fn draw_heading(edit frame: Frame, x: Int, width: Size, name: Str, is_selected: Bool) {

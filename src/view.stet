@@ -13,6 +13,7 @@ const page_size = 10
 // This runs again after every key, so the state may only change inside a handler.
 pub fn show(edit app: App, file_name: Str) {
   title_line(app, file_name)
+  ui.canvas(height: :fixed(1), (edit frame) => draw_outputs(edit frame, app))
   ui.canvas((edit frame) => grid_view.draw(edit frame, app))
   detail_line(app)
   findings_view.show(app)
@@ -30,15 +31,11 @@ fn handle_keys(edit app: App) {
 
   (rows, columns) = arrow_keys()
   if rows != 0 or columns != 0 { app.move_cursor(rows, columns) }
-  if app.focus is :grid or not app.replay().is_empty() {
-    if ui.is_pressed(:enter, help: "edit") { app.open_selected() }
-    if ui.is_pressed(:char('i'), help: "ignore") { app.set_selected_cell(:ignore) }
-  }
-
-  if app.focus is :grid and ui.is_pressed(:char('x'), help: "empty") {
-    app.set_selected_cell(:empty)
-  }
-
+  handle_selection_keys(edit app)
+  if ui.is_pressed(:char('s')) { app.ask_for_new(:name(:state)) }
+  if ui.is_pressed(:char('e')) { app.ask_for_new(:name(:event)) }
+  if ui.is_pressed(:char('o')) { app.ask_for_new(:name(:output)) }
+  if ui.is_pressed(:char('c')) { app.ask_for_new(:condition) }
   if ui.is_pressed(:char('u'), help: "undo") { app.undo() }
   if ui.is_pressed(:char('U')) { app.redo() }
   if ui.is_pressed(:tab, help: "next pane") { app.next_focus() }
@@ -47,6 +44,48 @@ fn handle_keys(edit app: App) {
   }
 
   if ui.is_pressed(:char('q'), help: "quit") { ui.quit() }
+}
+
+// These keys depend on what's selected, and the line of help lists those that apply.
+fn handle_selection_keys(edit app: App) {
+  if app.is_on_transition() {
+    if ui.is_pressed(:enter, help: "edit") { app.open_cell_form() }
+    if app.selected_cell() is not none {
+      if ui.is_pressed(:char('i'), help: "ignore") { app.set_selected_cell(:ignore) }
+      if app.focus is :grid and ui.is_pressed(:char('x'), help: "empty") {
+        app.set_selected_cell(:empty)
+      }
+    }
+  }
+
+  if app.selected_item() is some((subject, _)) {
+    help = if subject is :condition { "reword" } else { "rename" }
+    if ui.is_pressed(:char('r'), help: help) { app.ask_for_replacement() }
+    if not app.is_on_transition() and ui.is_pressed(:enter) { app.ask_for_replacement() }
+    if ui.is_pressed(:char('x'), help: "remove") { app.remove_selected() }
+  }
+
+  if app.focus is :findings and app.selected_finding() is some(:twin(_)) {
+    if ui.is_pressed(:char('m'), help: "merge") { app.merge_selected() }
+  }
+}
+
+fn draw_outputs(edit frame: tui.Frame, app: App) {
+  outputs = app.machine().outputs
+  has_focus = app.focus is :outputs
+  title = "Outputs: "
+  var x = title.size
+
+  // Scroll until the selected output's right edge is on the screen.
+  selected_end = x + outputs.first_items(app.output + 1).sum(name => name.size + 1)
+  x -= max(selected_end - frame.columns, 0)
+  for output, name in outputs {
+    frame.put(x, 0, name, tui.Style { color: :cyan, reverse: has_focus and output == app.output })
+    x += name.size + 1
+  }
+
+  if outputs.is_empty() { frame.put(x, 0, "none yet, o adds one", look.faint) }
+  frame.put(0, 0, title, if has_focus { look.accent } else { look.strong })
 }
 
 fn title_line(app: App, file_name: Str) {

@@ -1,4 +1,5 @@
 // A Session runs the view with no terminal.
+import ./analysis
 import ./samples
 import ./table_file
 
@@ -150,4 +151,82 @@ test "edits can be undone and redone, until a new one is made" {
   expect editor.press("u").contains("nothing to undo")
   expect editor.press("U").contains("cold in idle is ignored")
   expect editor.press("lxU").contains("nothing to redo")
+}
+
+test "a table can be built from nothing" {
+  var editor = Editor.new("state idle")
+  editor.press("oheat\rofan\recold\rsheating\ri")
+  editor.press("k\rh" + down + "+\r")
+  expect shows(editor.press("cheat and not fan\r"), ["✗ Broken: never heat without fan"])
+  expect editor.table_text() == """
+    events cold
+    outputs heat fan
+    startup idle
+
+    never heat without fan
+
+    state idle
+      cold: heating +heat
+
+    state heating
+      cold: ignore
+
+    """
+}
+
+test "an answer that's refused stays in its box, to be corrected" {
+  var editor = example()
+  expect editor.press("sfan\r").contains("there's already an output called 'fan'")
+  expect editor.press("_only\r").contains("! Unreachable: fan_only")
+  expect editor.press("cpump\r").contains("there's no state or output called 'pump'")
+  expect not editor.press(escape).contains("pump")
+}
+
+test "states, events, outputs and conditions can be renamed or reworded" {
+  var editor = example()
+  editor.press("hr2\r" + "kl\r2\r" + "\tr\x15heat and alarm\r" + "\tllr2\r")
+  expect editor.table_text()
+    == samples.thermostat_text()
+      .replace("heat without fan", "heat and alarm")
+      .replace("idle", "idle2")
+      .replace("cold", "cold2")
+      .replace("alarm", "alarm2")
+}
+
+test "x removes what's selected, unless something needs it" {
+  var editor = example()
+  expect editor.press("hx").contains("startup leads to 'idle'")
+  expect editor.press("jjjjjx").contains("removed state standby")
+  expect editor.press("").contains("✗ Unhandled: reset in fault")
+  expect editor.press("\t\tlx").contains("a condition names 'fan'")
+  expect editor.press("\t\tx").contains("removed never heat without fan")
+  expect editor.press("\tx").contains("Outputs: heat alarm")
+}
+
+test "m merges the selected twins, and nothing else" {
+  var editor = example()
+  editor.press("m\tm")
+  expect editor.table_text() == samples.thermostat_text()
+  expect shows(editor.press("jjjm"), ["3 failures in 6 combinations", "merged standby into idle"])
+  expect not editor.table_text().contains("standby")
+  expect editor.table_text().contains("reset: idle -heat -alarm")
+}
+
+test "whatever is pressed, the results are fresh and undo leads back" (
+  seed: u32,
+  choices: List<u8>,
+) {
+  original = samples.random_machine(seed)
+  var editor = Editor.new(table_file.write(original), (60, 20))
+  editor.press("")
+  for choice in choices.first_items(60) {
+    events = editor.session.active_events().filter(event => event is not :key(:char('q'), _))
+    editor.session.send_event(events[choice % events.size])
+    editor.press("")
+    expect editor.app.analysis.value == analysis.Analysis.of(table_file.read(editor.table_text()))
+  }
+
+  editor.press(escape)
+  for _ in 0..choices.size { editor.app.undo() }
+  expect editor.app.machine() == original
 }
