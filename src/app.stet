@@ -33,6 +33,10 @@ pub type App {
   pub readonly output: Size = 0,
   pub dialog: Dialog? = none,
   pub notice: Notice? = none,
+  // This goes up with each edit, undo and redo.
+  pub readonly revision: Int = 0,
+  // Why the table on the screen isn't in its file.
+  pub save_problem: Text? = none,
   // The tables that undo and redo go back to, with the nearest last.
   past: List<Frozen<Machine>> = [],
   future: List<Frozen<Machine>> = [],

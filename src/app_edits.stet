@@ -6,6 +6,7 @@ fn App.replace_machine(edit self, take machine: Machine) {
   @row = moved(@row, 0, machine.states.size)
   @column = moved(@column, 0, machine.events.size)
   @output = within(@output, machine.outputs.size)
+  @revision += 1
   @analysis = Frozen.of(Analysis.of(machine))
   @finding = within(@finding, @analysis.findings().size)
   if @focus is :findings { @select_finding(@finding) }

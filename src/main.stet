@@ -4,11 +4,10 @@
 import cli
 import io
 import screen_io { ScreenIo }
-import system
 import terminal
 import extra/term_ui as ui
 import ./app { App }
-import ./machine { Machine }
+import ./saving { Saver }
 import ./table_file
 import ./view
 
@@ -23,33 +22,39 @@ const time_to_stop = 5s
 // The mouse is left to the terminal, so that a sequence can be selected and copied.
 const screen_options = ui.Options { uses_mouse: false, uses_alt: false }
 
+// How long to wait before trying a failed save again.
+const retry_interval = 2s
+
 type Failure { message: LogLine }
 
-fn load(path: Path) -> Machine {
-  text = io.read_text(path) catch e {
-    if e.reason is :missing {
-      return Machine.new("idle") catch _ { panic("idle is a good name") }
-    }
+// The file holds the table as it was at `saved_revision`.
+type State { app: App, saver: Saver, saved_revision: Int = 0 }
 
-    fail Failure { message: "can't read the table: {e}" }
-  }
+fn save_changes(path: Path, edit state: State) {
+  if state.saved_revision == state.app.revision { return }
+  state.saver.save(path, state.app.machine())
+  state.saved_revision = state.app.revision
+  state.app.save_problem = none
+}
 
-  table_file.read(text) catch e {
-    fail Failure {
-      message: match e {
-        table_file.BadLine(line) => "line {line.number}: {system.unquoted_line(line.message)}"
-        table_file.NoStates(_) => "the table has no state line"
-      },
-    }
+// Saves after every edit. If that fails, editing goes on under a warning.
+fn autosave(path: Path, edit state: State) {
+  is_edited = ui.has_changed("revision", "{state.app.revision}")
+  is_retry_due = state.app.save_problem is not none and ui.every("retry", retry_interval)
+  if is_edited or is_retry_due {
+    save_changes(path, edit state) catch problem { state.app.save_problem = "{problem.message}" }
   }
 }
 
-fn run(file: cli.File) -> ui.Ending {
-  var app = App.new(load(file.path()))
-  name = Text(file.text())
+fn run(options: Options) -> ui.Ending {
+  path = options.file.path()
+  (machine, saver) = saving.load(path) catch problem { fail Failure { message: problem.message } }
+  var state = State { app: App.new(machine), saver }
+  name = Text(options.file.text())
   (ending, received) = terminal.full_screen(time_to_stop, screen => with ScreenIo = screen.io() {
-    ui.run(edit app, screen_options, (edit draft, edit provider) => with ui.View = edit provider {
-      view.show(edit draft, name)
+    ui.run(edit state, screen_options, (edit draft, edit provider) => with ui.View = edit provider {
+      view.show(edit draft.app, name)
+      autosave(path, edit draft)
     })
   }) catch e {
     fail Failure { message: "can't use the terminal: {e}" }
@@ -57,12 +62,18 @@ fn run(file: cli.File) -> ui.Ending {
 
   // If a signal stopped the program, it exits by that signal once main has returned.
   if received is some(signal) { Signals.exit_with_signal(signal) }
+
+  save_changes(path, edit state) catch problem {
+    Console.print(table_file.write(state.app.machine()))
+    fail Failure { message: "can't save the table, so it's printed above: {problem.message}" }
+  }
+
   ending
 }
 
 fn main() -> u8 {
   options = cli.read<Options>("everystate") catch e { return cli.report(e) }
-  ending = run(options.file) catch failure { return io.report(1, "everystate: {failure.message}") }
+  ending = run(options) catch failure { return io.report(1, "everystate: {failure.message}") }
   match ending {
     :quit => 0
     :interrupted => 130  // as a shell reports Ctrl-C

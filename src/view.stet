@@ -13,6 +13,7 @@ const page_size = 10
 // This runs again after every key, so the state may only change inside a handler.
 pub fn show(edit app: App, file_name: Str) {
   title_line(app, file_name)
+  if app.save_problem is some(problem) { ui.label("NOT SAVED: {problem}", style: look.bad) }
   ui.canvas(height: :fixed(1), (edit frame) => draw_outputs(edit frame, app))
   ui.canvas((edit frame) => grid_view.draw(edit frame, app))
   detail_line(app)

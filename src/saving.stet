@@ -1,0 +1,53 @@
+// Reads and writes the table's file, without overwriting what someone else has put there.
+import io
+import system
+import ./machine { Machine }
+import ./table_file
+
+// It's worded for the user.
+pub data FileProblem { message: LogLine }
+
+// `ours` has what the file may hold if nobody else has changed it. That's more than one version
+// after a failed save, which may or may not have taken effect.
+pub type Saver { ours: List<Frozen<Text>> }
+
+// A missing file is a new table, and isn't created until that's edited.
+pub fn load(path: Path) -> (Machine, Saver) {
+  text = io.read_text(path) catch e {
+    if e.reason is not :missing { fail FileProblem { message: "can't read the table: {e}" } }
+    return (Machine.new("idle") catch _ { panic("idle is a good name") }, Saver { ours: [] })
+  }
+
+  machine = table_file.read(text) catch e {
+    fail FileProblem {
+      message: match e {
+        table_file.BadLine(line) => "line {line.number}: {system.unquoted_line(line.message)}"
+        table_file.NoStates(_) => "the table has no state line"
+      },
+    }
+  }
+
+  (machine, Saver { ours: [Frozen.of(text)] })
+}
+
+pub fn Saver.save(edit self, path: Path, machine: Machine) {
+  text = Frozen.of(table_file.write(machine))
+  @ours.push_unique(text)
+  replace_if(
+    path,
+    text.value,
+    "someone else has changed the file",
+    found => @ours.any(version => version.value.bytes == found),
+  )
+  @ours = [text]
+}
+
+// Saves `text` if the file is missing, or if `may_replace` accepts what it holds.
+fn replace_if(path: Path, text: Str, refusal: LogLine, may_replace: pure fn([u8]) -> Bool) {
+  io.update(path, wait: 1s, contents => {
+    if contents is some(found) and not may_replace(found) { fail FileProblem { message: refusal } }
+    copy text.bytes
+  }) catch io.Error(e) {
+    fail FileProblem { message: "{e}" }
+  }
+}

@@ -1,0 +1,72 @@
+// These tests run the real main on a simulated machine, where it can be killed or run twice.
+import extra/tui
+import server/scenarios { HostProcess, becomes_true, read_file, start_command, write_file }
+import ./main
+import ./samples
+
+fn with_example(scene: fn()) {
+  scenarios.run(
+    main.main,
+    autostart: false,
+    files: [("my.table", samples.thermostat_text())],
+    scene,
+  )
+}
+
+fn screen(editor: HostProcess) -> Text {
+  var pane = tui.Pane.new(80, 24, 0)
+  _ = pane.push(editor.terminal_output().bytes)
+  pane.frame(0).text()
+}
+
+// Types the keys, and waits for the screen to show the text.
+fn press(editor: HostProcess, keys: Str, expected: Str) {
+  editor.type_text(keys)
+  expect becomes_true(5s, () => screen(editor).contains(expected))
+}
+
+fn start_editor() -> HostProcess {
+  editor = start_command("my.table", has_terminal: true)
+  press(editor, "", "cold in idle")
+  editor
+}
+
+// Returns the example with another first cell.
+fn edited(cell: Str) -> Text {
+  samples.thermostat_text().replace("idle\n  cold: purge +fan", "idle\n  cold: {cell}")
+}
+
+test "an edit that's on the screen survives a kill" with scenarios {
+  with_example(() => {
+    editor = start_editor()
+    press(editor, "x", "cold in idle is empty")
+    editor.signal(:kill)
+    expect read_file("my.table") == edited("?")
+    press(start_editor(), "", "Unhandled: cold in idle")
+  })
+}
+
+test "when two people edit at once, one is saved and the other is warned" with scenarios {
+  with_example(() => {
+    (first, second) = (start_editor(), start_editor())
+    first.type_text("x")
+    press(second, "i", "is ignored")
+    press(first, "", "is empty")
+    warned = [first, second].map(editor => screen(editor).contains("NOT SAVED: someone else"))
+    expect warned[0] != warned[1]
+    for editor in [first, second] { editor.type_text("q") }
+    expect [first, second].map(editor => editor.wait_for_exit(5s) == 1) == warned
+    expect read_file("my.table") == edited(if warned[0] { "ignore" } else { "?" })
+  })
+}
+
+test "a failed save is tried again, and its warning goes away" with scenarios {
+  with_example(() => {
+    editor = start_editor()
+    write_file("my.table", "state other")
+    press(editor, "x", "NOT SAVED")
+    write_file("my.table", samples.thermostat_text())
+    expect becomes_true(5s, () => not screen(editor).contains("NOT SAVED"))
+    expect read_file("my.table") == edited("?")
+  })
+}
