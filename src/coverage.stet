@@ -3,6 +3,9 @@ import ./behavior { ends_in_cell, leads_to_state }
 import ./machine { Combination, Machine }
 import ./search { Search }
 
+// A column for each output comes after these.
+pub const csv_header = "test,step,event,cell,state"
+
 // Each test is a list of events from startup. A cell is a state and an event.
 pub fn plan(machine: Machine, search: Search) -> List<List<Size>> {
   proved require search.is_of(machine) and search.is_complete()
@@ -72,7 +75,7 @@ fn untried_event(machine: Machine, state: Size, tried: Set<(Size, Size)>) -> Siz
 // Returns a row for startup and for each step of each test, with the state and the outputs to
 // expect after it. There's nothing to expect of an empty cell.
 pub fn to_csv(machine: Machine, tests: [List<Size>]) -> Text {
-  var text = "test,step,event,cell,state"
+  var text = Text(csv_header)
   for output in machine.outputs { text.add(",{output}") }
   text.add("\n")
   for index, events in tests {

@@ -1,4 +1,4 @@
-// everystate FILE
+// everystate FILE [--tests CSV]
 //
 // Edits and checks the table of states against events that's kept in FILE.
 import cli
@@ -6,15 +6,20 @@ import io
 import screen_io { ScreenIo }
 import terminal
 import extra/term_ui as ui
-import ./app { App }
+import ./app { App, Notice }
+import ./coverage
 import ./saving { Saver }
 import ./table_file
 import ./view
+import ./wording
 
 // Edits and checks a table of states against events. If FILE isn't there, it starts a new one.
-data Options { file: cli.File }
+data Options {
+  file: cli.File,
+  tests: cli.File?,  // where the t key saves test sequences (default: tests.csv)
+}
 
-Options is cli.Cli { file as "FILE" }
+Options is cli.Cli { file as "FILE", tests as "--tests CSV" }
 
 // How long the program has to finish after a signal such as SIGTERM.
 const time_to_stop = 5s
@@ -46,14 +51,26 @@ fn autosave(path: Path, edit state: State) {
   }
 }
 
+fn save_tests(path: Path, edit app: App) {
+  tests = app.analysis.test_sequences() catch refusal { return app.refuse(refusal.message) }
+  saving.save_tests(path, coverage.to_csv(app.machine(), tests)) catch problem {
+    return app.refuse("can't save tests in {path.display()}: {problem.message}")
+  }
+
+  app.notice = Notice {
+    text: "{wording.tests_summary(app.analysis, tests.size)} in {path.display()}",
+  }
+}
+
 fn run(options: Options) -> ui.Ending {
   path = options.file.path()
+  tests_path: Path = if options.tests is some(file) { file.path() } else { "tests.csv" }
   (machine, saver) = saving.load(path) catch problem { fail Failure { message: problem.message } }
   var state = State { app: App.new(machine), saver }
   name = Text(options.file.text())
   (ending, received) = terminal.full_screen(time_to_stop, screen => with ScreenIo = screen.io() {
     ui.run(edit state, screen_options, (edit draft, edit provider) => with ui.View = edit provider {
-      view.show(edit draft.app, name)
+      if view.show(edit draft.app, name) is :save_tests { save_tests(tests_path, edit draft.app) }
       autosave(path, edit draft)
     })
   }) catch e {

@@ -90,3 +90,22 @@ test "disk faults never damage the file, or pass for someone else's edit" {
     }
   )
 }
+
+test "t saves tests of the table as it is now, over any earlier ones" {
+  run_as_written()
+  Fs.files["my.table"] = copy "events timer\nstate idle".bytes
+  Stdin.after(1s, "t")
+  Stdin.after(2s, "itq")
+  expect main() == 0 and Stdout.out.contains("saved 1 test of 1 reachable cell in tests.csv")
+  expect Fs.files["tests.csv"]
+    == "test,step,event,cell,state\n1,0,,startup,idle\n1,1,timer,ignored,idle\n"
+}
+
+test "tests are never saved over the table" {
+  run_as_written()
+  Env.arguments = ["my.table", "--tests", "my.table"]
+  Stdin.after(1s, "t")
+  Stdin.after(2s, "q")
+  expect main() == 0 and Stdout.out.contains("that file holds something else")
+  expect Fs.files["my.table"] == samples.thermostat_text()
+}

@@ -1,6 +1,8 @@
-// Reads and writes the table's file, without overwriting what someone else has put there.
+// Reads and writes the table's file and its tests, without overwriting what someone else has put
+// there.
 import io
 import system
+import ./coverage
 import ./machine { Machine }
 import ./table_file
 
@@ -40,6 +42,16 @@ pub fn Saver.save(edit self, path: Path, machine: Machine) {
     found => @ours.any(version => version.value.bytes == found),
   )
   @ours = [text]
+}
+
+// Earlier tests are replaced, but any other file is left alone.
+pub fn save_tests(path: Path, csv: Str) {
+  replace_if(
+    path,
+    csv,
+    "that file holds something else",
+    found => found.is_empty() or found.starts_with(coverage.csv_header),
+  )
 }
 
 // Saves `text` if the file is missing, or if `may_replace` accepts what it holds.

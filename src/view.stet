@@ -10,8 +10,11 @@ import ./wording
 
 const page_size = 10
 
+// What the user has asked for that takes a file.
+pub type Request = nothing | save_tests
+
 // This runs again after every key, so the state may only change inside a handler.
-pub fn show(edit app: App, file_name: Str) {
+pub fn show(edit app: App, file_name: Str) -> Request {
   title_line(app, file_name)
   if app.save_problem is some(problem) { ui.label("NOT SAVED: {problem}", style: look.bad) }
   ui.canvas(height: :fixed(1), (edit frame) => draw_outputs(edit frame, app))
@@ -21,6 +24,7 @@ pub fn show(edit app: App, file_name: Str) {
   ui.key_help()
   handle_keys(edit app)
   dialogs.show(edit app)
+  if ui.is_pressed(:char('t')) { :save_tests } else { :nothing }
 }
 
 fn handle_keys(edit app: App) {

@@ -16,7 +16,9 @@ fn Editor.new(table_text: Str, size: (Int, Int) = (80, 24)) -> Editor {
 }
 
 fn Editor.frame(edit self) -> tui.Frame {
-  @session.render((edit provider) => with ui.View = edit provider { show(edit @app, "my.table") })
+  @session.render((edit provider) => with ui.View = edit provider {
+    _ = show(edit @app, "my.table")
+  })
 }
 
 // Types the keys, and returns the text on the screen.

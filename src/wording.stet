@@ -101,3 +101,8 @@ pub fn explanation(analysis: Analysis, finding: Finding) -> Text {
     :holds(_) => "No sequence of events from startup breaks this condition."
   }
 }
+
+pub fn tests_summary(analysis: Analysis, test_count: Size) -> Text {
+  cells = analysis.is_reached.count(is_reached => is_reached) * analysis.machine.events.size
+  "saved {test_count.with_noun("test", "tests")} of {cells.with_noun("reachable cell", "reachable cells")}"
+}
