@@ -11,7 +11,7 @@ import ./notation
 // The part of the screen that the arrow keys act on.
 pub type Focus = grid | findings | outputs
 
-pub type Dialog = cell(CellForm) | prompt(Prompt)
+pub type Dialog = cell(CellForm) | prompt(Prompt) | keys
 
 // Asks for a name or a condition. It replaces the one at `position`, or else is a new one.
 pub data Prompt { subject: Subject, position: Size? = none, text: Text = "", complaint: Text = "" }

@@ -50,6 +50,7 @@ pub fn App.ask_for_replacement(edit self) {
 pub fn App.accept_dialog(edit self) {
   dialog = @dialog.take() else return
   match dialog {
+    :keys => {}
     :cell(form) => @set_transition(form.transition)
     :prompt(prompt) => @answer(prompt) catch refusal {
       @dialog = :prompt(Prompt { ..prompt, complaint: refusal.message })

@@ -8,10 +8,30 @@ import ./machine { Machine }
 
 const width = ui.Length.fixed(64)
 
+const key_guide: List<(Text, Text)> = [
+  ("arrows hjkl", "move, or step through a failure's sequence"),
+  ("tab", "go round the table, the findings and the outputs"),
+  ("enter", "edit a cell, or startup in the table's corner"),
+  ("i", "ignore this event in this state, on purpose"),
+  ("x", "empty a cell, or remove a name or a condition"),
+  ("s e o c", "add a state, an event, an output or a condition"),
+  ("r", "rename, or reword a condition"),
+  ("m", "merge the identical states in a finding"),
+  ("u U", "undo, redo"),
+  ("t", "save tests that cover the reachable cells"),
+  ("+", "search further, if the search stopped early"),
+  ("q", "quit (every edit is saved as you make it)"),
+  ("", ""),
+  ("»", "marks the state that startup leads to"),
+  ("▶", "marks the cells in the selected failure"),
+  ("[heat fan]", "lists the outputs that are on"),
+]
+
 pub fn show(edit app: App) {
   match app.dialog {
     none => {}
     some(:cell(_)) => cell_dialog(edit app)
+    some(:keys) => keys_dialog(edit app)
     some(:prompt(_)) => prompt_dialog(edit app)
   }
 }
@@ -104,5 +124,22 @@ fn prompt_dialog(edit app: App) {
     ui.label("enter accept   esc cancel", style: look.faint)
     if is_entered { app.accept_dialog() }
     if ui.is_pressed(:escape) { app.dialog = none }
+  })
+}
+
+fn keys_dialog(edit app: App) {
+  ui.dialog("keys", "Keys", width: :fixed(68), () => {
+    for (keys, meaning) in key_guide {
+      ui.styled_text(
+        [tui.Run { text: fitted(" {keys}", 14), style: look.accent }, tui.Run { text: meaning }],
+        wraps: false,
+      )
+    }
+
+    ui.separator()
+    ui.label("esc close", style: look.faint)
+    for key in [tui.Key.escape, :enter, :char('?'), :char('q')] {
+      if ui.is_pressed(key) { app.dialog = none }
+    }
   })
 }

@@ -11,14 +11,18 @@ pub fn show(app: App) {
   ui.row(height: :percent(30), gap: 1, () => {
     ui.canvas((edit frame) => draw_list(edit frame, app))
     match app.selected_finding() {
-      none => ui.spacer()
+      none => note("Press s to add a state, e an event, o an output or c a condition.")
       some(:failure(position)) =>
         ui.canvas((edit frame) => draw_sequence(edit frame, app, position))
-      some(finding) => ui.column(width: :fill, () => {
-        ui.separator()
-        ui.text(wording.explanation(app.analysis, finding))
-      })
+      some(finding) => note(wording.explanation(app.analysis, finding))
     }
+  })
+}
+
+fn note(text: Str) {
+  ui.column(width: :fill, () => {
+    ui.separator()
+    ui.text(text)
   })
 }
 

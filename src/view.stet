@@ -41,13 +41,14 @@ fn handle_keys(edit app: App) {
   if ui.is_pressed(:char('e')) { app.ask_for_new(:name(:event)) }
   if ui.is_pressed(:char('o')) { app.ask_for_new(:name(:output)) }
   if ui.is_pressed(:char('c')) { app.ask_for_new(:condition) }
-  if ui.is_pressed(:char('u'), help: "undo") { app.undo() }
+  if ui.is_pressed(:char('u')) { app.undo() }
   if ui.is_pressed(:char('U')) { app.redo() }
-  if ui.is_pressed(:tab, help: "next pane") { app.next_focus() }
+  if ui.is_pressed(:tab, help: "pane") { app.next_focus() }
   if not app.analysis.search.is_complete() and ui.is_pressed(:char('+'), help: "search further") {
     app.search_further()
   }
 
+  if ui.is_pressed(:char('?'), help: "keys") { app.dialog = :keys }
   if ui.is_pressed(:char('q'), help: "quit") { ui.quit() }
 }
 
@@ -64,10 +65,14 @@ fn handle_selection_keys(edit app: App) {
   }
 
   if app.selected_item() is some((subject, _)) {
-    help = if subject is :condition { "reword" } else { "rename" }
-    if ui.is_pressed(:char('r'), help: help) { app.ask_for_replacement() }
+    (replace_help, remove_help) = match subject {
+      :name(kind) => ("rename", "remove {kind.name}")
+      :condition => ("reword", Text("remove condition"))
+    }
+
+    if ui.is_pressed(:char('r'), help: replace_help) { app.ask_for_replacement() }
     if not app.is_on_transition() and ui.is_pressed(:enter) { app.ask_for_replacement() }
-    if ui.is_pressed(:char('x'), help: "remove") { app.remove_selected() }
+    if ui.is_pressed(:char('x'), help: remove_help) { app.remove_selected() }
   }
 
   if app.focus is :findings and app.selected_finding() is some(:twin(_)) {

@@ -232,3 +232,10 @@ test "whatever is pressed, the results are fresh and undo leads back" (
   for _ in 0..choices.size { editor.app.undo() }
   expect editor.app.machine() == original
 }
+
+test "a new table says how to begin, and ? lists the keys" {
+  var editor = Editor.new("state idle")
+  expect editor.press("").contains("Press s to add a state")
+  expect editor.press("?").contains("undo, redo")
+  expect not editor.press("q").contains("undo, redo") and not editor.session.has_quit()
+}
