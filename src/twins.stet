@@ -9,6 +9,7 @@ part proofs/twins
 import graph
 import ./behavior { acts_like, after_event, at_startup, behave_alike, outputs_after }
 import ./machine { Combination, Machine, is_merged, merged_position }
+import ./partition { Moves, class_at, next_classes }
 
 // `original` comes before `state` in the table.
 pub data Twin { state: Size, original: Size }
@@ -86,11 +87,8 @@ fn agree(leaders: [Size], first: Size, second: Size) -> Bool {
   leaders[2 * first] == leaders[2 * second] and leaders[2 * first + 1] == leaders[2 * second + 1]
 }
 
-// For each node and event, the next node, or none if the cell is empty.
-type Moves = List<List<Size?>>
-
-// Returns each node's *leader*, which is the first node that no sequence can tell from it. This is
-// Moore's algorithm: begin with the nodes that are off and those that are on, and keep splitting.
+// Returns each node's leader, which is the first node that no sequence can tell from it. The
+// splitting isn't proved, so its answer is checked.
 fn classify(machine: Machine, output: Size) -> List<Size> {
   claim is_sound(machine, output, result)
 
@@ -98,8 +96,8 @@ fn classify(machine: Machine, output: Size) -> List<Size> {
     2 * machine.states.size,
     node => List.filled_by(machine.events.size, event => next_node(machine, output, node, event)),
   )
-  var leaders: List<Size> = List.filled_by(moves.size, node => node % 2)
-  while not is_stable(moves, leaders) { leaders = split(moves, leaders) }
+  leaders = partition.leaders(moves)
+  if not is_stable(moves, leaders) { panic("a class has nodes that can be told apart") }
   proof stable_is_sound(machine, output, moves, leaders)
   leaders
 }
@@ -136,18 +134,4 @@ fn is_stable(moves: Moves, leaders: [Size]) -> Bool {
   }
 
   true
-}
-
-fn next_classes(moves: Moves, leaders: [Size], node: Size) -> List<Size?> {
-  claim node < moves.size and result == moves[node].map(next => class_of(leaders, next))
-
-  moves[node].map(next => if next is some(to) { leaders[to] } else { none })
-}
-
-fn split(moves: Moves, leaders: [Size]) -> List<Size> {
-  var first_with = Map<(Size, List<Size?>), Size>()
-  List.filled_by(
-    moves.size,
-    node => first_with.get_or_insert((leaders[node], next_classes(moves, leaders, node)), node),
-  )
 }

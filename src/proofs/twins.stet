@@ -34,15 +34,13 @@ spec fn is_sound(machine: Machine, output: Int, leaders: [Size]) -> Bool {
   }
 }
 
-spec fn class_of(leaders: [Size], node: Size?) -> Size? { leaders.get(try node) }
-
 spec fn follows_leader(moves: Moves, leaders: [Size], node: Int) -> Bool {
   leaders.get(node) is some(leader)
     and leader % 2 == node % 2
     and moves.get(node) is some(own)
     and moves.get(leader) is some(other)
     and own.size == other.size
-    and every event, next in own { class_of(leaders, next) == class_of(leaders, other[event]) }
+    and every event, next in own { class_at(leaders, next) == class_at(leaders, other[event]) }
 }
 
 proof fn stable_is_sound(machine: Machine, output: Int, moves: Moves, leaders: [Size]) {
