@@ -28,9 +28,9 @@ pub fn show(edit app: App, file_name: Str) -> Request {
 }
 
 fn handle_keys(edit app: App) {
-  // A notice stays until the next key, which is then handled as usual.
-  ui.intercept_keys(_ => {
-    app.notice = none
+  // A notice stays until the next key, which is then handled as usual. Ctrl-L only redraws.
+  ui.intercept_keys(event => {
+    if event is not :key(:char('l'), :ctrl) { app.notice = none }
     false
   })
 

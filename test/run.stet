@@ -2,6 +2,7 @@
 //
 // Keep this to starting, a key or two and quitting. Test whole screens with a ui.Session.
 import exec
+import io
 import net
 import settings
 import tasks
@@ -29,11 +30,15 @@ fn main() {
   terminal = Exec.stream(child, :input) else panic("it has no terminal")
   var screen = tui.Pane.new(80, 24, 0)
   wait_for(terminal, edit screen, "State idle")
-  terminal.add("k".bytes)
-  wait_for(terminal, edit screen, "Startup → idle")
+  terminal.add("etimer\r".bytes)
+  wait_for(terminal, edit screen, "Unhandled: timer in idle")
+  terminal.add("it".bytes)
+  wait_for(terminal, edit screen, "saved 1 test")
   terminal.add("q".bytes)
 
   // Read to the end, since it can't end while the terminal's buffer is full.
   while tasks.limit_waits(10s, () => terminal.next()) is not none {}
   if not exec.wait_for_end(child) is :exited(0) { panic("it didn't end cleanly") }
+  if not io.read_text("new.table").contains("timer: ignore") { panic("the table wasn't saved") }
+  if not io.read_text("tests.csv").contains("timer,ignored") { panic("the tests weren't saved") }
 }

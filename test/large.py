@@ -1,0 +1,102 @@
+#!/usr/bin/env python3
+"""Opens tables far larger than a thermostat's in the built program, $PROGRAM, and edits them."""
+import csv
+import fcntl
+import os
+import pty
+import select
+import struct
+import subprocess
+import termios
+import time
+
+REDRAW = "\x0c"  # Ctrl-L sends the whole screen again, so that its text arrives in one piece.
+
+
+class Editor:
+    def __init__(self, name, lines):
+        self.name = name
+        with open(name, "w") as file:
+            file.write("\n".join(lines))
+        self.keyboard, terminal = pty.openpty()
+        fcntl.ioctl(terminal, termios.TIOCSWINSZ, struct.pack("4H", 40, 140, 0, 0))
+        self.program = subprocess.Popen(
+            [os.environ["PROGRAM"], name, "--tests", "large.csv"], stdin=terminal, stdout=terminal
+        )
+        os.close(terminal)
+
+    def press(self, keys, *expected):
+        started, output = time.monotonic(), b""
+        if keys:
+            os.write(self.keyboard, (keys + REDRAW).encode())
+        while not all(text.encode() in output for text in expected):
+            if not select.select([self.keyboard], [], [], 60)[0]:
+                self.program.kill()
+                raise AssertionError(f"{self.name} didn't show {expected}: {output[-3000:]}")
+            output += os.read(self.keyboard, 65536)
+        print(f"{self.name} {keys!r}: {time.monotonic() - started:.2f} s")
+
+    def quit(self):
+        os.write(self.keyboard, b"q")
+        try:
+            while os.read(self.keyboard, 65536):
+                pass
+        except OSError:
+            pass  # This is how a read says that the program has closed the terminal.
+        assert self.program.wait() == 0
+
+
+def names(prefix, count):
+    return [f"{prefix}{i}" for i in range(count)]
+
+
+def switchboard(count):
+    """Each output has events of its own, so every setting of them can be reached."""
+    lines = [
+        "events " + " ".join(names("on", count) + names("off", count)),
+        "outputs " + " ".join(names("o", count)),
+        "never " + " and ".join(names("o", count)),
+        "state idle",
+    ]
+    for i in range(count):
+        lines += [f"on{i}: idle +o{i}", f"off{i}: idle -o{i}"]
+    return lines
+
+
+def chain(states, events, outputs):
+    """Only the last state switches anything, which is the slowest case for comparing states."""
+    lines = [
+        "events " + " ".join(names("e", events)),
+        "outputs " + " ".join(names("o", outputs)),
+        "never o0",
+    ]
+    for state in range(states):
+        lines += [f"state s{state}"] + [f"e{event}: ignore" for event in range(1, events)]
+        if state + 1 < states:
+            lines.append(f"e0: s{state + 1}")
+    return lines + ["e0: s0 " + " ".join(names("+o", outputs))]
+
+
+editor = Editor("switchboard.table", switchboard(18))
+editor.press("", "UNFINISHED", "Undecided")
+editor.press("t", "the search isn't finished")
+editor.press("++", "1 failure in 262,144 combinations", "Shortest sequence: 18 events")
+editor.press("i", "0 failures", "UNFINISHED")
+editor.quit()
+
+editor = Editor("endless.table", switchboard(100))
+editor.press("", "UNFINISHED")
+editor.press("x", "Unhandled: on0 in idle")
+editor.quit()
+
+editor = Editor("chain.table", chain(1000, 50, 20))
+editor.press("", "1 failure in 2,000 combinations", "Shortest sequence: 1,000 events")
+editor.press("\t", "e0 in s999")
+editor.press("t", "50,000 reachable cells")
+editor.press("\t\tlx", "Unhandled: e1 in s999")
+editor.quit()
+
+with open("large.csv") as file:
+    rows = list(csv.DictReader(file))
+tried = {(before["state"], row["event"]) for before, row in zip(rows, rows[1:]) if row["event"]}
+assert len(tried) == 1000 * 50
