@@ -1,11 +1,11 @@
 // A table together with all that's known about it. Keeping them in one value means that no result
 // can outlive the table that it's about.
-import ./behavior { acts_like }
+import ./behavior { acts_like, is_unreachable }
 import ./coverage
 import ./failures { Failure, Problem, cannot_happen, is_accounted_for, is_shortest }
 import ./machine { Combination, Machine }
 import ./names { Refusal }
-import ./search { Search, explore }
+import ./search { Search, explore, misses_nothing }
 import ./twins { Twin, are_twins }
 
 // How many combinations a search may find before it stops to let the user carry on editing.
@@ -25,6 +25,7 @@ pub type Analysis {
     every problem: Problem { is_accounted_for(@machine, @failures, problem) }
   }
   claim every twin in @twins { are_twins(@machine, twin) }
+  claim every visit in @search.visits { @is_reached.get(visit.combination.state) == true }
 
 pub fn Analysis.of(take machine: Machine, budget: Size = first_budget) -> Analysis {
   claim result.machine == old machine
@@ -32,7 +33,14 @@ pub fn Analysis.of(take machine: Machine, budget: Size = first_budget) -> Analys
 
   search = explore(machine, budget)
   var is_reached = List.filled(machine.states.size, false)
-  for visit in search.visits { is_reached[visit.combination.state] = true }
+  for at, visit in search.visits {
+    invariant every done in 0..at {
+      is_reached.get(search.visits[done].combination.state) == true
+    }
+
+    is_reached[visit.combination.state] = true
+  }
+
   failures = failures.find(machine, search)
   twins = twins.find(machine)
   Analysis { machine, search, failures, twins, is_reached }
@@ -85,6 +93,16 @@ pub fn Analysis.verdict(self, condition: Size) -> Verdict {
 }
 
 pub fn Analysis.is_known_unreachable(self, state: Size) -> Bool {
+  claim if result { is_unreachable(@machine, state) }
+
+  prove every events: List<Size> {
+    if @search.is_complete() and behavior.leads_to_state(@machine, events, state) {
+      @is_reached.get(state) == true
+    }
+  } by {
+    misses_nothing(@machine, @search, events)
+  }
+
   @search.is_complete() and not @is_reached[state]
 }
 
