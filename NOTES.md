@@ -13,3 +13,17 @@
 5. The saved tests try every cell that can be reached, and expect what the table says.
 6. What I see is about the table as it is now, and not as it was before my last edit.
 7. My edits aren't lost, and saving them doesn't overwrite someone else's.
+
+## Other rules that a user would notice
+- Names are C identifiers, other than ignore, never, and, or, not and without. A state and an output can't share one, but an event can share with either.
+- A condition can nest about 1,000 deep, so that reading one can't overflow the stack.
+- An empty cell in an unreachable state isn't a failure. It's still drawn as empty, and counted in that state's finding.
+- Of two sequences that are equally short, a failure gets the one whose events come first in the table.
+- States aren't compared while the table has no outputs, and a row that's all empty isn't offered for merging.
+- A merge keeps the state that's higher in the table. It's refused if a condition names either state, or a state that some sequence leads to from just one of them.
+- A state or an output that a condition names can't be removed, and nor can the state that startup leads to. Removing a state empties the cells that led to it.
+- After each edit, the search again stops at 100,000 combinations, however far `+` had taken it.
+- A file with no startup line starts in its first state. The file has no comments, and an edit rewrites it in the program's own layout. It isn't touched if nothing is edited.
+- If a save fails, or someone else has changed the file, the screen says NOT SAVED and the save is tried again every 2 seconds. If it still fails at the end, the table is printed and the exit code is 1.
+- Saving tests replaces earlier tests, but no other file.
+- The exit code is 0 after `q` even if the table has failures, 130 after Ctrl-C, and 1 if the file or the terminal can't be used.
