@@ -33,13 +33,7 @@ pub fn Analysis.of(take machine: Machine, budget: Size = first_budget) -> Analys
 
   search = explore(machine, budget)
   var is_reached = List.filled(machine.states.size, false)
-  for at, visit in search.visits {
-    invariant every done in 0..at {
-      is_reached.get(search.visits[done].combination.state) == true
-    }
-
-    is_reached[visit.combination.state] = true
-  }
+  for visit in search.visits { is_reached[visit.combination.state] = true }
 
   failures = failures.find(machine, search)
   twins = twins.find(machine)

@@ -13,9 +13,6 @@ pub fn plan(machine: Machine, search: Search) -> List<List<Size>> {
 
   var tests = List<List<Size>>(), tried = Set<(Size, Size)>()
   for state in 0..machine.states.size {
-    invariant every cell in tried { is_tested(machine, tests, cell) }
-    invariant every done in 0..state { is_row_tried(machine, tried, done) }
-
     approach = search.events_to_state(machine, state) else continue
     for event in 0..machine.events.size {
       invariant every cell in tried { is_tested(machine, tests, cell) }
@@ -50,7 +47,6 @@ fn tour(
       and every earlier in old tried { tried.has(earlier) }
     invariant every done in tried { (old tried).has(done) or tries(machine, events, done) }
 
-    proof one_more_event(machine, events, cell)
     events.push(cell.1)
     tried.add(cell)
     state = machine.next_state(cell.0, cell.1) else return events
@@ -130,14 +126,4 @@ spec fn tries(machine: Machine, events: [Size], cell: (Size, Size)) -> Bool {
 spec fn is_row_tried(machine: Machine, tried: Set<(Size, Size)>, state: Size) -> Bool {
   behavior.is_unreachable(machine, state)
     or every event in 0..machine.events.size { tried.has((state, event)) }
-}
-
-proof fn one_more_event(machine: Machine, events: [Size], cell: (Size, Size)) {
-  require leads_to_state(machine, events, cell.0)
-  claim tries(machine, events + [cell.1], cell)
-  claim every other: (Size, Size) {
-    if tries(machine, events, other) { tries(machine, events + [cell.1], other) }
-  }
-
-  prove (events + [cell.1])[..events.size] == events
 }

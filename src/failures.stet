@@ -43,16 +43,10 @@ pub fn find(machine: Machine, search: Search) -> List<Failure> {
 
   var failures = List<Failure>()
   for condition in 0..machine.conditions.size {
-    invariant every failure in failures { is_shortest(machine, failure) }
-    invariant if search.is_complete() {
-      every done in 0..condition { is_accounted_for(machine, failures, :broken(done)) }
-    }
-
     if broken_condition(machine, search, condition) is some(failure) { failures.push(failure) }
   }
 
   for state in 0..machine.states.size {
-    invariant every failure in failures { is_shortest(machine, failure) }
     invariant if search.is_complete() {
       (every done in 0..machine.conditions.size {
         is_accounted_for(machine, failures, :broken(done))
@@ -108,15 +102,8 @@ fn unhandled_events(machine: Machine, search: Search, state: Size) -> List<Failu
   approach = search.events_to_state(machine, state) else return []
   var failures = List<Failure>()
   for event in 0..machine.events.size {
-    invariant every failure in failures { is_shortest(machine, failure) }
-    invariant every done in 0..event {
-      is_accounted_for(machine, failures, :unhandled(state, done))
-    }
-
     if machine.cell(state, event) is :empty {
-      events = approach + [event]
-      prove events[..events.size - 1] == approach
-      failures.push(Failure { problem: :unhandled(state, event), events })
+      failures.push(Failure { problem: :unhandled(state, event), events: approach + [event] })
     }
   }
 

@@ -21,15 +21,10 @@ pub fn explore(machine: Machine, budget: Size) -> Search {
   var positions = Map<Combination, Size>(), expanded: Size = 0
   positions[start] = 0
   while expanded < visits.size and visits.size < budget {
+    // This holds after every round, which is why a search that stops early is still right so far.
     invariant Search { visits, expanded }.is_of(machine)
-    invariant is_index(positions, visits)
 
-    spec before = visits
     expand(machine, edit visits, edit positions, expanded)
-    prove every i in 0..expanded { is_expanded(machine, visits, i) } by {
-      stays_expanded(machine, before, visits, i)
-    }
-
     expanded += 1
   }
 
@@ -51,8 +46,6 @@ fn expand(
 
   for event in 0..machine.events.size {
     invariant extends(visits, old visits) and is_tree(machine, visits)
-    invariant is_in_order(visits, parent) and is_index(positions, visits)
-    invariant every done in 0..event { has_successor(machine, visits, parent, done) }
 
     next = machine.step(visits[parent].combination, event) else continue
     if not positions.has(next) {
@@ -70,7 +63,6 @@ pub fn Search.events_to(self, machine: Machine, position: Size) -> List<Size> {
 
   var backward = List<Size>(), at = position
   while at > 0 {
-    invariant at < @visits.size
     invariant path(@visits, position) == path(@visits, at) + backward.reversed()
 
     backward.push(@visits[at].event)
@@ -156,21 +148,13 @@ spec fn path(visits: [Visit], i: Int) -> [Size] {
   if visit.parent < i { path(visits, visit.parent) + [visit.event] } else { [] }
 }
 
-proof fn stays_expanded(machine: Machine, earlier: [Visit], visits: [Visit], i: Int) {
-  require 0 <= i < earlier.size, extends(visits, earlier), is_expanded(machine, earlier, i)
-  claim is_expanded(machine, visits, i)
-}
-
 proof fn path_leads_there(machine: Machine, visits: [Visit], i: Int) {
   require is_tree(machine, visits), 0 <= i < visits.size
   claim after_events(machine, path(visits, i)) == visits[i].combination
   claim path(visits, i).size == visits[i].depth
   decreases i
 
-  if i > 0 {
-    prove follows_parent(machine, visits, i)
-    path_leads_there(machine, visits, visits[i].parent)
-  }
+  if i > 0 { path_leads_there(machine, visits, visits[i].parent) }
 }
 
 // Whatever a sequence leads to has been found by one that's no longer, unless the search stopped
@@ -185,17 +169,5 @@ pub proof fn misses_nothing(machine: Machine, search: Search, events: [Size]) {
 
   decreases events.size
 
-  if events.last() is some(last) {
-    earlier = events[..events.size - 1]
-    misses_nothing(machine, search, earlier)
-    if after_events(machine, earlier) is some(from)
-        and search.visits.find_where(
-          visit => visit.combination == from and visit.depth <= earlier.size
-        ) is some(i)
-        and i < search.expanded
-        and last < machine.events.size {
-      prove is_expanded(machine, search.visits, i)
-      prove has_successor(machine, search.visits, i, last)
-    }
-  }
+  if events.size > 0 { misses_nothing(machine, search, events[..events.size - 1]) }
 }

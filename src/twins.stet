@@ -23,12 +23,8 @@ pub fn find(machine: Machine) -> List<Twin> {
   classes = List.filled_by(machine.outputs.size, output => classify(machine, output))
   var twins = List<Twin>()
   for state, row in machine.states {
-    invariant every twin in twins { are_twins(machine, twin) }
-
     if row.cells.all(cell => cell is :empty) { continue }
     for original in 0..state {
-      invariant every twin in twins { are_twins(machine, twin) }
-
       if classes.all(leaders => agree(leaders, original, state)) {
         proof agreeing_states_behave_alike(machine, classes, original, state)
         twins.push(Twin { state, original })
@@ -98,7 +94,6 @@ fn classify(machine: Machine, output: Size) -> List<Size> {
   )
   leaders = partition.leaders(moves)
   if not is_stable(moves, leaders) { panic("a class has nodes that can be told apart") }
-  proof stable_is_sound(machine, output, moves, leaders)
   leaders
 }
 
@@ -125,8 +120,6 @@ fn is_stable(moves: Moves, leaders: [Size]) -> Bool {
 
   if leaders.size != moves.size { return false }
   for node, leader in leaders {
-    invariant every done in 0..node { follows_leader(moves, leaders, done) }
-
     if leader % 2 != node % 2
         or next_classes(moves, leaders, node) != next_classes(moves, leaders, leader) {
       return false

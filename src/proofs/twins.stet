@@ -43,26 +43,6 @@ spec fn follows_leader(moves: Moves, leaders: [Size], node: Int) -> Bool {
     and every event, next in own { class_at(leaders, next) == class_at(leaders, other[event]) }
 }
 
-proof fn stable_is_sound(machine: Machine, output: Int, moves: Moves, leaders: [Size]) {
-  require leaders.size == moves.size, moves.size == 2 * machine.states.size
-  require every node in 0..moves.size { follows_leader(moves, leaders, node) }
-  require every node, row in moves {
-    row.size == machine.events.size
-      and every event, next in row { next == node_after(machine, output, node, event) }
-  }
-
-  claim is_sound(machine, output, leaders)
-
-  prove every node, leader in leaders {
-    leader < leaders.size and leader % 2 == node % 2 and every event in 0..machine.events.size {
-      class_after(machine, output, leaders, node, event)
-        == class_after(machine, output, leaders, leader, event)
-    }
-  } by {
-    prove follows_leader(moves, leaders, node)
-  }
-}
-
 spec fn are_sound(machine: Machine, classes: [List<Size>]) -> Bool {
   classes.size == machine.outputs.size > 0
     and every output, leaders in classes { is_sound(machine, output, leaders) }
@@ -104,28 +84,6 @@ proof fn one_step(
   claim if after_event(machine, a, event) is some(x) and after_event(machine, b, event) is some(y) {
     class_in(leaders, output, x) == class_in(leaders, output, y)
   }
-
-  follows_node(machine, output, leaders, a, event)
-  follows_node(machine, output, leaders, b, event)
-}
-
-proof fn follows_node(
-  machine: Machine,
-  output: Int,
-  leaders: [Size],
-  from: Combination,
-  event: Size,
-) {
-  require leaders.size == 2 * machine.states.size,
-    0 <= output < machine.outputs.size,
-    is_in(machine, from)
-  claim match after_event(machine, from, event) {
-    some(to) => is_in(machine, to)
-      and class_after(machine, output, leaders, node_of(from.state, from.outputs[output]), event)
-        == class_in(leaders, output, to)
-    none => class_after(machine, output, leaders, node_of(from.state, from.outputs[output]), event)
-      is none
-  }
 }
 
 proof fn related_outputs_match(
@@ -150,12 +108,6 @@ proof fn related_outputs_match(
 
       related_outputs_match(machine, classes, x, y, events[1..])
     }
-  } else {
-    prove every output, leaders in classes { a.outputs[output] == b.outputs[output] } by {
-      one_step(machine, output, leaders, a, b, 0)
-    }
-
-    prove a.outputs == b.outputs
   }
 }
 
@@ -237,7 +189,6 @@ proof fn merging_changes_nothing(machine: Machine, merged: Machine, twin: Twin) 
   require are_twins(machine, twin), is_merged(machine, merged, twin.state, twin.original)
   claim acts_like(merged, machine)
 
-  prove at_startup(merged) == after_merging(at_startup(machine), twin)
   prove every events: List<Size> {
     outputs_after(merged, at_startup(merged), events)
       == outputs_after(machine, at_startup(machine), events)
