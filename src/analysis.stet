@@ -5,7 +5,7 @@ import ./coverage
 import ./failures { Failure, Problem, cannot_happen, is_accounted_for, is_shortest }
 import ./machine { Combination, Machine }
 import ./names { Refusal }
-import ./search { Search, explore, misses_nothing }
+import ./search { Search, explore, is_reachable, misses_nothing }
 import ./twins { Twin, are_twins }
 
 // How many combinations a search may find before it stops to let the user carry on editing.
@@ -26,6 +26,10 @@ pub type Analysis {
   }
   claim every twin in @twins { are_twins(@machine, twin) }
   claim every visit in @search.visits { @is_reached.get(visit.combination.state) == true }
+  claim @is_reached.size == @machine.states.size
+  claim every state, is_reached in @is_reached {
+    if is_reached { not is_unreachable(@machine, state) }
+  }
 
 pub fn Analysis.of(take machine: Machine, budget: Size = first_budget) -> Analysis {
   claim result.machine == old machine
@@ -33,7 +37,10 @@ pub fn Analysis.of(take machine: Machine, budget: Size = first_budget) -> Analys
 
   search = explore(machine, budget)
   var is_reached = List.filled(machine.states.size, false)
-  for visit in search.visits { is_reached[visit.combination.state] = true }
+  for position, visit in search.visits {
+    proof is_reachable(machine, search, position)
+    is_reached[visit.combination.state] = true
+  }
 
   failures = failures.find(machine, search)
   twins = twins.find(machine)
@@ -80,6 +87,8 @@ pub type Verdict = holds | broken | undecided
 
 pub fn Analysis.verdict(self, condition: Size) -> Verdict {
   claim if result is :holds { cannot_happen(@machine, :broken(condition)) }
+  claim if result is :broken { not cannot_happen(@machine, :broken(condition)) }
+  claim (result is :broken) == any failure in @failures { failure.problem == :broken(condition) }
   claim if result is :undecided { not @search.is_complete() }
 
   if @failures.any(failure => failure.problem == :broken(condition)) { return :broken }
@@ -87,17 +96,27 @@ pub fn Analysis.verdict(self, condition: Size) -> Verdict {
 }
 
 pub fn Analysis.is_known_unreachable(self, state: Size) -> Bool {
-  claim if result { is_unreachable(@machine, state) }
+  claim result == (@search.is_complete() and is_unreachable(@machine, state))
 
-  prove every events: List<Size> {
-    if @search.is_complete() and behavior.leads_to_state(@machine, events, state) {
-      @is_reached.get(state) == true
-    }
-  } by {
-    misses_nothing(@machine, @search, events)
+  proof reached_is_exact(self, state)
+  @search.is_complete() and not @is_reached[state]
+}
+
+// Counts the cells of the states that the search got to, which is all of them once it has finished.
+pub fn Analysis.reachable_cell_count(self) -> Int {
+  claim if @search.is_complete() {
+    result
+      == @machine.events.size
+        * range_list(0, @machine.states.size).count(state => not is_unreachable(@machine, state))
   }
 
-  @search.is_complete() and not @is_reached[state]
+  prove every state in 0..@machine.states.size {
+    if @search.is_complete() { @is_reached[state] == not is_unreachable(@machine, state) }
+  } by {
+    reached_is_exact(self, state)
+  }
+
+  @is_reached.count(is_reached => is_reached) * @machine.events.size
 }
 
 // One step of a sequence. `state` and `event` are its cell, and are none for startup. `after` is
@@ -133,4 +152,18 @@ pub fn Analysis.test_sequences(self) -> List<List<Size>> {
   }
 
   coverage.plan(@machine, @search)
+}
+
+proof fn reached_is_exact(analysis: Analysis, state: Size) {
+  claim if analysis.search.is_complete() and analysis.is_reached.get(state) == false {
+    is_unreachable(analysis.machine, state)
+  }
+
+  prove every events: List<Size> {
+    if analysis.search.is_complete() and behavior.leads_to_state(analysis.machine, events, state) {
+      analysis.is_reached.get(state) == true
+    }
+  } by {
+    misses_nothing(analysis.machine, analysis.search, events)
+  }
 }

@@ -142,6 +142,7 @@ spec fn is_expanded(machine: Machine, visits: [Visit], i: Int) -> Bool {
 }
 
 spec fn path(visits: [Visit], i: Int) -> [Size] {
+  claim result.size <= max(i, 0)
   decreases i
 
   visit = visits.get(i) else return []
@@ -170,4 +171,17 @@ pub proof fn misses_nothing(machine: Machine, search: Search, events: [Size]) {
   decreases events.size
 
   if events.size > 0 { misses_nothing(machine, search, events[..events.size - 1]) }
+}
+
+// Some sequence leads to each visit's state.
+pub proof fn is_reachable(machine: Machine, search: Search, position: Size) {
+  require search.is_of(machine), position < search.visits.size
+  claim not behavior.is_unreachable(machine, search.visits[position].combination.state)
+
+  path_leads_there(machine, search.visits, position)
+  prove leads_to_state(
+    machine,
+    path(search.visits, position),
+    search.visits[position].combination.state,
+  )
 }

@@ -103,6 +103,6 @@ pub fn explanation(analysis: Analysis, finding: Finding) -> Text {
 }
 
 pub fn tests_summary(analysis: Analysis, test_count: Size) -> Text {
-  cells = analysis.is_reached.count(is_reached => is_reached) * analysis.machine.events.size
+  cells = analysis.reachable_cell_count()
   "saved {test_count.with_noun("test", "tests")} of {cells.with_noun("reachable cell", "reachable cells")}"
 }
