@@ -57,22 +57,94 @@ pub type Finding =
 
 // Returns everything that there is to report, the most serious first.
 pub fn Analysis.findings(self) -> List<Finding> {
+  claim every finding in result { @is_to_report(finding) }
+  claim every finding: Finding {
+    if @is_to_report(finding) { result.has(finding) }
+  }
+
+  claim is_in_order(result)
+
+  // Once the search has finished, nothing can go wrong that the list doesn't have.
+  claim if @search.is_complete() {
+    every problem: Problem {
+      cannot_happen(@machine, problem) or any finding in result {
+        finding is :failure(position) and @failures.get(position)?.problem == problem
+      }
+    }
+  }
+
   var findings = List.filled_by(@failures.size, position => Finding.failure(position))
   verdicts = List.filled_by(@machine.conditions.size, condition => @verdict(condition))
   for condition, verdict in verdicts {
+    invariant @has_all_before(findings, :undecided(condition))
+
     if verdict is :undecided { findings.push(:undecided(condition)) }
   }
 
-  for position in 0..@twins.size { findings.push(:twin(position)) }
+  for position in 0..@twins.size {
+    invariant @has_all_before(findings, :twin(position))
+
+    findings.push(:twin(position))
+  }
+
   for state in 0..@machine.states.size {
+    invariant @has_all_before(findings, :unreachable(state))
+
     if @is_known_unreachable(state) { findings.push(:unreachable(state)) }
   }
 
   for condition, verdict in verdicts {
+    invariant @has_all_before(findings, :holds(condition))
+
     if verdict is :holds { findings.push(:holds(condition)) }
   }
 
   findings
+}
+
+pub spec fn Analysis.is_to_report(self, finding: Finding) -> Bool {
+  match finding {
+    :failure(position) => position < @failures.size
+    :twin(position) => position < @twins.size
+    :unreachable(state) =>
+      state < @machine.states.size and @search.is_complete() and is_unreachable(@machine, state)
+    :holds(condition) => condition < @machine.conditions.size
+      and @search.is_complete()
+      and cannot_happen(@machine, :broken(condition))
+    :undecided(condition) => condition < @machine.conditions.size
+      and not @search.is_complete()
+      and every failure in @failures { failure.problem != :broken(condition) }
+  }
+}
+
+// The most serious come first, and none is there twice.
+pub spec fn is_in_order(findings: [Finding]) -> Bool {
+  every j in 0..findings.size {
+    every i in 0..j { findings[i].comes_before(findings[j]) }
+  }
+}
+
+spec fn Finding.comes_before(self, other: Finding) -> Bool {
+  (own, others) = (@place(), other.place())
+  own.0 < others.0 or (own.0 == others.0 and own.1 < others.1)
+}
+
+spec fn Finding.place(self) -> (Int, Int) {
+  match self {
+    :failure(position) => (0, position)
+    :undecided(condition) => (1, condition)
+    :twin(position) => (2, position)
+    :unreachable(state) => (3, state)
+    :holds(condition) => (4, condition)
+  }
+}
+
+spec fn Analysis.has_all_before(self, findings: [Finding], next: Finding) -> Bool {
+  is_in_order(findings)
+    and (every finding in findings { @is_to_report(finding) and finding.comes_before(next) })
+    and every finding: Finding {
+      if @is_to_report(finding) and finding.comes_before(next) { findings.has(finding) }
+    }
 }
 
 pub fn Analysis.condition_of(self, finding: Finding) -> Size? {
