@@ -1,6 +1,6 @@
 // A table together with all that's known about it. Keeping them in one value means that no result
 // can outlive the table that it's about.
-import ./behavior { acts_like, is_unreachable }
+import ./behavior { acts_like, after_events, at_startup, is_unreachable, leads_to_state }
 import ./coverage
 import ./failures { Failure, Problem, cannot_happen, is_accounted_for, is_shortest }
 import ./machine { Combination, Machine }
@@ -197,13 +197,33 @@ pub data Step { state: Size? = none, event: Size? = none, after: Combination? }
 
 // Returns startup, and then a step for each event of the failure at this position.
 pub fn Analysis.replay(self, position: Size) -> List<Step> {
+  claim position < @failures.size and shows(@machine, result, @failures[position].events)
+
   var steps: List<Step> = [Step { after: @machine.start() }]
-  for event in @failures[position].events {
+  events = @failures[position].events
+  for done, event in events {
+    invariant shows(@machine, steps, events[..done])
+
     before = steps[steps.size - 1].after else panic("only the last event can be unhandled")
     steps.push(Step { state: before.state, event, after: @machine.step(before, event) })
   }
 
   steps
+}
+
+// The steps are startup and then each event in turn, with the cell that it meets and where it
+// leads.
+pub spec fn shows(machine: Machine, steps: [Step], events: [Size]) -> Bool {
+  steps.size == events.size + 1
+    and steps[0].state is none
+    and steps[0].event is none
+    and steps[0].after == at_startup(machine)
+    and every done, event in events {
+      steps[done + 1].event == event
+        and steps[done + 1].state is some(state)
+        and leads_to_state(machine, events[..done], state)
+        and steps[done + 1].after == after_events(machine, events[..done + 1])
+    }
 }
 
 // Returns the table with the twin at this position merged into its original.
@@ -232,7 +252,7 @@ proof fn reached_is_exact(analysis: Analysis, state: Size) {
   }
 
   prove every events: List<Size> {
-    if analysis.search.is_complete() and behavior.leads_to_state(analysis.machine, events, state) {
+    if analysis.search.is_complete() and leads_to_state(analysis.machine, events, state) {
       analysis.is_reached.get(state) == true
     }
   } by {

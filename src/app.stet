@@ -80,6 +80,13 @@ pub fn App.is_on_transition(self) -> Bool {
 
 // Returns the selected failure's sequence, or nothing if what's selected isn't a failure.
 pub fn App.replay(self) -> List<Step> {
+  claim if @selected_finding() is some(:failure(position)) {
+    position < @analysis.failures.size
+      and analysis.shows(@analysis.machine, result, @analysis.failures[position].events)
+  } else {
+    result.is_empty()
+  }
+
   if @selected_finding() is some(:failure(position)) { @analysis.replay(position) } else { [] }
 }
 
