@@ -239,6 +239,10 @@ pub fn Analysis.test_sequences(self) -> List<List<Size>> {
     every state in 0..@machine.states.size { coverage.covers_row(@machine, result, state) }
   }
 
+  claim if succeeds {
+    every events in result { coverage.can_be_run(@machine, events) }
+  }
+
   if not @search.is_complete() {
     fail Refusal { message: "the search isn't finished, so tests could miss cells" }
   }

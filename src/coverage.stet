@@ -1,5 +1,5 @@
 // Test sequences that between them try every reachable cell.
-import ./behavior { ends_in_cell, leads_to_state }
+import ./behavior { after_events, ends_in_cell, leads_to_state }
 import ./machine { Combination, Machine }
 import ./search { Search }
 
@@ -10,6 +10,7 @@ pub const csv_header = "test,step,event,cell,state"
 pub fn plan(machine: Machine, search: Search) -> List<List<Size>> {
   proved require search.is_of(machine) and search.is_complete()
   claim every state in 0..machine.states.size { covers_row(machine, result, state) }
+  claim every events in result { can_be_run(machine, events) }
 
   var tests = List<List<Size>>(), tried = Set<(Size, Size)>()
   for state in 0..machine.states.size {
@@ -37,6 +38,7 @@ fn tour(
   edit tried: Set<(Size, Size)>,
 ) -> List<Size> {
   proved require leads_to_state(machine, approach, first.0)
+  claim can_be_run(machine, result)
   claim tried.has(first) and every cell in old tried { tried.has(cell) }
   claim every cell in tried { (old tried).has(cell) or tries(machine, result, cell) }
 
@@ -47,6 +49,7 @@ fn tour(
       and every earlier in old tried { tried.has(earlier) }
     invariant every done in tried { (old tried).has(done) or tries(machine, events, done) }
 
+    proof leads_somewhere_can_be_run(machine, events)
     events.push(cell.1)
     tried.add(cell)
     state = machine.next_state(cell.0, cell.1) else return events
@@ -71,6 +74,8 @@ fn untried_event(machine: Machine, state: Size, tried: Set<(Size, Size)>) -> Siz
 // Returns a row for startup and for each step of each test, with the state and the outputs to
 // expect after it. There's nothing to expect of an empty cell.
 pub fn to_csv(machine: Machine, tests: [List<Size>]) -> Text {
+  proved require every events in tests { can_be_run(machine, events) }
+
   var text = Text(csv_header)
   for output in machine.outputs { text.add(",{output}") }
   text.add("\n")
@@ -108,6 +113,13 @@ fn expectation(machine: Machine, combination: Combination) -> Text {
   text
 }
 
+// Each event is one of the table's, and only the last can meet an empty cell.
+pub spec fn can_be_run(machine: Machine, events: [Size]) -> Bool {
+  every done, event in events {
+    event < machine.events.size and after_events(machine, events[..done]) is not none
+  }
+}
+
 // Either no sequence leads to the state, or each of its cells is in a test.
 pub spec fn covers_row(machine: Machine, tests: [List<Size>], state: Size) -> Bool {
   behavior.is_unreachable(machine, state)
@@ -126,4 +138,14 @@ spec fn tries(machine: Machine, events: [Size], cell: (Size, Size)) -> Bool {
 spec fn is_row_tried(machine: Machine, tried: Set<(Size, Size)>, state: Size) -> Bool {
   behavior.is_unreachable(machine, state)
     or every event in 0..machine.events.size { tried.has((state, event)) }
+}
+
+proof fn leads_somewhere_can_be_run(machine: Machine, events: [Size]) {
+  require after_events(machine, events) is not none
+  claim can_be_run(machine, events)
+  decreases events.size
+
+  if events.size > 0 {
+    leads_somewhere_can_be_run(machine, events[..events.size - 1])
+  }
 }
