@@ -1,5 +1,6 @@
 // Test sequences that between them try every reachable cell.
 import ./behavior { after_events, ends_in_cell, leads_to_state }
+import ./csv_format
 import ./machine { Combination, Machine }
 import ./search { Search }
 
@@ -75,14 +76,26 @@ fn untried_event(machine: Machine, state: Size, tried: Set<(Size, Size)>) -> Siz
 // expect after it. There's nothing to expect of an empty cell.
 pub fn to_csv(machine: Machine, tests: [List<Size>]) -> Text {
   proved require every events in tests { can_be_run(machine, events) }
+  claim result.bytes == csv_format.file(machine, tests)
 
   var text = Text(csv_header)
   for output in machine.outputs { text.add(",{output}") }
   text.add("\n")
   for index, events in tests {
+    invariant text.bytes == csv_format.file(machine, tests[..index])
+
     var current = machine.start()
     text.add("{index + 1},0,,startup,{expectation(machine, current)}\n")
     for step, event in events {
+      invariant text.bytes
+        == csv_format.file(machine, tests[..index])
+          + csv_format.rows(machine, index + 1, events[..step])
+      invariant step == events.size or after_events(machine, events[..step]) == current
+
+      // If another event follows, this one doesn't meet an empty cell.
+      prove step + 1 == events.size or after_events(machine, events[..step + 1]) is not none
+      prove after_events(machine, events[..step + 1])
+        == behavior.after_event(machine, current, event)
       kind = match machine.cell(current.state, event) {
         :empty => "unhandled"
         :ignore => "ignored"
@@ -105,6 +118,8 @@ pub fn to_csv(machine: Machine, tests: [List<Size>]) -> Text {
 }
 
 fn expectation(machine: Machine, combination: Combination) -> Text {
+  claim result.bytes == csv_format.expected(machine, combination)
+
   var text = copy machine.states[combination.state].name
   for is_on in combination.outputs {
     text.add(if is_on { ",1" } else { ",0" })
