@@ -72,8 +72,8 @@ fn App.answer(edit self, prompt: Prompt) {
     (:name(kind), some(position)) => machine.rename(kind, position, text)
     (:name(kind), none) => machine.add(kind, text)
     (:condition, some(position)) =>
-      machine.conditions[position] = notation.read_formula(machine, text)
-    (:condition, none) => machine.conditions.push(notation.read_formula(machine, text))
+      machine.set_condition(position, notation.read_formula(machine, text))
+    (:condition, none) => machine.add_condition(notation.read_formula(machine, text))
   }
 
   @commit(machine)
@@ -105,7 +105,7 @@ pub fn App.remove_selected(edit self) {
       name
     }
     :condition => {
-      condition = machine.conditions.remove(position)
+      condition = machine.remove_condition(position)
       "never {notation.formula_text(machine, condition)}"
     }
   }

@@ -1,5 +1,5 @@
 // What a table means, for claims to refer to. None of this is built into the program.
-import ./formula { Formula }
+import ./formula { Formula, Signal }
 import ./machine { Combination, Machine, Switch, Transition }
 
 pub spec fn is_on_after(switch: Switch, was_on: Bool) -> Bool {
@@ -40,6 +40,18 @@ pub spec fn is_true(formula: Formula, state: Size, outputs: [Bool]) -> Bool {
     :all_of(parts) => every part in parts { is_true(part, state, outputs) }
     :any_of(parts) => any part in parts { is_true(part, state, outputs) }
   }
+}
+
+pub spec fn mentions(formula: Formula, signal: Signal) -> Bool {
+  match formula {
+    :signal(named) => named == signal
+    :negated(inner) => mentions(inner, signal)
+    :all_of(parts) | :any_of(parts) => any part in parts { mentions(part, signal) }
+  }
+}
+
+pub spec fn is_unmentioned(machine: Machine, signal: Signal) -> Bool {
+  every condition in machine.conditions { not mentions(condition, signal) }
 }
 
 pub spec fn leads_to_state(machine: Machine, events: [Size], state: Size) -> Bool {

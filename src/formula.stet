@@ -6,6 +6,33 @@ pub type Signal = state(Size) | output(Size)
 
 pub type Formula = signal(Signal) | negated(Formula) | all_of(List<Formula>) | any_of(List<Formula>)
 
+// It only names states and outputs that exist.
+pub spec fn Formula.fits(self, state_count: Int, output_count: Int) -> Bool {
+  match self {
+    :signal(:state(state)) => state < state_count
+    :signal(:output(output)) => output < output_count
+    :negated(inner) => inner.fits(state_count, output_count)
+    :all_of(parts) | :any_of(parts) => every part in parts { part.fits(state_count, output_count) }
+  }
+}
+
+pub proof fn fits_a_larger_table(formula: Formula, state_count: Int, output_count: Int) {
+  require formula.fits(state_count, output_count)
+  claim formula.fits(state_count + 1, output_count) and formula.fits(state_count, output_count + 1)
+
+  match formula {
+    :signal(_) => {}
+    :negated(inner) => fits_a_larger_table(inner, state_count, output_count)
+    :all_of(parts) | :any_of(parts) => {
+      prove every part in parts {
+        part.fits(state_count + 1, output_count) and part.fits(state_count, output_count + 1)
+      } by {
+        fits_a_larger_table(part, state_count, output_count)
+      }
+    }
+  }
+}
+
 pub fn Formula.is_true(self, state: Size, outputs: [Bool]) -> Bool {
   claim result == behavior.is_true(self, state, outputs)
 
@@ -19,6 +46,8 @@ pub fn Formula.is_true(self, state: Size, outputs: [Bool]) -> Bool {
 }
 
 pub fn Formula.mentions(self, signal: Signal) -> Bool {
+  claim result == behavior.mentions(self, signal)
+
   match self {
     :signal(named) => named == signal
     :negated(inner) => inner.mentions(signal)
@@ -28,6 +57,18 @@ pub fn Formula.mentions(self, signal: Signal) -> Bool {
 
 // Returns the formula with the positions that its signals have once another one has been removed.
 pub fn Formula.after_removing(self, removed: Signal) -> Formula {
+  proved require not behavior.mentions(self, removed)
+  claim every states: Size {
+    every outputs: Size {
+      if @fits(states, outputs) {
+        match removed {
+          :state(gone) => gone >= states or result.fits(states - 1, outputs)
+          :output(gone) => gone >= outputs or result.fits(states, outputs - 1)
+        }
+      }
+    }
+  }
+
   match self {
     :signal(named) => :signal(match (named, removed) {
       (:state(state), :state(gone)) if state > gone => :state(state - 1)

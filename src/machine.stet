@@ -4,8 +4,8 @@
 // until a cell switches it.
 part machine_edits
 
-import ./behavior
-import ./formula { Formula, Signal }
+import ./behavior { is_unmentioned }
+import ./formula { Formula, Signal, fits_a_larger_table }
 import ./names { Kind, Refusal }
 
 pub type Switch = keep | on | off
@@ -29,13 +29,14 @@ pub type Machine {
   pub readonly events: List<Text>,
   pub readonly outputs: List<Text>,
   pub readonly startup: Transition,
-  pub conditions: List<Formula> = [],
+  pub readonly conditions: List<Formula> = [],
 }
   claim @startup.fits(@states.size, @outputs.size)
   claim every state in @states { state.cells.size == @events.size }
   claim every state in @states {
     every cell in state.cells { cell.fits(@states.size, @outputs.size) }
   }
+  claim every condition in @conditions { condition.fits(@states.size, @outputs.size) }
 
 pub spec fn Transition.fits(self, state_count: Int, output_count: Int) -> Bool {
   @next < state_count and @switches.size == output_count
@@ -83,6 +84,22 @@ pub fn Machine.set_startup(edit self, take startup: Transition) {
   require startup.next < @states.size and startup.switches.size == @outputs.size
 
   @startup = startup
+}
+
+pub fn Machine.add_condition(edit self, take condition: Formula) {
+  proved require condition.fits(@states.size, @outputs.size)
+
+  @conditions.push(condition)
+}
+
+pub fn Machine.set_condition(edit self, position: Size, take condition: Formula) {
+  proved require condition.fits(@states.size, @outputs.size)
+
+  @conditions[position] = condition
+}
+
+pub fn Machine.remove_condition(edit self, position: Size) -> Formula {
+  @conditions.remove(position)
 }
 
 pub fn Machine.next_state(self, state: Size, event: Size) -> Size? {

@@ -21,6 +21,10 @@ pub fn Machine.add(edit self, kind: Kind, name: Str) {
 }
 
 fn Machine.add_state(edit self, name: Str) {
+  prove every condition in @conditions { condition.fits(@states.size + 1, @outputs.size) } by {
+    fits_a_larger_table(condition, @states.size, @outputs.size)
+  }
+
   @states.push(State { name, cells: List.filled(@events.size, Cell.empty) })
 }
 
@@ -30,6 +34,10 @@ fn Machine.add_event(edit self, name: Str) {
 }
 
 fn Machine.add_output(edit self, name: Str) {
+  prove every condition in @conditions { condition.fits(@states.size, @outputs.size + 1) } by {
+    fits_a_larger_table(condition, @states.size, @outputs.size)
+  }
+
   @outputs.push(name)
   @startup.switches.push(:keep)
   for edit state in @states {
@@ -75,6 +83,7 @@ pub fn Machine.remove(edit self, kind: Kind, position: Size) {
 // makes sure that neither the outputs nor the conditions can tell them apart.
 pub fn Machine.merge(edit self, state: Size, original: Size) {
   require original < state < @states.size
+  proved require is_unmentioned(self, :state(state))
   claim is_merged(old self, self, state, original)
 
   @remove_state(state, original)
@@ -104,6 +113,8 @@ pub spec fn is_merged(before: Machine, after: Machine, state: Size, original: Si
 
 // Quietly changing what a condition means could hide a failure, so the user has to do that.
 pub fn Machine.check_unmentioned(self, signal: Signal) {
+  claim succeeds == is_unmentioned(self, signal)
+
   if @conditions.any(condition => condition.mentions(signal)) {
     name = match signal {
       :state(state) => @name(:state, state)
@@ -120,6 +131,8 @@ fn Machine.remove_event(edit self, event: Size) {
 }
 
 fn Machine.remove_output(edit self, output: Size) {
+  proved require is_unmentioned(self, :output(output))
+
   _ = @outputs.remove(output)
   _ = @startup.switches.remove(output)
   for edit state in @states {
@@ -137,6 +150,7 @@ fn Cell.without_output(self, output: Size) -> Cell {
 // What led to the removed state now leads to `heir`, which comes before it, or else nowhere.
 fn Machine.remove_state(edit self, removed: Size, heir: Size?) {
   require removed < @states.size and (heir is none or heir is some(earlier) and earlier < removed)
+  proved require is_unmentioned(self, :state(removed))
   claim if heir is some(original) { is_merged(old self, self, removed, original) }
 
   @startup.next = renumbered(@startup.next, removed, heir) else panic("startup needs a state")

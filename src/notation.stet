@@ -92,6 +92,8 @@ fn operand_text(machine: Machine, formula: Formula) -> Text {
 }
 
 pub fn read_formula(machine: Machine, text: Str) -> Formula {
+  claim if succeeds { result.fits(machine.states.size, machine.outputs.size) }
+
   var input = scan.new(text)
   formula = read_group(machine, edit input) catch TooDeep(_) {
     fail Refusal { message: "the condition is nested too deeply" }
@@ -104,6 +106,8 @@ pub fn read_formula(machine: Machine, text: Str) -> Formula {
 // "heat or cool without fan" reads one way in English and another in C, so there's no precedence:
 // mixing `or` with the others takes parentheses.
 fn read_group(machine: Machine, edit input: scan.Scanner) -> Formula {
+  claim if succeeds { result.fits(machine.states.size, machine.outputs.size) }
+
   var parts: List<Formula> = [read_operand(machine, edit input)], has_and = false, has_or = false
   loop {
     if input.eat_keyword("or", names.name_characters) {
@@ -129,6 +133,7 @@ fn read_group(machine: Machine, edit input: scan.Scanner) -> Formula {
 
 fn read_operand(machine: Machine, edit input: scan.Scanner) -> Formula {
   max_depth 1000  // Without this, a long run of parentheses would overflow the stack.
+  claim if succeeds { result.fits(machine.states.size, machine.outputs.size) }
 
   if input.eat_keyword("not", names.name_characters) {
     return :negated(read_operand(machine, edit input))

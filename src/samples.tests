@@ -30,9 +30,7 @@ pub fn random_machine(seed: u32) -> Machine {
     }
   }
 
-  for _ in 0..rng.below(4) {
-    machine.conditions.push(random_formula(edit rng, machine, 3))
-  }
+  for _ in 0..rng.below(4) { machine.add_condition(random_formula(edit rng, machine, 3)) }
 
   machine
 }

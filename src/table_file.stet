@@ -98,7 +98,7 @@ type Progress { state: Size? = none, events_seen: Set<Size> = Set(), has_startup
 fn Progress.read_line(edit self, edit machine: Machine, line: Line) {
   match line.kind {
     :events | :outputs => {}
-    :never_line => machine.conditions.push(notation.read_formula(machine, line.rest))
+    :never_line => machine.add_condition(notation.read_formula(machine, line.rest))
     :startup => {
       if @has_startup { fail Refusal { message: "there's already a startup line" } }
       @has_startup = true

@@ -7,7 +7,9 @@
 part proofs/twins
 
 import graph
-import ./behavior { acts_like, after_event, at_startup, behave_alike, outputs_after }
+import ./behavior {
+  acts_like, after_event, at_startup, behave_alike, is_unmentioned, outputs_after,
+}
 import ./machine { Combination, Machine, is_merged, merged_position }
 import ./partition { Moves, class_at, next_classes }
 
@@ -53,6 +55,9 @@ pub fn merge(machine: Machine, twin: Twin) -> Machine {
 // Conditions see states as well as outputs. If one names a state that the same events lead to from
 // only one of the twins, merging them could hide a failure or make one up.
 fn check_conditions_agree(machine: Machine, twin: Twin) {
+  proved require are_twins(machine, twin)
+  claim if succeeds { is_unmentioned(machine, :state(twin.state)) }
+
   pairs = graph.reachable([(twin.original, twin.state)], ((first, second)) => {
     var next = List<(Size, Size)>()
     for event in 0..machine.events.size {
