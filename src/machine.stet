@@ -5,6 +5,7 @@
 part machine_edits
 
 import ./behavior { is_unmentioned }
+import ./changes
 import ./formula { Formula, Signal, fits_a_larger_table }
 import ./names { Kind, Refusal }
 
@@ -76,6 +77,7 @@ pub fn Machine.find(self, kind: Kind, name: Str) -> Size? {
 
 pub fn Machine.set_cell(edit self, state: Size, event: Size, take cell: Cell) {
   require if cell is :go(to) { to.next < @states.size and to.switches.size == @outputs.size }
+  claim changes.is_cell_set(old self, self, state, event, old cell)
 
   @states[state].cells[event] = cell
 }

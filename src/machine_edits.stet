@@ -12,6 +12,9 @@ fn Machine.check_new_name(self, kind: Kind, name: Str) {
 
 // The cells of a new state or event are empty, and no cell switches a new output.
 pub fn Machine.add(edit self, kind: Kind, name: Str) {
+  claim if succeeds { changes.is_added(old self, self, kind, name) }
+  claim if fails { self == old self }
+
   @check_new_name(kind, name)
   match kind {
     :state => @add_state(name)
@@ -51,6 +54,9 @@ fn Cell.with_new_output(self) -> Cell {
 }
 
 pub fn Machine.rename(edit self, kind: Kind, position: Size, name: Str) {
+  claim if succeeds { changes.is_renamed(old self, self, kind, position, name) }
+  claim if fails { self == old self }
+
   if @name(kind, position) == name { return }
   @check_new_name(kind, name)
   match kind {
@@ -62,6 +68,15 @@ pub fn Machine.rename(edit self, kind: Kind, position: Size, name: Str) {
 
 // The cells that led to a removed state become empty, so that the search reports them.
 pub fn Machine.remove(edit self, kind: Kind, position: Size) {
+  claim if succeeds { changes.is_removed(old self, self, kind, position) }
+  claim succeeds == match kind {
+    :state => position != old @startup.next and is_unmentioned(old self, :state(position))
+    :event => true
+    :output => is_unmentioned(old self, :output(position))
+  }
+
+  claim if fails { self == old self }
+
   match kind {
     :state => {
       if position == @startup.next {
