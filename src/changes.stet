@@ -1,5 +1,6 @@
 // What each edit does to a table and what it leaves alone, for claims to refer to. None of this is
 // built into the program.
+import ./formula { Signal, means_the_same }
 import ./machine { Cell, Machine, Switch, Transition }
 import ./names { Kind }
 
@@ -82,9 +83,14 @@ pub spec fn is_renamed(
 
 // The cells that led to a removed state are empty. Every other cell that's left is of the kind that
 // it was, leads to the same state, and does the same to the outputs that are left.
-pub spec fn is_removed(before: Machine, after: Machine, kind: Kind, position: Int) -> Bool {
-  0 <= position < names_of(before, kind).size
+pub spec fn is_removed(before: Machine, after: Machine, kind: Kind, position: Size) -> Bool {
+  position < names_of(before, kind).size
     and has_names(before, after, kind, names_of(before, kind).without(position))
+    and match kind {
+      :state => keeps_conditions(before, after, :state(position))
+      :event => after.conditions == before.conditions
+      :output => keeps_conditions(before, after, :output(position))
+    }
     and is_narrowed(before.startup, after.startup, kind, position)
     and every state, row in after.states {
       every event, cell in row.cells {
@@ -100,6 +106,14 @@ pub spec fn is_removed(before: Machine, after: Machine, kind: Kind, position: In
           some(:go(was)) => cell is :go(now) and is_narrowed(was, now, kind, position)
         }
       }
+    }
+}
+
+// No condition is lost, and each means what it did.
+pub spec fn keeps_conditions(before: Machine, after: Machine, removed: Signal) -> Bool {
+  after.conditions.size == before.conditions.size
+    and every position, condition in before.conditions {
+      means_the_same(condition, after.conditions[position], removed)
     }
 }
 

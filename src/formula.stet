@@ -58,6 +58,7 @@ pub fn Formula.mentions(self, signal: Signal) -> Bool {
 // Returns the formula with the positions that its signals have once another one has been removed.
 pub fn Formula.after_removing(self, removed: Signal) -> Formula {
   proved require not behavior.mentions(self, removed)
+  claim means_the_same(self, result, removed)
   claim every states: Size {
     every outputs: Size {
       if @fits(states, outputs) {
@@ -78,5 +79,21 @@ pub fn Formula.after_removing(self, removed: Signal) -> Formula {
     :negated(inner) => :negated(inner.after_removing(removed))
     :all_of(parts) => :all_of(parts.map(part => part.after_removing(removed)))
     :any_of(parts) => :any_of(parts.map(part => part.after_removing(removed)))
+  }
+}
+
+// With `removed` left out and what follows it renumbered, `after` is true just where `before` was.
+pub spec fn means_the_same(before: Formula, after: Formula, removed: Signal) -> Bool {
+  every state: Size {
+    every outputs: List<Bool> {
+      was_true = behavior.is_true(before, state, outputs)
+      match removed {
+        :state(gone) => state == gone
+          or behavior.is_true(after, if state > gone { state - 1 } else { state }, outputs)
+            == was_true
+        :output(gone) =>
+          gone >= outputs.size or behavior.is_true(after, state, outputs.without(gone)) == was_true
+      }
+    }
   }
 }

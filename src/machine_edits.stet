@@ -116,6 +116,7 @@ pub spec fn merged_cell(cell: Cell, state: Size, original: Size) -> Cell {
 pub spec fn is_merged(before: Machine, after: Machine, state: Size, original: Size) -> Bool {
   after.events == before.events
     and after.outputs == before.outputs
+    and changes.keeps_conditions(before, after, :state(state))
     and after.startup.switches == before.startup.switches
     and after.startup.next == merged_position(before.startup.next, state, original)
     and after.states.size == before.states.size - 1
