@@ -6,7 +6,7 @@ import ./failures { Failure, Problem, cannot_happen, is_accounted_for, is_shorte
 import ./machine { Combination, Machine }
 import ./names { Refusal }
 import ./search { Search, explore, is_reachable, misses_nothing }
-import ./twins { Twin, are_twins }
+import ./twins { Twin, are_twins, breaks_the_same_conditions }
 
 // How many combinations a search may find before it stops to let the user carry on editing.
 pub const first_budget = 100_000
@@ -228,7 +228,9 @@ pub spec fn shows(machine: Machine, steps: [Step], events: [Size]) -> Bool {
 
 // Returns the table with the twin at this position merged into its original.
 pub fn Analysis.merged(self, position: Size) -> Machine {
-  claim if succeeds { acts_like(result, @machine) }
+  claim if succeeds {
+    acts_like(result, @machine) and breaks_the_same_conditions(result, @machine)
+  }
 
   twins.merge(@machine, @twins[position])
 }

@@ -84,3 +84,27 @@ pub fn behave_alike(machine: Machine, first: Size, second: Size) -> Bool {
 
   true
 }
+
+// Returns the pairs of states that the same events can lead to from these two.
+pub fn state_pairs(machine: Machine, first: Size, second: Size) -> Set<(Size, Size)> {
+  var pairs = Set.of([(first, second)])
+  for _ in 0..machine.states.size * machine.states.size {
+    for (a, b) in pairs.keys() {
+      for event in 0..machine.events.size {
+        next_a = step(machine, Position { state: a, lit: 0 }, event) else continue
+        next_b = step(machine, Position { state: b, lit: 0 }, event) else continue
+        pairs.add((next_a.state, next_b.state))
+      }
+    }
+  }
+
+  pairs
+}
+
+pub fn names(formula: Formula, state: Size) -> Bool {
+  match formula {
+    :signal(signal) => signal == :state(state)
+    :negated(inner) => names(inner, state)
+    :all_of(parts) | :any_of(parts) => parts.count(part => names(part, state)) > 0
+  }
+}

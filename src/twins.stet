@@ -4,12 +4,13 @@
 // lead to a different state that itself behaves the same. Trying every setting of the outputs would
 // take too long, but an output never affects another, or the next state. So each output is followed
 // by itself, through *nodes* that pair a state with that output's value.
-part proofs/twins
+part proofs/twins, proofs/twin_conditions
 
-import graph
 import ./behavior {
-  acts_like, after_event, at_startup, behave_alike, is_unmentioned, outputs_after,
+  acts_like, after_event, after_events, at_startup, behave_alike, is_unmentioned, outputs_after,
 }
+import ./failures { reproduces }
+import ./formula { Formula }
 import ./machine { Combination, Machine, is_merged, merged_position }
 import ./partition { Moves, class_at, next_classes }
 
@@ -45,10 +46,13 @@ pub fn merge(machine: Machine, twin: Twin) -> Machine {
     result.states.size == machine.states.size - 1 and acts_like(result, machine)
   }
 
+  claim if succeeds { breaks_the_same_conditions(result, machine) }
+
   check_conditions_agree(machine, twin)
   var merged = copy machine
   merged.merge(twin.state, twin.original)
   proof merging_changes_nothing(machine, merged, twin)
+  proof merging_keeps_verdicts(machine, merged, twin)
   merged
 }
 
@@ -57,23 +61,63 @@ pub fn merge(machine: Machine, twin: Twin) -> Machine {
 fn check_conditions_agree(machine: Machine, twin: Twin) {
   proved require are_twins(machine, twin)
   claim if succeeds { is_unmentioned(machine, :state(twin.state)) }
+  claim if succeeds { conditions_agree(machine, twin) }
 
-  pairs = graph.reachable([(twin.original, twin.state)], ((first, second)) => {
-    var next = List<(Size, Size)>()
-    for event in 0..machine.events.size {
-      if machine.next_state(first, event) is some(a)
-          and machine.next_state(second, event) is some(b) {
-        next.push((a, b))
-      }
+  start = (twin.original, twin.state)
+  var pairs: List<(Size, Size)> = [start], seen = Set.of([start]), done: Size = 0
+  while done < pairs.size {
+    invariant done <= pairs.size
+      and pairs.get(0) == start
+      and every pair in seen { pairs.has(pair) }
+    invariant every at in 0..done {
+      is_hidden(machine, pairs[at]) and has_next_pairs(machine, pairs, pairs[at])
     }
 
-    next
-  })
-
-  for (first, second) in pairs {
+    (first, second) = pairs[done]
     if first != second {
       machine.check_unmentioned(:state(first))
       machine.check_unmentioned(:state(second))
+    }
+
+    spec before = pairs
+    next = next_pairs(machine, first, second)
+    for at, pair in next {
+      invariant before.is_prefix_of(pairs) and every known in seen { pairs.has(known) }
+      invariant every earlier in 0..at { pairs.has(next[earlier]) }
+
+      if not seen.has(pair) {
+        seen.add(pair)
+        pairs.push(pair)
+      }
+    }
+
+    done += 1
+  }
+
+  proof hidden_pairs_agree(machine, pairs, twin)
+}
+
+// Returns the pairs of states that one event leads to from these two.
+fn next_pairs(machine: Machine, first: Size, second: Size) -> List<(Size, Size)> {
+  claim has_next_pairs(machine, result, (first, second))
+
+  var next = List<(Size, Size)>()
+  for event in 0..machine.events.size {
+    if machine.next_state(first, event) is some(a)
+        and machine.next_state(second, event) is some(b) {
+      next.push((a, b))
+    }
+  }
+
+  next
+}
+
+// Each sequence from startup breaks the same conditions in both.
+pub spec fn breaks_the_same_conditions(first: Machine, second: Machine) -> Bool {
+  first.conditions.size == second.conditions.size and every events: List<Size> {
+    every condition: Size {
+      reproduces(first, events, :broken(condition))
+        == reproduces(second, events, :broken(condition))
     }
   }
 }

@@ -82,6 +82,28 @@ test "a merge is refused if just one twin leads to a state that a condition name
   }
 }
 
+test "a merge is only refused if the twins can lead to different states, and one is named" {
+  var refusals = 0
+  for seed in 0..5000 {
+    machine = samples.random_machine(u32(seed))
+    for twin in find(machine) {
+      is_visible = model.state_pairs(machine, twin.original, twin.state).any(((a, b)) => {
+        a != b
+          and machine.conditions.any(formula => model.names(formula, a) or model.names(formula, b))
+      })
+
+      if is_visible {
+        expect merge(machine, twin) fails Refusal { .. }
+        refusals += 1
+      } else {
+        expect merge(machine, twin) succeeds
+      }
+    }
+  }
+
+  expect refusals > 20
+}
+
 test "merging changes no output, and no condition's verdict" {
   var merges = 0, rng = random.new(1)
   for seed in 0..5000 {
