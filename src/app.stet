@@ -41,6 +41,11 @@ pub type App {
   past: List<Frozen<Machine>> = [],
   future: List<Frozen<Machine>> = [],
 }
+  // Saving goes by the revision, so a change that didn't raise it would be lost.
+  claim every method {
+    @revision > old @revision
+      or (@revision == old @revision and @analysis.machine == old @analysis.machine)
+  }
 
 pub fn App.new(take machine: Machine, budget: Size = analysis.first_budget) -> App {
   column: Size? = if machine.events.is_empty() { none } else { 0 }
@@ -136,6 +141,8 @@ fn App.select_step(edit self, position: Int) {
 
 // Lets a search that stopped early find twice as many combinations.
 pub fn App.search_further(edit self) {
+  claim @machine() == old @machine() and @revision == old @revision
+
   @analysis = Frozen.of(Analysis.of(@machine(), 2 * @analysis.search.visits.size))
   if @focus is :findings { @select_finding(@finding) }
 }

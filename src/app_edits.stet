@@ -3,6 +3,8 @@ part of app
 
 // Checks the new table, and keeps the selections inside it.
 fn App.replace_machine(edit self, take machine: Machine) {
+  claim @machine() == old machine and @past == old @past and @future == old @future
+
   @row = moved(@row, 0, machine.states.size)
   @column = moved(@column, 0, machine.events.size)
   @output = within(@output, machine.outputs.size)
@@ -13,19 +15,37 @@ fn App.replace_machine(edit self, take machine: Machine) {
 }
 
 fn App.commit(edit self, take machine: Machine) {
+  claim @machine() == old machine
+  claim if @machine() == old @machine() {
+    @history() == old @history() and @past.size == old @past.size
+  } else {
+    @history() == (old @history())[..old @past.size + 1] + [@machine()] and @future.is_empty()
+  }
+
   if machine == @machine() { return }
   @past.push(Frozen.of(@machine()))
   @future.clear()
   @replace_machine(machine)
 }
 
+// Every table that undo and redo can reach, oldest first. The current one is at `past.size`.
+spec fn App.history(self) -> [Machine] {
+  @past.map(earlier => earlier.value)
+    + [@analysis.machine]
+    + @future.reversed().map(later => later.value)
+}
+
 pub fn App.undo(edit self) {
+  claim @history() == old @history() and @past.size == max(old @past.size - 1, 0)
+
   earlier = @past.pop() else return @refuse("there's nothing to undo")
   @future.push(Frozen.of(@machine()))
   @replace_machine(earlier.value)
 }
 
 pub fn App.redo(edit self) {
+  claim @history() == old @history() and @future.size == max(old @future.size - 1, 0)
+
   later = @future.pop() else return @refuse("there's nothing to redo")
   @past.push(Frozen.of(@machine()))
   @replace_machine(later.value)
