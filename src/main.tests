@@ -75,6 +75,36 @@ test "a table that can't be saved is printed at the end" {
   expect Stdout.out.contains("NOT SAVED") and Stdout.out.contains("state idle\n  cold: ?\n")
 }
 
+test "unsaved edits are printed however the program ends" {
+  run_as_written()
+  Fs.free_bytes = 0
+  Stdin.after(1s, "x")
+  match each("interrupt", "signal", "no more keys", "broken terminal") {
+    "interrupt" => Stdin.after(2s, "\x03")
+    "signal" => Signals.after(2s, each(:term, :hup))
+    "no more keys" => Stdin.stays_open = false
+    else => {
+      Terminal.set_input_mode.answer_next(:done(:normal))
+      Terminal.set_input_mode.answer_next(:failed(:other))
+      Stdin.after(2s, "q")
+    }
+  }
+
+  expect main() == 1 and Stdout.out.contains("state idle\n  cold: ?\n")
+}
+
+test "a file that can't be read isn't taken for a new table" {
+  run_as_written()
+  (contents, message) = each(
+    (concat([[0xff], "state idle"]), "can't read the table"),
+    (List<u8>(), "the table has no state line"),
+  )
+  Fs.files["my.table"] = contents
+  Stdin.after(1s, "etimer\rq")
+  expect main() == 1 and Fs.files["my.table"] == contents
+  expect Log.lines.any(line => line.contains(message))
+}
+
 test "disk faults never damage the file, or pass for someone else's edit" {
   var (machine, saver) = saving.load("my.table")
   var versions: List<Text> = [samples.thermostat_text()]

@@ -34,13 +34,21 @@ pub fn load(path: Path) -> (Machine, Saver) {
 
 pub fn Saver.save(edit self, path: Path, machine: Machine) {
   text = Frozen.of(table_file.write(machine))
-  @ours.push_unique(text)
   replace_if(
     path,
     text.value,
-    "someone else has changed the file",
-    found => @ours.any(version => version.value.bytes == found),
-  )
+    found => found == text.value.bytes or @ours.any(version => version.value.bytes == found),
+  ) catch e {
+    match e {
+      // This version wasn't written, so if it turns up in the file later, it's someone else's.
+      NotOurs(_) => fail FileProblem { message: "someone else has changed the file" }
+      io.Error(error) => {
+        @ours.push_unique(text)
+        fail FileProblem { message: "{error}" }
+      }
+    }
+  }
+
   @ours = [text]
 }
 
@@ -49,17 +57,23 @@ pub fn save_tests(path: Path, csv: Str) {
   replace_if(
     path,
     csv,
-    "that file holds something else",
     found => found.is_empty() or found.starts_with(coverage.csv_header),
-  )
+  ) catch e {
+    fail FileProblem {
+      message: match e {
+        NotOurs(_) => "that file holds something else"
+        io.Error(error) => "{error}"
+      },
+    }
+  }
 }
 
+type NotOurs {}
+
 // Saves `text` if the file is missing, or if `may_replace` accepts what it holds.
-fn replace_if(path: Path, text: Str, refusal: LogLine, may_replace: pure fn([u8]) -> Bool) {
+fn replace_if(path: Path, text: Str, may_replace: pure fn([u8]) -> Bool) {
   io.update(path, wait: 1s, contents => {
-    if contents is some(found) and not may_replace(found) { fail FileProblem { message: refusal } }
+    if contents is some(found) and not may_replace(found) { fail NotOurs {} }
     copy text.bytes
-  }) catch io.Error(e) {
-    fail FileProblem { message: "{e}" }
-  }
+  })
 }

@@ -70,3 +70,16 @@ test "a failed save is tried again, and its warning goes away" with scenarios {
     expect read_file("my.table") == edited("?")
   })
 }
+
+test "someone else's table is kept, even if we once tried to save the same one" with scenarios {
+  with_example(() => {
+    editor = start_editor()
+    write_file("my.table", "state other")
+    press(editor, "x", "NOT SAVED")
+    press(editor, "i", "is ignored")
+    write_file("my.table", edited("?"))
+    editor.type_text("q")
+    expect editor.wait_for_exit(5s) == 1
+    expect read_file("my.table") == edited("?")
+  })
+}
