@@ -6,8 +6,10 @@ import io
 import screen_io { ScreenIo }
 import terminal
 import extra/term_ui as ui
+import ./analysis
 import ./app { App, Notice }
 import ./coverage
+import ./csv_format
 import ./saving { Saver }
 import ./table_file
 import ./view
@@ -30,12 +32,21 @@ const screen_options = ui.Options { uses_mouse: false, uses_alt: false }
 // How long to wait before trying a failed save again.
 const retry_interval = 2s
 
+// Every write goes through the one function that first looks at what the file holds.
+claim never uses files except [files.read, saving.replace_if]
+
 type Failure { message: LogLine }
 
 // The file holds the table as it was at `saved_revision`.
 type State { app: App, saver: Saver, saved_revision: Int = 0 }
 
 fn save_changes(path: Path, edit state: State) {
+  // A revision only counts as saved once its table has been.
+  claim state.saved_revision == if succeeds { state.app.revision } else { old state.saved_revision }
+  claim if succeeds and state.saved_revision != old state.saved_revision {
+    any saving.Saver.save(_, to, table) returned _ { to == path and table == state.app.machine() }
+  }
+
   if state.saved_revision == state.app.revision { return }
   state.saver.save(path, state.app.machine())
   state.saved_revision = state.app.revision
@@ -52,6 +63,14 @@ fn autosave(path: Path, edit state: State) {
 }
 
 fn save_tests(path: Path, edit app: App) {
+  // What's saved is the file for tests of the table as it is now, which try all its reachable
+  // cells.
+  claim before saving.save_tests(_, csv) {
+    any analysis.Analysis.test_sequences(of) returned tests {
+      of.machine == old app.machine() and csv.bytes == csv_format.file(of.machine, tests)
+    }
+  }
+
   tests = app.analysis.test_sequences() catch refusal { return app.refuse(refusal.message) }
   saving.save_tests(path, coverage.to_csv(app.machine(), tests)) catch problem {
     return app.refuse("can't save tests in {path.display()}: {problem.message}")

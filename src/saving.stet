@@ -33,6 +33,10 @@ pub fn load(path: Path) -> (Machine, Saver) {
 }
 
 pub fn Saver.save(edit self, path: Path, machine: Machine) {
+  claim if succeeds {
+    any replace_if(to, text, _) returned _ { to == path and text == table_file.write(machine) }
+  }
+
   text = Frozen.of(table_file.write(machine))
   replace_if(
     path,
