@@ -56,3 +56,9 @@ test "a search that stops early reports some of the same failures" (seed: u32, b
   all = find(machine, explore(machine, 1000))
   expect find(machine, explore(machine, Int(budget) % 8)).all(failure => all.has(failure))
 }
+
+test "of two sequences that are equally short, a failure gets the first in the table's order" {
+  text = "outputs heat\nnever heat\nstate a\nx: c\ny: b\nstate b\nx: b +heat\ny: b\nstate c\nx: c\ny: c +heat"
+  expect sequences("events x y\n" + text) == ["x y"]
+  expect sequences("events y x\n" + text) == ["y x"]
+}

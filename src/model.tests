@@ -108,3 +108,25 @@ pub fn names(formula: Formula, state: Size) -> Bool {
     :all_of(parts) | :any_of(parts) => parts.count(part => names(part, state)) > 0
   }
 }
+
+// Returns each reachable position with the sequence that a failure there should get: the shortest,
+// and of those the one whose events come first in the table. They're in that order too.
+pub fn best_sequences(machine: Machine) -> List<(Position, List<Size>)> {
+  var best = Map.of_pairs([(follow(machine.startup, 0), List<Size>())]), is_settled = false
+  while not is_settled {
+    is_settled = true
+    for entry in best.entry_list() {
+      for event in 0..machine.events.size {
+        to = step(machine, entry.key, event) else continue
+        events = entry.value + [event]
+        if best.get(to) is some(known) and (known.size, known) <= (events.size, events) { continue }
+        best[to] = events
+        is_settled = false
+      }
+    }
+  }
+
+  best.entry_list()
+    .map(entry => (entry.key, entry.value))
+    .sorted_by(((_, events)) => (events.size, events))
+}

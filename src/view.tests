@@ -1,5 +1,8 @@
 // A Session runs the view with no terminal.
 import ./analysis
+import ./machine { Machine }
+import ./model
+import ./notation
 import ./samples
 import ./table_file
 
@@ -238,4 +241,135 @@ test "a new table says how to begin, and ? lists the keys" {
   expect editor.press("").contains("Press s to add a state")
   expect editor.press("?").contains("undo, redo")
   expect not editor.press("q").contains("undo, redo") and not editor.session.has_quit()
+}
+
+// Every cell and finding of a sample table fits on a screen of this size.
+const roomy = (200, 120)
+
+fn single_spaced(text: Str) -> Text { text.words().list().join(" ") }
+
+// Returns the lines of the two panes below the table, without the list's title.
+fn Editor.panes(edit self) -> (List<Text>, List<Text>) {
+  screen = @press("")
+  lines = screen.lines()
+  top = lines.find_where(line => line.starts_with("─")) else panic("the panes have a title")
+  var list = List<Text>(), detail = List<Text>()
+  for line in lines[top..roomy.1 - 1] {
+    var halves = [Text(), Text()]
+    for column, c in line.char_list() {
+      if c != '─' { halves[2 * column / roomy.0].push_char(c) }
+    }
+
+    if not halves[0].is_blank() { list.push(single_spaced(halves[0])) }
+    if not halves[1].is_blank() { detail.push(single_spaced(halves[1])) }
+  }
+
+  (list[1..], detail)
+}
+
+// Returns the lines that show this sequence, as the model runs it.
+fn expected_sequence(machine: Machine, events: [Size]) -> List<Text> {
+  var lines: List<Text> = ["Shortest sequence: {events.size.with_noun("event", "events")}"]
+  for done in 0..=events.size {
+    trigger = if done == 0 { Text("startup") } else { machine.events[events[done - 1]] }
+    at = model.run(machine, events[..done]) else return lines + ["{done} {trigger} → ? EMPTY"]
+    var lit = List<Text>()
+    for output, is_on in at.outputs(machine) {
+      if is_on { lit.push(machine.outputs[output]) }
+    }
+
+    lines.push("{done} {trigger} → {machine.states[at.state].name} [{lit.join(" ")}]")
+  }
+
+  lines
+}
+
+// Returns each line of the list by the model, with what the other pane shows when it's selected.
+fn expected_findings(machine: Machine) -> List<(Text, List<Text>)> {
+  var failures = List<(Text, List<Text>)>(), twins = failures, lost = failures, held = failures
+  best = model.best_sequences(machine)
+  for forbidden in machine.conditions {
+    text = "never {notation.formula_text(machine, forbidden)}"
+    if best.first_where(((at, _)) => model.is_true(forbidden, at)) is some((_, events)) {
+      failures.push(("✗ Broken: {text}", expected_sequence(machine, events)))
+    } else {
+      held.push(("✓ Holds: {text}", ["No sequence of events from startup breaks this condition."]))
+    }
+  }
+
+  for state, row in machine.states {
+    empty_count = row.cells.count(cell => cell is :empty)
+    if best.first_where(((at, _)) => at.state == state) is some((_, events)) {
+      for event, cell in row.cells {
+        if cell is not :empty { continue }
+        headline = "✗ Unhandled: {machine.events[event]} in {row.name}"
+        failures.push((headline, expected_sequence(machine, events + [event])))
+      }
+    } else {
+      count = empty_count.with_noun("empty cell", "empty cells")
+      note = "No sequence of events leads from startup to {row.name}. It has {count}."
+      lost.push(("! Unreachable: {row.name}", [note]))
+    }
+
+    if machine.outputs.is_empty() or empty_count == row.cells.size { continue }
+    earlier = List.filled_by(state, original => model.behave_alike(machine, original, state))
+    if earlier.find(true) is some(original) {
+      name = machine.states[original].name
+      note = "No sequence of events can tell the outputs of {row.name} from those of {name}."
+      twins.push(("= Identical: {row.name} and {name}", [note]))
+    }
+  }
+
+  failures + twins + lost + held
+}
+
+// Returns the words in each of the table's cells, a row at a time.
+fn Editor.cells(edit self) -> List<List<Text>> {
+  screen = @press("").replace("▶", "│")
+  lines = screen.lines()
+  List.filled_by(@app.machine().states.size, state => {
+    (upper, lower) =
+      (lines[3 + 2 * state].split_text("│").list(), lines[4 + 2 * state].split_text("│").list())
+    List.filled_by(upper.size - 1, event => single_spaced("{upper[event + 1]} {lower[event + 1]}"))
+  })
+}
+
+fn Editor.expect_to_show_the_model(edit self) {
+  machine = table_file.read(@table_text())
+  expect @cells() == machine.states.map(row => row.cells.map(cell => match cell {
+    :empty => Text("? EMPTY")
+    :ignore => Text("· ignore")
+    :go(to) => notation.transition_text(machine, to)
+  }))
+
+  findings = expected_findings(machine)
+  failure_count = findings.count(((headline, _)) => headline.starts_with("✗"))
+  expect @press("").lines()[0].contains(" {failure_count.with_noun("failure", "failures")} in ")
+  expect @panes().0 == findings.map(((headline, _)) => headline)
+
+  while @app.focus is not :findings { @press("\t") }
+  @press("k".repeat(@app.finding))
+  for (_, detail) in findings {
+    expect @panes().1 == detail
+    @press("j")
+  }
+}
+
+test "the screen has the model's cells, findings and sequences, before and after edits" (
+  seed: u32,
+  edits: List<u8>,
+) {
+  var editor = Editor.new(table_file.write(samples.random_machine(seed)), roomy)
+  editor.expect_to_show_the_model()
+
+  keys = ["\t", "h", "j", "k", "l", "x", "i", "m", "u", "U", "\r" + right + down + " \r"]
+  for choice in edits.first_items(20) { editor.press(keys[choice % keys.size] + escape) }
+  editor.expect_to_show_the_model()
+}
+
+test "a merge that's refused says why, and changes nothing" {
+  text = samples.thermostat_text().replace("never heating and", "never standby and")
+  var editor = Editor.new(text)
+  expect editor.press("\tjjjm").contains("a condition names 'standby'")
+  expect editor.table_text() == text
 }
