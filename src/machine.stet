@@ -38,6 +38,17 @@ pub type Machine {
     every cell in state.cells { cell.fits(@states.size, @outputs.size) }
   }
   claim every condition in @conditions { condition.fits(@states.size, @outputs.size) }
+  // The file refers to everything by its name, so it couldn't be read back if two were the same.
+  claim are_distinct(@states.map(state => state.name))
+    and are_distinct(@events)
+    and are_distinct(@outputs)
+  claim every state in @states { not @outputs.has(state.name) }
+
+pub spec fn are_distinct(items: [Text]) -> Bool {
+  every j in 0..items.size {
+    every i in 0..j { items[i] != items[j] }
+  }
+}
 
 pub spec fn Transition.fits(self, state_count: Int, output_count: Int) -> Bool {
   @next < state_count and @switches.size == output_count

@@ -33,7 +33,7 @@ test "a name that's taken, reserved or not an identifier is refused" {
   var machine = heater()
   expect machine.add(
     each(Kind.all),
-    each("", "2nd", "a b", "+a", "é", "ignore", "or"),
+    each("", "2nd", "a b", "+a", "é", "ignore", "never", "and", "or", "not", "without"),
   ) fails Refusal { .. }
   expect machine.add(each(:state, :output), each("idle", "fan")) fails Refusal { .. }
   expect machine.add(:event, "cold") fails Refusal {

@@ -2,11 +2,21 @@
 part of machine
 
 fn Machine.check_new_name(self, kind: Kind, name: Str) {
+  claim if succeeds { @is_free(kind, name) }
+
   names.check_spelling(name)
   for other in Kind.all {
     if not names.can_share_name(kind, other) and @find(other, name) is not none {
       fail Refusal { message: "there's already {other.with_article} called '{name}'" }
     }
+  }
+}
+
+spec fn Machine.is_free(self, kind: Kind, name: Str) -> Bool {
+  if kind is :event {
+    every event in @events { event != name }
+  } else {
+    (every state in @states { state.name != name }) and every output in @outputs { output != name }
   }
 }
 
@@ -24,6 +34,8 @@ pub fn Machine.add(edit self, kind: Kind, name: Str) {
 }
 
 fn Machine.add_state(edit self, name: Str) {
+  proved require @is_free(:state, name)
+
   prove every condition in @conditions { condition.fits(@states.size + 1, @outputs.size) } by {
     fits_a_larger_table(condition, @states.size, @outputs.size)
   }
@@ -32,11 +44,15 @@ fn Machine.add_state(edit self, name: Str) {
 }
 
 fn Machine.add_event(edit self, name: Str) {
+  proved require @is_free(:event, name)
+
   @events.push(name)
   for edit state in @states { state.cells.push(:empty) }
 }
 
 fn Machine.add_output(edit self, name: Str) {
+  proved require @is_free(:output, name)
+
   prove every condition in @conditions { condition.fits(@states.size, @outputs.size + 1) } by {
     fits_a_larger_table(condition, @states.size, @outputs.size)
   }
@@ -148,6 +164,7 @@ fn Machine.remove_event(edit self, event: Size) {
 
 fn Machine.remove_output(edit self, output: Size) {
   proved require is_unmentioned(self, :output(output))
+  claim changes.is_removed(old self, self, :output, output)
 
   _ = @outputs.remove(output)
   _ = @startup.switches.remove(output)
