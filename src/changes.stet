@@ -1,6 +1,6 @@
 // What each edit does to a table and what it leaves alone, for claims to refer to. None of this is
 // built into the program.
-import ./formula { Signal, means_the_same }
+import ./formula { Formula, Signal, means_the_same }
 import ./machine { Cell, Machine, Switch, Transition }
 import ./names { Kind }
 
@@ -42,6 +42,15 @@ pub spec fn is_cell_set(
           or cell_at(after, row, column) == cell_at(before, row, column)
       }
     }
+}
+
+// Only the conditions change.
+pub spec fn has_conditions(before: Machine, after: Machine, conditions: [Formula]) -> Bool {
+  after.conditions == conditions
+    and after.states == before.states
+    and after.events == before.events
+    and after.outputs == before.outputs
+    and after.startup == before.startup
 }
 
 // The new cells are empty, and nothing switches a new output. All else is as it was.

@@ -101,17 +101,27 @@ pub fn Machine.set_startup(edit self, take startup: Transition) {
 
 pub fn Machine.add_condition(edit self, take condition: Formula) {
   proved require condition.fits(@states.size, @outputs.size)
+  claim changes.has_conditions(old self, self, old @conditions + [old condition])
 
   @conditions.push(condition)
 }
 
 pub fn Machine.set_condition(edit self, position: Size, take condition: Formula) {
   proved require condition.fits(@states.size, @outputs.size)
+  claim position < old @conditions.size
+    and changes.has_conditions(
+      old self,
+      self,
+      (old @conditions).with_item_at(position, old condition),
+    )
 
   @conditions[position] = condition
 }
 
 pub fn Machine.remove_condition(edit self, position: Size) -> Formula {
+  claim position < old @conditions.size
+    and changes.has_conditions(old self, self, (old @conditions).without(position))
+
   @conditions.remove(position)
 }
 

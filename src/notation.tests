@@ -62,3 +62,5 @@ test "a condition that's unclear or incomplete is refused" {
 expect rewritten("(".repeat(100_000)) fails Refusal {
   message: "the condition is nested too deeply",
 }
+
+expect rewritten("(".repeat(900) + "heat" + ")".repeat(900)) == "heat"

@@ -373,3 +373,52 @@ test "a merge that's refused says why, and changes nothing" {
   expect editor.press("\tjjjm").contains("a condition names 'standby'")
   expect editor.table_text() == text
 }
+
+test "x and r act on the condition that's selected, whatever its verdict" {
+  (keys, condition) =
+    each(("\tj", "never fault and heat\n"), ("\tjjjj", "never heating and alarm\n"))
+  (action, replacement) = each(("x", ""), ("r\x15alarm\r", "never alarm\n"))
+  var editor = example()
+  editor.press(keys + action)
+  expect editor.table_text() == samples.thermostat_text().replace(condition, replacement)
+}
+
+test "x removes the unreachable state or the event that's selected" {
+  var editor = Editor.new("events a b\nstate idle\na: ignore\nb: idle\nstate lost\nstate spare")
+  expect editor.press("\tj").contains("State spare can't be reached")
+  editor.press("x" + "\t\tkkllx")
+  expect editor.table_text()
+    == "events a\nstartup idle\n\nstate idle\n  a: ignore\n\nstate lost\n  a: ?\n"
+}
+
+test "a form opens on what's there, and accepting it as it is changes nothing" {
+  text = samples.thermostat_text().replace("startup idle", "startup fault -heat +alarm")
+  var editor = Editor.new(text)
+  expect shows(editor.press("kh\r"), [
+    "‹ fault ›", "heat", "- switch off", "fan", "· leave", "alarm", "+ switch on",
+  ])
+  expect editor.press("\r").contains("» fault") and editor.table_text() == text
+}
+
+test "a long sequence scrolls to the step that's selected" {
+  var text = Text("events next\n")
+  for state in 0..20 { text.add("state s{state}\nnext: s{state + 1}\n") }
+  var editor = Editor.new(text + "state s20")
+  expect shows(editor.press("\t"), ["▶? EMPTY", "21 next    → ? EMPTY"])
+  expect editor.press(left.repeat(11)).contains("10 next    → s10")
+}
+
+test "a state that an unfinished search hasn't got to isn't called unreachable" {
+  var editor = Editor { ..example(), app: App.new(samples.thermostat(), budget: 2) }
+  expect editor.press("hjj").contains("State heating hasn't been reached so far")
+  expect editor.press("kk").contains("State idle is reached with 1 setting of the outputs so far")
+}
+
+test "each + doubles the number of combinations" {
+  var text = Text("events next\n")
+  for state in 0..20 { text.add("state s{state}\nnext: s{(state + 1) % 20}\n") }
+  var editor = Editor { ..example(), app: App.new(table_file.read(text), budget: 3) }
+  expect editor.press("+").contains("UNFINISHED: 0 failures in the first 6 combinations")
+  expect editor.press("+").contains("UNFINISHED: 0 failures in the first 12 combinations")
+  expect editor.press("+").contains("  0 failures in 20 combinations")
+}
