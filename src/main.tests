@@ -139,3 +139,13 @@ test "tests are never saved over the table" {
   expect main() == 0 and Stdout.out.contains("that file holds something else")
   expect Fs.files["my.table"] == samples.thermostat_text()
 }
+
+test "tests replace an empty file, but not someone's own CSV" {
+  run_as_written()
+  (contents, is_replaced) = each(("", true), ("test,step,result\n1,1,ok\n", false))
+  Fs.files["tests.csv"] = copy contents.bytes
+  Stdin.after(1s, "t")
+  Stdin.after(2s, "q")
+  expect main() == 0 and Stdout.out.contains("of 30 reachable cells") == is_replaced
+  expect (Fs.files["tests.csv"] != contents) == is_replaced
+}

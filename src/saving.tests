@@ -66,7 +66,7 @@ test "a failed save is tried again, and its warning goes away" with scenarios {
     write_file("my.table", "state other")
     press(editor, "x", "NOT SAVED")
     write_file("my.table", samples.thermostat_text())
-    expect becomes_true(5s, () => not screen(editor).contains("NOT SAVED"))
+    expect becomes_true(2500ms, () => not screen(editor).contains("NOT SAVED"))
     expect read_file("my.table") == edited("?")
   })
 }
@@ -81,5 +81,24 @@ test "someone else's table is kept, even if we once tried to save the same one" 
     editor.type_text("q")
     expect editor.wait_for_exit(5s) == 1
     expect read_file("my.table") == edited("?")
+  })
+}
+
+test "if someone puts back an earlier table of ours, that's their edit too" with scenarios {
+  with_example(() => {
+    editor = start_editor()
+    press(editor, "x", "is empty")
+    write_file("my.table", samples.thermostat_text())
+    press(editor, "i", "NOT SAVED: someone else")
+    expect read_file("my.table") == samples.thermostat_text()
+  })
+}
+
+test "there's no warning if someone else has made the very same edit" with scenarios {
+  with_example(() => {
+    editor = start_editor()
+    write_file("my.table", edited("?"))
+    press(editor, "x", "is empty")
+    expect not screen(editor).contains("NOT SAVED")
   })
 }
