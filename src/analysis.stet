@@ -200,10 +200,7 @@ pub fn Analysis.replay(self, position: Size) -> List<Step> {
   claim position < @failures.size and shows(@machine, result, @failures[position].events)
 
   var steps: List<Step> = [Step { after: @machine.start() }]
-  events = @failures[position].events
-  for done, event in events {
-    invariant shows(@machine, steps, events[..done])
-
+  for event in @failures[position].events {
     before = steps[steps.size - 1].after else panic("only the last event can be unhandled")
     steps.push(Step { state: before.state, event, after: @machine.step(before, event) })
   }

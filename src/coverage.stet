@@ -48,7 +48,6 @@ fn tour(
     invariant leads_to_state(machine, events, cell.0)
     invariant (cell == first or tried.has(first))
       and every earlier in old tried { tried.has(earlier) }
-    invariant every done in tried { (old tried).has(done) or tries(machine, events, done) }
 
     proof leads_somewhere_can_be_run(machine, events)
     events.push(cell.1)

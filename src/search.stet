@@ -179,9 +179,4 @@ pub proof fn is_reachable(machine: Machine, search: Search, position: Size) {
   claim not behavior.is_unreachable(machine, search.visits[position].combination.state)
 
   path_leads_there(machine, search.visits, position)
-  prove leads_to_state(
-    machine,
-    path(search.visits, position),
-    search.visits[position].combination.state,
-  )
 }

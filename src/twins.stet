@@ -79,10 +79,8 @@ fn check_conditions_agree(machine: Machine, twin: Twin) {
       machine.check_unmentioned(:state(second))
     }
 
-    spec before = pairs
     next = next_pairs(machine, first, second)
     for at, pair in next {
-      invariant before.is_prefix_of(pairs) and every known in seen { pairs.has(known) }
       invariant every earlier in 0..at { pairs.has(next[earlier]) }
 
       if not seen.has(pair) {

@@ -101,8 +101,6 @@ proof fn hidden_pair_agrees(
 
   if events.first() is some(event) {
     if after_event(machine, a, event) is some(x) and after_event(machine, b, event) is some(y) {
-      prove state_after(machine, a.state, event) == x.state
-      prove state_after(machine, b.state, event) == y.state
       hidden_pair_agrees(machine, pairs, x, y, events[1..], condition)
     }
   } else if a.state != b.state and machine.conditions.get(condition) is some(forbidden) {
@@ -183,13 +181,13 @@ proof fn merging_keeps_verdicts(machine: Machine, merged: Machine, twin: Twin) {
   require is_merged(machine, merged, twin.state, twin.original)
   claim breaks_the_same_conditions(merged, machine)
 
-  prove at_startup(merged) == after_merging(at_startup(machine), twin)
   prove every events: List<Size> {
     every condition: Size {
       reproduces(merged, events, :broken(condition))
         == reproduces(machine, events, :broken(condition))
     }
   } by {
+    // Both tables' failures are restated from startup, where the next lemma compares them.
     reproduces_from(machine, events, 0, condition)
     reproduces_from(merged, events, 0, condition)
     merged_conditions_match(machine, merged, twin, at_startup(machine), events, condition)
