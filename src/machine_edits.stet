@@ -116,6 +116,7 @@ pub fn Machine.merge(edit self, state: Size, original: Size) {
   require original < state < @states.size
   proved require is_unmentioned(self, :state(state))
   claim is_merged(old self, self, state, original)
+  claim changes.names_of(self, :state) == changes.names_of(old self, :state).without(state)
 
   @remove_state(state, original)
 }
