@@ -50,14 +50,27 @@ The saved tests are CSV, with a row for each step: the event, the kind of cell (
 Each output can double the number of combinations, so a search stops once it has found 100,000, and the top line says UNFINISHED. Its failures are still real and shortest. But no condition is said to hold, and no tests are saved, until you let it finish with `+`, which doubles the number each time.
 
 ## What's proved
-These are proved for every table, against the meaning of a table that src/behavior.stet gives.
-- Each failure's sequence reproduces it from startup, and no shorter sequence does.
-- A search that finishes finds every condition that can be broken and every empty cell that can be reached. A condition that's said to hold can't be broken, and a state that's said to be unreachable can't be reached.
+These are proved for every table. src/behavior.stet says what a table means, src/changes.stet what each edit does, and src/csv_format.stet what the saved tests hold. The proofs are about calls that return, so they don't rule out a panic.
+
+**Findings.** These proofs end at the list and the steps that the screen is given. Wording and drawing them are only tested.
+- Each failure's sequence reproduces it from startup, and no shorter sequence does. Its steps are startup and then each event in turn, with the cell that it meets and the state and outputs after it.
+- Once a search has finished, every condition that can be broken and every empty cell that can be reached is on the list. Each other condition is listed as holding, and each state that no sequence reaches as unreachable. The count of reachable cells is exact.
+- Finished or not, a condition that's called broken can be broken, and one that's said to hold can't. A state that counts as reached can be reached, and one that's called unreachable can't.
 - An ignored event changes nothing, and is never reported as unhandled. An empty cell ends a sequence.
-- After a merge, every sequence from startup gives the same outputs as before, or meets an empty cell as it did before.
-- The planned test sequences try every reachable cell.
-- The failures, verdicts and identical states are about the table that they're kept with, which is the one on the screen.
+- The findings are about the table that they're kept with. An edit, an undo or a redo replaces both together.
 
-**Checked on every call:** the states that are offered for merging come from an unproved search, whose answer is checked each time. It's proved that if the check passes, then from the same outputs, no sequence can tell the two states' outputs apart or meet an empty cell from just one. The proof about merges rests on this check.
+**Edits.** Which edit a key makes, and to what, is only tested.
+- Setting a cell or a condition, and adding, renaming or removing something, leave the other empty cells empty and the ignored ones ignored. The other transitions lead where they did and switch what they did, apart from an output that was removed. The one exception is that removing a state empties the cells that led to it. An add, a rename or a removal that's refused changes nothing.
+- A condition only names states and outputs that exist, and means the same after a removal or a merge renumbers them. No two states, events or outputs have the same name, and nor do a state and an output.
+- After a merge, every sequence from startup gives the same outputs and breaks the same conditions as before, or meets an empty cell as it did before. That no merge is refused without cause is only tested.
+- Undo and redo move one table along the history, and lose none.
 
-**Only tested:** that no identical states are missed, that a merge leaves the conditions' verdicts alone, reading and writing tables and conditions, the other edits, undo, the rows of the CSV file, saving, and the screen and its keys. The checks are also compared with a plain model on thousands of random tables, and test/large.py runs the built program on 1,000 states by 50 events, and on 262,144 combinations.
+**Saving.** What reaches the disk, and when, is only tested.
+- The saved tests are of the table as it is now, and try every reachable cell. None runs on past an empty cell. Each row of the CSV text has the kind of cell, the state and the outputs that the table gives.
+- Every change to the table counts as unsaved until a save of the table as it then is has succeeded. Files are only written by one function, and the tests check that it leaves other people's alone.
+
+**Checked on every call:** the states that are offered for merging come from an unproved search, whose answer is checked each time. It's proved that if the check passes, then from the same outputs, no sequence can tell the two states' outputs apart or meet an empty cell from just one. The proofs about merges rest on this check.
+
+**Only tested,** besides what's named above: that no identical states are missed, which of two equally short sequences a failure gets, which names are accepted, editing startup, and the text of tables and conditions, including that a saved table reads back the same. The checks and the screen's cells, findings and sequences are compared with a plain model on random tables. test/large.py runs the built program on 1,000 states by 50 events, and on 262,144 combinations.
+
+Two copies of this program take turns to save. Another program doesn't, so if it writes the file in the instant before a save replaces it, its change is lost.
