@@ -67,7 +67,8 @@ These are proved for every table. src/behavior.stet says what a table means, src
 
 **Saving.** What reaches the disk, and when, is only tested.
 - The saved tests are of the table as it is now, and try every reachable cell. None runs on past an empty cell. Each row of the CSV text has the kind of cell, the state and the outputs that the table gives.
-- Every change to the table counts as unsaved until a save of the table as it then is has succeeded. Files are only written by one function, and the tests check that it leaves other people's alone.
+- Every change to the table raises its revision number, and a save only marks that revision as saved once its table has been written without an error.
+- Files are only written by one function. That it leaves other people's alone is only tested.
 
 **Checked on every call:** the states that are offered for merging come from an unproved search, whose answer is checked each time. It's proved that if the check passes, then from the same outputs, no sequence can tell the two states' outputs apart or meet an empty cell from just one. The proofs about merges rest on this check.
 
