@@ -140,6 +140,16 @@ test "tests are never saved over the table" {
   expect Fs.files["my.table"] == samples.thermostat_text()
 }
 
+test "tests don't take the place of a new table that has no file yet" {
+  run_as_written()
+  Fs.files.clear()
+  Env.arguments = each(["tests.csv"], ["tests.csv", "--tests", "./tests.csv"])
+  Stdin.after(1s, "t")
+  Stdin.after(2s, "etimer\rq")
+  expect main() == 0
+  expect Fs.files["tests.csv"] == "events timer\nstartup idle\n\nstate idle\n  timer: ?\n"
+}
+
 test "tests replace an empty file, but not someone's own CSV" {
   run_as_written()
   (contents, is_replaced) = each(("", true), ("test,step,result\n1,1,ok\n", false))
