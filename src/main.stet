@@ -62,17 +62,17 @@ fn autosave(path: Path, edit state: State) {
   }
 }
 
-fn save_tests(path: Path, edit app: App) {
+fn save_tests(path: Path, table_path: Path, edit app: App) {
   // What's saved is the file for tests of the table as it is now, which try all its reachable
   // cells.
-  claim before saving.save_tests(_, csv) {
+  claim before saving.save_tests(_, _, csv) {
     any analysis.Analysis.test_sequences(of) returned tests {
       of.machine == old app.machine() and csv.bytes == csv_format.file(of.machine, tests)
     }
   }
 
   tests = app.analysis.test_sequences() catch refusal { return app.refuse(refusal.message) }
-  saving.save_tests(path, coverage.to_csv(app.machine(), tests)) catch problem {
+  saving.save_tests(path, table_path, coverage.to_csv(app.machine(), tests)) catch problem {
     return app.refuse("can't save tests in {path.display()}: {problem.message}")
   }
 
@@ -89,7 +89,10 @@ fn run(options: Options) -> ui.Ending {
   name = Text(options.file.text())
   (ending, received) = terminal.full_screen(time_to_stop, screen => with ScreenIo = screen.io() {
     ui.run(edit state, screen_options, (edit draft, edit provider) => with ui.View = edit provider {
-      if view.show(edit draft.app, name) is :save_tests { save_tests(tests_path, edit draft.app) }
+      if view.show(edit draft.app, name) is :save_tests {
+        save_tests(tests_path, path, edit draft.app)
+      }
+
       autosave(path, edit draft)
     })
   }) catch e {

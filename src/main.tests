@@ -11,7 +11,7 @@ fn disk_with_example() -> FakeDisk {
 }
 
 with Env = FakeEnv { vars: Map(), arguments: ["my.table"] },
-  Fs, Disk = disk_with_example(),
+  Fs, Disk, FileInfo = disk_with_example(),
   Log = FakeLog.new(),
   Signals = FakeSignals.new(),
   Stdin = FakeStdin { input: [], stays_open: true },
@@ -136,7 +136,7 @@ test "tests are never saved over the table" {
   Env.arguments = ["my.table", "--tests", "my.table"]
   Stdin.after(1s, "t")
   Stdin.after(2s, "q")
-  expect main() == 0 and Stdout.out.contains("that file holds something else")
+  expect main() == 0 and Stdout.out.contains("that's the table's own file")
   expect Fs.files["my.table"] == samples.thermostat_text()
 }
 

@@ -57,7 +57,11 @@ pub fn Saver.save(edit self, path: Path, machine: Machine) {
 }
 
 // Earlier tests are replaced, but any other file is left alone.
-pub fn save_tests(path: Path, csv: Str) {
+pub fn save_tests(path: Path, table_path: Path, csv: Str) {
+  // Unlike `is_same_file`, this also knows a new table's file, which isn't there yet.
+  is_table = io.is_within(path, table_path) catch e { fail FileProblem { message: "{e}" } }
+  if is_table { fail FileProblem { message: "that's the table's own file" } }
+
   replace_if(
     path,
     csv,
