@@ -159,3 +159,14 @@ test "tests replace an empty file, but not someone's own CSV" {
   expect main() == 0 and Stdout.out.contains("of 30 reachable cells") == is_replaced
   expect (Fs.files["tests.csv"] != contents) == is_replaced
 }
+
+test "t leaves alone earlier tests that someone has written their results in" {
+  run_as_written()
+  results =
+    "test,step,event,cell,state,heat,result,notes\n1,0,,startup,idle,0,pass,relay chatters\n"
+  Fs.files["tests.csv"] = copy results.bytes
+  Stdin.after(1s, "t")
+  Stdin.after(2s, "q")
+  expect main() == 0 and Fs.files["tests.csv"] == results
+  expect Stdout.out.contains("that file holds something else")
+}
