@@ -170,3 +170,33 @@ test "t leaves alone earlier tests that someone has written their results in" {
   expect main() == 0 and Fs.files["tests.csv"] == results
   expect Stdout.out.contains("that file holds something else")
 }
+
+fn sample_tests(seed: u32) -> Text {
+  machine = samples.random_machine(seed)
+  coverage.to_csv(machine, analysis.Analysis.of(machine).test_sequences())
+}
+
+test "the tests of any table can be replaced, whatever their line endings" (seed: u32) {
+  run_as_written()
+  Fs.files["tests.csv"] = sample_tests(seed).replace("\n", each("\n", "\r\n")).into_bytes()
+  saving.save_tests("tests.csv", "my.table", "new")
+  expect Fs.files["tests.csv"] == "new"
+}
+
+test "tests with a note anywhere in them are left alone" (seed: u32, row: u8, column: u8) {
+  run_as_written()
+  note = "ask Ada"
+  var rows = sample_tests(seed).lines().map(line => line.split(',').map(field => Text(field)))
+  (y, x) = (row % rows.size, column % rows[0].size)
+  match each("in a field", "in a new field", "in a new column", "on a new line") {
+    "in a field" => rows[y][x].add(note)
+    "in a new field" => rows[y].insert(x + 1, note)
+    "in a new column" => for edit fields in rows { fields.insert(x + 1, note) }
+    else => rows.insert(y + 1, [note])
+  }
+
+  annotated = rows.map(fields => fields.join(",") + "\n").join("")
+  Fs.files["tests.csv"] = copy annotated.bytes
+  expect saving.save_tests("tests.csv", "my.table", "new") fails saving.FileProblem { .. }
+  expect Fs.files["tests.csv"] == annotated
+}
