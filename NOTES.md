@@ -26,5 +26,6 @@
 - A file with no startup line starts in its first state. The file has no comments, and an edit rewrites it in the program's own layout. It isn't touched if nothing is edited.
 - If a save fails, or someone else has changed the file, the screen says NOT SAVED and the save is tried again every 2 seconds. If it still fails at the end, the table is printed and the exit code is 1.
 - Putting back an earlier version of the file counts as someone else's change. Saving the very table that's on the screen doesn't.
-- Saving tests replaces earlier tests or an empty file, but no other file. They're never saved under the table's own name, even before that file exists.
+- Saving tests replaces earlier tests or an empty file, but no other file. Earlier tests are known by their layout, so notes or results that someone has added are safe, unless they fit it, as another row of a test or a column of 0s and 1s does.
+- Tests are never saved under the table's own name, even before that file exists.
 - The exit code is 0 after `q` even if the table has failures, 130 after Ctrl-C, and 1 if the file or the terminal can't be used.

@@ -2,8 +2,8 @@
 // there.
 import io
 import system
-import ./coverage
 import ./machine { Machine }
+import ./saved_tests
 import ./table_file
 
 // It's worded for the user.
@@ -62,11 +62,7 @@ pub fn save_tests(path: Path, table_path: Path, csv: Str) {
   is_table = io.is_within(path, table_path) catch e { fail FileProblem { message: "{e}" } }
   if is_table { fail FileProblem { message: "that's the table's own file" } }
 
-  replace_if(
-    path,
-    csv,
-    found => found.is_empty() or found.starts_with(coverage.csv_header),
-  ) catch e {
+  replace_if(path, csv, found => saved_tests.is_only_tests(found)) catch e {
     fail FileProblem {
       message: match e {
         NotOurs(_) => "that file holds something else"
