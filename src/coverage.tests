@@ -56,3 +56,12 @@ test "the saved file tries just the reachable cells, and expects what the model 
 
   expect tried == reachable
 }
+
+test "an output that's called state doesn't take the state's column" {
+  expect saved_tests(table_file.read("events x\noutputs state heat\nstate a\nx: a +state")) == """
+    test,step,event,cell,state,output.state,heat
+    1,0,,startup,a,0,0
+    1,1,x,transition,a,1,0
+
+    """
+}
