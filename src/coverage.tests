@@ -1,5 +1,6 @@
 import ./model
 import ./samples
+import ./saved_tests { is_only_tests }
 import ./search { explore }
 import ./table_file
 
@@ -64,4 +65,23 @@ test "an output that's called state doesn't take the state's column" {
     1,1,x,transition,a,1,0
 
     """
+}
+
+fn columns(machine: Machine) -> List<Text> {
+  saved_tests(machine).lines()[0].split(',').map(column => Text(column))
+}
+
+test "whatever the outputs are called, no two columns have one name" (
+  seed: u32,
+  choices: List<u8>,
+) {
+  var machine = samples.random_machine(seed)
+
+  // An output can only clash by taking a column's name, so those are the names to try.
+  for choice in choices.first_items(10) {
+    taken = columns(machine)
+    machine.add(:output, taken[choice % taken.size]) catch _ { continue }
+    expect Set.of(columns(machine)).size == taken.size + 1
+    expect is_only_tests(saved_tests(machine))
+  }
 }
