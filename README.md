@@ -45,7 +45,7 @@ Outputs are off at power-up, and each stays as it is until a cell switches it. A
 
 A condition says what must never be true, after startup or after any event. It joins states and outputs with `and`, `or`, `not` and `without`, as in `never (heat or cool) without fan`. Mixing `or` with `and` or `without` takes parentheses.
 
-The saved tests are CSV, with a row for each step: the event, the kind of cell (`startup`, `transition`, `ignored` or `unhandled`), and the state and outputs to expect after it. An empty cell has a test of its own, which ends there and expects nothing.
+The saved tests are CSV, with a row for each step: the event, the kind of cell (`startup`, `transition`, `ignored` or `unhandled`), and the state and outputs to expect after it. An empty cell has a test of its own, which ends there and expects nothing. An output's column has its name. If that's `test`, `step`, `event`, `cell` or `state`, it gets a prefix, as in `output.state`.
 
 Each output can double the number of combinations, so a search stops once it has found 100,000, and the top line says UNFINISHED. Its failures are still real and shortest. But no condition is said to hold, and no tests are saved, until you let it finish with `+`, which doubles the number each time.
 

@@ -7,6 +7,9 @@ import ./search { Search }
 // A column for each output comes after these.
 pub const csv_header = "test,step,event,cell,state"
 
+// This goes before the name of an output that would repeat one of those. No name has a dot.
+pub const output_prefix = "output."
+
 // Each test is a list of events from startup. A cell is a state and an event.
 pub fn plan(machine: Machine, search: Search) -> List<List<Size>> {
   proved require search.is_of(machine) and search.is_complete()
@@ -78,7 +81,7 @@ pub fn to_csv(machine: Machine, tests: [List<Size>]) -> Text {
   claim result.bytes == csv_format.file(machine, tests)
 
   var text = Text(csv_header)
-  for output in machine.outputs { text.add(",{output}") }
+  for output in machine.outputs { text.add(",{column_name(output)}") }
   text.add("\n")
   for index, events in tests {
     invariant text.bytes == csv_format.file(machine, tests[..index])
@@ -114,6 +117,13 @@ pub fn to_csv(machine: Machine, tests: [List<Size>]) -> Text {
   }
 
   text
+}
+
+fn column_name(output: Str) -> Text {
+  claim result.bytes == csv_format.column(output)
+
+  is_taken = output is "test" | "step" | "event" | "cell" | "state"
+  if is_taken { "{output_prefix}{output}" } else { output }
 }
 
 fn expectation(machine: Machine, combination: Combination) -> Text {

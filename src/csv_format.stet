@@ -11,8 +11,16 @@ pub spec fn file(machine: Machine, tests: [List<Size>]) -> [u8] {
 
 spec fn header(machine: Machine) -> [u8] {
   "test,step,event,cell,state".bytes
-    + machine.outputs.flat_map(name => ",".bytes + name.bytes)
+    + machine.outputs.flat_map(name => ",".bytes + column(name))
     + "\n".bytes
+}
+
+// An output's column has its name, unless one of the first five columns does.
+pub spec fn column(output: Str) -> [u8] {
+  match output {
+    "test" | "step" | "event" | "cell" | "state" => "output.".bytes + output.bytes
+    else => output.bytes
+  }
 }
 
 // A test has a row for startup, and one for each of its events.

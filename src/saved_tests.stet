@@ -1,5 +1,5 @@
 // Tells a file of saved tests, which can be made again, from one that a person has written in.
-import ./coverage { csv_header }
+import ./coverage { csv_header, output_prefix }
 import ./names { name_characters }
 
 // Whether every line could have been written for some table. Blank lines don't count, so an empty
@@ -9,7 +9,8 @@ pub fn is_only_tests(contents: [u8]) -> Bool {
   lines = text.lines().filter(line => not line.is_blank())
   header = lines.first() else return true
   outputs = output_columns(header) else return false
-  outputs.all(column => is_word(column)) and lines[1..].all(line => is_row(line, outputs.size))
+  outputs.all(column => is_word(column.trim_prefix(output_prefix)))
+    and lines[1..].all(line => is_row(line, outputs.size))
 }
 
 fn output_columns(header: Str) -> List<Str>? {
