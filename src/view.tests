@@ -422,3 +422,19 @@ test "each + doubles the number of combinations" {
   expect editor.press("+").contains("UNFINISHED: 0 failures in the first 12 combinations")
   expect editor.press("+").contains("  0 failures in 20 combinations")
 }
+
+// Returns a table with one cell, and with outputs called o0, o1 and so on.
+fn with_outputs(count: Size) -> Text {
+  outputs = List.filled_by(count, output => "o{output}").join(" ")
+  "events e\noutputs {outputs}\nstate idle\ne: idle\nstate jammed"
+}
+
+test "a letter doesn't change the next state where it can't be seen" {
+  var editor = Editor.new(with_outputs(12))
+  expect editor.press("\r" + up + "j").contains("‹ jammed ›")
+}
+
+test "the form's selected line is in sight on a short screen" {
+  var editor = Editor.new(with_outputs(10), (80, 12))
+  expect editor.press("\r" + up + "+").contains("‹ + switch on ›")
+}
