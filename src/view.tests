@@ -438,3 +438,36 @@ test "the form's selected line is in sight on a short screen" {
   var editor = Editor.new(with_outputs(10), (80, 12))
   expect editor.press("\r" + up + "+").contains("‹ + switch on ›")
 }
+
+type OutputCount = Int where 1 <= it <= 30
+
+// The form's border and its help leave two lines on the shortest of these.
+type ScreenRows = Int where 7 <= it <= 30
+
+test "all that a key can change in the form is in sight" (
+  output_count: OutputCount,
+  rows: ScreenRows,
+  choices: List<u8>,
+) {
+  var editor = Editor.new(with_outputs(output_count), (80, rows))
+  editor.press("\r")
+  keys = [up, down, down.repeat(7), left, right, "+", "-", "i", "j"]
+  for choice in choices.first_items(20) {
+    screen = single_spaced(editor.press(keys[choice % keys.size]))
+    some(:cell(form)) = editor.app.dialog else panic("none of the keys closes the form")
+    next_state = "Next state ‹ {editor.app.machine().states[form.transition.next].name} ›"
+    expect screen.contains(next_state)
+
+    selected = if form.output is some(output) {
+      "o{output} ‹ " + match form.transition.switches[output] {
+        :keep => "· leave as it is ›"
+        :on => "+ switch on ›"
+        :off => "- switch off ›"
+      }
+    } else {
+      next_state
+    }
+
+    expect editor.selection().contains(selected)
+  }
+}
