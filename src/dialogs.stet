@@ -48,7 +48,7 @@ fn cell_dialog(edit app: App) {
   ui.dialog("cell", title, width: width, () => {
     some(:cell(form)) = edit app.dialog else return
     lines = min(machine.outputs.size + 1, 12)
-    ui.canvas(height: :fixed(lines), (edit frame) => draw_form(edit frame, machine, form))
+    ui.canvas(height: :at_most(lines), (edit frame) => draw_form(edit frame, machine, form))
     ui.separator()
     ui.label("↑↓ line   ←→ change   a-z find a state   + on   - off", style: look.faint)
     ui.label("enter accept   esc cancel", style: look.faint)
@@ -72,28 +72,31 @@ fn cell_dialog(edit app: App) {
   })
 }
 
+// A letter changes the next state from any line, so that stays in sight while the outputs scroll.
 fn draw_form(edit frame: Frame, machine: Machine, form: CellForm) {
-  var lines: List<(Str, Str)> = [("Next state", machine.states[form.transition.next].name)]
-  for output, switch in form.transition.switches {
-    lines.push(
-      (
-        machine.outputs[output],
-        match switch {
-          :keep => "· leave as it is"
-          :on => "+ switch on"
-          :off => "- switch off"
-        },
-      )
-    )
-  }
+  next_state = machine.states[form.transition.next].name
+  draw_choice(edit frame, 0, "Next state", next_state, form.output is none)
 
-  first = look.first_visible(form.line(), lines.size, frame.rows)
-  label_width = frame.columns * 2 / 5
-  for row, (label, choice) in lines[first..].first_items(frame.rows) {
-    style = Style { reverse: first + row == form.line() }
-    frame.put(0, row, fitted(" {label}", label_width), style)
-    frame.put(label_width, row, fitted(" ‹ {choice} ›", frame.columns - label_width), style)
+  switches = form.transition.switches
+  room = frame.rows - 1
+  first = look.first_visible(form.output else 0, switches.size, room)
+  for output in first..min(first + room, switches.size) {
+    choice = match switches[output] {
+      :keep => "· leave as it is"
+      :on => "+ switch on"
+      :off => "- switch off"
+    }
+
+    is_selected = form.output == output
+    draw_choice(edit frame, 1 + output - first, machine.outputs[output], choice, is_selected)
   }
+}
+
+fn draw_choice(edit frame: Frame, row: Int, label: Str, choice: Str, is_selected: Bool) {
+  label_width = frame.columns * 2 / 5
+  style = Style { reverse: is_selected }
+  frame.put(0, row, fitted(" {label}", label_width), style)
+  frame.put(label_width, row, fitted(" ‹ {choice} ›", frame.columns - label_width), style)
 }
 
 fn prompt_dialog(edit app: App) {
