@@ -2,7 +2,7 @@
 
 ## Open questions about the spec
 - **What does the firmware do in an empty cell?** Nobody has said, so the program doesn't guess. Reaching one is a failure, and the sequence ends there.
-- **Which outputs do two states start from when they're compared?** Cells switch outputs, and states don't own them. So both start from the same outputs, and have to agree for every setting of those, even one that can't be reached today. Two states with the same row are offered for merging even if they're entered with different outputs on, since merging them changes no output.
+- **Which outputs do two states start from when they're compared?** Cells switch outputs, and states don't own them. So both start from the same outputs, and have to agree for every setting of those, even one that can't be reached today. Two states with the same row are offered for merging even if they're entered with different outputs on, since merging them changes no output. So `locked_on`, entered with the heat on, and `locked_off`, entered with it off, are called identical if both ignore every event. The alternative is to offer only states that are also reached with the same outputs.
 - **Can states with empty cells be merged?** Yes, if exactly the same sequences run into an empty cell from both. An empty cell never matches an ignored event.
 
 ## Rules that must always hold

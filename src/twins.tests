@@ -32,6 +32,13 @@ test "a difference counts if it shows late, or only from some outputs" {
   expect pairs(["a: a -heat", "b: ignore"]).is_empty()
 }
 
+test "states are compared from the same outputs, and not those that they're entered with" {
+  machine = table_file.read(
+    "events x y\noutputs heat\nstate a\nx: hot +heat\ny: cold\nstate hot\nx: hot\ny: hot\nstate cold\nx: cold\ny: cold"
+  )
+  expect find(machine) == [Twin { state: 2, original: 1 }]
+}
+
 test "blank rows, and tables with no outputs, aren't compared" {
   expect pairs(["a: ?", "b: ?"]).is_empty()
   expect find(table_file.read("events e\nstate a\n e: a\nstate b\n e: b")).is_empty()

@@ -100,7 +100,7 @@ test "stepping through a sequence moves the table's cursor along it" {
   expect editor.press(left).contains("timer in purge → heating +heat")
   expect editor.press(left.repeat(5)).contains("Startup → idle")
   expect shows(editor.press(down + down), ["fail in cooldown is empty", "3 fail    → ? EMPTY"])
-  expect shows(editor.press(down), ["State standby", "No sequence of events can tell"])
+  expect shows(editor.press(down), ["State standby", "If both start with the same outputs on"])
 }
 
 test "an unfinished search says so, and + carries it on" {
@@ -244,7 +244,7 @@ test "a new table says how to begin, and ? lists the keys" {
 }
 
 // Every cell and finding of a sample table fits on a screen of this size.
-const roomy = (200, 120)
+const roomy = (240, 120)
 
 fn single_spaced(text: Str) -> Text { text.words().list().join(" ") }
 
@@ -315,7 +315,7 @@ fn expected_findings(machine: Machine) -> List<(Text, List<Text>)> {
     earlier = List.filled_by(state, original => model.behave_alike(machine, original, state))
     if earlier.find(true) is some(original) {
       name = machine.states[original].name
-      note = "No sequence of events can tell the outputs of {row.name} from those of {name}."
+      note = "If both start with the same outputs on, no sequence of events can tell the outputs of {row.name} from those of {name}."
       twins.push(("= Identical: {row.name} and {name}", [note]))
     }
   }

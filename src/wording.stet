@@ -91,7 +91,7 @@ pub fn explanation(analysis: Analysis, finding: Finding) -> Text {
     :undecided(_) => "The search stopped early, and hasn't broken this condition so far. Press + to search further."
     :twin(position) => {
       twin = analysis.twins[position]
-      "No sequence of events can tell the outputs of {states[twin.state].name} from those of {states[twin.original].name}."
+      "If both start with the same outputs on, no sequence of events can tell the outputs of {states[twin.state].name} from those of {states[twin.original].name}."
     }
     :unreachable(state) => {
       empty_cells =
