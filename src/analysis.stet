@@ -1,6 +1,7 @@
 // A table together with all that's known about it. Keeping them in one value means that no result
 // can outlive the table that it's about.
 import ./behavior { acts_like, after_events, at_startup, is_unreachable, leads_to_state }
+import ./changes { names_of }
 import ./coverage
 import ./failures { Failure, Problem, cannot_happen, is_accounted_for, is_shortest }
 import ./machine { Combination, Machine }
@@ -227,6 +228,11 @@ pub spec fn shows(machine: Machine, steps: [Step], events: [Size]) -> Bool {
 pub fn Analysis.merged(self, position: Size) -> Machine {
   claim if succeeds {
     acts_like(result, @machine) and breaks_the_same_conditions(result, @machine)
+  }
+
+  claim if succeeds {
+    position < @twins.size
+      and names_of(result, :state) == names_of(@machine, :state).without(@twins[position].state)
   }
 
   twins.merge(@machine, @twins[position])

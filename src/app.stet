@@ -142,6 +142,8 @@ fn App.select_step(edit self, position: Int) {
 // Lets a search that stopped early find twice as many combinations.
 pub fn App.search_further(edit self) {
   claim @machine() == old @machine() and @revision == old @revision
+  claim @analysis.search.is_complete()
+    or @analysis.search.visits.size >= 2 * old @analysis.search.visits.size
 
   @analysis = Frozen.of(Analysis.of(@machine(), 2 * @analysis.search.visits.size))
   if @focus is :findings { @select_finding(@finding) }

@@ -95,6 +95,7 @@ pub fn Machine.set_cell(edit self, state: Size, event: Size, take cell: Cell) {
 
 pub fn Machine.set_startup(edit self, take startup: Transition) {
   require startup.next < @states.size and startup.switches.size == @outputs.size
+  claim self == Machine { ..old self, startup: old startup }
 
   @startup = startup
 }

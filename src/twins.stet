@@ -9,6 +9,7 @@ part proofs/twins, proofs/twin_conditions
 import ./behavior {
   acts_like, after_event, after_events, at_startup, behave_alike, is_unmentioned, outputs_after,
 }
+import ./changes { names_of }
 import ./failures { reproduces }
 import ./formula { Formula }
 import ./machine { Combination, Machine, is_merged, merged_position }
@@ -47,6 +48,9 @@ pub fn merge(machine: Machine, twin: Twin) -> Machine {
   }
 
   claim if succeeds { breaks_the_same_conditions(result, machine) }
+  claim if succeeds {
+    names_of(result, :state) == names_of(machine, :state).without(twin.state)
+  }
 
   check_conditions_agree(machine, twin)
   var merged = copy machine
