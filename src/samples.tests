@@ -45,12 +45,22 @@ fn random_transition(edit rng: random.Rng, machine: Machine) -> Transition {
   Transition { next: rng.below(machine.states.size), switches }
 }
 
-fn random_formula(edit rng: random.Rng, machine: Machine, depth: Int) -> Formula {
+// Each `and` and `or` joins `width` parts.
+pub fn random_formula(
+  edit rng: random.Rng,
+  machine: Machine,
+  depth: Int,
+  width: Size = 2,
+) -> Formula {
   if depth > 0 {
     match rng.below(5) {
-      0 => return :negated(random_formula(edit rng, machine, depth - 1))
-      1 => return :any_of(List.filled_by(2, _ => random_formula(edit rng, machine, depth - 1)))
-      2 | 3 => return :all_of(List.filled_by(2, _ => random_formula(edit rng, machine, depth - 1)))
+      0 => return :negated(random_formula(edit rng, machine, depth - 1, width))
+      1 => return :any_of(
+        List.filled_by(width, _ => random_formula(edit rng, machine, depth - 1, width))
+      )
+      2 | 3 => return :all_of(
+        List.filled_by(width, _ => random_formula(edit rng, machine, depth - 1, width))
+      )
       else => {}
     }
   }

@@ -102,3 +102,14 @@ test "there's no warning if someone else has made the very same edit" with scena
     expect not screen(editor).contains("NOT SAVED")
   })
 }
+
+test "a new table isn't saved over a file that has appeared since" with scenarios {
+  with_example(() => {
+    editor = start_command("new.table", has_terminal: true)
+    press(editor, "", "State idle")
+    theirs = each("", "state other")
+    write_file("new.table", theirs)
+    press(editor, "etimer\r", "NOT SAVED: someone else")
+    expect read_file("new.table") == theirs
+  })
+}

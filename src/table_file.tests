@@ -1,3 +1,4 @@
+import random
 import ./samples
 
 test "the example is written as it was read" {
@@ -6,6 +7,15 @@ test "the example is written as it was read" {
 
 test "any table reads back as it was written" (seed: u32) {
   machine = samples.random_machine(seed)
+  expect read(write(machine)) == machine
+}
+
+test "a long condition reads back with all of its parts" (seed: u32) {
+  var machine = samples.random_machine(seed), rng = random.new(u64(seed))
+  for width in 3..=5 {
+    machine.add_condition(samples.random_formula(edit rng, machine, 3, width))
+  }
+
   expect read(write(machine)) == machine
 }
 
