@@ -471,3 +471,70 @@ test "all that a key can change in the form is in sight" (
     expect editor.selection().contains(selected)
   }
 }
+
+// Returns the style of the first piece of the screen that has this text.
+fn Editor.style_of(edit self, text: Str) -> tui.Style {
+  for row in @frame().runs() {
+    if row.first_where(run => run.text.contains(text)) is some(run) { return run.style }
+  }
+
+  panic("the screen doesn't show {text}")
+}
+
+test "only a finished search with no failures is green" {
+  table_text =
+    "events next\noutputs heat\nnever heat\nstate a\nnext: b\nstate b\nnext: c\nstate c\n"
+  (last_cell, budget, summary, finding, color) = each(
+    ("next: a", 9, "0 failures", "Holds", tui.Color.green),
+    ("next: a", 2, "UNFINISHED", "Undecided", tui.Color.yellow),
+    ("next: a +heat", 9, "1 failure", "Broken", tui.Color.red),
+  )
+  var editor = Editor { ..example(), app: App.new(table_file.read(table_text + last_cell), budget) }
+  expect editor.style_of(summary).color == color and editor.style_of(finding).color == color
+}
+
+test "a table that has scrolled has the right names beside its cells" {
+  var editor = Editor.new(samples.thermostat_text(), (40, 12))
+  expect shows(editor.press("jjjjllll"), ["‹fail", "│reset", "fault    │· ignore    │standby"])
+}
+
+test "m merges the second pair of twins if that's the one selected" {
+  var editor = Editor.new(
+    "events e\noutputs heat\nstate a\ne: b +heat\nstate b\ne: c -heat\nstate c\ne: d +heat\nstate d\ne: a -heat"
+  )
+  expect editor.press("\tjm").contains("merged d into b")
+  expect editor.table_text()
+    == "events e\noutputs heat\nstartup a\n\nstate a\n  e: b +heat\n\nstate b\n  e: c -heat\n\nstate c\n  e: b +heat\n"
+}
+
+test "x removes the event that's selected, whichever that is" {
+  event = each(0..5)
+  var editor = example()
+  editor.press("k" + "l".repeat(event) + "x")
+  events = samples.thermostat().events
+  expect editor.app.machine().events == events[..event] + events[event + 1..]
+}
+
+test "Left and Right go opposite ways round the next states, as the page keys do down the table" {
+  expect example().press("\r" + left + left).contains("‹ standby ›")
+  expect example().press("\r" + right).contains("‹ heating ›")
+  var editor = example()
+  expect editor.press("\x1b[6~").contains("cold in standby")
+  expect editor.press("\x1b[5~").contains("Event cold")
+}
+
+test "each undecided condition is listed, and the cursor follows one that + breaks" {
+  var editor = Editor { ..example(), app: App.new(samples.thermostat(), budget: 2) }
+  expect shows(editor.press("\t"), [
+    "Undecided: never heat without fan",
+    "Undecided: never fault and heat",
+    "Undecided: never heating and alarm",
+  ])
+  expect editor.press("+++").contains("fail in heating → fault")
+}
+
+test "the last finding is selected when an edit shortens the list" {
+  var editor = Editor.new("events a b\nstate idle")
+  expect editor.press("\tj\t\t").contains("Finding 2 of 2")
+  expect editor.press("i").contains("Finding 1 of 1")
+}
