@@ -64,7 +64,7 @@ These are proved for every table. src/behavior.stet says what a table means, src
 - Setting a cell or a condition, and adding, renaming or removing something, leave the other empty cells empty and the ignored ones ignored. The other transitions lead where they did and switch what they did, apart from an output that was removed. The one exception is that removing a state empties the cells that led to it. An add, a rename or a removal that's refused changes nothing.
 - A condition only names states and outputs that exist, and means the same after a removal or a merge renumbers them. No two states, events or outputs have the same name, and nor do a state and an output.
 - Setting startup changes nothing else.
-- A merge removes the state that it was given, and no other. After it, every sequence from startup gives the same outputs and breaks the same conditions as before, or meets an empty cell as it did before. That no merge is refused without cause is only tested.
+- A merge removes the lower of its two states in the table, and no other. After it, every sequence from startup gives the same outputs and breaks the same conditions as before, or meets an empty cell as it did before. That no merge is refused without cause is only tested.
 - Undo and redo move one table along the history, and lose none.
 
 **Saving.** What reaches the disk, and when, is only tested.
@@ -74,6 +74,6 @@ These are proved for every table. src/behavior.stet says what a table means, src
 
 **Checked on every call:** the states that are offered for merging come from an unproved search, whose answer is checked each time. It's proved that if the check passes, then from the same outputs, no sequence can tell the two states' outputs apart or meet an empty cell from just one. The proofs about merges rest on this check.
 
-**Only tested,** besides what's named above: that no identical states are missed, which of two equally short sequences a failure gets, which names are accepted, and the text of tables and conditions, including that a saved table reads back the same. The checks and the screen's cells, findings and sequences are compared with a plain model on random tables. test/large.py runs the built program on 1,000 states by 50 events, and on 262,144 combinations.
+**Only tested,** besides what's named above: that no identical states are missed, which of two equally short sequences a failure gets, which names are accepted, that no two columns of the saved tests have one name, and the text of tables and conditions, including that a saved table reads back the same. The checks and the screen's cells, findings and sequences are compared with a plain model on random tables. test/large.py runs the built program on 1,000 states by 50 events, and on 262,144 combinations.
 
 Two copies of this program take turns to save. Another program doesn't, so if it writes the file in the instant before a save replaces it, its change is lost.
