@@ -12,7 +12,7 @@ pub fn CellForm.new(machine: Machine, cell: (Size, Size)?) -> CellForm {
   CellForm { transition: Transition { next: state, switches } }
 }
 
-pub fn CellForm.line(self) -> Size {
+fn CellForm.line(self) -> Size {
   if @output is some(output) { output + 1 } else { 0 }
 }
 

@@ -73,6 +73,8 @@ fn check_conditions_agree(machine: Machine, twin: Twin) {
     invariant done <= pairs.size
       and pairs.get(0) == start
       and every pair in seen { pairs.has(pair) }
+
+    // No condition tells apart a pair that's done, and all that it leads to is on the list.
     invariant every at in 0..done {
       is_hidden(machine, pairs[at]) and has_next_pairs(machine, pairs, pairs[at])
     }
