@@ -10,6 +10,21 @@ pub fn thermostat_text() -> Text { thermostat_bytes.utf8_lossy() }
 
 pub fn thermostat() -> Machine { table_file.read(thermostat_text()) }
 
+// Its names are as long as is usual in firmware.
+pub const furnace_text = """
+  events EV_TEMP_BELOW_SETPOINT EV_FLAME_SENSOR_FAILED
+  outputs OUT_BLOWER_FAN OUT_GAS_VALVE
+  startup ST_IDLE
+  never OUT_GAS_VALVE without OUT_BLOWER_FAN
+  state ST_IDLE
+    EV_TEMP_BELOW_SETPOINT: ST_HEATING +OUT_BLOWER_FAN +OUT_GAS_VALVE
+    EV_FLAME_SENSOR_FAILED: ignore
+  state ST_HEATING
+    EV_TEMP_BELOW_SETPOINT: ignore
+    EV_FLAME_SENSOR_FAILED: ST_IDLE -OUT_BLOWER_FAN
+
+  """
+
 // Returns a table that's small enough to try every short sequence on. Its cells often do little, so
 // that some states behave alike and some can't be reached.
 pub fn random_machine(seed: u32) -> Machine {

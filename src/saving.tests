@@ -3,6 +3,7 @@ import extra/tui
 import server/scenarios { HostProcess, becomes_true, read_file, start_command, write_file }
 import ./main
 import ./samples
+import ./table_file
 
 fn with_example(scene: fn()) {
   scenarios.run(
@@ -111,5 +112,36 @@ test "a new table isn't saved over a file that has appeared since" with scenario
     write_file("new.table", theirs)
     press(editor, "etimer\r", "NOT SAVED: someone else")
     expect read_file("new.table") == theirs
+  })
+}
+
+fn with_furnace(scene: fn()) {
+  scenarios.run(main.main, autostart: false, files: [("a.table", samples.furnace_text)], scene)
+}
+
+fn their_furnace() -> Text { samples.furnace_text + "state theirs\n" }
+
+// Returns the furnace's table with its first cell empty, as the program writes it.
+fn our_furnace() -> Text {
+  text = samples.furnace_text.replace("ST_HEATING +OUT_BLOWER_FAN +OUT_GAS_VALVE", "?")
+  table_file.write(table_file.read(text))
+}
+
+// Opens the furnace's table, and empties its first cell after someone else has changed the file.
+fn start_unsaved_edit() -> HostProcess {
+  editor = start_command("a.table", has_terminal: true)
+  press(editor, "", "EV_TEMP_BELOW_SETPOINT in ST_IDLE")
+  write_file("a.table", their_furnace())
+  press(editor, "x", "NOT SAVED")
+  editor
+}
+
+test "closing the terminal leaves an unsaved edit in a recovery file" with scenarios {
+  with_furnace(() => {
+    editor = start_unsaved_edit()
+    editor.signal(:hup)
+    expect editor.wait_for_exit(5s) == 129
+    expect read_file("a.table") == their_furnace()
+    expect read_file("a.table.recovered") == our_furnace()
   })
 }
