@@ -145,3 +145,58 @@ test "closing the terminal leaves an unsaved edit in a recovery file" with scena
     expect read_file("a.table.recovered") == our_furnace()
   })
 }
+
+// What stands in the way of saving the table.
+type Obstacle = nothing | their_edit | denied_file
+
+type Ending = quit | ctrl_c | closed_input | term | hangup | interrupt
+
+fn end(editor: HostProcess, ending: Ending) {
+  match ending {
+    :quit => editor.type_text("q")
+    :ctrl_c => editor.type_text("\x03")
+    :closed_input => editor.close_input()
+    :term => editor.signal(:term)
+    :hangup => editor.signal(:hup)
+    :interrupt => editor.signal(:int)
+  }
+}
+
+fn all_files() -> Map<Text, List<u8>> { scenarios.main_host().edit_disk(disk => copy disk.files) }
+
+test "however it ends, my last edit is in a file, and no other file changes" (
+  obstacle: Obstacle,
+  ending: Ending,
+  is_taken: [Bool; 3],
+  is_ignored_last: Bool,
+) with scenarios {
+  names: List<Text> = ["", "-2", "-3", "-4"].map(suffix => "a.table.recovered{suffix}")
+  with_furnace(() => {
+    editor = start_command("a.table", has_terminal: true)
+    press(editor, "", "EV_TEMP_BELOW_SETPOINT in ST_IDLE")
+    for at in 0..3 {
+      if is_taken[at] { write_file(names[at], ["my notes", "", our_furnace()][at]) }
+    }
+
+    match obstacle {
+      :nothing => {}
+      :their_edit => write_file("a.table", their_furnace())
+      :denied_file => scenarios.main_host().edit_disk(disk => disk.denied.push("a.table"))
+    }
+
+    var expected = all_files()
+    if is_ignored_last {
+      press(editor, "xi", "is ignored")
+    } else {
+      press(editor, "ix", "is empty")
+    }
+
+    end(editor, ending)
+    expect editor.wait_for_exit(5s) is not none
+
+    kept_in = if obstacle is :nothing { "a.table" } else { names[is_taken.find(false) else 3] }
+    last_edit = if is_ignored_last { our_furnace().replace("?", "ignore") } else { our_furnace() }
+    expected[kept_in] = last_edit.into_bytes()
+    expect all_files() == expected
+  })
+}
