@@ -40,6 +40,11 @@ The example has faults for you to mend. Press Tab to go to the first, and then E
 | `+` | Search further, if the search stopped early |
 | `?` `q` | List the keys, quit |
 
+## Edits that can't be saved
+If a save fails, or someone else has changed the file, the screen says NOT SAVED. If the program then ends, by `q`, Ctrl-C, SIGTERM or the terminal closing, it tries once more. If that fails too, it writes the table to a recovery file and prints it. The closing message names the file, or says why it couldn't be written.
+
+For `a.table`, the recovery file is the first free one of `a.table.recovered`, `a.table.recovered-2`, `a.table.recovered-3` and so on. It's an ordinary table, and only you remove it. A kill that can't be caught, or a folder that can't be written, leaves no recovery file.
+
 ## Tables, conditions and tests
 Outputs are off at power-up, and each stays as it is until a cell switches it. A cell is a next state with its switches (`fault -fan +alarm`), or `ignore`, or empty (`?`). The file is plain text, as in examples/thermostat.table, and a cell that it leaves out is empty.
 
@@ -70,7 +75,8 @@ These are proved for every table. src/behavior.stet says what a table means, src
 **Saving.** What reaches the disk, and when, is only tested.
 - The saved tests are of the table as it is now, and try every reachable cell. None runs on past an empty cell. Each row of the CSV text has the kind of cell, the state and the outputs that the table gives.
 - Every change to the table raises its revision number, and a save only marks that revision as saved once its table has been written without an error.
-- Files are only written by one function. That it leaves other people's alone is only tested.
+- The last save either leaves the table's latest revision saved and writes no recovery file, or tries to write that table to one. A recovery file that's reported as written was given the whole table. That every way of ending leads to the last save, and which name the file gets, are only tested.
+- A recovery file is only written by a call that fails if its name is taken. All other files are written by one function. That it leaves other people's alone is only tested.
 
 **Checked on every call:** the states that are offered for merging come from an unproved search, whose answer is checked each time. It's proved that if the check passes, then from the same outputs, no sequence can tell the two states' outputs apart or meet an empty cell from just one. The proofs about merges rest on this check.
 

@@ -3,4 +3,6 @@ stet 55 sha384:26ddffcae810c9e652173bd82c143449b901fbec22662ef3d37be99e9c436ea6b
 // All that this program may access. If its code needs more, stet check says what to add.
 limits src/main.stet
   may run nothing
-  may edit $1, $--tests or tests.csv
+  // A recovery file goes beside the table, wherever that is, and no narrower line allows that. The
+  // claims in src/main.stet and src/saving.stet say which files are written.
+  may edit anything

@@ -32,8 +32,8 @@ const screen_options = ui.Options { uses_mouse: false, uses_alt: false }
 // How long to wait before trying a failed save again.
 const retry_interval = 2s
 
-// Every write goes through the one function that first looks at what the file holds.
-claim never uses files except [files.read, saving.replace_if]
+// Every write first looks at what the file holds, or else only takes a name that's free.
+claim never uses files except [files.read, saving.replace_if, io.save_new]
 
 type Failure { message: LogLine }
 
@@ -62,6 +62,29 @@ fn autosave(path: Path, edit state: State) {
   }
 }
 
+// The last save. If it fails, the table goes into a recovery file, and the failure says where.
+fn keep_edits(path: Path, edit state: State) {
+  claim if succeeds {
+    state.saved_revision == state.app.revision and saving.write_recovery never called
+  } else {
+    saving.write_recovery called
+  }
+
+  claim before saving.replace_if(to, _, _) { to == path }
+  claim before saving.write_recovery(beside, table) {
+    beside == path and table == old state.app.machine()
+  }
+
+  save_changes(path, edit state) catch problem {
+    unsaved: LogLine = "can't save the table, so it's printed above: {problem.message}"
+    recovery = saving.write_recovery(path, state.app.machine()) catch e {
+      fail Failure { message: "{unsaved}. A recovery file can't be written either: {e.message}" }
+    }
+
+    fail Failure { message: "{unsaved}. It's also kept in {recovery.display()}" }
+  }
+}
+
 fn save_tests(path: Path, table_path: Path, edit app: App) {
   // What's saved is the file for tests of the table as it is now, which try all its reachable
   // cells.
@@ -81,6 +104,15 @@ fn save_tests(path: Path, table_path: Path, edit app: App) {
   }
 }
 
+// Draws the screen, and handles one key or timer.
+fn show(path: Path, tests_path: Path, name: Str, edit state: State) {
+  claim before saving.replace_if(to, _, _) { to == path or to == tests_path }
+  claim io.save_new never called
+
+  if view.show(edit state.app, name) is :save_tests { save_tests(tests_path, path, edit state.app) }
+  autosave(path, edit state)
+}
+
 fn run(options: Options) -> ui.Ending {
   path = options.file.path()
   tests_path: Path = if options.tests is some(file) { file.path() } else { "tests.csv" }
@@ -89,11 +121,7 @@ fn run(options: Options) -> ui.Ending {
   name = Text(options.file.text())
   (ending, received) = terminal.full_screen(time_to_stop, screen => with ScreenIo = screen.io() {
     ui.run(edit state, screen_options, (edit draft, edit provider) => with ui.View = edit provider {
-      if view.show(edit draft.app, name) is :save_tests {
-        save_tests(tests_path, path, edit draft.app)
-      }
-
-      autosave(path, edit draft)
+      show(path, tests_path, name, edit draft)
     })
   }) catch e {
     fail Failure { message: "can't use the terminal: {e}" }
@@ -102,9 +130,9 @@ fn run(options: Options) -> ui.Ending {
   // If a signal stopped the program, it exits by that signal once main has returned.
   if received is some(signal) { Signals.exit_with_signal(signal) }
 
-  save_changes(path, edit state) catch problem {
+  keep_edits(path, edit state) catch failure {
     Console.print(table_file.write(state.app.machine()))
-    fail Failure { message: "can't save the table, so it's printed above: {problem.message}" }
+    fail failure
   }
 
   ending

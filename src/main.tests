@@ -73,6 +73,12 @@ test "a table that can't be saved is printed at the end" {
   Stdin.after(2s, "q")
   expect main() == 1 and Fs.files["my.table"] == samples.thermostat_text()
   expect Stdout.out.contains("NOT SAVED") and Stdout.out.contains("state idle\n  cold: ?\n")
+  expect Fs.files.keys() == ["my.table"]
+  expect Log.lines.any(
+    line => line.contains(
+      "A recovery file can't be written either: \"my.table.recovered\": the disk is full"
+    )
+  )
 }
 
 test "unsaved edits are printed however the program ends" {

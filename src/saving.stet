@@ -1,10 +1,13 @@
-// Reads and writes the table's file and its tests, without overwriting what someone else has put
-// there.
+// Reads and writes the table's file, its recovery files and its tests, without overwriting what
+// someone else has put there.
 import io
 import system
 import ./machine { Machine }
 import ./saved_tests
 import ./table_file
+
+// How long to wait for another copy of the program that's writing the same file.
+const time_to_wait = 1s
 
 // It's worded for the user.
 pub data FileProblem { message: LogLine }
@@ -56,6 +59,36 @@ pub fn Saver.save(edit self, path: Path, machine: Machine) {
   @ours = [text]
 }
 
+// Writes the table under the first free recovery name beside its own file, and returns that.
+pub fn write_recovery(table_path: Path, machine: Machine) -> Path {
+  claim if succeeds {
+    any io.save_new(to, text, _) returned _ {
+      to == result and text == table_file.write(machine).bytes
+    }
+  }
+
+  claim before io.save_new(to, _, _) {
+    any recovery_path(beside, _) returned name { beside == table_path and to == name }
+  }
+
+  text = table_file.write(machine)
+  var number = 1
+  loop {
+    path = recovery_path(table_path, number)
+    io.save_new(path, text, wait: time_to_wait) catch e {
+      if e.reason is not :exists { fail FileProblem { message: "{e}" } }
+      number += 1
+      continue
+    }
+
+    return path
+  }
+}
+
+fn recovery_path(table_path: Path, number: Int) -> Path {
+  if number == 1 { "{table_path}.recovered" } else { "{table_path}.recovered-{number}" }
+}
+
 // Earlier tests are replaced, but any other file is left alone.
 pub fn save_tests(path: Path, table_path: Path, csv: Str) {
   // Unlike `is_same_file`, this also knows a new table's file, which isn't there yet.
@@ -76,7 +109,7 @@ type NotOurs {}
 
 // Saves `text` if the file is missing, or if `may_replace` accepts what it holds.
 fn replace_if(path: Path, text: Str, may_replace: pure fn([u8]) -> Bool) {
-  io.update(path, wait: 1s, contents => {
+  io.update(path, wait: time_to_wait, contents => {
     if contents is some(found) and not may_replace(found) { fail NotOurs {} }
     copy text.bytes
   })

@@ -146,6 +146,42 @@ test "closing the terminal leaves an unsaved edit in a recovery file" with scena
   })
 }
 
+test "a recovery file takes the next free name, and the closing message gives it" with scenarios {
+  with_furnace(() => {
+    write_file("a.table.recovered", "my notes")
+    editor = start_unsaved_edit()
+    editor.type_text("q")
+    expect editor.wait_for_exit(5s) == 1
+    expect read_file("a.table.recovered") == "my notes"
+    expect read_file("a.table.recovered-2") == our_furnace()
+    expect editor.stdout().contains(our_furnace())
+    expect editor.stderr().contains("It's also kept in ./a.table.recovered-2")
+  })
+}
+
+test "there's no recovery file if the last save works" with scenarios {
+  with_furnace(() => {
+    editor = start_unsaved_edit()
+    write_file("a.table", samples.furnace_text)
+    editor.type_text("q")
+    expect editor.wait_for_exit(5s) == 0
+    expect all_files().keys() == ["a.table"] and read_file("a.table") == our_furnace()
+  })
+}
+
+test "two people who end at once each get a recovery file" with scenarios {
+  with_furnace(() => {
+    first = start_unsaved_edit()
+    write_file("a.table", samples.furnace_text + "\n")
+    second = start_unsaved_edit()
+    press(second, "i", "is ignored")
+    for editor in [first, second] { editor.signal(:hup) }
+    for editor in [first, second] { expect editor.wait_for_exit(5s) == 129 }
+    kept = ["", "-2"].filter_map(suffix => read_file("a.table.recovered{suffix}"))
+    expect kept.sorted() == [our_furnace(), our_furnace().replace("?", "ignore")]
+  })
+}
+
 // What stands in the way of saving the table.
 type Obstacle = nothing | their_edit | denied_file
 
