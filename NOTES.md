@@ -29,6 +29,7 @@
 - A file with no startup line starts in its first state. The file has no comments, and an edit rewrites it in the program's own layout. It isn't touched if nothing is edited.
 - If a save fails, or someone else has changed the file, the screen says NOT SAVED and the save is tried again every 2 seconds. If it still fails at the end, the exit code is 1, with or without a recovery file, unless a signal ended the program.
 - An edit that has been saved gets no recovery file, even if someone else changes the table's file afterwards.
+- The notice about a recovery file stays until the first key. Only the name without a number is looked for.
 - A folder or a broken link takes up a recovery file's name, as any file does. If the table was opened through a link, the recovery file goes beside the link.
 - If the table's file has been removed, the next save creates it again.
 - Putting back an earlier version of the file counts as someone else's change. Saving the very table that's on the screen doesn't.

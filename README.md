@@ -43,7 +43,7 @@ The example has faults for you to mend. Press Tab to go to the first, and then E
 ## Edits that can't be saved
 If a save fails, or someone else has changed the file, the screen says NOT SAVED. If the program then ends, by `q`, Ctrl-C, SIGTERM or the terminal closing, it tries once more. If that fails too, it writes the table to a recovery file and prints it. The closing message names the file, or says why it couldn't be written.
 
-For `a.table`, the recovery file is the first free one of `a.table.recovered`, `a.table.recovered-2`, `a.table.recovered-3` and so on. It's an ordinary table, and only you remove it. A kill that can't be caught, or a folder that can't be written, leaves no recovery file.
+For `a.table`, the recovery file is the first free one of `a.table.recovered`, `a.table.recovered-2`, `a.table.recovered-3` and so on. It's an ordinary table, and only you remove it. Opening `a.table` while `a.table.recovered` exists says so on the screen. A kill that can't be caught, or a folder that can't be written, leaves no recovery file.
 
 ## Tables, conditions and tests
 Outputs are off at power-up, and each stays as it is until a cell switches it. A cell is a next state with its switches (`fault -fan +alarm`), or `ignore`, or empty (`?`). The file is plain text, as in examples/thermostat.table, and a cell that it leaves out is empty.

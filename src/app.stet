@@ -17,8 +17,8 @@ pub type Dialog = cell(CellForm) | prompt(Prompt) | keys
 pub data Prompt { subject: Subject, position: Size? = none, text: Text = "", complaint: Text = "" }
 pub type Subject = name(Kind) | condition
 
-// A message about what the last key did.
-pub data Notice { text: Text, is_refusal: Bool = false }
+// A message that stays until the next key.
+pub data Notice { text: Text, is_warning: Bool = false }
 
 // `row` and `column` are the cursor's state and event. A row of none is the events' headings, a
 // column of none is the states' headings, and the corner where they meet is startup.

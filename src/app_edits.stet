@@ -51,7 +51,7 @@ pub fn App.redo(edit self) {
   @replace_machine(later.value)
 }
 
-pub fn App.refuse(edit self, reason: Str) { @notice = Notice { text: reason, is_refusal: true } }
+pub fn App.refuse(edit self, reason: Str) { @notice = Notice { text: reason, is_warning: true } }
 
 pub fn App.open_cell_form(edit self) { @dialog = :cell(CellForm.new(@machine(), @selected_cell())) }
 

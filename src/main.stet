@@ -118,6 +118,13 @@ fn run(options: Options) -> ui.Ending {
   tests_path: Path = if options.tests is some(file) { file.path() } else { "tests.csv" }
   (machine, saver) = saving.load(path) catch problem { fail Failure { message: problem.message } }
   var state = State { app: App.new(machine), saver }
+  if saving.find_recovery(path) is some(file) {
+    state.app.notice = Notice {
+      text: "found {file}, which may have unsaved edits",
+      is_warning: true,
+    }
+  }
+
   name = Text(options.file.text())
   (ending, received) = terminal.full_screen(time_to_stop, screen => with ScreenIo = screen.io() {
     ui.run(edit state, screen_options, (edit draft, edit provider) => with ui.View = edit provider {

@@ -99,6 +99,13 @@ test "unsaved edits are printed however the program ends" {
   expect main() == 1 and Stdout.out.contains("state idle\n  cold: ?\n")
 }
 
+test "a table opens even if its recovery file can't be looked for" {
+  run_as_written()
+  Fs.denied = ["my.table.recovered"]
+  Stdin.after(1s, "q")
+  expect main() == 0 and not Stdout.out.contains("recovered")
+}
+
 test "a file that can't be read isn't taken for a new table" {
   run_as_written()
   (contents, message) = each(

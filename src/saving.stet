@@ -85,6 +85,15 @@ pub fn write_recovery(table_path: Path, machine: Machine) -> Path {
   }
 }
 
+// Returns the name of the table's first recovery file, if that's there.
+pub fn find_recovery(table_path: Path) -> system.FileName? {
+  path = recovery_path(table_path, 1)
+
+  // A name that can't be looked up, such as one that's too long, mustn't keep the table shut.
+  is_there = io.exists(path) catch _ { false }
+  if is_there { path.name() } else { none }
+}
+
 fn recovery_path(table_path: Path, number: Int) -> Path {
   if number == 1 { "{table_path}.recovered" } else { "{table_path}.recovered-{number}" }
 }

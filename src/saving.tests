@@ -130,7 +130,7 @@ fn our_furnace() -> Text {
 // Opens the furnace's table, and empties its first cell after someone else has changed the file.
 fn start_unsaved_edit() -> HostProcess {
   editor = start_command("a.table", has_terminal: true)
-  press(editor, "", "EV_TEMP_BELOW_SETPOINT in ST_IDLE")
+  press(editor, "", "» ST_IDLE")
   write_file("a.table", their_furnace())
   press(editor, "x", "NOT SAVED")
   editor
@@ -143,6 +143,20 @@ test "closing the terminal leaves an unsaved edit in a recovery file" with scena
     expect editor.wait_for_exit(5s) == 129
     expect read_file("a.table") == their_furnace()
     expect read_file("a.table.recovered") == our_furnace()
+    press(start_command("a.table", has_terminal: true), "", "found a.table.recovered")
+    press(start_command("a.table.recovered", has_terminal: true), "", "in ST_IDLE is empty")
+  })
+}
+
+test "a recovery file is named on the screen, however long its folder's name is" with scenarios {
+  with_furnace(() => {
+    path = "firmware/".repeat(9) + "a.table"
+    write_file("{path}.recovered", "my notes")
+    editor = start_command(path, has_terminal: true)
+    press(editor, "", "found a.table.recovered")
+    press(editor, "etimer\r", "timer in idle is empty")
+    editor.type_text("q")
+    expect editor.wait_for_exit(5s) == 0 and read_file("{path}.recovered") == "my notes"
   })
 }
 
@@ -209,7 +223,7 @@ test "however it ends, my last edit is in a file, and no other file changes" (
   names: List<Text> = ["", "-2", "-3", "-4"].map(suffix => "a.table.recovered{suffix}")
   with_furnace(() => {
     editor = start_command("a.table", has_terminal: true)
-    press(editor, "", "EV_TEMP_BELOW_SETPOINT in ST_IDLE")
+    press(editor, "", "» ST_IDLE")
     for at in 0..3 {
       if is_taken[at] { write_file(names[at], ["my notes", "", our_furnace()][at]) }
     }

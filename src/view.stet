@@ -115,7 +115,7 @@ fn title_line(app: App, file_name: Str) {
 
 fn detail_line(app: App) {
   if app.notice is some(notice) {
-    ui.label(notice.text, style: if notice.is_refusal { look.bad } else { look.good })
+    ui.label(notice.text, style: if notice.is_warning { look.bad } else { look.good })
   } else {
     ui.label(wording.cursor_detail(app.analysis, app.row, app.column))
   }
