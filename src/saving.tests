@@ -250,3 +250,19 @@ test "however it ends, my last edit is in a file, and no other file changes" (
     expect all_files() == expected
   })
 }
+
+// A slow disk stands in for anything that keeps the program busy, such as a long search.
+test "a slow ending keeps my edit, even if I try again to end it" with scenarios {
+  with_furnace(() => {
+    editor = start_unsaved_edit()
+    scenarios.set_disk_fault(:slow(20s))
+    end(editor, each(Ending.quit, :ctrl_c, :term, :hangup))
+    scenarios.wait(1s)
+    if each(none, some(Ending.ctrl_c), some(:term), some(:hangup)) is some(again) {
+      end(editor, again)
+    }
+
+    expect editor.wait_for_exit(10m) is not none
+    expect read_file("a.table.recovered") == our_furnace()
+  })
+}
