@@ -4,6 +4,7 @@
 import cli
 import io
 import screen_io { ScreenIo }
+import tasks
 import terminal
 import extra/term_ui as ui
 import ./analysis
@@ -23,8 +24,9 @@ data Options {
 
 Options is cli.Cli { file as "FILE", tests as "--tests CSV" }
 
-// How long the program has to finish after a signal such as SIGTERM.
-const time_to_stop = 5s
+// How long the program has to finish after a signal such as SIGTERM. A search that's under way has
+// to end before the last save can start.
+const time_to_stop = 10m
 
 // The mouse is left to the terminal, so that a sequence can be selected and copied.
 const screen_options = ui.Options { uses_mouse: false, uses_alt: false }
@@ -113,23 +115,29 @@ fn show(path: Path, tests_path: Path, name: Str, edit state: State) {
   autosave(path, edit state)
 }
 
+fn run_editor(path: Path, tests_path: Path, name: Str, edit state: State) -> ui.Ending {
+  ui.run(edit state, screen_options, (edit draft, edit provider) => with ui.View = edit provider {
+    show(path, tests_path, name, edit draft)
+  })
+}
+
 fn run(options: Options) -> ui.Ending {
   path = options.file.path()
   tests_path: Path = if options.tests is some(file) { file.path() } else { "tests.csv" }
   (machine, saver) = saving.load(path) catch problem { fail Failure { message: problem.message } }
-  var state = State { app: App.new(machine), saver }
+  var state = State { app: App.new(machine), saver }, unsaved: Failure? = none
   if saving.find_recovery(path) is some(file) {
-    state.app.notice = Notice {
-      text: "found {file}, which may have unsaved edits",
-      is_warning: true,
-    }
+    text = "found {file}, which may have unsaved edits"
+    state.app.notice = Notice { text, is_warning: true }
   }
 
   name = Text(options.file.text())
   (ending, received) = terminal.full_screen(time_to_stop, screen => with ScreenIo = screen.io() {
-    ui.run(edit state, screen_options, (edit draft, edit provider) => with ui.View = edit provider {
-      show(path, tests_path, name, edit draft)
-    })
+    how = run_editor(path, tests_path, name, edit state)
+
+    // Signals are only caught while the screen is open, so after that, one would cut this short.
+    tasks.uncanceled(forever, () => keep_edits(path, edit state)) catch e { unsaved = e }
+    how
   }) catch e {
     fail Failure { message: "can't use the terminal: {e}" }
   }
@@ -137,7 +145,7 @@ fn run(options: Options) -> ui.Ending {
   // If a signal stopped the program, it exits by that signal once main has returned.
   if received is some(signal) { Signals.exit_with_signal(signal) }
 
-  keep_edits(path, edit state) catch failure {
+  if unsaved is some(failure) {
     Console.print(table_file.write(state.app.machine()))
     fail failure
   }
