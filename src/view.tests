@@ -538,3 +538,44 @@ test "the last finding is selected when an edit shortens the list" {
   expect editor.press("\tj\t\t").contains("Finding 2 of 2")
   expect editor.press("i").contains("Finding 1 of 1")
 }
+
+// Returns the rows of the screen that are below the panes' titles.
+fn Editor.pane_rows(edit self) -> List<List<tui.Run>> {
+  rows = @frame().runs()
+  top = rows.find_where(row => row.any(run => run.text.contains("Finding ")))
+    else panic("the list has a title")
+  rows[top + 1..rows.size - 1]
+}
+
+// Returns the lines of the selected finding, and those of the selected step.
+fn Editor.selected_lines(edit self) -> List<List<Text>> {
+  var panes: List<List<Text>> = [[], []]
+  for row in @pane_rows() {
+    for at, run in row {
+      if run.style.reverse { panes[min(at, 1)].push(run.text) }
+    }
+  }
+
+  panes
+}
+
+test "long names can be read in full at 80 by 24, and Left still moves by one step" {
+  var editor = Editor.new(samples.furnace_text)
+  finding = "✗ Broken: never OUT_GAS_VALVE without OUT_BLOWER_FAN"
+  editor.press("\t")
+  expect editor.selected_lines().map(lines => single_spaced(lines.join(" ")))
+    == [finding, "2 EV_FLAME_SENSOR_FAILED → ST_IDLE [OUT_GAS_VALVE]"]
+  editor.press(left)
+  expect editor.selected_lines().map(lines => single_spaced(lines.join(" ")))
+    == [finding, "1 EV_TEMP_BELOW_SETPOINT → ST_HEATING [OUT_BLOWER_FAN OUT_GAS_VALVE]"]
+}
+
+test "at 200 columns, the same finding and its steps take a line each" {
+  var editor = Editor.new(samples.furnace_text, (200, 24))
+  expect shows(editor.press("\t"), [
+    "✗ Broken: never OUT_GAS_VALVE without OUT_BLOWER_FAN",
+    "0 startup                → ST_IDLE []",
+    "1 EV_TEMP_BELOW_SETPOINT → ST_HEATING [OUT_BLOWER_FAN OUT_GAS_VALVE]",
+    "2 EV_FLAME_SENSOR_FAILED → ST_IDLE [OUT_GAS_VALVE]",
+  ])
+}
