@@ -2,6 +2,7 @@
 import random
 import ./formula { Formula }
 import ./machine { Cell, Machine, Switch, Transition }
+import ./names { Kind }
 import ./table_file
 
 const thermostat_bytes: [u8] = embed "../examples/thermostat.table"
@@ -46,6 +47,19 @@ pub fn random_machine(seed: u32) -> Machine {
   }
 
   for _ in 0..rng.below(4) { machine.add_condition(random_formula(edit rng, machine, 3)) }
+
+  machine
+}
+
+// Returns the same table with names of up to about 50 characters.
+pub fn with_long_names(take machine: Machine, seed: u32) -> Machine {
+  var rng = random.new(u64(seed))
+  counts = [machine.states.size, machine.events.size, machine.outputs.size]
+  for kind in Kind.all {
+    for at in 0..counts[Int(kind)] {
+      machine.rename(kind, at, "{machine.name(kind, at)}_{"X".repeat(rng.below(48))}")
+    }
+  }
 
   machine
 }
