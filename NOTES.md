@@ -4,7 +4,6 @@
 - **What does the firmware do in an empty cell?** Nobody has said, so the program doesn't guess. Reaching one is a failure, and the sequence ends there.
 - **Which outputs do two states start from when they're compared?** Cells switch outputs, and states don't own them. So both start from the same outputs, and have to agree for every setting of those, even one that can't be reached today. Two states with the same row are offered for merging even if they're entered with different outputs on, since merging them changes no output. So `locked_on`, entered with the heat on, and `locked_off`, entered with it off, are called identical if both ignore every event. The alternative is to offer only states that are also reached with the same outputs.
 - **Can states with empty cells be merged?** Yes, if exactly the same sequences run into an empty cell from both. An empty cell never matches an ignored event. The team might have meant to fill the two cells differently, so the alternative is to offer neither state until they're filled.
-- **How long are the team's names?** The findings and the sequence each get half the screen's width, and a longer line is cut off. At 80 columns, names such as `EV_TEMP_BELOW_SETPOINT` hide the outputs after a step. The alternative is to wrap, and show fewer lines.
 
 ## Rules that must always hold
 1. Every failure comes with a sequence that reproduces it from startup, and no shorter sequence does.
@@ -16,6 +15,7 @@
 7. My edits aren't lost, and saving them doesn't overwrite someone else's.
 8. If the program gets the chance to end and can write beside my table, my last edit is in the table's file or in a recovery file.
 9. Keeping my edits never replaces a file that's already there, other than my own table.
+10. Wrapping loses no part of a finding or a step that fits its pane, and changes no verdict or sequence.
 
 ## Other rules that a user would notice
 - Names are C identifiers, other than ignore, never, and, or, not and without. A state and an output can't share one, but an event can share with either.
@@ -26,6 +26,8 @@
 - A merge keeps the state that's higher in the table. It's refused if a condition names either state, or a state that some sequence leads to from just one of them.
 - A state or an output that a condition names can't be removed, and nor can the state that startup leads to. Removing a state empties the cells that led to it.
 - After each edit, the search again stops at 100,000 combinations, however far `+` had taken it. `+` has no limit, and keys wait until it's done, even Ctrl-C.
+- A step that's too long for one line gives up the padding that lines up the arrows. A name that's nearly as wide as its pane gives up its indent, and may be parted from its brackets.
+- The findings and steps around the selected one are shown whole or not at all, so a pane can have blank lines while there's more to see.
 - A file with no startup line starts in its first state. The file has no comments, and an edit rewrites it in the program's own layout. It isn't touched if nothing is edited.
 - If a save fails, or someone else has changed the file, the screen says NOT SAVED and the save is tried again every 2 seconds. If it still fails at the end, the exit code is 1, with or without a recovery file, unless a signal ended the program.
 - An edit that has been saved gets no recovery file, even if someone else changes the table's file afterwards.

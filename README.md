@@ -25,6 +25,8 @@ If the table's file isn't there, you get a new table. Every edit is saved as you
 
 The example has faults for you to mend. Press Tab to go to the first, and then Enter, Down, `-` and Enter to have that cell switch the heat off.
 
+A long finding or step wraps onto indented lines, and a name is only split if it's wider than its pane. One that's taller than its whole pane, which has six lines at 80 by 24, ends in `…`. A larger window shows the rest.
+
 | Key | What it does |
 |-|-|
 | arrows, `h` `j` `k` `l`, Page Up, Page Down | Move. In the findings, Left and Right step through a failure's sequence |
@@ -57,7 +59,7 @@ Each output can double the number of combinations, so a search stops once it has
 ## What's proved
 These are proved for every table. src/behavior.stet says what a table means, src/changes.stet what each edit does, and src/csv_format.stet what the saved tests hold. The proofs are about calls that return, so they don't rule out a panic.
 
-**Findings.** These proofs end at the list and the steps that the screen is given. Wording and drawing them are only tested.
+**Findings.** These proofs end at the list and the steps that the screen is given. Wording, wrapping and drawing them are only tested.
 - Each failure's sequence reproduces it from startup, and no shorter sequence does. Its steps are startup and then each event in turn, with the cell that it meets and the state and outputs after it.
 - Once a search has finished, every condition that can be broken and every empty cell that can be reached is on the list. Each other condition is listed as holding, and each state that no sequence reaches as unreachable. The count of reachable cells is exact.
 - Finished or not, a condition that's called broken can be broken, and one that's said to hold can't. A state that counts as reached can be reached, and one that's called unreachable can't.

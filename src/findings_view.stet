@@ -6,6 +6,7 @@ import ./analysis { Finding }
 import ./app { App }
 import ./look { fitted }
 import ./wording
+import ./wrapping { Pane }
 
 pub fn show(app: App) {
   ui.row(height: :percent(30), gap: 1, () => {
@@ -31,22 +32,27 @@ fn draw_title(edit frame: Frame, title: Str, has_focus: Bool) {
   frame.put(1, 0, " {title} ", if has_focus { look.accent } else { look.strong })
 }
 
+// The room below the title.
+fn pane_of(frame: Frame, indent: Size) -> Pane {
+  Pane { width: frame.columns, height: max(frame.rows - 1, 0), indent }
+}
+
 fn draw_list(edit frame: Frame, app: App) {
   findings = app.analysis.findings()
   has_focus = app.focus is :findings
   if findings.is_empty() { return draw_title(edit frame, "No findings", has_focus) }
   draw_title(edit frame, "Finding {app.finding + 1} of {findings.size}", has_focus)
-  first = look.first_visible(app.finding, findings.size, frame.rows - 1)
-  for position in first..min(first + frame.rows - 1, findings.size) {
-    is_selected = position == app.finding
-    line = fitted(wording.headline(app.analysis, findings[position]), frame.columns)
+  lines = pane_of(frame, indent: 2)
+    .visible_lines(findings.size, app.finding, at => wording.headline(app.analysis, findings[at]))
+  for row, line in lines {
+    is_selected = line.position == app.finding
     style = Style {
-      ..finding_style(findings[position]),
+      ..finding_style(findings[line.position]),
       reverse: is_selected and has_focus,
       underline: is_selected and not has_focus,
     }
 
-    frame.put(0, 1 + position - first, line, style)
+    frame.put(0, 1 + row, fitted(line.text, frame.columns), style)
   }
 }
 
@@ -72,19 +78,21 @@ fn draw_sequence(edit frame: Frame, app: App, failure: Size) {
   trigger_width = triggers.map(trigger => trigger.size).max() else panic("startup is a step")
   number_width = "{steps.size - 1}".size
   selected = if has_focus { app.step } else { steps.size - 1 }
-  first = look.first_visible(selected, steps.size, frame.rows - 1)
-  for at in first..min(first + frame.rows - 1, steps.size) {
+  lines = pane_of(frame, indent: number_width + 1).visible_lines(steps.size, selected, at => {
     outcome = if steps[at].after is some(after) {
       "{machine.states[after.state].name} {wording.outputs_text(machine, after.outputs)}"
     } else {
       Text("? EMPTY")
     }
 
-    line = "{"{at}".pad_start(number_width)} {triggers[at].pad_end(trigger_width)} → {outcome}"
-    style = if at == steps.size - 1 { look.bad } else { look.plain }
-    frame.put(0, 1 + at - first, fitted(line, frame.columns), Style {
+    "{"{at}".pad_start(number_width)} {triggers[at].pad_end(trigger_width)} → {outcome}"
+  })
+
+  for row, line in lines {
+    style = if line.position == steps.size - 1 { look.bad } else { look.plain }
+    frame.put(0, 1 + row, fitted(line.text, frame.columns), Style {
       ..style,
-      reverse: has_focus and at == selected,
+      reverse: has_focus and line.position == selected,
     })
   }
 }

@@ -540,12 +540,12 @@ test "the last finding is selected when an edit shortens the list" {
   expect editor.press("i").contains("Finding 1 of 1")
 }
 
-// Returns the rows of the screen that are below the panes' titles.
+// Returns the panes' rows, without their titles. With those, they get 30% of the screen.
 fn Editor.pane_rows(edit self) -> List<List<tui.Run>> {
   rows = @frame().runs()
   top = rows.find_where(row => row.any(run => run.text.contains("Finding ")))
     else panic("the list has a title")
-  rows[top + 1..rows.size - 1]
+  rows[top + 1..top + rows.size * 30 / 100]
 }
 
 // Returns the lines of the selected finding, and those of the selected step.
