@@ -661,3 +661,26 @@ test "each finding and step can be read when it's selected, whatever the names a
     editor.press(down)
   }
 }
+
+// Returns an editor whose search has stopped at 3 of 200 combinations.
+fn with_long_search() -> Editor {
+  var text = Text("events next\nnever s199\n")
+  for state in 0..200 { text.add("state s{state}\nnext: s{(state + 1) % 200}\n") }
+  Editor { ..example(), app: App.new(table_file.read(text), budget: 3) }
+}
+
+test "+ searches further four times, and then says that the limit has been reached" {
+  var editor = with_long_search()
+  expect shows(editor.press("+++"), ["first 24 combinations", "Press +", "+ search further"])
+  expect editor.press("+").contains("UNFINISHED: 0 failures in the first 48 combinations")
+  expect shows(editor.press("+".repeat(20)), [
+    "UNFINISHED: 0 failures in the first 48 combinations",
+    "the search's limit has been reached",
+    "Undecided: never s199",
+  ])
+}
+
+test "at the limit, nothing on the screen advises pressing +" {
+  var editor = with_long_search()
+  expect not editor.press("++++" + each("", "+", "\t", "?")).contains("+")
+}
