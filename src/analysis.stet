@@ -35,6 +35,7 @@ pub type Analysis {
 pub fn Analysis.of(take machine: Machine, budget: Size = first_budget) -> Analysis {
   claim result.machine == old machine
   claim result.search.is_complete() or result.search.visits.size >= budget
+  claim result.search.visits.size <= max(budget, 1) + result.machine.events.size
 
   search = explore(machine, budget)
   var is_reached = List.filled(machine.states.size, false)

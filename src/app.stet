@@ -46,8 +46,13 @@ pub type App {
     @revision > old @revision
       or (@revision == old @revision and @analysis.machine == old @analysis.machine)
   }
+  // No keys can make a search take all of the memory. It goes a little past its budget, since it
+  // tries every event in a combination before it stops.
+  claim @analysis.search.visits.size <= 1_600_000 + 32 * @analysis.machine.events.size
 
 pub fn App.new(take machine: Machine, budget: Size = analysis.first_budget) -> App {
+  require budget <= analysis.first_budget
+
   column: Size? = if machine.events.is_empty() { none } else { 0 }
   App { analysis: Frozen.of(Analysis.of(machine, budget)), column }
 }

@@ -15,6 +15,7 @@ pub fn Search.is_complete(self) -> Bool { @expanded == @visits.size }
 pub fn explore(machine: Machine, budget: Size) -> Search {
   claim result.is_of(machine)
   claim result.is_complete() or result.visits.size >= budget
+  claim result.visits.size <= max(budget, 1) + machine.events.size
 
   start = machine.start()
   var visits: List<Visit> = [Visit { combination: start, depth: 0, parent: 0, event: 0 }]
@@ -43,6 +44,7 @@ fn expand(
   claim extends(visits, old visits) and is_tree(machine, visits)
   claim is_in_order(visits, parent) and is_index(positions, visits)
   claim is_expanded(machine, visits, parent)
+  claim visits.size <= old visits.size + machine.events.size
 
   for event in 0..machine.events.size {
     invariant extends(visits, old visits) and is_tree(machine, visits)
