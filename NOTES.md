@@ -25,7 +25,8 @@
 - States aren't compared while the table has no outputs, and a row that's all empty isn't offered for merging.
 - A merge keeps the state that's higher in the table. It's refused if a condition names either state, or a state that some sequence leads to from just one of them.
 - A state or an output that a condition names can't be removed, and nor can the state that startup leads to. Removing a state empties the cells that led to it.
-- After each edit, the search again stops at 100,000 combinations, however far `+` had taken it. `+` has no limit, and keys wait until it's done, even Ctrl-C.
+- After each edit, the search again stops at 100,000 combinations, however far `+` had taken it. An edit that leaves the table as it was starts no new search. Keys wait until a search is done, even Ctrl-C.
+- At the search's limit, the list of keys leaves out `+`.
 - A step that's too long for one line gives up the padding that lines up the arrows. A name that's nearly as wide as its pane gives up its indent, and may be parted from its brackets.
 - The findings and steps around the selected one are shown whole or not at all, so a pane can have blank lines while there's more to see.
 - A file with no startup line starts in its first state. The file has no comments, and an edit rewrites it in the program's own layout. It isn't touched if nothing is edited.

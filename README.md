@@ -39,7 +39,7 @@ A long finding or step wraps onto indented lines, and a name is only split if it
 | `m` | Merge the identical states in the selected finding |
 | `u` `U` | Undo, redo |
 | `t` | Save test sequences, in tests.csv unless `--tests` names another file |
-| `+` | Search further, if the search stopped early |
+| `+` | Search further, up to four times, if the search stopped early |
 | `?` `q` | List the keys, quit |
 
 ## Edits that can't be saved
@@ -54,7 +54,7 @@ A condition says what must never be true, after startup or after any event. It j
 
 The saved tests are CSV, with a row for each step: the event, the kind of cell (`startup`, `transition`, `ignored` or `unhandled`), and the state and outputs to expect after it. An empty cell has a test of its own, which ends there and expects nothing. An output's column has its name. If that's `test`, `step`, `event`, `cell` or `state`, it gets a prefix, as in `output.state`.
 
-Each output can double the number of combinations, so a search stops once it has found 100,000, and the top line says UNFINISHED. Its failures are still real and shortest. But no condition is said to hold, and no tests are saved, until you let it finish with `+`, which doubles the number each time.
+Each output can double the number of combinations, so a search stops once it has found 100,000, and the top line says UNFINISHED. Its failures are still real and shortest. But no condition is said to hold, and no tests are saved, until you let it finish with `+`, which doubles the number each time. `+` works four times at most, to about 1,600,000 combinations, and a search that needs more stays UNFINISHED. An edit, an undo or a redo starts a new search, and gives four presses again.
 
 ## What's proved
 These are proved for every table. src/behavior.stet says what a table means, src/changes.stet what each edit does, and src/csv_format.stet what the saved tests hold. The proofs are about calls that return, so they don't rule out a panic.
@@ -64,7 +64,7 @@ These are proved for every table. src/behavior.stet says what a table means, src
 - Once a search has finished, every condition that can be broken and every empty cell that can be reached is on the list. Each other condition is listed as holding, and each state that no sequence reaches as unreachable. The count of reachable cells is exact.
 - Finished or not, a condition that's called broken can be broken, and one that's said to hold can't. A state that counts as reached can be reached, and one that's called unreachable can't.
 - An ignored event changes nothing, and is never reported as unhandled. An empty cell ends a sequence.
-- Searching further finishes the search, or at least doubles the combinations that it has found.
+- Each of the first four times, searching further finishes the search, or at least doubles the combinations that it has found. After that it changes nothing but the message, until an edit, an undo or a redo. No search finds more than 1,600,000 combinations plus 32 for each event.
 - The findings are about the table that they're kept with. An edit, an undo or a redo replaces both together.
 
 **Edits.** Which edit a key makes, and to what, is only tested.
@@ -82,6 +82,6 @@ These are proved for every table. src/behavior.stet says what a table means, src
 
 **Checked on every call:** the states that are offered for merging come from an unproved search, whose answer is checked each time. It's proved that if the check passes, then from the same outputs, no sequence can tell the two states' outputs apart or meet an empty cell from just one. The proofs about merges rest on this check.
 
-**Only tested,** besides what's named above: that no identical states are missed, which of two equally short sequences a failure gets, which names are accepted, that no two columns of the saved tests have one name, and the text of tables and conditions, including that a saved table reads back the same. The checks and the screen's cells, findings and sequences are compared with a plain model on random tables. test/large.py runs the built program on 1,000 states by 50 events, and on 262,144 combinations.
+**Only tested,** besides what's named above: that no identical states are missed, which of two equally short sequences a failure gets, which names are accepted, that no two columns of the saved tests have one name, and the text of tables and conditions, including that a saved table reads back the same. The checks and the screen's cells, findings and sequences are compared with a plain model on random tables. test/large.py runs the built program on 1,000 states by 50 events, and up to the search's limit. test/recovery.py closes its terminal.
 
 Two copies of this program take turns to save. Another program doesn't, so if it writes the file in the instant before a save replaces it, its change is lost.

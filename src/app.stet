@@ -8,6 +8,9 @@ import ./machine { Cell, Machine, Transition }
 import ./names { Kind }
 import ./notation
 
+// How many times a search can be taken further. Each doubles the time and the memory that it takes.
+const max_doublings = 4
+
 // The part of the screen that the arrow keys act on.
 pub type Focus = grid | findings | outputs
 
@@ -24,6 +27,8 @@ pub data Notice { text: Text, is_warning: Bool = false }
 // column of none is the states' headings, and the corner where they meet is startup.
 pub type App {
   pub readonly analysis: Frozen<Analysis>,
+  // How many times the analysis's search has been taken further.
+  doublings: Size = 0,
   pub readonly row: Size? = 0,
   pub readonly column: Size? = none,
   pub readonly focus: Focus = :grid,
@@ -49,6 +54,14 @@ pub type App {
   // No keys can make a search take all of the memory. It goes a little past its budget, since it
   // tries every event in a combination before it stops.
   claim @analysis.search.visits.size <= 1_600_000 + 32 * @analysis.machine.events.size
+  claim @doublings <= max_doublings and is_within_budget(@analysis, @doublings)
+  // Each new search can be taken as far as the first.
+  claim every method { @revision == old @revision or @doublings == 0 }
+
+spec fn is_within_budget(checked: Analysis, doublings: Size) -> Bool {
+  overrun = checked.machine.events.size
+  checked.search.visits.size + overrun <= (analysis.first_budget + 2 * overrun) << doublings
+}
 
 pub fn App.new(take machine: Machine, budget: Size = analysis.first_budget) -> App {
   require budget <= analysis.first_budget
@@ -144,12 +157,21 @@ fn App.select_step(edit self, position: Int) {
   (@row, @column) = (steps[@step].state, steps[@step].event)
 }
 
+pub fn App.is_at_search_limit(self) -> Bool { @doublings == max_doublings }
+
 // Lets a search that stopped early find twice as many combinations.
 pub fn App.search_further(edit self) {
   claim @machine() == old @machine() and @revision == old @revision
-  claim @analysis.search.is_complete()
-    or @analysis.search.visits.size >= 2 * old @analysis.search.visits.size
+  claim @doublings == min(old @doublings + 1, 4)
+  claim if old @doublings < 4 {
+    @analysis.search.is_complete()
+      or @analysis.search.visits.size >= 2 * old @analysis.search.visits.size
+  } else {
+    identical(self, App { ..old self, notice: @notice })
+  }
 
+  if @is_at_search_limit() { return @refuse("the search's limit has been reached") }
+  @doublings += 1
   @analysis = Frozen.of(Analysis.of(@machine(), 2 * @analysis.search.visits.size))
   if @focus is :findings { @select_finding(@finding) }
 }

@@ -44,8 +44,9 @@ fn handle_keys(edit app: App) {
   if ui.is_pressed(:char('u')) { app.undo() }
   if ui.is_pressed(:char('U')) { app.redo() }
   if ui.is_pressed(:tab, help: "pane") { app.next_focus() }
-  if not app.analysis.search.is_complete() and ui.is_pressed(:char('+'), help: "search further") {
-    app.search_further()
+  if not app.analysis.search.is_complete() {
+    help = if app.is_at_search_limit() { "" } else { "search further" }
+    if ui.is_pressed(:char('+'), help: help) { app.search_further() }
   }
 
   if ui.is_pressed(:char('?'), help: "keys") { app.dialog = :keys }

@@ -684,3 +684,9 @@ test "at the limit, nothing on the screen advises pressing +" {
   var editor = with_long_search()
   expect not editor.press("++++" + each("", "+", "\t", "?")).contains("+")
 }
+
+test "only a key that starts a new search lifts the limit" {
+  (keys, is_lifted) = each(("x", true), ("xu", true), ("\r\r", false), ("u", false), ("j\t", false))
+  var editor = with_long_search()
+  expect editor.press("++++" + keys + "?").contains("search further") == is_lifted
+}

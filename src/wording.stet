@@ -1,5 +1,6 @@
 // The sentences that describe a table and what was found in it.
 import ./analysis { Analysis, Finding }
+import ./app { App }
 import ./machine { Machine }
 import ./notation
 
@@ -83,12 +84,17 @@ pub fn headline(analysis: Analysis, finding: Finding) -> Text {
   }
 }
 
-pub fn explanation(analysis: Analysis, finding: Finding) -> Text {
+pub fn explanation(app: App, finding: Finding) -> Text {
+  analysis = app.analysis
   states = analysis.machine.states
   match finding {
     :failure(position) =>
       "Shortest sequence: {analysis.failures[position].events.size.with_noun("event", "events")}"
-    :undecided(_) => "The search stopped early, and hasn't broken this condition so far. Press + to search further."
+    :undecided(_) => if app.is_at_search_limit() {
+      "The search has reached its limit, and hasn't broken this condition. A sequence that it didn't try still might."
+    } else {
+      "The search stopped early, and hasn't broken this condition so far. Press + to search further."
+    }
     :twin(position) => {
       twin = analysis.twins[position]
       "If both start with the same outputs on, no sequence of events can tell the outputs of {states[twin.state].name} from those of {states[twin.original].name}."

@@ -63,6 +63,17 @@ def switchboard(count):
     return lines
 
 
+def latches(count):
+    """Each event switches on an output of its own, and nothing switches one off."""
+    lines = [
+        "events " + " ".join(names("e", count)),
+        "outputs " + " ".join(names("o", count)),
+        "never o0 without o0",
+        "state s",
+    ]
+    return lines + [f"e{i}: s +o{i}" for i in range(count)]
+
+
 def chain(states, events, outputs):
     """Only the last state switches anything, which is the slowest case for comparing states."""
     lines = [
@@ -87,6 +98,24 @@ editor.quit()
 editor = Editor("endless.table", switchboard(100))
 editor.press("", "UNFINISHED")
 editor.press("x", "Unhandled: on0 in idle")
+editor.quit()
+
+editor = Editor("latches.table", latches(24))
+editor.press("", "UNFINISHED")
+at_limit = "UNFINISHED: 0 failures in the first 1,600,091 combinations"
+editor.press("++++", at_limit, "Undecided")
+editor.press("+" * 20, at_limit, "Undecided", "limit has been reached")
+editor.press("t", "the search isn't finished")
+editor.press("i", "in the first 100,0")
+editor.press("+", "in the first 200,0")
+editor.press("+++", "in the first 1,600,")
+editor.press("u+", "in the first 200,0")
+editor.quit()
+
+editor = Editor("latches.table", latches(20))
+editor.press("", "UNFINISHED")
+editor.press("+++", "in the first 800,")
+editor.press("+", "0 failures in 1,048,576 combinations", "Holds: never o0 without o0")
 editor.quit()
 
 editor = Editor("chain.table", chain(1000, 50, 20))
