@@ -1,9 +1,7 @@
 # Notes
 
 ## Open questions about the spec
-- **What does the firmware do in an empty cell?** Nobody has said, so the program doesn't guess. Reaching one is a failure, and the sequence ends there.
-- **Which outputs do two states start from when they're compared?** Cells switch outputs, and states don't own them. So both start from the same outputs, and have to agree for every setting of those, even one that can't be reached today. Two states with the same row are offered for merging even if they're entered with different outputs on, since merging them changes no output. So `locked_on`, entered with the heat on, and `locked_off`, entered with it off, are called identical if both ignore every event. The alternative is to offer only states that are also reached with the same outputs.
-- **Can states with empty cells be merged?** Yes, if exactly the same sequences run into an empty cell from both. An empty cell never matches an ignored event. The team might have meant to fill the two cells differently, so the alternative is to offer neither state until they're filled.
+None.
 
 ## Rules that must always hold
 1. Every failure comes with a sequence that reproduces it from startup, and no shorter sequence does.
@@ -12,10 +10,13 @@
 4. Two states are offered for merging only if no sequence can tell their outputs apart, and merging them doesn't change what the thermostat does.
 5. The saved tests try every cell that can be reached, and expect what the table says.
 6. What I see is about the table as it is now, and not as it was before my last edit.
-7. My edits aren't lost, and saving them doesn't overwrite someone else's.
+7. My edits aren't lost, and saving them doesn't overwrite someone else's. The one exception is that another program's write in the instant before a save may be lost. No earlier versions are kept.
 8. If the program gets the chance to end and can write beside my table, my last edit is in the table's file or in a recovery file.
 9. Keeping my edits never replaces a file that's already there, other than my own table.
 10. Wrapping loses no part of a finding or a step that fits its pane, and changes no verdict or sequence.
+11. An empty cell ends a sequence. Reaching one is a failure.
+12. Two states are compared from the same outputs, for every setting of those, even one that can't be reached. They needn't be reached with the same outputs.
+13. States whose empty cells match can be merged. They match if exactly the same sequences run into an empty cell from both.
 
 ## Other rules that a user would notice
 - Names are C identifiers, other than ignore, never, and, or, not and without. A state and an output can't share one, but an event can share with either.

@@ -84,4 +84,4 @@ These are proved for every table. src/behavior.stet says what a table means, src
 
 **Only tested,** besides what's named above: that no identical states are missed, which of two equally short sequences a failure gets, which names are accepted, that no two columns of the saved tests have one name, and the text of tables and conditions, including that a saved table reads back the same. The checks and the screen's cells, findings and sequences are compared with a plain model on random tables. test/large.py runs the built program on 1,000 states by 50 events, and up to the search's limit. test/recovery.py closes its terminal.
 
-Two copies of this program take turns to save. Another program doesn't, so if it writes the file in the instant before a save replaces it, its change is lost.
+Two copies of this program take turns to save. Another program doesn't, so if it writes the file in the instant before a save replaces it, its change is lost. No earlier versions are kept.
