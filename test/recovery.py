@@ -45,11 +45,12 @@ def close_after_unsaved_edit(path, table):
     assert read(path) == THEIRS
 
 
-# The table isn't in the working folder, and a folder and a broken link have taken two names.
+# The table isn't in the working folder, and a folder and two broken links have taken names.
 with tempfile.TemporaryDirectory() as folder:
     path = f"{folder}/a.table"
     os.mkdir(f"{path}.recovered")
     os.symlink("missing", f"{path}.recovered-2")
+    os.symlink(os.path.abspath("elsewhere"), f"{path}.recovered-3")
     close_after_unsaved_edit(path, TABLE)
-    assert read(f"{path}.recovered-3") == TABLE.replace("ignore", "?")
-    assert len(os.listdir(folder)) == 4
+    assert read(f"{path}.recovered-4") == TABLE.replace("ignore", "?")
+    assert len(os.listdir(folder)) == 5 and not os.path.exists("elsewhere")
