@@ -183,14 +183,15 @@ test "there's no recovery file if the last save works" with scenarios {
   })
 }
 
-test "two people who end at once each get a recovery file" with scenarios {
+test "two people who end at once each get a recovery file, even on a slow disk" with scenarios {
   with_furnace(() => {
     first = start_unsaved_edit()
     write_file("a.table", samples.furnace_text + "\n")
     second = start_unsaved_edit()
     press(second, "i", "is ignored")
+    if each(false, true) { scenarios.set_disk_fault(:slow(3s)) }
     for editor in [first, second] { editor.signal(:hup) }
-    for editor in [first, second] { expect editor.wait_for_exit(5s) == 129 }
+    for editor in [first, second] { expect editor.wait_for_exit(1m) == 129 }
     kept = ["", "-2"].filter_map(suffix => read_file("a.table.recovered{suffix}"))
     expect kept.sorted() == [our_furnace(), our_furnace().replace("?", "ignore")]
   })
