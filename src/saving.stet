@@ -6,9 +6,6 @@ import ./machine { Machine }
 import ./saved_tests
 import ./table_file
 
-// How long to wait for another copy of the program that's writing the same file.
-const time_to_wait = 1s
-
 // It's worded for the user.
 pub data FileProblem { message: LogLine }
 
@@ -75,7 +72,9 @@ pub fn write_recovery(table_path: Path, machine: Machine) -> Path {
   var number = 1
   loop {
     path = recovery_path(table_path, number)
-    io.save_new(path, text, wait: time_to_wait) catch e {
+
+    // There's no later try, so this waits for as long as another copy is writing the same name.
+    io.save_new(path, text) catch e {
       if e.reason is not :exists { fail FileProblem { message: "{e}" } }
       number += 1
       continue
@@ -118,7 +117,7 @@ type NotOurs {}
 
 // Saves `text` if the file is missing, or if `may_replace` accepts what it holds.
 fn replace_if(path: Path, text: Str, may_replace: pure fn([u8]) -> Bool) {
-  io.update(path, wait: time_to_wait, contents => {
+  io.update(path, wait: 1s, contents => {
     if contents is some(found) and not may_replace(found) { fail NotOurs {} }
     copy text.bytes
   })
