@@ -51,12 +51,14 @@ pub type App {
     @revision > old @revision
       or (@revision == old @revision and @analysis.machine == old @analysis.machine)
   }
-  // No keys can make a search take all of the memory. It goes a little past its budget, since it
-  // tries every event in a combination before it stops.
+  // Whatever is pressed, a search stops at about 1,600,000 combinations. It goes a little past its
+  // budget, since it tries every event in a combination before it stops.
   claim @analysis.search.visits.size <= 1_600_000 + 32 * @analysis.machine.events.size
   claim @doublings <= max_doublings and is_within_budget(@analysis, @doublings)
-  // Each new search can be taken as far as the first.
-  claim every method { @revision == old @revision or @doublings == 0 }
+  // Each new search can be taken as far as the first, and nothing else lifts the limit.
+  claim every method {
+    if @revision == old @revision { @doublings >= old @doublings } else { @doublings == 0 }
+  }
 
 spec fn is_within_budget(checked: Analysis, doublings: Size) -> Bool {
   overrun = checked.machine.events.size
@@ -65,6 +67,7 @@ spec fn is_within_budget(checked: Analysis, doublings: Size) -> Bool {
 
 pub fn App.new(take machine: Machine, budget: Size = analysis.first_budget) -> App {
   require budget <= analysis.first_budget
+  claim result.doublings == 0
 
   column: Size? = if machine.events.is_empty() { none } else { 0 }
   App { analysis: Frozen.of(Analysis.of(machine, budget)), column }
