@@ -4,7 +4,7 @@
 None.
 
 ## Rules that must always hold
-1. Every failure comes with a sequence that reproduces it from startup, and no shorter sequence does.
+1. Every failure comes with a sequence that reproduces it from startup, and no shorter sequence does. That includes conditions with `+x`, `-x`, `@e` and `since`, which are judged at startup and after each event that doesn't meet an empty cell.
 2. If the program says that a condition holds, or that no event is unhandled, then no sequence of events shows otherwise.
 3. An empty cell is never taken for an event that we ignore on purpose: not on the screen, in the file, in the checks or in the tests.
 4. Two states are offered for merging only if no sequence can tell their outputs apart, and merging them doesn't change what the thermostat does.
@@ -17,16 +17,22 @@ None.
 11. An empty cell ends a sequence. Reaching one is a failure.
 12. Two states are compared from the same outputs, for every setting of those, even one that can't be reached. They needn't be reached with the same outputs.
 13. States whose empty cells match can be merged. They match if exactly the same sequences run into an empty cell from both.
+14. Conditions only watch. For the same presses of `+`, adding or removing one never changes another's verdict or sequence, the unhandled, unreachable and identical findings, or the saved tests.
+15. A condition means the same after it's saved and opened again, and after any rename, removal or merge that's allowed. After a merge, the same sequences break the same conditions.
 
 ## Other rules that a user would notice
-- Names are C identifiers, other than ignore, never, and, or, not and without. A state and an output can't share one, but an event can share with either.
+- Names are C identifiers, other than ignore, never, and, or, not and without. A state and an output can't share one, but an event can share with either. After `@` a name is the event's, and anywhere else in a condition it's the state's or the output's.
+- `since` is only the joining word where it follows a whole part, so it can be a name too.
+- `A since not B` needs no parentheses, as it can only be read one way. No space can follow `+`, `-` or `@`.
 - A condition can nest about 1,000 deep, so that reading one can't overflow the stack.
 - An empty cell in an unreachable state isn't a failure. It's still drawn as empty, and counted in that state's finding.
 - Of two sequences that are equally short, a failure gets the one whose events come first in the table.
 - States aren't compared while the table has no outputs, and a row that's all empty isn't offered for merging.
-- A merge keeps the state that's higher in the table. It's refused if a condition names either state, or a state that some sequence leads to from just one of them.
-- A state or an output that a condition names can't be removed, and nor can the state that startup leads to. Removing a state empties the cells that led to it.
+- A merge keeps the state that's higher in the table. It's refused if a condition names, in any form, either state, or a state that some sequence leads to from just one of them.
+- A state, an output or an event that a condition names, in any form, can't be removed, and nor can the state that startup leads to. Removing a state empties the cells that led to it.
 - After each edit, the search again stops at 100,000 combinations, however far `+` had taken it. An edit that leaves the table as it was starts no new search. Keys wait until a search is done, even Ctrl-C.
+- Each condition has the search's limit to itself. Toward that, a combination counts once for each way that the condition's `since` parts can stand there. One press of `+` doubles the limit for the table and for every condition.
+- If the table's search has finished and a condition is undecided, the top line says UNFINISHED with the table's whole count, as in `UNFINISHED: 0 failures in 1 combination`.
 - At the search's limit, the list of keys leaves out `+`.
 - A step that's too long for one line gives up the padding that lines up the arrows. A name that's nearly as wide as its pane gives up its indent, and may be parted from its brackets.
 - The findings and steps around the selected one are shown whole or not at all, so a pane can have blank lines while there's more to see.
