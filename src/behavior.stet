@@ -32,19 +32,53 @@ pub spec fn after_events(machine: Machine, events: [Size]) -> Combination? {
   after_event(machine, try after_events(machine, events[..events.size - 1]), last)
 }
 
-pub spec fn is_true(formula: Formula, state: Size, outputs: [Bool]) -> Bool {
-  match formula {
-    :signal(:state(named)) => state == named
-    :signal(:output(named)) => outputs.get(named) == true
-    :negated(inner) => not is_true(inner, state, outputs)
-    :all_of(parts) => every part in parts { is_true(part, state, outputs) }
-    :any_of(parts) => any part in parts { is_true(part, state, outputs) }
+// Where one step left the thermostat. A *run* has one for startup, and one for each event since.
+pub data Snapshot { combination: Combination }
+
+// `every run: AnyRun` covers runs of any length, which `List<Snapshot>` doesn't.
+pub spec data AnyRun { steps: [Snapshot] }
+
+// It's empty if one of the events meets an empty cell.
+pub spec fn run_of(machine: Machine, events: [Size]) -> [Snapshot] {
+  combination = after_events(machine, events) else return []
+  earlier = if events.size == 0 { [] } else { run_of(machine, events[..events.size - 1]) }
+  earlier + [Snapshot { combination }]
+}
+
+pub spec fn without_last(run: [Snapshot]) -> [Snapshot] { run[..max(run.size - 1, 0)] }
+
+pub spec fn Snapshot.has(self, signal: Signal) -> Bool {
+  match signal {
+    :state(named) => @combination.state == named
+    :output(named) => @combination.outputs.get(named) == true
   }
+}
+
+// Before startup, every output is off and we're in no state.
+pub spec fn ends_with(run: [Snapshot], signal: Signal) -> Bool {
+  run.size > 0 and run[run.size - 1].has(signal)
+}
+
+// Whether the formula is true at the run's last step.
+pub spec fn is_true(formula: Formula, run: [Snapshot]) -> Bool {
+  match formula {
+    :signal(named) => ends_with(run, named)
+    :rose(named) => ends_with(run, named) and not ends_with(without_last(run), named)
+    :fell(named) => ends_with(without_last(run), named) and not ends_with(run, named)
+    :negated(inner) => not is_true(inner, run)
+    :all_of(parts) => every part in parts { is_true(part, run) }
+    :any_of(parts) => any part in parts { is_true(part, run) }
+  }
+}
+
+// No condition is judged at an empty cell.
+pub spec fn breaks(machine: Machine, events: [Size], forbidden: Formula) -> Bool {
+  after_events(machine, events) is not none and is_true(forbidden, run_of(machine, events))
 }
 
 pub spec fn mentions(formula: Formula, signal: Signal) -> Bool {
   match formula {
-    :signal(named) => named == signal
+    :signal(named) | :rose(named) | :fell(named) => named == signal
     :negated(inner) => mentions(inner, signal)
     :all_of(parts) | :any_of(parts) => any part in parts { mentions(part, signal) }
   }

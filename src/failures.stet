@@ -1,5 +1,6 @@
 // Finds the conditions that can be broken and the empty cells that can be reached.
-import ./behavior { after_events, ends_in_cell }
+import ./behavior { breaks, ends_in_cell }
+import ./formula { Formula, Observation }
 import ./machine { Machine }
 import ./search { Search, misses_nothing }
 
@@ -10,9 +11,8 @@ pub data Failure { problem: Problem, events: List<Size> }
 
 pub spec fn reproduces(machine: Machine, events: [Size], problem: Problem) -> Bool {
   match problem {
-    :broken(condition) => machine.conditions.get(condition) is some(forbidden)
-      and after_events(machine, events) is some(reached)
-      and behavior.is_true(forbidden, reached.state, reached.outputs)
+    :broken(condition) =>
+      machine.conditions.get(condition) is some(forbidden) and breaks(machine, events, forbidden)
     :unhandled(state, event) => machine.states.get(state) is some(row)
       and row.cells.get(event) is some(:empty)
       and ends_in_cell(machine, events, state, event)
@@ -72,22 +72,39 @@ fn broken_condition(machine: Machine, search: Search, condition: Size) -> Failur
   }
 
   forbidden = machine.conditions[condition]
-  found = search.visits.find_where(
-    visit => forbidden.is_true(visit.combination.state, visit.combination.outputs)
-  )
-  prove every other: List<Size> {
-    if reproduces(machine, other, :broken(condition)) {
-      if found is some(at) {
-        search.visits[at].depth <= other.size
-      } else {
-        not search.is_complete()
-      }
-    }
-  } by {
-    misses_nothing(machine, search, other)
+  events = if forbidden.is_plain() {
+    to_breaking_combination(machine, search, forbidden)
+  } else {
+    to_breaking_step(machine, search, forbidden)
   }
 
-  Failure { problem: :broken(condition), events: search.events_to(machine, try found) }
+  Failure { problem: :broken(condition), events: try events }
+}
+
+fn to_breaking_combination(machine: Machine, search: Search, forbidden: Formula) -> List<Size>? {
+  proved require search.is_of(machine)
+
+  found =
+    search.visits.find_where(visit => forbidden.is_true(Observation { after: visit.combination }))
+  search.events_to(machine, try found)
+}
+
+// Judges startup and each step that the search tried, even one that found nothing new.
+fn to_breaking_step(machine: Machine, search: Search, forbidden: Formula) -> List<Size>? {
+  proved require search.is_of(machine)
+
+  if forbidden.is_true(Observation { after: machine.start() }) { return [] }
+  for position in 0..search.expanded {
+    before = search.visits[position].combination
+    for event in 0..machine.events.size {
+      after = machine.step(before, event) else continue
+      if forbidden.is_true(Observation { before, after }) {
+        return search.events_to(machine, position) + [event]
+      }
+    }
+  }
+
+  none
 }
 
 fn unhandled_events(machine: Machine, search: Search, state: Size) -> List<Failure> {

@@ -28,8 +28,8 @@ test "the failures are those of the model, and their sequences are as short" (se
   layers = model.layers(machine)
   var expected = List<(Problem, Int)>()
   for condition, forbidden in machine.conditions {
-    length = layers.find_where(layer => layer.any(at => model.is_true(forbidden, at))) else continue
-    expected.push((:broken(condition), length))
+    events = model.best_breaking(machine, forbidden) else continue
+    expected.push((:broken(condition), events.size))
   }
 
   for state, row in machine.states {
@@ -43,8 +43,7 @@ test "the failures are those of the model, and their sequences are as short" (se
   expect failures.map(failure => (failure.problem, failure.events.size)) == expected
   for failure in failures {
     expect match failure.problem {
-      :broken(condition) => model.run(machine, failure.events) is some(end)
-        and model.is_true(machine.conditions[condition], end)
+      :broken(condition) => model.is_true(machine, machine.conditions[condition], failure.events)
       :unhandled(state, event) => failure.events.last() == event
         and model.run(machine, failure.events[..failure.events.size - 1])?.state == state
     }
@@ -61,4 +60,45 @@ test "of two sequences that are equally short, a failure gets the first in the t
   text = "outputs heat\nnever heat\nstate a\nx: c\ny: b\nstate b\nx: b +heat\ny: b\nstate c\nx: c\ny: c +heat"
   expect sequences("events x y\n" + text) == ["x y"]
   expect sequences("events y x\n" + text) == ["y x"]
+}
+
+test "a change is judged at startup, and on the way back to a combination" {
+  (condition, expected) = each(
+    ("+waiting", [Text("")]),
+    ("-waiting", [Text("rested")]),
+    ("+comp and -overrun", [Text("rested call satisfied call")]),
+  )
+  expect sequences(samples.heat_pump_text + "never {condition}") == expected
+}
+
+test "nothing has fallen at startup, and what's on already doesn't rise" {
+  condition = each(
+    "+running without +comp",
+    "+comp without (-idle or -overrun)",
+    "-fan and waiting without -overrun",
+  )
+  expect sequences(samples.heat_pump_text + "never {condition}").is_empty()
+}
+
+// Unlike the model's search, this assumes nothing about which sequences end alike.
+test "no short sequence breaks a condition before the one that's reported" (seed: u32) {
+  machine = samples.random_machine(seed)
+  var short: List<List<Size>> = [[]], done = 0
+  while done < short.size and short[done].size < 5 {
+    for event in 0..machine.events.size {
+      events = short[done] + [event]
+      if model.run(machine, events) is not none { short.push(events) }
+    }
+
+    done += 1
+  }
+
+  failures = find(machine, explore(machine, 1000))
+  for condition, forbidden in machine.conditions {
+    reported = failures.first_where(
+      failure => failure.problem == :broken(condition) and failure.events.size <= 5
+    )
+    expect reported?.events
+      == short.first_where(events => model.is_true(machine, forbidden, events))
+  }
 }

@@ -78,6 +78,13 @@ pub fn Machine.name(self, kind: Kind, position: Size) -> Str {
   }
 }
 
+pub fn Machine.signal_name(self, signal: Signal) -> Str {
+  match signal {
+    :state(state) => @name(:state, state)
+    :output(output) => @name(:output, output)
+  }
+}
+
 pub fn Machine.find(self, kind: Kind, name: Str) -> Size? {
   match kind {
     :state => @states.find_where(state => state.name == name)

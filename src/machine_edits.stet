@@ -149,12 +149,7 @@ pub fn Machine.check_unmentioned(self, signal: Signal) {
   claim succeeds == is_unmentioned(self, signal)
 
   if @conditions.any(condition => condition.mentions(signal)) {
-    name = match signal {
-      :state(state) => @name(:state, state)
-      :output(output) => @name(:output, output)
-    }
-
-    fail Refusal { message: "a condition names '{name}', so change that first" }
+    fail Refusal { message: "a condition names '{@signal_name(signal)}', so change that first" }
   }
 }
 

@@ -1,6 +1,6 @@
 // A slow, plain thermostat, to compare the real code with. It reads a table's fields, and calls
 // none of its code.
-import ./formula { Formula }
+import ./formula { Formula, Signal }
 import ./machine { Machine, Transition }
 
 // Bit i of `lit` is set while output i is on.
@@ -50,14 +50,56 @@ pub fn layers(machine: Machine) -> List<Set<Position>> {
   all
 }
 
-pub fn is_true(formula: Formula, position: Position) -> Bool {
+// Whether the formula is true at the last step of these events, none of which meets an empty cell.
+pub fn is_true(machine: Machine, formula: Formula, events: [Size]) -> Bool {
   match formula {
-    :signal(:state(state)) => position.state == state
-    :signal(:output(output)) => ((position.lit >> output) & 1) == 1
-    :negated(inner) => not is_true(inner, position)
-    :all_of(parts) => parts.count(part => is_true(part, position)) == parts.size
-    :any_of(parts) => parts.count(part => is_true(part, position)) > 0
+    :signal(named) => is_on(machine, named, events)
+    :rose(named) => is_on(machine, named, events) and not was_on(machine, named, events)
+    :fell(named) => was_on(machine, named, events) and not is_on(machine, named, events)
+    :negated(inner) => not is_true(machine, inner, events)
+    :all_of(parts) => parts.count(part => is_true(machine, part, events)) == parts.size
+    :any_of(parts) => parts.count(part => is_true(machine, part, events)) > 0
   }
+}
+
+fn is_on(machine: Machine, signal: Signal, events: [Size]) -> Bool {
+  position = run(machine, events) else panic("nothing is judged at an empty cell")
+  match signal {
+    :state(state) => position.state == state
+    :output(output) => ((position.lit >> output) & 1) == 1
+  }
+}
+
+fn was_on(machine: Machine, signal: Signal, events: [Size]) -> Bool {
+  events.size > 0 and is_on(machine, signal, events[..events.size - 1])
+}
+
+// Returns the formula, its parts, their parts and so on.
+fn pieces(formula: Formula) -> List<Formula> {
+  below: List<Formula> = match formula {
+    :signal(_) | :rose(_) | :fell(_) => []
+    :negated(inner) => pieces(inner)
+    :all_of(parts) | :any_of(parts) => parts.flat_map(part => pieces(part))
+  }
+
+  below + [formula]
+}
+
+// Returns the sequence that a broken condition should get. It tries them in order, and only gives
+// up on one that leaves the thermostat and every piece of the formula as an earlier one did.
+pub fn best_breaking(machine: Machine, forbidden: Formula) -> List<Size>? {
+  var pending = Deque<List<Size>>(), seen = Set<(Position, List<Bool>)>()
+  pending.push_back([])
+  while pending.pop_front() is some(events) {
+    position = run(machine, events) else continue
+    if is_true(machine, forbidden, events) { return events }
+    ending = (position, pieces(forbidden).map(piece => is_true(machine, piece, events)))
+    if seen.has(ending) { continue }
+    seen.add(ending)
+    for event in 0..machine.events.size { pending.push_back(events + [event]) }
+  }
+
+  none
 }
 
 // Runs both states side by side from every setting of the outputs, until there's nothing new.
@@ -103,7 +145,7 @@ pub fn state_pairs(machine: Machine, first: Size, second: Size) -> Set<(Size, Si
 
 pub fn names(formula: Formula, state: Size) -> Bool {
   match formula {
-    :signal(signal) => signal == :state(state)
+    :signal(signal) | :rose(signal) | :fell(signal) => signal == :state(state)
     :negated(inner) => names(inner, state)
     :all_of(parts) | :any_of(parts) => parts.count(part => names(part, state)) > 0
   }

@@ -1,6 +1,6 @@
 // How cells and conditions are written, both on the screen and in a table's file.
 import scan
-import ./formula { Formula }
+import ./formula { Formula, Signal }
 import ./machine { Cell, Machine, Switch, Transition }
 import ./names { Kind, Refusal }
 
@@ -65,8 +65,9 @@ pub fn read_cell(machine: Machine, text: Str) -> Cell {
 
 pub fn formula_text(machine: Machine, formula: Formula) -> Text {
   match formula {
-    :signal(:state(state)) => machine.states[state].name
-    :signal(:output(output)) => machine.outputs[output]
+    :signal(named) => machine.signal_name(named)
+    :rose(named) => "+{machine.signal_name(named)}"
+    :fell(named) => "-{machine.signal_name(named)}"
     :negated(inner) => "not {operand_text(machine, inner)}"
     :any_of(parts) => parts.map(part => operand_text(machine, part)).join(" or ")
     :all_of(parts) => {
@@ -145,9 +146,30 @@ fn read_operand(machine: Machine, edit input: scan.Scanner) -> Formula {
     return group
   }
 
+  if input.eat_token("+") {
+    return :rose(state_or_output(machine, name_after("+", edit input)))
+  }
+
+  if input.eat_token("-") {
+    return :fell(state_or_output(machine, name_after("-", edit input)))
+  }
+
   name = input.eat_word(names.name_characters)
   if name.is_empty() { fail Refusal { message: "expected a state or an output" } }
-  if machine.find(:state, name) is some(state) { return :signal(:state(state)) }
-  if machine.find(:output, name) is some(output) { return :signal(:output(output)) }
+  :signal(state_or_output(machine, name))
+}
+
+fn name_after(sign: Str, edit input: scan.Scanner) -> Text {
+  name = input.eat_while(names.name_characters)
+  if name.is_empty() {
+    fail Refusal { message: "{sign} goes directly before one name" }
+  }
+
+  name
+}
+
+fn state_or_output(machine: Machine, name: Str) -> Signal {
+  if machine.find(:state, name) is some(state) { return :state(state) }
+  if machine.find(:output, name) is some(output) { return :output(output) }
   fail Refusal { message: "there's no state or output called '{name}'" }
 }

@@ -1,3 +1,6 @@
+import ./formula { Observation }
+import ./machine { Combination }
+
 fn thermostat() -> Machine {
   var machine = Machine.new("idle")
   machine.add(:state, "heating")
@@ -41,11 +44,21 @@ test "a condition means what it says" {
     ("not (heat and cool) or idle", not (heat and cool) or state == 0),
   )
   formula = read_formula(thermostat(), text)
-  expect formula.is_true(state, [heat, cool, fan]) == expected
+  after = Combination { state, outputs: [heat, cool, fan] }
+  expect formula.is_true(Observation { after }) == expected
   expect read_formula(thermostat(), formula_text(thermostat(), formula)) == formula
 }
 
 expect rewritten(" ((heat)or cool)and not fan ") == "(heat or cool) without fan"
+
+expect rewritten("not+heat and(-idle or-fan)") == "not +heat and (-idle or -fan)"
+
+test "a sign goes directly before one name" {
+  sign = each("+", "-")
+  expect rewritten(
+    sign + each("", " fan", "(fan)", "(heat or fan)", "+fan", "-fan")
+  ) fails Refusal { message: "{sign} goes directly before one name" }
+}
 
 test "a condition that's unclear or incomplete is refused" {
   (text, message) = each(

@@ -1,6 +1,6 @@
 // Tables for the tests.
 import random
-import ./formula { Formula }
+import ./formula { Formula, Signal }
 import ./machine { Cell, Machine, Switch, Transition }
 import ./names { Kind }
 import ./table_file
@@ -23,6 +23,34 @@ pub const furnace_text = """
   state ST_HEATING
     EV_TEMP_BELOW_SETPOINT: ignore
     EV_FLAME_SENSOR_FAILED: ST_IDLE -OUT_BLOWER_FAN
+
+  """
+
+// It restarts the compressor without its rest.
+pub const heat_pump_text = """
+  events call satisfied rested fault
+  outputs fan comp
+  startup waiting
+  state waiting
+    call: ignore
+    satisfied: ignore
+    rested: idle
+    fault: ignore
+  state idle
+    call: running +fan +comp
+    satisfied: ignore
+    rested: ignore
+    fault: waiting
+  state running
+    call: running +comp
+    satisfied: overrun -comp
+    rested: ignore
+    fault: ignore
+  state overrun
+    call: running +comp
+    satisfied: ignore
+    rested: idle -fan
+    fault: waiting -fan
 
   """
 
@@ -94,9 +122,15 @@ pub fn random_formula(
     }
   }
 
-  if machine.outputs.is_empty() or rng.below(3) == 0 {
-    :signal(:state(rng.below(machine.states.size)))
+  named: Signal = if machine.outputs.is_empty() or rng.below(3) == 0 {
+    :state(rng.below(machine.states.size))
   } else {
-    :signal(:output(rng.below(machine.outputs.size)))
+    :output(rng.below(machine.outputs.size))
+  }
+
+  match rng.below(6) {
+    0 => :rose(named)
+    1 => :fell(named)
+    else => :signal(named)
   }
 }

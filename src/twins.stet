@@ -7,11 +7,12 @@
 part proofs/twins, proofs/twin_conditions
 
 import ./behavior {
-  acts_like, after_event, after_events, at_startup, behave_alike, is_unmentioned, outputs_after,
+  AnyRun, run_of, acts_like, after_event, after_events, at_startup, behave_alike, is_unmentioned,
+  outputs_after,
 }
 import ./changes { names_of }
 import ./failures { reproduces }
-import ./formula { Formula }
+import ./formula { Formula, look_alike }
 import ./machine { Combination, Machine, is_merged, merged_position }
 import ./partition { Moves, class_at, next_classes }
 

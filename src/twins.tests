@@ -132,5 +132,5 @@ test "merging changes no output, and no condition's verdict" {
 // Returns the outputs after these events, and which conditions are broken then.
 fn observed(machine: Machine, events: [Size]) -> (u64, List<Bool>)? {
   position = try model.run(machine, events)
-  (position.lit, machine.conditions.map(condition => model.is_true(condition, position)))
+  (position.lit, machine.conditions.map(condition => model.is_true(machine, condition, events)))
 }

@@ -291,7 +291,7 @@ fn expected_findings(machine: Machine) -> List<(Text, List<Text>)> {
   best = model.best_sequences(machine)
   for forbidden in machine.conditions {
     text = "never {notation.formula_text(machine, forbidden)}"
-    if best.first_where(((at, _)) => model.is_true(forbidden, at)) is some((_, events)) {
+    if model.best_breaking(machine, forbidden) is some(events) {
       failures.push(("✗ Broken: {text}", expected_sequence(machine, events)))
     } else {
       held.push(("✓ Holds: {text}", ["No sequence of events from startup breaks this condition."]))

@@ -1,38 +1,27 @@
 // Why a merge that isn't refused can't hide a broken condition, or make one up.
 //
 // The same events lead from the two twins to pairs of states. If no condition names a state that's
-// paired with another, then a condition is true after one twin just when it's true after the other.
+// paired with another, then a named state follows one twin just when it follows the other. So all
+// that a condition names is the same at every step, before and after the merge.
 part of twins
 
-// Whether the condition is broken after these events, from any combination.
-spec fn is_broken_after(
-  machine: Machine,
-  from: Combination,
-  events: [Size],
-  condition: Size,
-) -> Bool {
+// Whether these events lead to the state, from any combination.
+spec fn ends_in(machine: Machine, from: Combination, events: [Size], state: Size) -> Bool {
   claim if result { outputs_after(machine, from, events) is not none }
 
-  if events.first() is some(event) {
-    after_event(machine, from, event) is some(next)
-      and is_broken_after(machine, next, events[1..], condition)
-  } else {
-    machine.conditions.get(condition) is some(forbidden)
-      and behavior.is_true(forbidden, from.state, from.outputs)
-  }
+  event = events.first() else return from.state == state
+  after_event(machine, from, event) is some(next) and ends_in(machine, next, events[1..], state)
 }
 
 spec fn conditions_agree(machine: Machine, twin: Twin) -> Bool {
   every from: Combination {
     every events: List<Size> {
-      every condition: Size {
-        if is_in(machine, from) and from.state == twin.original {
-          is_broken_after(machine, from, events, condition) == is_broken_after(
-            machine,
-            Combination { ..from, state: twin.state },
-            events,
-            condition,
-          )
+      every state: Size {
+        if is_in(machine, from)
+            and from.state == twin.original
+            and not is_unmentioned(machine, :state(state)) {
+          ends_in(machine, from, events, state)
+            == ends_in(machine, Combination { ..from, state: twin.state }, events, state)
         }
       }
     }
@@ -68,43 +57,24 @@ spec fn are_all_hidden(machine: Machine, pairs: [(Size, Size)]) -> Bool {
   }
 }
 
-proof fn unnamed_states_look_alike(formula: Formula, a: Size, b: Size, outputs: [Bool]) {
-  require not behavior.mentions(formula, :state(a)), not behavior.mentions(formula, :state(b))
-  claim behavior.is_true(formula, a, outputs) == behavior.is_true(formula, b, outputs)
-
-  match formula {
-    :signal(_) => {}
-    :negated(inner) => unnamed_states_look_alike(inner, a, b, outputs)
-    :all_of(parts) | :any_of(parts) => {
-      prove every part in parts {
-        behavior.is_true(part, a, outputs) == behavior.is_true(part, b, outputs)
-      } by {
-        unnamed_states_look_alike(part, a, b, outputs)
-      }
-    }
-  }
-}
-
 proof fn hidden_pair_agrees(
   machine: Machine,
   pairs: [(Size, Size)],
   a: Combination,
   b: Combination,
   events: [Size],
-  condition: Size,
+  state: Size,
 ) {
   require are_all_hidden(machine, pairs), pairs.has((a.state, b.state))
   require outputs_after(machine, a, events) == outputs_after(machine, b, events)
-  claim is_broken_after(machine, a, events, condition)
-    == is_broken_after(machine, b, events, condition)
+  require not is_unmentioned(machine, :state(state))
+  claim ends_in(machine, a, events, state) == ends_in(machine, b, events, state)
   decreases events.size
 
   if events.first() is some(event) {
     if after_event(machine, a, event) is some(x) and after_event(machine, b, event) is some(y) {
-      hidden_pair_agrees(machine, pairs, x, y, events[1..], condition)
+      hidden_pair_agrees(machine, pairs, x, y, events[1..], state)
     }
-  } else if a.state != b.state and machine.conditions.get(condition) is some(forbidden) {
-    unnamed_states_look_alike(forbidden, a.state, b.state, a.outputs)
   }
 }
 
@@ -115,14 +85,12 @@ proof fn hidden_pairs_agree(machine: Machine, pairs: [(Size, Size)], twin: Twin)
 
   prove every from: Combination {
     every events: List<Size> {
-      every condition: Size {
-        if is_in(machine, from) and from.state == twin.original {
-          is_broken_after(machine, from, events, condition) == is_broken_after(
-            machine,
-            Combination { ..from, state: twin.state },
-            events,
-            condition,
-          )
+      every state: Size {
+        if is_in(machine, from)
+            and from.state == twin.original
+            and not is_unmentioned(machine, :state(state)) {
+          ends_in(machine, from, events, state)
+            == ends_in(machine, Combination { ..from, state: twin.state }, events, state)
         }
       }
     }
@@ -133,52 +101,94 @@ proof fn hidden_pairs_agree(machine: Machine, pairs: [(Size, Size)], twin: Twin)
       from,
       Combination { ..from, state: twin.state },
       events,
-      condition,
+      state,
     )
   }
 }
 
-proof fn merged_conditions_match(
+proof fn merged_states_match(
   machine: Machine,
   merged: Machine,
   twin: Twin,
   from: Combination,
   events: [Size],
-  condition: Size,
+  state: Size,
 ) {
   require twin.original < twin.state < machine.states.size, conditions_agree(machine, twin)
   require is_merged(machine, merged, twin.state, twin.original)
   require is_in(machine, from), events.size <= Size.max_items()
-  claim is_broken_after(merged, after_merging(from, twin), events, condition)
-    == is_broken_after(machine, from, events, condition)
+  require not is_unmentioned(machine, :state(state)), state != twin.state
+  claim ends_in(
+    merged,
+    after_merging(from, twin),
+    events,
+    merged_position(state, twin.state, twin.original),
+  ) == ends_in(machine, from, events, state)
   decreases events.size
 
   // The conditions can't tell the twin from the original, so carry on from that.
   kept = if from.state == twin.state { Combination { ..from, state: twin.original } } else { from }
-  prove is_broken_after(machine, kept, events, condition)
-    == is_broken_after(machine, from, events, condition)
+  prove ends_in(machine, kept, events, state) == ends_in(machine, from, events, state)
   if events.first() is some(event) {
     merged_step(machine, merged, twin, kept, event)
     if after_event(machine, kept, event) is some(to) {
-      merged_conditions_match(machine, merged, twin, to, events[1..], condition)
+      merged_states_match(machine, merged, twin, to, events[1..], state)
     }
   }
 }
 
-// A failure's sequence is defined from its last event, and `is_broken_after` from its first.
-proof fn reproduces_from(machine: Machine, events: [Size], done: Int, condition: Size) {
+// A run is defined from its last event, and `ends_in` and `outputs_after` from their first.
+proof fn carries_on_from(machine: Machine, events: [Size], done: Int, state: Size) {
   require 0 <= done <= events.size
-  claim reproduces(machine, events, :broken(condition))
-    == (after_events(machine, events[..done]) is some(from)
-      and is_broken_after(machine, from, events[done..], condition))
+  claim match after_events(machine, events[..done]) {
+    some(from) => behavior.leads_to_state(machine, events, state)
+        == ends_in(machine, from, events[done..], state)
+      and after_events(machine, events)?.outputs == outputs_after(machine, from, events[done..])
+    none => after_events(machine, events) is none
+  }
+
   decreases events.size - done
 
-  if done < events.size { reproduces_from(machine, events, done + 1, condition) }
+  if done < events.size { carries_on_from(machine, events, done + 1, state) }
+}
+
+proof fn merged_runs_look_alike(
+  machine: Machine,
+  merged: Machine,
+  twin: Twin,
+  events: [Size],
+  formula: Formula,
+) {
+  require are_twins(machine, twin), conditions_agree(machine, twin)
+  require is_merged(machine, merged, twin.state, twin.original), acts_like(merged, machine)
+  require is_unmentioned(machine, :state(twin.state)), machine.conditions.has(formula)
+  require events.size <= Size.max_items()
+  claim (after_events(merged, events) is none) == (after_events(machine, events) is none)
+  claim look_alike(formula, run_of(machine, events), run_of(merged, events), :state(twin.state))
+  decreases events.size
+
+  carries_on_from(machine, events, 0, 0)
+  carries_on_from(merged, events, 0, 0)
+  prove every state: Size {
+    if behavior.mentions(formula, :state(state)) {
+      behavior.leads_to_state(merged, events, merged_position(state, twin.state, twin.original))
+        == behavior.leads_to_state(machine, events, state)
+    }
+  } by {
+    carries_on_from(machine, events, 0, state)
+    carries_on_from(merged, events, 0, merged_position(state, twin.state, twin.original))
+    merged_states_match(machine, merged, twin, at_startup(machine), events, state)
+  }
+
+  if events.size > 0 {
+    merged_runs_look_alike(machine, merged, twin, events[..events.size - 1], formula)
+  }
 }
 
 proof fn merging_keeps_verdicts(machine: Machine, merged: Machine, twin: Twin) {
-  require twin.original < twin.state < machine.states.size, conditions_agree(machine, twin)
-  require is_merged(machine, merged, twin.state, twin.original)
+  require are_twins(machine, twin), conditions_agree(machine, twin)
+  require is_merged(machine, merged, twin.state, twin.original), acts_like(merged, machine)
+  require is_unmentioned(machine, :state(twin.state))
   claim breaks_the_same_conditions(merged, machine)
 
   prove every events: List<Size> {
@@ -187,9 +197,12 @@ proof fn merging_keeps_verdicts(machine: Machine, merged: Machine, twin: Twin) {
         == reproduces(machine, events, :broken(condition))
     }
   } by {
-    // Both tables' failures are restated from startup, where the next lemma compares them.
-    reproduces_from(machine, events, 0, condition)
-    reproduces_from(merged, events, 0, condition)
-    merged_conditions_match(machine, merged, twin, at_startup(machine), events, condition)
+    if machine.conditions.get(condition) is some(formula) {
+      merged_runs_look_alike(machine, merged, twin, events, formula)
+      (was, now) =
+        (AnyRun { steps: run_of(machine, events) }, AnyRun { steps: run_of(merged, events) })
+      prove behavior.is_true(merged.conditions[condition], now.steps)
+        == behavior.is_true(formula, was.steps)
+    }
   }
 }
