@@ -32,8 +32,9 @@ pub spec fn after_events(machine: Machine, events: [Size]) -> Combination? {
   after_event(machine, try after_events(machine, events[..events.size - 1]), last)
 }
 
-// Where one step left the thermostat. A *run* has one for startup, and one for each event since.
-pub data Snapshot { combination: Combination }
+// One step, and where it left the thermostat. A *run* has one for startup, which has no event, and
+// then one for each event.
+pub data Snapshot { event: Size?, combination: Combination }
 
 // `every run: AnyRun` covers runs of any length, which `List<Snapshot>` doesn't.
 pub spec data AnyRun { steps: [Snapshot] }
@@ -42,7 +43,7 @@ pub spec data AnyRun { steps: [Snapshot] }
 pub spec fn run_of(machine: Machine, events: [Size]) -> [Snapshot] {
   combination = after_events(machine, events) else return []
   earlier = if events.size == 0 { [] } else { run_of(machine, events[..events.size - 1]) }
-  earlier + [Snapshot { combination }]
+  earlier + [Snapshot { event: events.last(), combination }]
 }
 
 pub spec fn without_last(run: [Snapshot]) -> [Snapshot] { run[..max(run.size - 1, 0)] }
@@ -51,6 +52,7 @@ pub spec fn Snapshot.has(self, signal: Signal) -> Bool {
   match signal {
     :state(named) => @combination.state == named
     :output(named) => @combination.outputs.get(named) == true
+    :event(named) => @event == named
   }
 }
 

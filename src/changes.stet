@@ -97,7 +97,7 @@ pub spec fn is_removed(before: Machine, after: Machine, kind: Kind, position: Si
     and has_names(before, after, kind, names_of(before, kind).without(position))
     and match kind {
       :state => keeps_conditions(before, after, :state(position))
-      :event => after.conditions == before.conditions
+      :event => keeps_conditions(before, after, :event(position))
       :output => keeps_conditions(before, after, :output(position))
     }
     and is_narrowed(before.startup, after.startup, kind, position)

@@ -98,7 +98,7 @@ fn to_breaking_step(machine: Machine, search: Search, forbidden: Formula) -> Lis
     before = search.visits[position].combination
     for event in 0..machine.events.size {
       after = machine.step(before, event) else continue
-      if forbidden.is_true(Observation { before, after }) {
+      if forbidden.is_true(Observation { before, event, after }) {
         return search.events_to(machine, position) + [event]
       }
     }

@@ -80,6 +80,18 @@ test "nothing has fallen at startup, and what's on already doesn't rise" {
   expect sequences(samples.heat_pump_text + "never {condition}").is_empty()
 }
 
+test "an ignored event is judged, and one that meets an empty cell isn't" {
+  text = samples.heat_pump_text + "never @fault and comp"
+  expect sequences(text) == ["rested call fault"]
+
+  machine = table_file.read(text.replace("  fault: ignore\nstate overrun", "state overrun"))
+  expect find(machine, explore(machine, 1000)).map(failure => failure.problem) == [:unhandled(2, 3)]
+}
+
+test "startup has no event" {
+  expect sequences("events x\nnever not @x\nnever @x\nstate a\nx: ignore") == ["", "x"]
+}
+
 // Unlike the model's search, this assumes nothing about which sequences end alike.
 test "no short sequence breaks a condition before the one that's reported" (seed: u32) {
   machine = samples.random_machine(seed)

@@ -2,8 +2,8 @@
 import ./behavior { AnyRun, Snapshot, ends_with, without_last }
 import ./machine { Combination }
 
-// Something that a formula can ask about: being in a state, or an output being on.
-pub type Signal = state(Size) | output(Size)
+// Something that a formula can ask about: being in a state, an output being on, or a step's event.
+pub type Signal = state(Size) | output(Size) | event(Size)
 
 // `rose` is written +x, and `fell` is -x.
 pub type Formula =
@@ -14,41 +14,51 @@ pub type Formula =
   | all_of(List<Formula>)
   | any_of(List<Formula>)
 
-// It only names states and outputs that exist.
-pub spec fn Formula.fits(self, state_count: Int, output_count: Int) -> Bool {
+// It only names states, events and outputs that exist, and no event has a sign.
+pub spec fn Formula.fits(self, states: Int, events: Int, outputs: Int) -> Bool {
   match self {
+    :rose(:event(_)) | :fell(:event(_)) => false
     :signal(named) | :rose(named) | :fell(named) => match named {
-      :state(state) => state < state_count
-      :output(output) => output < output_count
+      :state(state) => state < states
+      :output(output) => output < outputs
+      :event(event) => event < events
     }
-    :negated(inner) => inner.fits(state_count, output_count)
-    :all_of(parts) | :any_of(parts) => every part in parts { part.fits(state_count, output_count) }
+    :negated(inner) => inner.fits(states, events, outputs)
+    :all_of(parts) | :any_of(parts) => every part in parts { part.fits(states, events, outputs) }
   }
 }
 
-pub proof fn fits_a_larger_table(formula: Formula, state_count: Int, output_count: Int) {
-  require formula.fits(state_count, output_count)
-  claim formula.fits(state_count + 1, output_count) and formula.fits(state_count, output_count + 1)
+pub spec fn Formula.fits_one_more(self, states: Int, events: Int, outputs: Int) -> Bool {
+  @fits(states + 1, events, outputs)
+    and @fits(states, events + 1, outputs)
+    and @fits(states, events, outputs + 1)
+}
+
+pub proof fn fits_a_larger_table(formula: Formula, states: Int, events: Int, outputs: Int) {
+  require formula.fits(states, events, outputs)
+  claim formula.fits_one_more(states, events, outputs)
 
   match formula {
     :signal(_) | :rose(_) | :fell(_) => {}
-    :negated(inner) => fits_a_larger_table(inner, state_count, output_count)
+    :negated(inner) => fits_a_larger_table(inner, states, events, outputs)
     :all_of(parts) | :any_of(parts) => {
-      prove every part in parts {
-        part.fits(state_count + 1, output_count) and part.fits(state_count, output_count + 1)
-      } by {
-        fits_a_larger_table(part, state_count, output_count)
+      prove every part in parts { part.fits_one_more(states, events, outputs) } by {
+        fits_a_larger_table(part, states, events, outputs)
       }
     }
   }
 }
 
-// What a formula can see of one step. `before` is none at startup.
-pub data Observation { before: read Combination? = none, after: read Combination }
+// What a formula can see of one step. `before` and `event` are none at startup.
+pub data Observation {
+  before: read Combination? = none,
+  event: Size? = none,
+  after: read Combination,
+}
 
 // Whether this is the run's last step.
 pub spec fn Observation.ends(self, run: [Snapshot]) -> Bool {
-  run.last() == Snapshot { combination: @after }
+  run.last() == Snapshot { event: @event, combination: @after }
     and without_last(run).last()?.combination == @before
 }
 
@@ -56,6 +66,7 @@ fn Signal.is_on(self, combination: Combination) -> Bool {
   match self {
     :state(named) => combination.state == named
     :output(named) => combination.outputs[named]
+    :event(_) => panic("an event has no sign")
   }
 }
 
@@ -67,6 +78,7 @@ pub fn Formula.is_true(self, seen: Observation) -> Bool {
   }
 
   match self {
+    :signal(:event(named)) => seen.event == named
     :signal(named) => named.is_on(seen.after)
     :rose(named) => named.is_on(seen.after) and not named.was_on(seen)
     :fell(named) => named.was_on(seen) and not named.is_on(seen.after)
@@ -79,7 +91,7 @@ pub fn Formula.is_true(self, seen: Observation) -> Bool {
 // Whether a combination is enough to judge it, whatever step led there.
 pub fn Formula.is_plain(self) -> Bool {
   match self {
-    :signal(_) => true
+    :signal(named) => named is not :event(_)
     :rose(_) | :fell(_) => false
     :negated(inner) => inner.is_plain()
     :all_of(parts) | :any_of(parts) => parts.all(part => part.is_plain())
@@ -101,11 +113,14 @@ pub fn Formula.after_removing(self, removed: Signal) -> Formula {
   proved require not behavior.mentions(self, removed)
   claim means_the_same(self, result, removed)
   claim every states: Size {
-    every outputs: Size {
-      if @fits(states, outputs) {
-        match removed {
-          :state(gone) => gone >= states or result.fits(states - 1, outputs)
-          :output(gone) => gone >= outputs or result.fits(states, outputs - 1)
+    every events: Size {
+      every outputs: Size {
+        if @fits(states, events, outputs) {
+          match removed {
+            :state(gone) => gone >= states or result.fits(states - 1, events, outputs)
+            :output(gone) => gone >= outputs or result.fits(states, events, outputs - 1)
+            :event(gone) => gone >= events or result.fits(states, events - 1, outputs)
+          }
         }
       }
     }
@@ -125,6 +140,7 @@ fn Signal.after_removing(self, removed: Signal) -> Signal {
   match (self, removed) {
     (:state(state), :state(gone)) if state > gone => :state(state - 1)
     (:output(output), :output(gone)) if output > gone => :output(output - 1)
+    (:event(event), :event(gone)) if event > gone => :event(event - 1)
     else => self
   }
 }
@@ -160,5 +176,6 @@ pub spec fn renumbered(signal: Signal, removed: Signal) -> Signal {
   match signal {
     :state(at) => :state(if removed is :state(gone) and gone < at { at - 1 } else { at })
     :output(at) => :output(if removed is :output(gone) and gone < at { at - 1 } else { at })
+    :event(at) => :event(if removed is :event(gone) and gone < at { at - 1 } else { at })
   }
 }

@@ -37,7 +37,7 @@ pub type Machine {
   claim every state in @states {
     every cell in state.cells { cell.fits(@states.size, @outputs.size) }
   }
-  claim every condition in @conditions { condition.fits(@states.size, @outputs.size) }
+  claim every condition in @conditions { condition.fits(@states.size, @events.size, @outputs.size) }
   // The file refers to everything by its name, so it couldn't be read back if two were the same.
   claim are_distinct(@states.map(state => state.name))
     and are_distinct(@events)
@@ -82,6 +82,7 @@ pub fn Machine.signal_name(self, signal: Signal) -> Str {
   match signal {
     :state(state) => @name(:state, state)
     :output(output) => @name(:output, output)
+    :event(event) => @name(:event, event)
   }
 }
 
@@ -108,14 +109,14 @@ pub fn Machine.set_startup(edit self, take startup: Transition) {
 }
 
 pub fn Machine.add_condition(edit self, take condition: Formula) {
-  proved require condition.fits(@states.size, @outputs.size)
+  proved require condition.fits(@states.size, @events.size, @outputs.size)
   claim changes.has_conditions(old self, self, old @conditions + [old condition])
 
   @conditions.push(condition)
 }
 
 pub fn Machine.set_condition(edit self, position: Size, take condition: Formula) {
-  proved require condition.fits(@states.size, @outputs.size)
+  proved require condition.fits(@states.size, @events.size, @outputs.size)
   claim position < old @conditions.size
     and changes.has_conditions(
       old self,

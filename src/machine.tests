@@ -1,3 +1,4 @@
+import ./notation
 import ./samples
 import ./table_file
 
@@ -112,4 +113,35 @@ test "adding something and removing it again changes nothing" (seed: u32, kind: 
   machine.add(kind, "extra")
   machine.remove(kind, machine.find(kind, "extra") else panic("it was just added"))
   expect machine == samples.random_machine(seed)
+}
+
+test "what a condition names in any form can't be removed" {
+  (condition, kind, position, name) =
+    each(("@y", Kind.event, 1, "y"), ("+a", Kind.state, 0, "a"), ("-pump", Kind.output, 0, "pump"))
+  var machine = table_file.read(plant + "never {condition}")
+  expect machine.remove(kind, position) fails Refusal {
+    message: "a condition names '{name}', so change that first",
+  }
+}
+
+test "a removal is refused just if it's needed, and leaves each condition reading as it did" (
+  seed: u32,
+  kind: Kind,
+) {
+  before = samples.random_machine(seed)
+  texts = before.conditions.map(condition => notation.formula_text(before, condition))
+  counts = [before.states.size, before.events.size, before.outputs.size]
+  for position in 0..counts[Int(kind)] {
+    // Each name of a sample has two characters, and is no part of another word.
+    is_needed = texts.any(text => text.contains(before.name(kind, position)))
+      or (kind is :state and position == before.startup.next)
+    var after = copy before
+    if is_needed {
+      expect after.remove(kind, position) fails Refusal { .. }
+    } else {
+      after.remove(kind, position)
+    }
+
+    expect after.conditions.map(condition => notation.formula_text(after, condition)) == texts
+  }
 }

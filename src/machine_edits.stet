@@ -36,8 +36,10 @@ pub fn Machine.add(edit self, kind: Kind, name: Str) {
 fn Machine.add_state(edit self, name: Str) {
   proved require @is_free(:state, name)
 
-  prove every condition in @conditions { condition.fits(@states.size + 1, @outputs.size) } by {
-    fits_a_larger_table(condition, @states.size, @outputs.size)
+  prove every condition in @conditions {
+    condition.fits(@states.size + 1, @events.size, @outputs.size)
+  } by {
+    fits_a_larger_table(condition, @states.size, @events.size, @outputs.size)
   }
 
   @states.push(State { name, cells: List.filled(@events.size, Cell.empty) })
@@ -46,6 +48,12 @@ fn Machine.add_state(edit self, name: Str) {
 fn Machine.add_event(edit self, name: Str) {
   proved require @is_free(:event, name)
 
+  prove every condition in @conditions {
+    condition.fits(@states.size, @events.size + 1, @outputs.size)
+  } by {
+    fits_a_larger_table(condition, @states.size, @events.size, @outputs.size)
+  }
+
   @events.push(name)
   for edit state in @states { state.cells.push(:empty) }
 }
@@ -53,8 +61,10 @@ fn Machine.add_event(edit self, name: Str) {
 fn Machine.add_output(edit self, name: Str) {
   proved require @is_free(:output, name)
 
-  prove every condition in @conditions { condition.fits(@states.size, @outputs.size + 1) } by {
-    fits_a_larger_table(condition, @states.size, @outputs.size)
+  prove every condition in @conditions {
+    condition.fits(@states.size, @events.size, @outputs.size + 1)
+  } by {
+    fits_a_larger_table(condition, @states.size, @events.size, @outputs.size)
   }
 
   @outputs.push(name)
@@ -87,7 +97,7 @@ pub fn Machine.remove(edit self, kind: Kind, position: Size) {
   claim if succeeds { changes.is_removed(old self, self, kind, position) }
   claim succeeds == match kind {
     :state => position != old @startup.next and is_unmentioned(old self, :state(position))
-    :event => true
+    :event => is_unmentioned(old self, :event(position))
     :output => is_unmentioned(old self, :output(position))
   }
 
@@ -102,7 +112,10 @@ pub fn Machine.remove(edit self, kind: Kind, position: Size) {
       @check_unmentioned(:state(position))
       @remove_state(position, none)
     }
-    :event => @remove_event(position)
+    :event => {
+      @check_unmentioned(:event(position))
+      @remove_event(position)
+    }
     :output => {
       @check_unmentioned(:output(position))
       @remove_output(position)
@@ -154,8 +167,11 @@ pub fn Machine.check_unmentioned(self, signal: Signal) {
 }
 
 fn Machine.remove_event(edit self, event: Size) {
+  proved require is_unmentioned(self, :event(event))
+
   _ = @events.remove(event)
   for edit state in @states { _ = state.cells.remove(event) }
+  @conditions = @conditions.map(condition => condition.after_removing(:event(event)))
 }
 
 fn Machine.remove_output(edit self, output: Size) {

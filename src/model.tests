@@ -67,6 +67,7 @@ fn is_on(machine: Machine, signal: Signal, events: [Size]) -> Bool {
   match signal {
     :state(state) => position.state == state
     :output(output) => ((position.lit >> output) & 1) == 1
+    :event(event) => events.last() == event
   }
 }
 

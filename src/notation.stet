@@ -65,6 +65,7 @@ pub fn read_cell(machine: Machine, text: Str) -> Cell {
 
 pub fn formula_text(machine: Machine, formula: Formula) -> Text {
   match formula {
+    :signal(:event(event)) => "@{machine.events[event]}"
     :signal(named) => machine.signal_name(named)
     :rose(named) => "+{machine.signal_name(named)}"
     :fell(named) => "-{machine.signal_name(named)}"
@@ -93,7 +94,9 @@ fn operand_text(machine: Machine, formula: Formula) -> Text {
 }
 
 pub fn read_formula(machine: Machine, text: Str) -> Formula {
-  claim if succeeds { result.fits(machine.states.size, machine.outputs.size) }
+  claim if succeeds {
+    result.fits(machine.states.size, machine.events.size, machine.outputs.size)
+  }
 
   var input = scan.new(text)
   formula = read_group(machine, edit input) catch TooDeep(_) {
@@ -107,7 +110,9 @@ pub fn read_formula(machine: Machine, text: Str) -> Formula {
 // "heat or cool without fan" reads one way in English and another in C, so there's no precedence:
 // mixing `or` with the others takes parentheses.
 fn read_group(machine: Machine, edit input: scan.Scanner) -> Formula {
-  claim if succeeds { result.fits(machine.states.size, machine.outputs.size) }
+  claim if succeeds {
+    result.fits(machine.states.size, machine.events.size, machine.outputs.size)
+  }
 
   var parts: List<Formula> = [read_operand(machine, edit input)], has_and = false, has_or = false
   loop {
@@ -134,7 +139,9 @@ fn read_group(machine: Machine, edit input: scan.Scanner) -> Formula {
 
 fn read_operand(machine: Machine, edit input: scan.Scanner) -> Formula {
   max_depth 1000  // Without this, a long run of parentheses would overflow the stack.
-  claim if succeeds { result.fits(machine.states.size, machine.outputs.size) }
+  claim if succeeds {
+    result.fits(machine.states.size, machine.events.size, machine.outputs.size)
+  }
 
   if input.eat_keyword("not", names.name_characters) {
     return :negated(read_operand(machine, edit input))
@@ -154,6 +161,10 @@ fn read_operand(machine: Machine, edit input: scan.Scanner) -> Formula {
     return :fell(state_or_output(machine, name_after("-", edit input)))
   }
 
+  if input.eat_token("@") {
+    return :signal(:event(look_up(machine, :event, name_after("@", edit input))))
+  }
+
   name = input.eat_word(names.name_characters)
   if name.is_empty() { fail Refusal { message: "expected a state or an output" } }
   :signal(state_or_output(machine, name))
@@ -171,5 +182,9 @@ fn name_after(sign: Str, edit input: scan.Scanner) -> Text {
 fn state_or_output(machine: Machine, name: Str) -> Signal {
   if machine.find(:state, name) is some(state) { return :state(state) }
   if machine.find(:output, name) is some(output) { return :output(output) }
+  if machine.find(:event, name) is not none {
+    fail Refusal { message: "'{name}' is an event, so write @{name}" }
+  }
+
   fail Refusal { message: "there's no state or output called '{name}'" }
 }

@@ -5,6 +5,7 @@ fn thermostat() -> Machine {
   var machine = Machine.new("idle")
   machine.add(:state, "heating")
   for name in ["heat", "cool", "fan"] { machine.add(:output, name) }
+  for name in ["cold", "fan"] { machine.add(:event, name) }
   machine
 }
 
@@ -53,8 +54,19 @@ expect rewritten(" ((heat)or cool)and not fan ") == "(heat or cool) without fan"
 
 expect rewritten("not+heat and(-idle or-fan)") == "not +heat and (-idle or -fan)"
 
+test "a name is an event's after @, and nowhere else" {
+  expect read_formula(thermostat(), "@fan and fan")
+    == :all_of([:signal(:event(1)), :signal(:output(2))])
+  expect rewritten("@fan without@cold") == "@fan without @cold"
+  expect rewritten(each("cold", "+cold", "-cold")) fails Refusal {
+    message: "'cold' is an event, so write @cold",
+  }
+
+  expect rewritten("@idle") fails Refusal { message: "there's no event called 'idle'" }
+}
+
 test "a sign goes directly before one name" {
-  sign = each("+", "-")
+  sign = each("+", "-", "@")
   expect rewritten(
     sign + each("", " fan", "(fan)", "(heat or fan)", "+fan", "-fan")
   ) fails Refusal { message: "{sign} goes directly before one name" }

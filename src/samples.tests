@@ -122,6 +122,10 @@ pub fn random_formula(
     }
   }
 
+  if not machine.events.is_empty() and rng.below(6) == 0 {
+    return :signal(:event(rng.below(machine.events.size)))
+  }
+
   named: Signal = if machine.outputs.is_empty() or rng.below(3) == 0 {
     :state(rng.below(machine.states.size))
   } else {
