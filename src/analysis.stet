@@ -3,7 +3,9 @@
 import ./behavior { acts_like, after_events, at_startup, is_unreachable, leads_to_state }
 import ./changes { names_of }
 import ./coverage
-import ./failures { Failure, Problem, cannot_happen, is_accounted_for, is_shortest }
+import ./failures {
+  Failure, Found, Problem, cannot_happen, is_accounted_for, is_shortest, is_stopped,
+}
 import ./machine { Combination, Machine }
 import ./names { Refusal }
 import ./search { Search, explore, is_reachable, misses_nothing }
@@ -16,6 +18,8 @@ pub type Analysis {
   pub readonly machine: Machine,
   pub readonly search: Search,
   pub readonly failures: List<Failure>,
+  // The conditions whose own search stopped early.
+  pub readonly stopped: List<Size>,
   pub readonly twins: List<Twin>,
   // For each state, whether the search got there.
   pub readonly is_reached: List<Bool>,
@@ -23,7 +27,13 @@ pub type Analysis {
   claim @search.is_of(@machine)
   claim every failure in @failures { is_shortest(@machine, failure) }
   claim if @search.is_complete() {
-    every problem: Problem { is_accounted_for(@machine, @failures, problem) }
+    every problem: Problem {
+      is_accounted_for(@machine, @failures, problem) or is_stopped(@stopped, problem)
+    }
+  }
+  // A condition without `since` is decided whenever the table's search finishes.
+  claim every condition in @stopped {
+    @machine.conditions.get(condition) is some(forbidden) and behavior.has_since(forbidden)
   }
   claim every twin in @twins { are_twins(@machine, twin) }
   claim every visit in @search.visits { @is_reached.get(visit.combination.state) == true }
@@ -44,9 +54,9 @@ pub fn Analysis.of(take machine: Machine, budget: Size = first_budget) -> Analys
     is_reached[visit.combination.state] = true
   }
 
-  failures = failures.find(machine, search)
+  Found { failures, stopped } = failures.find(machine, search, budget)
   twins = twins.find(machine)
-  Analysis { machine, search, failures, twins, is_reached }
+  Analysis { machine, search, failures, stopped, twins, is_reached }
 }
 
 // `failure` and `twin` hold positions in the analysis's lists.
@@ -66,11 +76,13 @@ pub fn Analysis.findings(self) -> List<Finding> {
 
   claim is_in_order(result)
 
-  // Once the search has finished, nothing can go wrong that the list doesn't have.
+  // Once the search has finished, nothing can go wrong that the list doesn't have, as a failure or
+  // as an undecided condition.
   claim if @search.is_complete() {
     every problem: Problem {
       cannot_happen(@machine, problem) or any finding in result {
-        finding is :failure(position) and @failures.get(position)?.problem == problem
+        (finding is :failure(position) and @failures.get(position)?.problem == problem)
+          or (finding is :undecided(condition) and problem == :broken(condition))
       }
     }
   }
@@ -111,10 +123,10 @@ pub spec fn Analysis.is_to_report(self, finding: Finding) -> Bool {
     :unreachable(state) =>
       state < @machine.states.size and @search.is_complete() and is_unreachable(@machine, state)
     :holds(condition) => condition < @machine.conditions.size
-      and @search.is_complete()
+      and @is_searched_for(condition)
       and cannot_happen(@machine, :broken(condition))
     :undecided(condition) => condition < @machine.conditions.size
-      and not @search.is_complete()
+      and not @is_searched_for(condition)
       and every failure in @failures { failure.problem != :broken(condition) }
   }
 }
@@ -163,10 +175,15 @@ pub fn Analysis.verdict(self, condition: Size) -> Verdict {
   claim if result is :holds { cannot_happen(@machine, :broken(condition)) }
   claim if result is :broken { not cannot_happen(@machine, :broken(condition)) }
   claim (result is :broken) == any failure in @failures { failure.problem == :broken(condition) }
-  claim if result is :undecided { not @search.is_complete() }
+  claim if result is not :broken { (result is :holds) == @is_searched_for(condition) }
 
   if @failures.any(failure => failure.problem == :broken(condition)) { return :broken }
-  if @search.is_complete() { :holds } else { :undecided }
+  if @search.is_complete() and not @stopped.has(condition) { :holds } else { :undecided }
+}
+
+// Neither the table's search nor the condition's own stopped early.
+pub spec fn Analysis.is_searched_for(self, condition: Size) -> Bool {
+  @search.is_complete() and not @stopped.has(condition)
 }
 
 pub fn Analysis.is_known_unreachable(self, state: Size) -> Bool {

@@ -70,6 +70,11 @@ pub spec fn is_true(formula: Formula, run: [Snapshot]) -> Bool {
     :negated(inner) => not is_true(inner, run)
     :all_of(parts) => every part in parts { is_true(part, run) }
     :any_of(parts) => any part in parts { is_true(part, run) }
+    // The first `length` steps end with `happened`, and `reset` is false from there on.
+    :since(happened, reset) => any length in 1..=run.size {
+      is_true(happened, run[..length])
+        and every later in length..=run.size { not is_true(reset, run[..later]) }
+    }
   }
 }
 
@@ -83,6 +88,16 @@ pub spec fn mentions(formula: Formula, signal: Signal) -> Bool {
     :signal(named) | :rose(named) | :fell(named) => named == signal
     :negated(inner) => mentions(inner, signal)
     :all_of(parts) | :any_of(parts) => any part in parts { mentions(part, signal) }
+    :since(happened, reset) => mentions(happened, signal) or mentions(reset, signal)
+  }
+}
+
+pub spec fn has_since(formula: Formula) -> Bool {
+  match formula {
+    :signal(_) | :rose(_) | :fell(_) => false
+    :negated(inner) => has_since(inner)
+    :all_of(parts) | :any_of(parts) => any part in parts { has_since(part) }
+    :since(_, _) => true
   }
 }
 

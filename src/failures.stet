@@ -1,8 +1,8 @@
 // Finds the conditions that can be broken and the empty cells that can be reached.
-import ./behavior { breaks, ends_in_cell }
+import ./behavior { breaks, ends_in_cell, has_since }
 import ./formula { Formula, Observation }
 import ./machine { Machine }
-import ./search { Search, misses_nothing }
+import ./search { Search, misses_nothing, watch }
 
 pub type Problem = broken(condition: Size) | unhandled(state: Size, event: Size)
 
@@ -33,23 +33,45 @@ pub spec fn is_accounted_for(machine: Machine, failures: [Failure], problem: Pro
   (any failure in failures { failure.problem == problem }) or cannot_happen(machine, problem)
 }
 
-// Returns the broken conditions and then the unhandled cells, each in the table's order.
-pub fn find(machine: Machine, search: Search) -> List<Failure> {
+// `stopped` has the conditions whose own search used up its budget without breaking them.
+pub data Found { failures: List<Failure>, stopped: List<Size> }
+
+pub spec fn is_stopped(stopped: [Size], problem: Problem) -> Bool {
+  problem is :broken(condition) and stopped.has(condition)
+}
+
+// Returns the broken conditions and then the unhandled cells, each in the table's order. Each
+// condition that has `since` gets the whole budget for a search of its own.
+pub fn find(machine: Machine, search: Search, budget: Size) -> Found {
   proved require search.is_of(machine)
-  claim every failure in result { is_shortest(machine, failure) }
+  claim every failure in result.failures { is_shortest(machine, failure) }
   claim if search.is_complete() {
-    every problem: Problem { is_accounted_for(machine, result, problem) }
+    every problem: Problem {
+      is_accounted_for(machine, result.failures, problem) or is_stopped(result.stopped, problem)
+    }
   }
 
-  var failures = List<Failure>()
-  for condition in 0..machine.conditions.size {
-    if broken_condition(machine, search, condition) is some(failure) { failures.push(failure) }
+  claim every condition in result.stopped {
+    machine.conditions.get(condition) is some(forbidden) and has_since(forbidden)
+  }
+
+  var failures = List<Failure>(), stopped = List<Size>()
+  for condition, forbidden in machine.conditions {
+    if forbidden.has_since() {
+      match watch(machine, forbidden, budget) {
+        :broken(events) => failures.push(Failure { problem: :broken(condition), events })
+        :undecided => stopped.push(condition)
+        :holds => {}
+      }
+    } else if broken_condition(machine, search, condition) is some(failure) {
+      failures.push(failure)
+    }
   }
 
   for state in 0..machine.states.size {
     invariant if search.is_complete() {
       (every done in 0..machine.conditions.size {
-        is_accounted_for(machine, failures, :broken(done))
+        is_accounted_for(machine, failures, :broken(done)) or stopped.has(done)
       })
         and every done in 0..state {
           every event in 0..machine.events.size {
@@ -61,9 +83,10 @@ pub fn find(machine: Machine, search: Search) -> List<Failure> {
     failures.append(unhandled_events(machine, search, state))
   }
 
-  failures
+  Found { failures, stopped }
 }
 
+// The table's search is enough for a condition that has no `since`.
 fn broken_condition(machine: Machine, search: Search, condition: Size) -> Failure? {
   proved require search.is_of(machine)
   claim match result {

@@ -3,11 +3,14 @@ import ./samples
 import ./search { explore }
 import ./table_file
 
+fn failures_of(machine: Machine, budget: Size = 100_000) -> List<Failure> {
+  find(machine, explore(machine, budget), budget).failures
+}
+
 // Returns the names of the events in each failure's sequence.
 fn sequences(text: Str) -> List<Text> {
   machine = table_file.read(text)
-  find(machine, explore(machine, 1000))
-    .map(failure => failure.events.map(event => machine.events[event]).join(" "))
+  failures_of(machine).map(failure => failure.events.map(event => machine.events[event]).join(" "))
 }
 
 test "the example leaves the heat on in a fault, and has an unhandled event" {
@@ -39,7 +42,7 @@ test "the failures are those of the model, and their sequences are as short" (se
     }
   }
 
-  failures = find(machine, explore(machine, 1000))
+  failures = failures_of(machine)
   expect failures.map(failure => (failure.problem, failure.events.size)) == expected
   for failure in failures {
     expect match failure.problem {
@@ -52,8 +55,8 @@ test "the failures are those of the model, and their sequences are as short" (se
 
 test "a search that stops early reports some of the same failures" (seed: u32, budget: u8) {
   machine = samples.random_machine(seed)
-  all = find(machine, explore(machine, 1000))
-  expect find(machine, explore(machine, Int(budget) % 8)).all(failure => all.has(failure))
+  all = failures_of(machine)
+  expect failures_of(machine, Int(budget) % 8).all(failure => all.has(failure))
 }
 
 test "of two sequences that are equally short, a failure gets the first in the table's order" {
@@ -85,11 +88,42 @@ test "an ignored event is judged, and one that meets an empty cell isn't" {
   expect sequences(text) == ["rested call fault"]
 
   machine = table_file.read(text.replace("  fault: ignore\nstate overrun", "state overrun"))
-  expect find(machine, explore(machine, 1000)).map(failure => failure.problem) == [:unhandled(2, 3)]
+  expect failures_of(machine).map(failure => failure.problem) == [:unhandled(2, 3)]
 }
 
 test "startup has no event" {
   expect sequences("events x\nnever not @x\nnever @x\nstate a\nx: ignore") == ["", "x"]
+}
+
+test "the compressor's rest is broken by a restart, or by a start with no rest since power-up" {
+  rest = "never {samples.rest_condition}"
+  expect sequences(samples.heat_pump_text + rest) == ["rested call satisfied call"]
+
+  mended =
+    samples.heat_pump_text.replace("overrun\n  call: running +comp", "overrun\n  call: ignore")
+  expect sequences(mended + rest).is_empty()
+
+  eager = mended.replace("startup waiting", "startup idle")
+  expect sequences(eager + rest) == ["call"]
+  expect sequences(eager + "never +comp and (-comp since @rested)").is_empty()
+}
+
+test "a since is false whenever its second part is true" {
+  expect sequences(samples.heat_pump_text + "never -comp and (@satisfied since -comp)").is_empty()
+}
+
+test "startup counts for a since whose second part has never been true" {
+  expect sequences(samples.heat_pump_text + "never running and (+waiting since @fault)")
+    == ["rested call"]
+}
+
+test "a since misses no step, even where the rest of the condition settles it" {
+  condition = each(
+    "+comp and (@fault since overrun)",
+    "not (not +comp or not (@fault since overrun))",
+    "+comp and ((@fault since idle) since overrun)",
+  )
+  expect sequences(samples.heat_pump_text + "never {condition}") == ["fault rested call"]
 }
 
 // Unlike the model's search, this assumes nothing about which sequences end alike.
@@ -105,7 +139,7 @@ test "no short sequence breaks a condition before the one that's reported" (seed
     done += 1
   }
 
-  failures = find(machine, explore(machine, 1000))
+  failures = failures_of(machine)
   for condition, forbidden in machine.conditions {
     reported = failures.first_where(
       failure => failure.problem == :broken(condition) and failure.events.size <= 5

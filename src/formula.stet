@@ -13,6 +13,7 @@ pub type Formula =
   | negated(Formula)
   | all_of(List<Formula>)
   | any_of(List<Formula>)
+  | since(happened: Formula, reset: Formula)
 
 // It only names states, events and outputs that exist, and no event has a sign.
 pub spec fn Formula.fits(self, states: Int, events: Int, outputs: Int) -> Bool {
@@ -25,6 +26,8 @@ pub spec fn Formula.fits(self, states: Int, events: Int, outputs: Int) -> Bool {
     }
     :negated(inner) => inner.fits(states, events, outputs)
     :all_of(parts) | :any_of(parts) => every part in parts { part.fits(states, events, outputs) }
+    :since(happened, reset) =>
+      happened.fits(states, events, outputs) and reset.fits(states, events, outputs)
   }
 }
 
@@ -45,6 +48,10 @@ pub proof fn fits_a_larger_table(formula: Formula, states: Int, events: Int, out
       prove every part in parts { part.fits_one_more(states, events, outputs) } by {
         fits_a_larger_table(part, states, events, outputs)
       }
+    }
+    :since(happened, reset) => {
+      fits_a_larger_table(happened, states, events, outputs)
+      fits_a_larger_table(reset, states, events, outputs)
     }
   }
 }
@@ -72,6 +79,7 @@ fn Signal.is_on(self, combination: Combination) -> Bool {
 
 fn Signal.was_on(self, seen: Observation) -> Bool { seen.before is some(before) and @is_on(before) }
 
+// A formula that has `since` is judged by `memory.advance`.
 pub fn Formula.is_true(self, seen: Observation) -> Bool {
   claim every run: AnyRun {
     if seen.ends(run.steps) { result == behavior.is_true(self, run.steps) }
@@ -85,6 +93,7 @@ pub fn Formula.is_true(self, seen: Observation) -> Bool {
     :negated(inner) => not inner.is_true(seen)
     :all_of(parts) => parts.all(part => part.is_true(seen))
     :any_of(parts) => parts.any(part => part.is_true(seen))
+    :since(_, _) => panic("one step isn't enough to judge a since")
   }
 }
 
@@ -92,9 +101,20 @@ pub fn Formula.is_true(self, seen: Observation) -> Bool {
 pub fn Formula.is_plain(self) -> Bool {
   match self {
     :signal(named) => named is not :event(_)
-    :rose(_) | :fell(_) => false
+    :rose(_) | :fell(_) | :since(_, _) => false
     :negated(inner) => inner.is_plain()
     :all_of(parts) | :any_of(parts) => parts.all(part => part.is_plain())
+  }
+}
+
+pub fn Formula.has_since(self) -> Bool {
+  claim result == behavior.has_since(self)
+
+  match self {
+    :signal(_) | :rose(_) | :fell(_) => false
+    :negated(inner) => inner.has_since()
+    :all_of(parts) | :any_of(parts) => parts.any(part => part.has_since())
+    :since(_, _) => true
   }
 }
 
@@ -105,6 +125,7 @@ pub fn Formula.mentions(self, signal: Signal) -> Bool {
     :signal(named) | :rose(named) | :fell(named) => named == signal
     :negated(inner) => inner.mentions(signal)
     :all_of(parts) | :any_of(parts) => parts.any(part => part.mentions(signal))
+    :since(happened, reset) => happened.mentions(signal) or reset.mentions(signal)
   }
 }
 
@@ -133,6 +154,8 @@ pub fn Formula.after_removing(self, removed: Signal) -> Formula {
     :negated(inner) => :negated(inner.after_removing(removed))
     :all_of(parts) => :all_of(parts.map(part => part.after_removing(removed)))
     :any_of(parts) => :any_of(parts.map(part => part.after_removing(removed)))
+    :since(happened, reset) =>
+      :since(happened.after_removing(removed), reset.after_removing(removed))
   }
 }
 

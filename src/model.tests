@@ -59,6 +59,15 @@ pub fn is_true(machine: Machine, formula: Formula, events: [Size]) -> Bool {
     :negated(inner) => not is_true(machine, inner, events)
     :all_of(parts) => parts.count(part => is_true(machine, part, events)) == parts.size
     :any_of(parts) => parts.count(part => is_true(machine, part, events)) > 0
+    :since(happened, reset) => {
+      // Looking back from this step, `happened` has to turn up before `reset` does.
+      for done in reverse 0..=events.size {
+        if is_true(machine, reset, events[..done]) { return false }
+        if is_true(machine, happened, events[..done]) { return true }
+      }
+
+      false
+    }
   }
 }
 
@@ -81,6 +90,7 @@ fn pieces(formula: Formula) -> List<Formula> {
     :signal(_) | :rose(_) | :fell(_) => []
     :negated(inner) => pieces(inner)
     :all_of(parts) | :any_of(parts) => parts.flat_map(part => pieces(part))
+    :since(happened, reset) => pieces(happened) + pieces(reset)
   }
 
   below + [formula]
@@ -149,6 +159,7 @@ pub fn names(formula: Formula, state: Size) -> Bool {
     :signal(signal) | :rose(signal) | :fell(signal) => signal == :state(state)
     :negated(inner) => names(inner, state)
     :all_of(parts) | :any_of(parts) => parts.count(part => names(part, state)) > 0
+    :since(happened, reset) => names(happened, state) or names(reset, state)
   }
 }
 

@@ -71,6 +71,10 @@ pub fn formula_text(machine: Machine, formula: Formula) -> Text {
     :fell(named) => "-{machine.signal_name(named)}"
     :negated(inner) => "not {operand_text(machine, inner)}"
     :any_of(parts) => parts.map(part => operand_text(machine, part)).join(" or ")
+    :since(happened, reset) => {
+      first = operand_text(machine, happened)
+      "{if happened is :negated(_) { "({first})" } else { first }} since {operand_text(machine, reset)}"
+    }
     :all_of(parts) => {
       var text = operand_text(machine, parts[0])
       for part in parts[1..] {
@@ -90,7 +94,7 @@ pub fn formula_text(machine: Machine, formula: Formula) -> Text {
 
 fn operand_text(machine: Machine, formula: Formula) -> Text {
   text = formula_text(machine, formula)
-  if formula is :all_of(_) | :any_of(_) { "({text})" } else { text }
+  if formula is :all_of(_) | :any_of(_) | :since(_, _) { "({text})" } else { text }
 }
 
 pub fn read_formula(machine: Machine, text: Str) -> Formula {
@@ -103,18 +107,37 @@ pub fn read_formula(machine: Machine, text: Str) -> Formula {
     fail Refusal { message: "the condition is nested too deeply" }
   }
 
-  if input.skip_to_token() is not none { fail Refusal { message: "expected and, or or without" } }
+  if input.skip_to_token() is not none {
+    fail Refusal { message: "expected and, or, without or since" }
+  }
+
   formula
 }
 
 // "heat or cool without fan" reads one way in English and another in C, so there's no precedence:
-// mixing `or` with the others takes parentheses.
+// mixing `or` with the others takes parentheses, and so does mixing `since` with anything. It's
+// only looked for after an operand, where no name can stand, so it needn't be a reserved word.
 fn read_group(machine: Machine, edit input: scan.Scanner) -> Formula {
   claim if succeeds {
     result.fits(machine.states.size, machine.events.size, machine.outputs.size)
   }
 
-  var parts: List<Formula> = [read_operand(machine, edit input)], has_and = false, has_or = false
+  is_bracketed = input.skip_to_token() == '('
+  first = read_operand(machine, edit input)
+  if input.eat_keyword("since", names.name_characters) {
+    if first is :negated(_) and not is_bracketed {
+      fail Refusal { message: "write either (not A) since B, or not (A since B)" }
+    }
+
+    reset = read_operand(machine, edit input)
+    for word in ["and", "or", "without", "since"] {
+      if input.eat_keyword(word, names.name_characters) { fail mixed_since() }
+    }
+
+    return :since(first, reset)
+  }
+
+  var parts: List<Formula> = [first], has_and = false, has_or = false
   loop {
     if input.eat_keyword("or", names.name_characters) {
       has_or = true
@@ -125,6 +148,8 @@ fn read_group(machine: Machine, edit input: scan.Scanner) -> Formula {
     } else if input.eat_keyword("without", names.name_characters) {
       has_and = true
       parts.push(:negated(read_operand(machine, edit input)))
+    } else if input.eat_keyword("since", names.name_characters) {
+      fail mixed_since()
     } else {
       break
     }
@@ -135,6 +160,10 @@ fn read_group(machine: Machine, edit input: scan.Scanner) -> Formula {
   }
 
   if has_and { :all_of(parts) } else if has_or { :any_of(parts) } else { parts[0] }
+}
+
+fn mixed_since() -> Refusal {
+  Refusal { message: "'since' joins just two parts, so use parentheses to mix it with more" }
 }
 
 fn read_operand(machine: Machine, edit input: scan.Scanner) -> Formula {

@@ -65,6 +65,32 @@ test "a name is an event's after @, and nowhere else" {
   expect rewritten("@idle") fails Refusal { message: "there's no event called 'idle'" }
 }
 
+test "since joins just two parts" {
+  word = each("and", "or", "without", "since")
+  expect rewritten(each("fan {word} heat since idle", "fan since heat {word} idle")) fails Refusal {
+    message: "'since' joins just two parts, so use parentheses to mix it with more",
+  }
+
+  text = each("fan {word} (heat since idle)", "(fan since heat) {word} idle")
+  expect rewritten(text) == text
+}
+
+test "not before a since takes parentheses, which are kept" {
+  expect rewritten(
+    each("not @cold since -heat", "not (fan) since heat", "not not fan since heat")
+  ) fails Refusal { message: "write either (not A) since B, or not (A since B)" }
+  text = each("(not @cold) since -heat", "not (@cold since -heat)", "fan since not heat")
+  expect rewritten(text) == text
+}
+
+test "since can be a name" {
+  var machine = thermostat()
+  machine.rename(:state, 1, "since")
+  machine.rename(:event, 0, "since")
+  text = each("since", "not since and fan", "since since since", "@since since -since")
+  expect formula_text(machine, read_formula(machine, text)) == text
+}
+
 test "a sign goes directly before one name" {
   sign = each("+", "-", "@")
   expect rewritten(
@@ -78,7 +104,7 @@ test "a condition that's unclear or incomplete is refused" {
     ("", "expected a state or an output"),
     ("heat and", "expected a state or an output"),
     ("(heat", "expected )"),
-    ("heat fan", "expected and, or or without"),
+    ("heat fan", "expected and, or, without or since"),
     ("notfan", "there's no state or output called 'notfan'"),
   )
   expect rewritten(text) fails Refusal { message }

@@ -54,6 +54,8 @@ pub const heat_pump_text = """
 
   """
 
+pub const rest_condition = "+comp without (@rested since -comp)"
+
 // Returns a table that's small enough to try every short sequence on. Its cells often do little, so
 // that some states behave alike and some can't be reached.
 pub fn random_machine(seed: u32) -> Machine {
@@ -110,13 +112,17 @@ pub fn random_formula(
   width: Size = 2,
 ) -> Formula {
   if depth > 0 {
-    match rng.below(5) {
+    match rng.below(6) {
       0 => return :negated(random_formula(edit rng, machine, depth - 1, width))
       1 => return :any_of(
         List.filled_by(width, _ => random_formula(edit rng, machine, depth - 1, width))
       )
       2 | 3 => return :all_of(
         List.filled_by(width, _ => random_formula(edit rng, machine, depth - 1, width))
+      )
+      4 => return :since(
+        random_formula(edit rng, machine, depth - 1, width),
+        random_formula(edit rng, machine, depth - 1, width),
       )
       else => {}
     }

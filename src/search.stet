@@ -1,6 +1,10 @@
 // A breadth-first search of the combinations of state and outputs that startup can lead to.
-import ./behavior { after_event, after_events, at_startup, leads_to_state }
+part watching
+
+import ./behavior { after_event, after_events, at_startup, breaks, leads_to_state }
+import ./formula { Formula, Observation }
 import ./machine { Combination, Machine }
+import ./memory { Memory, advance, before_startup }
 
 // `depth` events lead here from startup. The last is `event`, from the visit at position `parent`.
 pub data Visit { combination: Combination, depth: Size, parent: Size, event: Size }

@@ -1,0 +1,69 @@
+// All that a condition has to remember of the steps so far: whether each `since` in it is true.
+import ./behavior { AnyRun, Snapshot, without_last }
+import ./formula { Formula, Observation }
+
+// It has an entry for each `since`, after those for the ones inside it.
+pub type Memory = List<Bool>
+
+pub spec fn memory_of(formula: Formula, run: [Snapshot]) -> [Bool] {
+  match formula {
+    :signal(_) | :rose(_) | :fell(_) => []
+    :negated(inner) => memory_of(inner, run)
+    :all_of(parts) | :any_of(parts) => parts.flat_map(part => memory_of(part, run))
+    :since(happened, reset) =>
+      memory_of(happened, run) + memory_of(reset, run) + [behavior.is_true(formula, run)]
+  }
+}
+
+pub fn before_startup(formula: Formula) -> Memory {
+  claim result == memory_of(formula, [])
+
+  match formula {
+    :signal(_) | :rose(_) | :fell(_) => []
+    :negated(inner) => before_startup(inner)
+    :all_of(parts) | :any_of(parts) => parts.flat_map(part => before_startup(part))
+    :since(happened, reset) => before_startup(happened) + before_startup(reset) + [false]
+  }
+}
+
+// Returns whether the formula is true at this step, and its memory afterwards.
+pub fn advance(formula: Formula, seen: Observation, was: [Bool]) -> (Bool, Memory) {
+  claim every run: AnyRun {
+    if seen.ends(run.steps) and was == memory_of(formula, without_last(run.steps)) {
+      result.0 == behavior.is_true(formula, run.steps) and result.1 == memory_of(formula, run.steps)
+    }
+  }
+
+  var now = Memory()
+  now.reserve(was.size)
+  is_true = advance_part(formula, seen, was, edit now)
+  (is_true, now)
+}
+
+// Adds the part's entries to `now`. Every part is judged, even once the answer is known, since a
+// `since` mustn't miss a step.
+fn advance_part(part: Formula, seen: Observation, was: [Bool], edit now: Memory) -> Bool {
+  match part {
+    :signal(_) | :rose(_) | :fell(_) => part.is_true(seen)
+    :negated(inner) => not advance_part(inner, seen, was, edit now)
+    :all_of(parts) | :any_of(parts) => {
+      var are_all_true = true, is_any_true = false
+      for inner in parts {
+        if advance_part(inner, seen, was, edit now) {
+          is_any_true = true
+        } else {
+          are_all_true = false
+        }
+      }
+
+      if part is :all_of(_) { are_all_true } else { is_any_true }
+    }
+    :since(happened, reset) => {
+      is_happening = advance_part(happened, seen, was, edit now)
+      is_reset = advance_part(reset, seen, was, edit now)
+      is_true = not is_reset and (is_happening or was[now.size])
+      now.push(is_true)
+      is_true
+    }
+  }
+}
