@@ -16,6 +16,8 @@ pub const first_budget = 100_000
 
 pub type Analysis {
   pub readonly machine: Machine,
+  // The table's search had this to itself, and so did each condition's.
+  pub readonly budget: Size,
   pub readonly search: Search,
   pub readonly failures: List<Failure>,
   // The conditions whose own search stopped early.
@@ -43,7 +45,7 @@ pub type Analysis {
   }
 
 pub fn Analysis.of(take machine: Machine, budget: Size = first_budget) -> Analysis {
-  claim result.machine == old machine
+  claim result.machine == old machine and result.budget == budget
   claim result.search.is_complete() or result.search.visits.size >= budget
   claim result.search.visits.size <= max(budget, 1) + result.machine.events.size
 
@@ -56,8 +58,11 @@ pub fn Analysis.of(take machine: Machine, budget: Size = first_budget) -> Analys
 
   Found { failures, stopped } = failures.find(machine, search, budget)
   twins = twins.find(machine)
-  Analysis { machine, search, failures, stopped, twins, is_reached }
+  Analysis { machine, budget, search, failures, stopped, twins, is_reached }
 }
+
+// Whether there's nothing left for a larger budget to find.
+pub fn Analysis.is_finished(self) -> Bool { @search.is_complete() and @stopped.is_empty() }
 
 // `failure` and `twin` hold positions in the analysis's lists.
 pub type Finding =

@@ -54,6 +54,7 @@ pub type App {
   // Whatever is pressed, a search stops at about 1,600,000 combinations. It goes a little past its
   // budget, since it tries every event in a combination before it stops.
   claim @analysis.search.visits.size <= 1_600_000 + 32 * @analysis.machine.events.size
+  claim @analysis.budget <= 1_600_000 + 32 * @analysis.machine.events.size
   claim @doublings <= max_doublings and is_within_budget(@analysis, @doublings)
   // Each new search can be taken as far as the first, and nothing else lifts the limit.
   claim every method {
@@ -62,7 +63,8 @@ pub type App {
 
 spec fn is_within_budget(checked: Analysis, doublings: Size) -> Bool {
   overrun = checked.machine.events.size
-  checked.search.visits.size + overrun <= (analysis.first_budget + 2 * overrun) << doublings
+  max(checked.budget, checked.search.visits.size) + overrun
+    <= (analysis.first_budget + 2 * overrun) << doublings
 }
 
 pub fn App.new(take machine: Machine, budget: Size = analysis.first_budget) -> App {
@@ -167,15 +169,20 @@ pub fn App.search_further(edit self) {
   claim @machine() == old @machine() and @revision == old @revision
   claim @doublings == min(old @doublings + 1, 4)
   claim if old @doublings < 4 {
-    @analysis.search.is_complete()
-      or @analysis.search.visits.size >= 2 * old @analysis.search.visits.size
+    @analysis.budget >= 2 * old @analysis.budget
+      and (@analysis.search.is_complete()
+        or @analysis.search.visits.size >= 2 * old @analysis.search.visits.size)
   } else {
     identical(self, App { ..old self, notice: @notice })
   }
 
   if @is_at_search_limit() { return @refuse("the search's limit has been reached") }
   @doublings += 1
-  @analysis = Frozen.of(Analysis.of(@machine(), 2 * @analysis.search.visits.size))
+
+  // How far a condition's search got plays no part, or one condition could change another's
+  // verdict.
+  budget = 2 * max(@analysis.budget, @analysis.search.visits.size)
+  @analysis = Frozen.of(Analysis.of(@machine(), budget))
   if @focus is :findings { @select_finding(@finding) }
 }
 

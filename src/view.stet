@@ -44,7 +44,7 @@ fn handle_keys(edit app: App) {
   if ui.is_pressed(:char('u')) { app.undo() }
   if ui.is_pressed(:char('U')) { app.redo() }
   if ui.is_pressed(:tab, help: "pane") { app.next_focus() }
-  if not app.analysis.search.is_complete() {
+  if not app.analysis.is_finished() {
     help = if app.is_at_search_limit() { "" } else { "search further" }
     if ui.is_pressed(:char('+'), help: help) { app.search_further() }
   }
@@ -102,7 +102,7 @@ fn draw_outputs(edit frame: tui.Frame, app: App) {
 fn title_line(app: App, file_name: Str) {
   style = if not app.analysis.failures.is_empty() {
     look.bad
-  } else if app.analysis.search.is_complete() {
+  } else if app.analysis.is_finished() {
     look.good
   } else {
     look.doubtful

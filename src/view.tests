@@ -690,3 +690,74 @@ test "only a key that starts a new search lifts the limit" {
   var editor = with_long_search()
   expect editor.press("++++" + keys + "?").contains("search further") == is_lifted
 }
+
+// Returns an editor with one combination and a budget of 3. Its first condition has 2 ways to
+// stand, and its second has 2 to the power of `count`, the last of which breaks it.
+fn with_many_sinces(count: Size) -> Editor {
+  events = List.filled_by(count, event => "e{event}")
+  all_seen = events.map(event => "(@{event} since @r)").join(" and ")
+  var text = "events {events.join(" ")} r\nnever @e0 without (@e0 since @r)\nnever {all_seen}\n"
+  text.add("state s\nr: ignore\n" + events.map(event => "{event}: ignore\n").join(""))
+  Editor { ..example(), app: App.new(table_file.read(text), budget: 3) }
+}
+
+test "an undecided condition makes the top line say UNFINISHED, until + decides it" {
+  var editor = with_many_sinces(4)
+  unfinished = ["UNFINISHED: 0 failures in 1 combination", "Undecided", "Holds", "+ search further"]
+  expect shows(editor.press(""), unfinished) and shows(editor.press("++"), unfinished)
+  expect editor.style_of("UNFINISHED").color == tui.Color.yellow
+
+  screen = editor.press("+")
+  expect shows(screen, ["  1 failure in 1 combination", "Shortest sequence: 4 events"])
+  expect not screen.contains("UNFINISHED") and not screen.contains("search further")
+}
+
+test "a condition gets the same four presses of +" {
+  var editor = with_many_sinces(7)
+  expect not editor.press("++++").contains("+")
+  expect shows(editor.press("+".repeat(20)), [
+    "UNFINISHED: 0 failures in 1 combination",
+    "the search's limit has been reached",
+    "Undecided",
+  ])
+}
+
+// Returns each finding with its sequence, and then the tests, after some presses of +.
+fn reported(
+  machine: Machine,
+  budget: Size,
+  presses: Size,
+) -> (List<(Text, List<Size>)>, List<List<Size>>?) {
+  var editor = Editor { ..example(), app: App.new(machine, budget) }
+  editor.press("+".repeat(presses))
+  checked = editor.app.analysis
+  findings = checked.findings().map(
+    finding => (
+      wording.headline(checked, finding),
+      if finding is :failure(at) { checked.failures[at].events } else { List<Size>() },
+    )
+  )
+  (findings, if checked.search.is_complete() { checked.test_sequences() } else { none })
+}
+
+type SmallBudget = Int where 1 <= it <= 8
+type Presses = Int where 0 <= it <= 5
+
+test "removing a condition changes no other finding, and not the tests" (
+  seed: u32,
+  budget: SmallBudget,
+  presses: Presses,
+) {
+  machine = samples.random_machine(seed)
+  (findings, tests) = reported(machine, budget, presses)
+  for condition in 0..machine.conditions.size {
+    var fewer = copy machine, others = copy findings
+    ending = ": never {notation.formula_text(machine, fewer.remove_condition(condition))}"
+    own = others.find_where(((headline, _)) => headline.ends_with(ending))
+    _ = others.remove(own else panic("every condition has a finding"))
+    (remaining, tests_after) = reported(fewer, budget, presses)
+
+    // If the table has this condition twice, the wrong copy may have been taken off the list.
+    expect remaining.sorted() == others.sorted() and tests_after == tests
+  }
+}

@@ -55,8 +55,10 @@ fn state_detail(analysis: Analysis, state: Size) -> Text {
 pub fn summary(analysis: Analysis) -> Text {
   failures = analysis.failures.size.with_noun("failure", "failures")
   combinations = analysis.search.visits.size.with_noun("combination", "combinations")
-  if analysis.search.is_complete() {
+  if analysis.is_finished() {
     "{failures} in {combinations}"
+  } else if analysis.search.is_complete() {
+    "UNFINISHED: {failures} in {combinations}"
   } else {
     "UNFINISHED: {failures} in the first {combinations}"
   }
