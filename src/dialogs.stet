@@ -27,6 +27,14 @@ const key_guide: List<(Text, Text)> = [
   ("[heat fan]", "lists the outputs that are on"),
 ]
 
+const condition_guide: List<Text> = [
+  "Join states and outputs with and, or, not, without and parentheses, as in: (heat or cool) without fan",
+  "+x  -x     state or output x has just come on, or gone off",
+  "@e         this step's event is e",
+  "A since B  A has been true after B last was, as in:",
+  "           +comp without (@rested since -comp)",
+]
+
 pub fn show(edit app: App) {
   match app.dialog {
     none => {}
@@ -118,10 +126,7 @@ fn prompt_dialog(edit app: App) {
     if not prompt.complaint.is_empty() { ui.text(prompt.complaint, style: look.bad) }
     ui.separator()
     if prompt.subject is :condition {
-      ui.text(
-        "Join states and outputs with and, or, not, without and parentheses, as in: (heat or cool) without fan",
-        style: look.faint,
-      )
+      for line in condition_guide { ui.text(line, style: look.faint) }
     }
 
     ui.label("enter accept   esc cancel", style: look.faint)

@@ -88,6 +88,20 @@ def chain(states, events, outputs):
     return lines + ["e0: s0 " + " ".join(names("+o", outputs))]
 
 
+def listener(count):
+    """There's one combination, and a condition for each event that remembers it until r."""
+    events = names("e", count)
+    lines = ["events " + " ".join(events + ["r"]), "state s"]
+    lines += [f"{event}: ignore" for event in events + ["r"]]
+    lines += [f"never @{event} without (@{event} since @r)" for event in events]
+    return lines
+
+
+def saved_tests():
+    with open("large.csv", "rb") as file:
+        return file.read()
+
+
 editor = Editor("switchboard.table", switchboard(18))
 editor.press("", "UNFINISHED", "Undecided")
 editor.press("t", "the search isn't finished")
@@ -116,6 +130,21 @@ editor = Editor("latches.table", latches(20))
 editor.press("", "UNFINISHED")
 editor.press("+++", "in the first 800,")
 editor.press("+", "0 failures in 1,048,576 combinations", "Holds: never o0 without o0")
+editor.quit()
+
+editor = Editor("listener.table", listener(24))
+editor.press("", "0 failures in 1 combination", "Finding 1 of 24", "Holds: never @e0 without")
+editor.press("t", "25 reachable cells")
+tests = saved_tests()
+os.remove("large.csv")
+unfinished = "UNFINISHED: 0 failures in 1 combination"
+all_seen = " and ".join(f"(@{event} since @r)" for event in names("e", 24))
+editor.press(f"c{all_seen}\r", unfinished, "Undecided", "search further")
+editor.press("++++", unfinished, "Undecided", "reached")
+editor.press("+", unfinished, "limit has been reached")
+editor.press("\tj", "Finding 2 of 25", "Holds: never @e0 without")  # The rest are listed after it.
+editor.press("t", "25 reachable cells")
+assert saved_tests() == tests
 editor.quit()
 
 editor = Editor("chain.table", chain(1000, 50, 20))
