@@ -1,7 +1,8 @@
 // Finds the conditions that can be broken and the empty cells that can be reached.
 import ./behavior { breaks, ends_in_cell, has_since }
-import ./formula { Formula, Observation }
+import ./formula { Formula }
 import ./machine { Machine }
+import ./memory { Observation, is_true_at }
 import ./search { Search, misses_nothing, watch }
 
 pub type Problem = broken(condition: Size) | unhandled(state: Size, event: Size)
@@ -89,6 +90,7 @@ pub fn find(machine: Machine, search: Search, budget: Size) -> Found {
 // The table's search is enough for a condition that has no `since`.
 fn broken_condition(machine: Machine, search: Search, condition: Size) -> Failure? {
   proved require search.is_of(machine)
+  proved require machine.conditions.get(condition) is some(own) and not has_since(own)
   claim match result {
     some(failure) => failure.problem == :broken(condition) and is_shortest(machine, failure)
     none => not search.is_complete() or cannot_happen(machine, :broken(condition))
@@ -107,21 +109,22 @@ fn broken_condition(machine: Machine, search: Search, condition: Size) -> Failur
 fn to_breaking_combination(machine: Machine, search: Search, forbidden: Formula) -> List<Size>? {
   proved require search.is_of(machine)
 
-  found =
-    search.visits.find_where(visit => forbidden.is_true(Observation { after: visit.combination }))
+  found = search.visits.find_where(
+    visit => forbidden.is_true(visit.combination.state, visit.combination.outputs)
+  )
   search.events_to(machine, try found)
 }
 
 // Judges startup and each step that the search tried, even one that found nothing new.
 fn to_breaking_step(machine: Machine, search: Search, forbidden: Formula) -> List<Size>? {
-  proved require search.is_of(machine)
+  proved require search.is_of(machine) and not has_since(forbidden)
 
-  if forbidden.is_true(Observation { after: machine.start() }) { return [] }
+  if is_true_at(forbidden, Observation { after: machine.start() }) { return [] }
   for position in 0..search.expanded {
     before = search.visits[position].combination
     for event in 0..machine.events.size {
       after = machine.step(before, event) else continue
-      if forbidden.is_true(Observation { before, event, after }) {
+      if is_true_at(forbidden, Observation { before, event, after }) {
         return search.events_to(machine, position) + [event]
       }
     }

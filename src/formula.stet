@@ -1,6 +1,5 @@
 // What a condition forbids, such as "heat without fan".
-import ./behavior { AnyRun, Snapshot, ends_with, without_last }
-import ./machine { Combination }
+import ./behavior { AnyRun, Snapshot }
 
 // Something that a formula can ask about: being in a state, an output being on, or a step's event.
 pub type Signal = state(Size) | output(Size) | event(Size)
@@ -56,44 +55,23 @@ pub proof fn fits_a_larger_table(formula: Formula, states: Int, events: Int, out
   }
 }
 
-// What a formula can see of one step. `before` and `event` are none at startup.
-pub data Observation {
-  before: read Combination? = none,
-  event: Size? = none,
-  after: read Combination,
-}
-
-// Whether this is the run's last step.
-pub spec fn Observation.ends(self, run: [Snapshot]) -> Bool {
-  run.last() == Snapshot { event: @event, combination: @after }
-    and without_last(run).last()?.combination == @before
-}
-
-fn Signal.is_on(self, combination: Combination) -> Bool {
-  match self {
-    :state(named) => combination.state == named
-    :output(named) => combination.outputs[named]
-    :event(_) => panic("an event has no sign")
-  }
-}
-
-fn Signal.was_on(self, seen: Observation) -> Bool { seen.before is some(before) and @is_on(before) }
-
-// A formula that has `since` is judged by `memory.advance`.
-pub fn Formula.is_true(self, seen: Observation) -> Bool {
+// This is only for a plain formula, and is quicker than `memory.advance`, which can judge any.
+pub fn Formula.is_true(self, state: Size, outputs: [Bool]) -> Bool {
   claim every run: AnyRun {
-    if seen.ends(run.steps) { result == behavior.is_true(self, run.steps) }
+    if run.steps.last()?.combination is some(last)
+        and last.state == state
+        and last.outputs == outputs {
+      result == behavior.is_true(self, run.steps)
+    }
   }
 
   match self {
-    :signal(:event(named)) => seen.event == named
-    :signal(named) => named.is_on(seen.after)
-    :rose(named) => named.is_on(seen.after) and not named.was_on(seen)
-    :fell(named) => named.was_on(seen) and not named.is_on(seen.after)
-    :negated(inner) => not inner.is_true(seen)
-    :all_of(parts) => parts.all(part => part.is_true(seen))
-    :any_of(parts) => parts.any(part => part.is_true(seen))
-    :since(_, _) => panic("one step isn't enough to judge a since")
+    :signal(:state(named)) => state == named
+    :signal(:output(named)) => outputs[named]
+    :negated(inner) => not inner.is_true(state, outputs)
+    :all_of(parts) => parts.all(part => part.is_true(state, outputs))
+    :any_of(parts) => parts.any(part => part.is_true(state, outputs))
+    :signal(:event(_)) | :rose(_) | :fell(_) | :since(_, _) => panic("the formula isn't plain")
   }
 }
 

@@ -1,6 +1,37 @@
-// All that a condition has to remember of the steps so far: whether each `since` in it is true.
+// Judges a condition one step at a time. All that it has to remember of the earlier steps is
+// whether each `since` in it is true.
 import ./behavior { AnyRun, Snapshot, without_last }
-import ./formula { Formula, Observation }
+import ./formula { Formula, Signal }
+import ./machine { Combination }
+
+// What a condition can see of one step. `before` and `event` are none at startup.
+pub data Observation {
+  before: read Combination? = none,
+  event: Size? = none,
+  after: read Combination,
+}
+
+// Whether this is the run's last step.
+pub spec fn Observation.ends(self, run: [Snapshot]) -> Bool {
+  run.last() == Snapshot { event: @event, combination: @after }
+    and without_last(run).last()?.combination == @before
+}
+
+fn Observation.is_on(self, signal: Signal) -> Bool {
+  if signal is :event(event) { @event == event } else { is_on_in(@after, signal) }
+}
+
+fn Observation.was_on(self, signal: Signal) -> Bool {
+  @before is some(before) and is_on_in(before, signal)
+}
+
+fn is_on_in(combination: Combination, signal: Signal) -> Bool {
+  match signal {
+    :state(state) => combination.state == state
+    :output(output) => combination.outputs[output]
+    :event(_) => panic("an event has no sign")
+  }
+}
 
 // It has an entry for each `since`, after those for the ones inside it.
 pub type Memory = List<Bool>
@@ -40,11 +71,23 @@ pub fn advance(formula: Formula, seen: Observation, was: [Bool]) -> (Bool, Memor
   (is_true, now)
 }
 
+// Judges a formula that has nothing to remember.
+pub fn is_true_at(formula: Formula, seen: Observation) -> Bool {
+  proved require not behavior.has_since(formula)
+  claim every run: AnyRun {
+    if seen.ends(run.steps) { result == behavior.is_true(formula, run.steps) }
+  }
+
+  advance(formula, seen, []).0
+}
+
 // Adds the part's entries to `now`. Every part is judged, even once the answer is known, since a
 // `since` mustn't miss a step.
 fn advance_part(part: Formula, seen: Observation, was: [Bool], edit now: Memory) -> Bool {
   match part {
-    :signal(_) | :rose(_) | :fell(_) => part.is_true(seen)
+    :signal(named) => seen.is_on(named)
+    :rose(named) => seen.is_on(named) and not seen.was_on(named)
+    :fell(named) => seen.was_on(named) and not seen.is_on(named)
     :negated(inner) => not advance_part(inner, seen, was, edit now)
     :all_of(parts) | :any_of(parts) => {
       var are_all_true = true, is_any_true = false

@@ -1,6 +1,3 @@
-import ./formula { Observation }
-import ./machine { Combination }
-
 fn thermostat() -> Machine {
   var machine = Machine.new("idle")
   machine.add(:state, "heating")
@@ -45,8 +42,7 @@ test "a condition means what it says" {
     ("not (heat and cool) or idle", not (heat and cool) or state == 0),
   )
   formula = read_formula(thermostat(), text)
-  after = Combination { state, outputs: [heat, cool, fan] }
-  expect formula.is_true(Observation { after }) == expected
+  expect formula.is_true(state, [heat, cool, fan]) == expected
   expect read_formula(thermostat(), formula_text(thermostat(), formula)) == formula
 }
 

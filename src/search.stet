@@ -2,9 +2,9 @@
 part watching
 
 import ./behavior { after_event, after_events, at_startup, breaks, leads_to_state }
-import ./formula { Formula, Observation }
+import ./formula { Formula }
 import ./machine { Combination, Machine }
-import ./memory { Memory, advance, before_startup }
+import ./memory { Memory, Observation, advance, before_startup }
 
 // `depth` events lead here from startup. The last is `event`, from the visit at position `parent`.
 pub data Visit { combination: Combination, depth: Size, parent: Size, event: Size }
