@@ -85,10 +85,13 @@ pub fn Analysis.findings(self) -> List<Finding> {
   // as an undecided condition.
   claim if @search.is_complete() {
     every problem: Problem {
-      cannot_happen(@machine, problem) or any finding in result {
-        (finding is :failure(position) and @failures.get(position)?.problem == problem)
-          or (finding is :undecided(condition) and problem == :broken(condition))
-      }
+      cannot_happen(@machine, problem)
+        or (problem is :broken(condition)
+          and @stopped.has(condition)
+          and result.has(:undecided(condition)))
+        or any finding in result {
+          finding is :failure(position) and @failures.get(position)?.problem == problem
+        }
     }
   }
 

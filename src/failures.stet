@@ -1,7 +1,7 @@
 // Finds the conditions that can be broken and the empty cells that can be reached.
-import ./behavior { breaks, ends_in_cell, has_since }
+import ./behavior { after_events, breaks, ends_in_cell, has_since }
 import ./formula { Formula }
-import ./machine { Machine }
+import ./machine { Combination, Machine }
 import ./memory { Observation, is_true_at }
 import ./search { Search, misses_nothing, watch }
 
@@ -106,31 +106,90 @@ fn broken_condition(machine: Machine, search: Search, condition: Size) -> Failur
   Failure { problem: :broken(condition), events: try events }
 }
 
+// It's a shortest sequence that breaks the condition, or else the search has seen none.
+spec fn is_best(machine: Machine, search: Search, forbidden: Formula, found: List<Size>?) -> Bool {
+  (found is none or (found is some(events) and breaks(machine, events, forbidden)))
+    and every other: List<Size> {
+      if breaks(machine, other, forbidden) {
+        if found is some(events) { events.size <= other.size } else { not search.is_complete() }
+      }
+    }
+}
+
 fn to_breaking_combination(machine: Machine, search: Search, forbidden: Formula) -> List<Size>? {
   proved require search.is_of(machine)
+  claim is_best(machine, search, forbidden, result)
 
   found = search.visits.find_where(
     visit => forbidden.is_true(visit.combination.state, visit.combination.outputs)
   )
+  prove every other: List<Size> {
+    if breaks(machine, other, forbidden) {
+      if found is some(at) {
+        search.visits[at].depth <= other.size
+      } else {
+        not search.is_complete()
+      }
+    }
+  } by {
+    misses_nothing(machine, search, other)
+  }
+
   search.events_to(machine, try found)
 }
 
 // Judges startup and each step that the search tried, even one that found nothing new.
 fn to_breaking_step(machine: Machine, search: Search, forbidden: Formula) -> List<Size>? {
   proved require search.is_of(machine) and not has_since(forbidden)
+  claim is_best(machine, search, forbidden, result)
 
   if is_true_at(forbidden, Observation { after: machine.start() }) { return [] }
+  prove not breaks(machine, [], forbidden)
   for position in 0..search.expanded {
+    invariant every done in 0..position {
+      is_safe_from(machine, forbidden, search.visits[done].combination, machine.events.size)
+    }
+
     before = search.visits[position].combination
     for event in 0..machine.events.size {
+      invariant is_safe_from(machine, forbidden, before, event)
+
       after = machine.step(before, event) else continue
       if is_true_at(forbidden, Observation { before, event, after }) {
+        prove every other: List<Size> {
+          if breaks(machine, other, forbidden) { search.visits[position].depth < other.size }
+        } by {
+          misses_nothing(machine, search, other[..max(other.size - 1, 0)])
+        }
+
         return search.events_to(machine, position) + [event]
       }
     }
   }
 
+  prove every other: List<Size> {
+    if breaks(machine, other, forbidden) { not search.is_complete() }
+  } by {
+    misses_nothing(machine, search, other[..max(other.size - 1, 0)])
+  }
+
   none
+}
+
+// However this combination is reached, none of the first `event_count` events then breaks it.
+spec fn is_safe_from(
+  machine: Machine,
+  forbidden: Formula,
+  from: Combination,
+  event_count: Int,
+) -> Bool {
+  every events: List<Size> {
+    if events.last() is some(last)
+        and last < event_count
+        and after_events(machine, events[..events.size - 1]) == from {
+      not breaks(machine, events, forbidden)
+    }
+  }
 }
 
 fn unhandled_events(machine: Machine, search: Search, state: Size) -> List<Failure> {

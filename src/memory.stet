@@ -1,5 +1,7 @@
 // Judges a condition one step at a time. All that it has to remember of the earlier steps is
 // whether each `since` in it is true.
+part proofs/memory
+
 import ./behavior { AnyRun, Snapshot, without_last }
 import ./formula { Formula, Signal }
 import ./machine { Combination }
@@ -78,12 +80,20 @@ pub fn is_true_at(formula: Formula, seen: Observation) -> Bool {
     if seen.ends(run.steps) { result == behavior.is_true(formula, run.steps) }
   }
 
+  proof needs_no_memory(formula)
   advance(formula, seen, []).0
 }
 
 // Adds the part's entries to `now`. Every part is judged, even once the answer is known, since a
 // `since` mustn't miss a step.
 fn advance_part(part: Formula, seen: Observation, was: [Bool], edit now: Memory) -> Bool {
+  claim now.size == old now.size + since_count(part)
+  claim every run: AnyRun {
+    if is_ready(part, run.steps, seen, was, old now.size) {
+      result == behavior.is_true(part, run.steps) and now == old now + memory_of(part, run.steps)
+    }
+  }
+
   match part {
     :signal(named) => seen.is_on(named)
     :rose(named) => seen.is_on(named) and not seen.was_on(named)
@@ -91,7 +101,24 @@ fn advance_part(part: Formula, seen: Observation, was: [Bool], edit now: Memory)
     :negated(inner) => not advance_part(inner, seen, was, edit now)
     :all_of(parts) | :any_of(parts) => {
       var are_all_true = true, is_any_true = false
-      for inner in parts {
+      for done, inner in parts {
+        invariant now.size == old now.size + parts[..done].sum(each_part => since_count(each_part))
+        invariant every run: AnyRun {
+          if is_ready(part, run.steps, seen, was, old now.size) {
+            now == old now + memory_of_all(parts[..done], run.steps)
+              and are_all_true == (every i in 0..done { behavior.is_true(parts[i], run.steps) })
+              and is_any_true == any i in 0..done { behavior.is_true(parts[i], run.steps) }
+          }
+        }
+
+        prove every run: AnyRun {
+          if is_ready(part, run.steps, seen, was, old now.size) {
+            is_ready(inner, run.steps, seen, was, now.size)
+          }
+        } by {
+          finds_its_entries(parts, done, without_last(run.steps), was, old now.size)
+        }
+
         if advance_part(inner, seen, was, edit now) {
           is_any_true = true
         } else {
@@ -105,6 +132,14 @@ fn advance_part(part: Formula, seen: Observation, was: [Bool], edit now: Memory)
       is_happening = advance_part(happened, seen, was, edit now)
       is_reset = advance_part(reset, seen, was, edit now)
       is_true = not is_reset and (is_happening or was[now.size])
+      prove every run: AnyRun {
+        if is_ready(part, run.steps, seen, was, old now.size) {
+          is_true == behavior.is_true(part, run.steps)
+        }
+      } by {
+        since_needs_one_step(happened, reset, run.steps)
+      }
+
       now.push(is_true)
       is_true
     }

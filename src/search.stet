@@ -1,10 +1,10 @@
 // A breadth-first search of the combinations of state and outputs that startup can lead to.
-part watching
+part watching, proofs/watching
 
-import ./behavior { after_event, after_events, at_startup, breaks, leads_to_state }
+import ./behavior { after_event, after_events, at_startup, breaks, leads_to_state, run_of }
 import ./formula { Formula }
 import ./machine { Combination, Machine }
-import ./memory { Memory, Observation, advance, before_startup }
+import ./memory { Memory, Observation, advance, before_startup, memory_of }
 
 // `depth` events lead here from startup. The last is `event`, from the visit at position `parent`.
 pub data Visit { combination: Combination, depth: Size, parent: Size, event: Size }
@@ -67,15 +67,22 @@ pub fn Search.events_to(self, machine: Machine, position: Size) -> List<Size> {
   claim after_events(machine, result) == @visits[position].combination
   claim result.size == @visits[position].depth
 
+  proof path_leads_there(machine, @visits, position)
+  events_along(machine, @visits, position)
+}
+
+fn events_along(machine: Machine, visits: [Visit], position: Size) -> List<Size> {
+  proved require is_tree(machine, visits) and position < visits.size
+  claim result == path(visits, position)
+
   var backward = List<Size>(), at = position
   while at > 0 {
-    invariant path(@visits, position) == path(@visits, at) + backward.reversed()
+    invariant path(visits, position) == path(visits, at) + backward.reversed()
 
-    backward.push(@visits[at].event)
-    at = @visits[at].parent
+    backward.push(visits[at].event)
+    at = visits[at].parent
   }
 
-  proof path_leads_there(machine, @visits, position)
   backward.reversed()
 }
 
