@@ -132,14 +132,6 @@ fn advance_part(part: Formula, seen: Observation, was: [Bool], edit now: Memory)
       is_happening = advance_part(happened, seen, was, edit now)
       is_reset = advance_part(reset, seen, was, edit now)
       is_true = not is_reset and (is_happening or was[now.size])
-      prove every run: AnyRun {
-        if is_ready(part, run.steps, seen, was, old now.size) {
-          is_true == behavior.is_true(part, run.steps)
-        }
-      } by {
-        since_needs_one_step(happened, reset, run.steps)
-      }
-
       now.push(is_true)
       is_true
     }

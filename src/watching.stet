@@ -20,8 +20,8 @@ pub fn watch(machine: Machine, forbidden: Formula, budget: Size) -> Outcome {
   positions[Situation { combination: start, memory: first }] = 0
   while expanded < visits.size and visits.size < budget {
     invariant has_memories(machine, forbidden, visits, memories)
-    invariant expanded <= visits.size and is_in_order(visits, expanded)
-    invariant is_index_of_situations(positions, visits, memories)
+
+    // No step from an expanded visit breaks the condition, so the first that does is the nearest.
     invariant are_all_tried(machine, forbidden, visits, memories, expanded)
 
     breaking =

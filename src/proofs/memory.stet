@@ -72,22 +72,5 @@ proof fn finds_its_entries(parts: [Formula], done: Int, run: [Snapshot], was: [B
   require 0 <= done < parts.size, has_at(was, at, memory_of_all(parts, run))
   claim has_at(was, at + parts[..done].sum(part => since_count(part)), memory_of(parts[done], run))
 
-  prove parts == parts[..done] + [parts[done]] + parts[done + 1..]
-  prove memory_of_all(parts, run)
-    == memory_of_all(parts[..done], run)
-      + memory_of(parts[done], run)
-      + memory_of_all(parts[done + 1..], run)
-
   sizes_add_up(parts[..done], run)
-}
-
-proof fn since_needs_one_step(happened: Formula, reset: Formula, run: [Snapshot]) {
-  require run.size > 0
-  claim behavior.is_true(:since(happened, reset), run)
-    == (not behavior.is_true(reset, run)
-      and (behavior.is_true(happened, run)
-        or behavior.is_true(:since(happened, reset), without_last(run))))
-
-  prove run[..run.size] == run
-  prove every length in 0..run.size { without_last(run)[..length] == run[..length] }
 }

@@ -199,10 +199,6 @@ proof fn merging_keeps_verdicts(machine: Machine, merged: Machine, twin: Twin) {
   } by {
     if machine.conditions.get(condition) is some(formula) {
       merged_runs_look_alike(machine, merged, twin, events, formula)
-      (was, now) =
-        (AnyRun { steps: run_of(machine, events) }, AnyRun { steps: run_of(merged, events) })
-      prove behavior.is_true(merged.conditions[condition], now.steps)
-        == behavior.is_true(formula, was.steps)
     }
   }
 }
