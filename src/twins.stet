@@ -7,8 +7,8 @@
 part proofs/twins, proofs/twin_conditions
 
 import ./behavior {
-  AnyRun, run_of, acts_like, after_event, after_events, at_startup, behave_alike, is_unmentioned,
-  outputs_after,
+  acts_like, after_event, after_events, at_startup, behave_alike, is_unmentioned, outputs_after,
+  run_of,
 }
 import ./changes { names_of }
 import ./failures { reproduces }
