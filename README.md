@@ -52,24 +52,41 @@ Outputs are off at power-up, and each stays as it is until a cell switches it. A
 
 A condition says what must never be true, after startup or after any event. It joins states and outputs with `and`, `or`, `not` and `without`, as in `never (heat or cool) without fan`. Mixing `or` with `and` or `without` takes parentheses.
 
+A condition can also be about events, changes and their order. This one says that the compressor never starts unless it has rested since it last stopped, or since power-up:
+
+    never +comp without (@rested since -comp)
+
+| Form | It's true when |
+|-|-|
+| `+x` | Output `x` is on and was off at the step before, or we're in state `x` and weren't. Before startup, every output is off and we're in no state |
+| `-x` | Output `x` is off and was on, or we've just left state `x` |
+| `@e` | This step's event is `e`, even if it's ignored. Startup has no event |
+| `A since B` | A has been true at some step, up to and including this one, that's later than the last step at which B was true. So it's false whenever B is true. If B has never been true, every step counts, startup too |
+
+A sign goes directly before one name. `since` joins exactly two parts, which can be any conditions. Mixing it with `and`, `or`, `without` or another `since` takes parentheses, and so does a `not` in front: write `(not A) since B` or `not (A since B)`. An empty cell ends its sequence, and no condition is judged there. A shortest sequence may pass through a combination twice.
+
+A timer is only an event, and no time is measured. The condition above checks that `rested` arrives between a stop and the next start, and not how long that took.
+
 The saved tests are CSV, with a row for each step: the event, the kind of cell (`startup`, `transition`, `ignored` or `unhandled`), and the state and outputs to expect after it. An empty cell has a test of its own, which ends there and expects nothing. An output's column has its name. If that's `test`, `step`, `event`, `cell` or `state`, it gets a prefix, as in `output.state`.
 
 Each output can double the number of combinations, so a search stops once it has found 100,000, and the top line says UNFINISHED. Its failures are still real and shortest. But no condition is said to hold, and no tests are saved, until you let it finish with `+`, which doubles the number each time. `+` works four times at most, to about 1,600,000 combinations, and a search that needs more stays UNFINISHED. An edit, an undo or a redo starts a new search, and gives four presses again.
+
+Each condition has that limit to itself. Toward it, a combination counts once for each way that the condition's own `since` parts can stand there, so each `since` can double the count. One without `since` is decided whenever the table's search finishes. One that reaches the limit unbroken is undecided, and the top line says UNFINISHED. `+` takes it further, within the same four presses. It doesn't hold up the other findings, or `t`. The top line's number only counts combinations of state and outputs.
 
 ## What's proved
 These are proved for every table. src/behavior.stet says what a table means, src/changes.stet what each edit does, and src/csv_format.stet what the saved tests hold. The proofs are about calls that return, so they don't rule out a panic.
 
 **Findings.** These proofs end at the list and the steps that the screen is given. Wording, wrapping and drawing them are only tested.
 - Each failure's sequence reproduces it from startup, and no shorter sequence does. Its steps are startup and then each event in turn, with the cell that it meets and the state and outputs after it.
-- Once a search has finished, every condition that can be broken and every empty cell that can be reached is on the list. Each other condition is listed as holding, and each state that no sequence reaches as unreachable. The count of reachable cells is exact.
-- Finished or not, a condition that's called broken can be broken, and one that's said to hold can't. A state that counts as reached can be reached, and one that's called unreachable can't.
+- Once the table's search has finished, every empty cell that can be reached is on the list, and so is each state that no sequence reaches. Each condition is listed as broken or holding, except that one with `since` may be undecided. The count of reachable cells is exact.
+- Finished or not, a condition that's called broken can be broken, and one that's said to hold can't, whichever forms it uses. A state that counts as reached can be reached, and one that's called unreachable can't.
 - An ignored event changes nothing, and is never reported as unhandled. An empty cell ends a sequence.
-- Each of the first four times, searching further finishes the search, or at least doubles the combinations that it has found. After that it changes nothing but the message, until an edit, an undo or a redo. No search finds more than 1,600,000 combinations plus 32 for each event.
+- Each of the first four times, searching further at least doubles the limit, and finishes the table's search or at least doubles the combinations that it has found. After that it changes nothing but the message, until an edit, an undo or a redo. Neither the limit nor the table's search goes past 1,600,000 combinations plus 32 for each event. That a condition with `since` is given that limit, and is undecided just when it gets there, is only tested.
 - The findings are about the table that they're kept with. An edit, an undo or a redo replaces both together.
 
 **Edits.** Which edit a key makes, and to what, is only tested.
 - Setting a cell or a condition, and adding, renaming or removing something, leave the other empty cells empty and the ignored ones ignored. The other transitions lead where they did and switch what they did, apart from an output that was removed. The one exception is that removing a state empties the cells that led to it. An add, a rename or a removal that's refused changes nothing.
-- A condition only names states and outputs that exist, and means the same after a removal or a merge renumbers them. No two states, events or outputs have the same name, and nor do a state and an output.
+- A condition only names states, events and outputs that exist, and means the same after a removal or a merge renumbers them. No two states, events or outputs have the same name, and nor do a state and an output.
 - Setting startup changes nothing else.
 - A merge removes the lower of its two states in the table, and no other. After it, every sequence from startup gives the same outputs and breaks the same conditions as before, or meets an empty cell as it did before. That no merge is refused without cause is only tested.
 - Undo and redo move one table along the history, and lose none.
@@ -82,6 +99,6 @@ These are proved for every table. src/behavior.stet says what a table means, src
 
 **Checked on every call:** the states that are offered for merging come from an unproved search, whose answer is checked each time. It's proved that if the check passes, then from the same outputs, no sequence can tell the two states' outputs apart or meet an empty cell from just one. The proofs about merges rest on this check.
 
-**Only tested,** besides what's named above: that no identical states are missed, which of two equally short sequences a failure gets, which names are accepted, that no two columns of the saved tests have one name, and the text of tables and conditions, including that a saved table reads back the same. The checks and the screen's cells, findings and sequences are compared with a plain model on random tables. test/large.py runs the built program on 1,000 states by 50 events, and up to the search's limit. test/recovery.py closes its terminal.
+**Only tested,** besides what's named above: that no identical states are missed, which of two equally short sequences a failure gets, that adding or removing a condition changes no other finding and not the saved tests, which names are accepted, that no two columns of the saved tests have one name, and the text of tables and conditions, including that a saved table reads back the same. The checks and the screen's cells, findings and sequences are compared with a plain model on random tables. test/large.py runs the built program on 1,000 states by 50 events, and up to the search's limit, for a table and for a condition. test/recovery.py closes its terminal.
 
 Two copies of this program take turns to save. Another program doesn't, so if it writes the file in the instant before a save replaces it, its change is lost. No earlier versions are kept.
