@@ -1,7 +1,7 @@
 # Notes
 
 ## Open questions about the spec
-None.
+1. What should `--check` do with a table whose search stops early? The ticket says that a table with no failures passes, but nobody is there to press `+`, and rule 2 forbids the PASSED line until the search has finished. For now, a check searches as far as `+` can. If that isn't enough, it says UNFINISHED and exits with 1, so such a table can't pass a build.
 
 ## Rules that must always hold
 1. Every failure comes with a sequence that reproduces it from startup, and no shorter sequence does. That includes conditions with `+x`, `-x`, `@e` and `since`, which are judged at startup and after each event that doesn't meet an empty cell.
@@ -19,6 +19,8 @@ None.
 13. States whose empty cells match can be merged. They match if exactly the same sequences run into an empty cell from both.
 14. Conditions only watch. For the same presses of `+`, adding or removing one never changes another's verdict or sequence, the unhandled, unreachable and identical findings, or the saved tests.
 15. A condition means the same after it's saved and opened again, and after any rename, removal or merge that's allowed. After a merge, the same sequences break the same conditions.
+16. Each failure that `--check` prints has the sequence that the screen gives it.
+17. A check never changes the table's file, and writes no file but the tests that I asked for.
 
 ## Other rules that a user would notice
 - Names are C identifiers, other than ignore, never, and, or, not and without. A state and an output can't share one, but an event can share with either. After `@` a name is the event's, and anywhere else in a condition it's the state's or the output's.
@@ -45,4 +47,6 @@ None.
 - Putting back an earlier version of the file counts as someone else's change. Saving the very table that's on the screen doesn't.
 - Saving tests replaces earlier tests or an empty file, but no other file. Earlier tests are known by their layout, so notes or results that someone has added are safe, unless they fit it, as another row of a test or a column of 0s and 1s does.
 - Tests are never saved under the table's own name, even before that file exists.
-- The exit code is 0 after `q` even if the table has failures, 130 after Ctrl-C, 1 if the file or the terminal can't be used, and 2 for a wrong command line. After a signal such as SIGTERM, the program finishes any search that's under way, saves and then ends by that signal. It's killed if a second SIGINT is sent, or after 10 minutes, as when the terminal has stopped taking output.
+- A check saves its tests before it prints, so a reader that stops early, such as `head`, doesn't lose them. If its output is cut short, the exit code isn't 0.
+- A check doesn't look for a recovery file.
+- In the editor, the exit code is 0 after `q` even if the table has failures, 130 after Ctrl-C, 1 if the file or the terminal can't be used, and 2 for a wrong command line. After a signal such as SIGTERM, the program finishes any search that's under way, saves and then ends by that signal. It's killed if a second SIGINT is sent, or after 10 minutes, as when the terminal has stopped taking output.
