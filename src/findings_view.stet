@@ -69,22 +69,12 @@ fn draw_sequence(edit frame: Frame, app: App, failure: Size) {
   draw_title(edit frame, wording.explanation(app, :failure(failure)), has_focus)
   steps = app.replay()
   machine = app.machine()
-  triggers = steps.map(step => if step.event is some(event) {
-    machine.events[event]
-  } else {
-    Text("startup")
-  })
-
+  triggers = steps.map(step => wording.trigger_text(machine, step))
   trigger_width = triggers.map(trigger => trigger.size).max() else panic("startup is a step")
   number_width = "{steps.size - 1}".size
   selected = if has_focus { app.step } else { steps.size - 1 }
   lines = pane_of(frame, indent: number_width + 1).visible_lines(steps.size, selected, at => {
-    outcome = if steps[at].after is some(after) {
-      "{machine.states[after.state].name} {wording.outputs_text(machine, after.outputs)}"
-    } else {
-      Text("? EMPTY")
-    }
-
+    outcome = wording.outcome_text(machine, steps[at])
     "{"{at}".pad_start(number_width)} {triggers[at].pad_end(trigger_width)} → {outcome}"
   })
 

@@ -1,5 +1,5 @@
 // The sentences that describe a table and what was found in it.
-import ./analysis { Analysis, Finding }
+import ./analysis { Analysis, Finding, Step }
 import ./app { App }
 import ./machine { Machine }
 import ./notation
@@ -8,7 +8,7 @@ import ./notation
 const max_listed_combinations = 30
 
 // Returns the names of the outputs that are on.
-pub fn outputs_text(machine: Machine, outputs: [Bool]) -> Text {
+fn outputs_text(machine: Machine, outputs: [Bool]) -> Text {
   var lit = List<Str>()
   for output, is_on in outputs {
     if is_on { lit.push(machine.outputs[output]) }
@@ -53,14 +53,16 @@ fn state_detail(analysis: Analysis, state: Size) -> Text {
 }
 
 pub fn summary(analysis: Analysis) -> Text {
+  if analysis.is_finished() { counts(analysis) } else { "UNFINISHED: {counts(analysis)}" }
+}
+
+pub fn counts(analysis: Analysis) -> Text {
   failures = analysis.failures.size.with_noun("failure", "failures")
   combinations = analysis.search.visits.size.with_noun("combination", "combinations")
-  if analysis.is_finished() {
+  if analysis.search.is_complete() {
     "{failures} in {combinations}"
-  } else if analysis.search.is_complete() {
-    "UNFINISHED: {failures} in {combinations}"
   } else {
-    "UNFINISHED: {failures} in the first {combinations}"
+    "{failures} in the first {combinations}"
   }
 }
 
@@ -69,21 +71,44 @@ fn condition_text(machine: Machine, condition: Size) -> Text {
 }
 
 pub fn headline(analysis: Analysis, finding: Finding) -> Text {
+  "{mark(finding)} {finding_text(analysis, finding)}"
+}
+
+table mark(finding: Finding) -> Str {
+  :failure(_)     => "✗"
+  :undecided(_)   => "?"
+  :twin(_)        => "="
+  :unreachable(_) => "!"
+  :holds(_)       => "✓"
+}
+
+pub fn finding_text(analysis: Analysis, finding: Finding) -> Text {
   machine = analysis.machine
   match finding {
     :failure(position) => match analysis.failures[position].problem {
-      :broken(condition) => "✗ Broken: {condition_text(machine, condition)}"
+      :broken(condition) => "Broken: {condition_text(machine, condition)}"
       :unhandled(state, event) =>
-        "✗ Unhandled: {machine.events[event]} in {machine.states[state].name}"
+        "Unhandled: {machine.events[event]} in {machine.states[state].name}"
     }
-    :undecided(condition) => "? Undecided: {condition_text(machine, condition)}"
+    :undecided(condition) => "Undecided: {condition_text(machine, condition)}"
     :twin(position) => {
       twin = analysis.twins[position]
-      "= Identical: {machine.states[twin.state].name} and {machine.states[twin.original].name}"
+      "Identical: {machine.states[twin.state].name} and {machine.states[twin.original].name}"
     }
-    :unreachable(state) => "! Unreachable: {machine.states[state].name}"
-    :holds(condition) => "✓ Holds: {condition_text(machine, condition)}"
+    :unreachable(state) => "Unreachable: {machine.states[state].name}"
+    :holds(condition) => "Holds: {condition_text(machine, condition)}"
   }
+}
+
+// What comes before a step's arrow.
+pub fn trigger_text(machine: Machine, step: Step) -> Text {
+  if step.event is some(event) { machine.events[event] } else { "startup" }
+}
+
+// What comes after a step's arrow.
+pub fn outcome_text(machine: Machine, step: Step) -> Text {
+  after = step.after else return "? EMPTY"
+  "{machine.states[after.state].name} {outputs_text(machine, after.outputs)}"
 }
 
 pub fn explanation(app: App, finding: Finding) -> Text {
