@@ -1,4 +1,4 @@
-// everystate FILE [--tests CSV]
+// everystate FILE [--check] [--tests CSV]
 //
 // Edits and checks the table of states against events that's kept in FILE.
 import cli
@@ -7,18 +7,21 @@ import screen_io { ScreenIo }
 import tasks
 import terminal
 import extra/term_ui as ui
-import ./analysis
+import ./analysis { Analysis }
 import ./app { App, Notice }
 import ./coverage
 import ./csv_format
+import ./report
 import ./saving { Saver }
 import ./table_file
 import ./view
 import ./wording
 
-// Edits and checks a table of states against events. If FILE isn't there, it starts a new one.
+// Edits and checks a table of states against events. If FILE isn't there, the editor starts a new
+// one.
 data Options {
   file: cli.File,
+  check: Bool,       // check FILE, print the result and end, with exit code 1 unless it passes
   tests: cli.File?,  // where the t key saves test sequences (default: tests.csv)
 }
 
@@ -153,9 +156,20 @@ fn run(options: Options) -> ui.Ending {
   ending
 }
 
+// Checks the table with no screen, and returns the exit code.
+fn run_check(options: Options) -> u8 {
+  machine = saving.load_existing(options.file.path()) catch e { return complain(e.message) }
+  checked = Analysis.of(machine)
+  report.print(checked)
+  if report.has_passed(checked) { 0 } else { 1 }
+}
+
+fn complain(message: LogLine) -> u8 { io.report(1, "everystate: {message}") }
+
 fn main() -> u8 {
   options = cli.read<Options>("everystate") catch e { return cli.report(e) }
-  ending = run(options) catch failure { return io.report(1, "everystate: {failure.message}") }
+  if options.check { return run_check(options) }
+  ending = run(options) catch failure { return complain(failure.message) }
   match ending {
     :quit => 0
     :interrupted => 130  // as a shell reports Ctrl-C

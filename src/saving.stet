@@ -16,11 +16,24 @@ pub type Saver { ours: List<Frozen<Text>> }
 // A missing file is a new table, and isn't created until that's edited.
 pub fn load(path: Path) -> (Machine, Saver) {
   text = io.read_text(path) catch e {
-    if e.reason is not :missing { fail FileProblem { message: "can't read the table: {e}" } }
+    if e.reason is not :missing { fail unreadable(e) }
     return (Machine.new("idle") catch _ { panic("idle is a good name") }, Saver { ours: [] })
   }
 
-  machine = table_file.read(text) catch e {
+  (parse(text), Saver { ours: [Frozen.of(text)] })
+}
+
+// For a table that has to be there, and won't be saved.
+pub fn load_existing(path: Path) -> Machine {
+  parse(io.read_text(path) catch e { fail unreadable(e) })
+}
+
+fn unreadable(error: io.Error) -> FileProblem {
+  FileProblem { message: "can't read the table: {error}" }
+}
+
+fn parse(text: Str) -> Machine {
+  table_file.read(text) catch e {
     fail FileProblem {
       message: match e {
         table_file.BadLine(line) => "line {line.number}: {system.unquoted_line(line.message)}"
@@ -28,8 +41,6 @@ pub fn load(path: Path) -> (Machine, Saver) {
       },
     }
   }
-
-  (machine, Saver { ours: [Frozen.of(text)] })
 }
 
 pub fn Saver.save(edit self, path: Path, machine: Machine) {

@@ -1,0 +1,187 @@
+// These tests run the real main with --check, on a simulated machine with no terminal.
+import system { FakeStdout }
+import server/scenarios { CommandResult, run_command, start_command, write_file }
+import ./machine { Machine }
+import ./main
+import ./model
+import ./notation
+import ./samples
+import ./table_file
+
+const passed = CommandResult { stdout: "PASSED: every condition holds and no event is unhandled\n" }
+
+fn failed(lines: [Str]) -> CommandResult {
+  CommandResult { exit_code: 1, stdout: lines.join("\n") + "\n" }
+}
+
+fn with_table(text: Str, scene: fn()) {
+  scenarios.run(main.main, autostart: false, files: [("a.table", text)], scene)
+}
+
+fn all_files() -> Map<Text, List<u8>> { scenarios.main_host().edit_disk(disk => copy disk.files) }
+
+// Runs a command that has to leave every file as it was, and add none.
+fn run_read_only(arguments: Str) -> CommandResult {
+  before = all_files()
+  outcome = run_command(arguments)
+  expect all_files() == before
+  outcome
+}
+
+fn restarting_pump() -> Text { samples.heat_pump_text + "never {samples.rest_condition}\n" }
+
+fn sound_pump() -> Text {
+  restarting_pump().replace("overrun\n  call: running +comp", "overrun\n  call: ignore")
+}
+
+fn pump_with_two_failures() -> Text {
+  sound_pump().replace("fault: ignore\nstate overrun", "fault: ?\nstate overrun")
+    + "never +waiting\n"
+}
+
+fn two_failures() -> CommandResult {
+  failed([
+    "Broken: never +waiting",
+    "  0 startup -> waiting []",
+    "Unhandled: fault in running",
+    "  0 startup -> waiting []",
+    "  1 rested -> idle []",
+    "  2 call -> running [fan comp]",
+    "  3 fault -> ? EMPTY",
+    "FAILED: 2 failures in 4 combinations",
+  ])
+}
+
+test "a table with no failures passes, wherever the option comes" with scenarios {
+  with_table(sound_pump(), () => {
+    expect run_read_only("--check a.table") == passed
+    expect run_read_only("a.table --check") == passed
+  })
+}
+
+test "a broken condition is printed with its sequence" with scenarios {
+  with_table(restarting_pump(), () => {
+    expect run_read_only("--check a.table") == failed([
+      "Broken: never +comp without (@rested since -comp)",
+      "  0 startup -> waiting []",
+      "  1 rested -> idle []",
+      "  2 call -> running [fan comp]",
+      "  3 satisfied -> overrun [fan]",
+      "  4 call -> running [fan comp]",
+      "FAILED: 1 failure in 4 combinations",
+    ])
+  })
+}
+
+test "broken conditions come before unhandled events" with scenarios {
+  with_table(pump_with_two_failures(), () => {
+    expect run_read_only("--check a.table") == two_failures()
+  })
+}
+
+test "identical and unreachable states aren't printed, and don't fail" with scenarios {
+  spare = "state spare\ncall: ignore\nsatisfied: ignore\nrested: idle\nfault: ignore\n"
+  with_table(sound_pump() + spare + "state later\n", () => {
+    expect run_read_only("--check a.table") == passed
+  })
+}
+
+test "a table that's missing, unreadable or refused only gets its reason" with scenarios {
+  with_table(sound_pump() + "never fault\n", () => {
+    write_file("empty.table", "")
+    write_file("binary.table", [0xff])
+    for (file, reason) in [
+      ("missing.table", "no such file"),
+      ("binary.table", "can't read the table"),
+      ("empty.table", "the table has no state line"),
+      ("a.table", "@fault"),
+    ] {
+      outcome = run_read_only("--check {file}")
+      expect outcome.exit_code == 1 and outcome.stdout == "" and outcome.stderr.contains(reason)
+    }
+  })
+}
+
+test "a check needs a file, and is in the help" with scenarios {
+  with_table(sound_pump(), () => {
+    expect run_read_only("--check").exit_code == 2
+    expect run_read_only("--help").stdout.contains("  --check  ")
+  })
+}
+
+test "a check on a terminal prints the same, and waits for no key" with scenarios {
+  with_table(pump_with_two_failures(), () => {
+    check = start_command("--check a.table", has_terminal: true)
+    expect check.wait_for_exit(5s) == 1
+    expect check.terminal_output().lines() == two_failures().stdout.lines()
+  })
+}
+
+// Each state leads to the next, and the last one's cell is empty.
+fn chain(count: Size) -> Machine {
+  states = List.filled_by(count - 1, state => "state s{state}\nnext: s{state + 1}\n")
+  table_file.read("events next\n{states.join("")}state s{count - 1}")
+}
+
+test "step numbers aren't padded" with scenarios {
+  with_table(table_file.write(chain(10)), () => {
+    expect run_command("--check a.table").stdout
+      .contains("\n  9 next -> s9 []\n  10 next -> ? EMPTY\nFAILED: 1 failure in 10 combinations\n")
+  })
+}
+
+// Returns a failure's lines, as the model runs its sequence.
+fn expected_failure(machine: Machine, title: Str, events: [Size]) -> Text {
+  var text = "{title}\n"
+  for done in 0..=events.size {
+    trigger = if done == 0 { Text("startup") } else { machine.events[events[done - 1]] }
+    at = model.run(machine, events[..done]) else return text + "  {done} {trigger} -> ? EMPTY\n"
+    var lit = List<Text>()
+    for output, is_on in at.outputs(machine) {
+      if is_on { lit.push(machine.outputs[output]) }
+    }
+
+    text.add("  {done} {trigger} -> {machine.states[at.state].name} [{lit.join(" ")}]\n")
+  }
+
+  text
+}
+
+// view.tests holds the screen to the same model.
+fn expected_result(machine: Machine) -> CommandResult {
+  var failures = List<Text>()
+  for forbidden in machine.conditions {
+    events = model.best_breaking(machine, forbidden) else continue
+    title = "Broken: never {notation.formula_text(machine, forbidden)}"
+    failures.push(expected_failure(machine, title, events))
+  }
+
+  best = model.best_sequences(machine)
+  for state, row in machine.states {
+    (_, events) = best.first_where(((at, _)) => at.state == state) else continue
+    for event, cell in row.cells {
+      title = "Unhandled: {machine.events[event]} in {row.name}"
+      if cell is :empty {
+        failures.push(expected_failure(machine, title, events + [event]))
+      }
+    }
+  }
+
+  if failures.is_empty() { return passed }
+  count = failures.size.with_noun("failure", "failures")
+  combinations = best.size.with_noun("combination", "combinations")
+  failed(["{failures.join("")}FAILED: {count} in {combinations}"])
+}
+
+test "a check prints the model's failures, however long their names" (seed: u32) with scenarios {
+  text = table_file.write(samples.with_long_names(samples.random_machine(seed), seed))
+  with_table(text, () => {
+    expect run_read_only("--check a.table") == expected_result(table_file.read(text))
+  })
+}
+
+test "a search that stopped early doesn't pass, even with no conditions"
+    with Stdout, Console = FakeStdout.new() {
+  print(Analysis.of(chain(200), budget: 3))
+  expect Stdout.out == "UNFINISHED: 0 failures in the first 3 combinations\n"
+}
