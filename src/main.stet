@@ -7,7 +7,7 @@ import screen_io { ScreenIo }
 import tasks
 import terminal
 import extra/term_ui as ui
-import ./analysis { Analysis }
+import ./analysis
 import ./app { App, Notice }
 import ./coverage
 import ./csv_format
@@ -159,7 +159,7 @@ fn run(options: Options) -> ui.Ending {
 // Checks the table with no screen, and returns the exit code.
 fn run_check(options: Options) -> u8 {
   machine = saving.load_existing(options.file.path()) catch e { return complain(e.message) }
-  checked = Analysis.of(machine)
+  checked = report.analyze(machine)
   report.print(checked)
   if report.has_passed(checked) { 0 } else { 1 }
 }

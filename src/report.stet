@@ -1,6 +1,17 @@
-// What `--check` prints for a build's log.
-import ./analysis { Analysis }
+// What `--check` finds, and prints for a build's log.
+import ./analysis { Analysis, first_budget }
+import ./app { App }
+import ./machine { Machine }
 import ./wording
+
+// Nobody is there to press +, so this does, for as long as that would help.
+pub fn analyze(take machine: Machine, budget: Size = first_budget) -> Frozen<Analysis> {
+  require budget <= first_budget
+
+  var app = App.new(machine, budget)
+  while not app.analysis.is_finished() and not app.is_at_search_limit() { app.search_further() }
+  app.analysis
+}
 
 // A search that stopped early may have missed a failure, so it can't pass.
 pub fn has_passed(analysis: Analysis) -> Bool {

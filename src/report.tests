@@ -180,8 +180,42 @@ test "a check prints the model's failures, however long their names" (seed: u32)
   })
 }
 
-test "a search that stopped early doesn't pass, even with no conditions"
-    with Stdout, Console = FakeStdout.new() {
-  print(Analysis.of(chain(200), budget: 3))
-  expect Stdout.out == "UNFINISHED: 0 failures in the first 3 combinations\n"
+// A budget of 3 stands in for the real one, and four doublings take it to 48.
+fn printed_with_small_budget(machine: Machine) -> Text {
+  var output = FakeStdout.new()
+  with Console = edit output { print(analyze(machine, budget: 3)) }
+  output.out.utf8_lossy()
+}
+
+test "a check searches as far as + can" {
+  expect printed_with_small_budget(chain(47))
+    .ends_with("47 next -> ? EMPTY\nFAILED: 1 failure in 47 combinations\n")
+}
+
+test "a search that stopped early doesn't pass, even with no conditions" {
+  expect printed_with_small_budget(chain(200))
+    == "UNFINISHED: 0 failures in the first 48 combinations\n"
+}
+
+test "a search that stopped early gives its failures, and names what's undecided" {
+  machine = table_file.read(table_file.write(chain(200)) + "never s199\nnever s0")
+  expect printed_with_small_budget(machine).lines() == [
+    "Broken: never s0",
+    "  0 startup -> s0 []",
+    "Undecided: never s199",
+    "FAILED: 1 failure in the first 48 combinations",
+  ]
+}
+
+// It holds, but has 2 to the power of `count` ways to stand.
+fn long_condition(count: Size) -> Text {
+  "never -s and " + List.filled_by(count, event => "(@e{event} since @r)").join(" and ")
+}
+
+test "a condition's own search is taken further too, and has to finish for a pass" {
+  events = List.filled_by(6, event => "e{event}") + ["r"]
+  text = "events {events.join(" ")}\nstate s\n" + events.map(event => "{event}: ignore\n").join("")
+  expect printed_with_small_budget(table_file.read(text + long_condition(5))) == passed.stdout
+  expect printed_with_small_budget(table_file.read(text + long_condition(6)))
+    == "Undecided: {long_condition(6)}\nUNFINISHED: 0 failures in 1 combination\n"
 }
