@@ -4,13 +4,15 @@
 import cli
 import io
 import screen_io { ScreenIo }
+import system
 import tasks
 import terminal
 import extra/term_ui as ui
-import ./analysis
+import ./analysis { Analysis }
 import ./app { App, Notice }
 import ./coverage
 import ./csv_format
+import ./names { Refusal }
 import ./report
 import ./saving { Saver }
 import ./table_file
@@ -22,7 +24,7 @@ import ./wording
 data Options {
   file: cli.File,
   check: Bool,       // check FILE, print the result and end, with exit code 1 unless it passes
-  tests: cli.File?,  // where the t key saves test sequences (default: tests.csv)
+  tests: cli.File?,  // where the t key saves test sequences (default: tests.csv), or --check does
 }
 
 Options is cli.Cli { file as "FILE", tests as "--tests CSV" }
@@ -99,14 +101,18 @@ fn save_tests(path: Path, table_path: Path, edit app: App) {
     }
   }
 
-  tests = app.analysis.test_sequences() catch refusal { return app.refuse(refusal.message) }
-  saving.save_tests(path, table_path, coverage.to_csv(app.machine(), tests)) catch problem {
-    return app.refuse("can't save tests in {path.display()}: {problem.message}")
+  count = write_tests(path, table_path, app.analysis) catch e { return app.refuse(e.message) }
+  app.notice = Notice { text: "{wording.tests_summary(app.analysis, count)} in {path.display()}" }
+}
+
+// Returns how many tests it saved.
+fn write_tests(path: Path, table_path: Path, checked: Analysis) -> Size {
+  tests = checked.test_sequences()
+  saving.save_tests(path, table_path, coverage.to_csv(checked.machine, tests)) catch problem {
+    fail Refusal { message: "can't save tests in {path.display()}: {problem.message}" }
   }
 
-  app.notice = Notice {
-    text: "{wording.tests_summary(app.analysis, tests.size)} in {path.display()}",
-  }
+  tests.size
 }
 
 // Draws the screen, and handles one key or timer.
@@ -158,9 +164,18 @@ fn run(options: Options) -> ui.Ending {
 
 // Checks the table with no screen, and returns the exit code.
 fn run_check(options: Options) -> u8 {
-  machine = saving.load_existing(options.file.path()) catch e { return complain(e.message) }
+  path = options.file.path()
+  machine = saving.load_existing(path) catch problem { return complain(problem.message) }
   checked = report.analyze(machine)
+
+  // The tests come first, since printing ends the program if its reader has gone.
+  var refusal: Refusal? = none
+  if options.tests is some(file) {
+    _ = write_tests(file.path(), path, checked) catch e { refusal = e }
+  }
+
   report.print(checked)
+  if refusal is some(reason) { return complain(system.unquoted_line(reason.message)) }
   if report.has_passed(checked) { 0 } else { 1 }
 }
 

@@ -1,6 +1,6 @@
 // These tests run the real main with --check, on a simulated machine with no terminal.
 import system { FakeStdout }
-import server/scenarios { CommandResult, run_command, start_command, write_file }
+import server/scenarios { CommandResult, read_file, run_command, start_command, write_file }
 import ./machine { Machine }
 import ./main
 import ./model
@@ -96,8 +96,10 @@ test "a table that's missing, unreadable or refused only gets its reason" with s
       ("empty.table", "the table has no state line"),
       ("a.table", "@fault"),
     ] {
-      outcome = run_read_only("--check {file}")
-      expect outcome.exit_code == 1 and outcome.stdout == "" and outcome.stderr.contains(reason)
+      for tests in ["", " --tests out.csv"] {
+        outcome = run_read_only("--check {file}{tests}")
+        expect outcome.exit_code == 1 and outcome.stdout == "" and outcome.stderr.contains(reason)
+      }
     }
   })
 }
@@ -114,6 +116,55 @@ test "a check on a terminal prints the same, and waits for no key" with scenario
     check = start_command("--check a.table", has_terminal: true)
     expect check.wait_for_exit(5s) == 1
     expect check.terminal_output().lines() == two_failures().stdout.lines()
+  })
+}
+
+// Returns what the t key saves for a.table.
+fn tests_from_the_screen() -> Text {
+  editor = start_command("a.table --tests screen.csv", has_terminal: true)
+  editor.type_text("tq")
+  expect editor.wait_for_exit(5s) == 0
+  read_file("screen.csv") else panic("t saves tests")
+}
+
+test "a check saves the tests that t does, and changes nothing else" with scenarios {
+  (text, outcome) = each((sound_pump(), passed), (pump_with_two_failures(), two_failures()))
+  with_table(text, () => {
+    tests = tests_from_the_screen()
+    if each(false, true) {
+      write_file("out.csv", "test,step,event,cell,state\n1,0,,startup,a\n")
+    }
+
+    var expected = all_files()
+    expected["out.csv"] = tests.into_bytes()
+    arguments = each("--check a.table --tests out.csv", "--tests out.csv a.table --check")
+    expect run_command(arguments) == outcome
+    expect all_files() == expected
+  })
+}
+
+test "if the tests can't be saved, a check prints its result and says why" with scenarios {
+  (text, outcome) = each((sound_pump(), passed), (pump_with_two_failures(), two_failures()))
+  (file, reason) = each(
+    ("notes.txt", "can't save tests in notes.txt: that file holds something else"),
+    ("a.table", "that's the table's own file"),
+    ("./a.table", "that's the table's own file"),
+    ("nowhere/out.csv", "no such file"),
+  )
+  with_table(text, () => {
+    write_file("notes.txt", "my notes")
+    refused = run_read_only("--check a.table --tests {file}")
+    expect refused.exit_code == 1 and refused.stdout == outcome.stdout
+    expect refused.stderr.contains(reason)
+  })
+}
+
+test "two checks at once both save whole tests" with scenarios {
+  with_table(sound_pump(), () => {
+    tests = tests_from_the_screen()
+    checks = List.filled_by(2, _ => start_command("--check a.table --tests out.csv"))
+    for check in checks { expect check.wait_for_exit(5s) == 0 }
+    expect read_file("out.csv") == tests
   })
 }
 
