@@ -1,0 +1,52 @@
+#!/usr/bin/env python3
+"""Runs the built program, $PROGRAM, with --check, on large tables and into a closed pipe."""
+import os
+import signal
+import subprocess
+
+from tables import chain, latches, listener, names
+
+
+def check(lines, output=subprocess.PIPE):
+    """Returns the exit code, standard output and standard error, and then any saved tests."""
+    with open("a.table", "w") as file:
+        file.write("\n".join(lines))
+    ended = subprocess.run(
+        [os.environ["PROGRAM"], "--check", "a.table", "--tests", "out.csv"],
+        stdin=subprocess.DEVNULL, stdout=output, stderr=subprocess.PIPE, text=True,
+    )
+    tests = None
+    if os.path.exists("out.csv"):
+        with open("out.csv") as file:
+            tests = file.read()
+        os.remove("out.csv")
+    return (ended.returncode, ended.stdout, ended.stderr), tests
+
+
+result, tests = check(chain(1000, 50, 20))
+assert tests and result == (
+    1,
+    "Broken: never o0\n  0 startup -> s0 []\n"
+    + "".join(f"  {step} e0 -> s{step} []\n" for step in range(1, 1000))
+    + f"  1000 e0 -> s0 [{' '.join(names('o', 20))}]\n"
+    + "FAILED: 1 failure in 2,000 combinations\n",
+    "",
+)
+
+# This search only finishes at the fourth doubling.
+result, tests = check(latches(20))
+assert tests and result == (0, "PASSED: every condition holds and no event is unhandled\n", "")
+
+result, tests = check(latches(24))
+assert tests is None and result == (
+    1,
+    "Undecided: never o0 without o0\nUNFINISHED: 0 failures in the first 1,600,091 combinations\n",
+    "everystate: the search isn't finished, so tests could miss cells\n",
+)
+
+# If nobody reads the result, short or long, the tests are still saved.
+for lines in [listener(2), chain(1000, 50, 20)]:
+    reader, writer = os.pipe()
+    os.close(reader)
+    assert check(lines, writer) == ((-signal.SIGPIPE, None, ""), check(lines)[1])
+    os.close(writer)
