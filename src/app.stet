@@ -28,7 +28,7 @@ pub data Notice { text: Text, is_warning: Bool = false }
 pub type App {
   pub readonly analysis: Frozen<Analysis>,
   // How many times the analysis's search has been taken further.
-  doublings: Size = 0,
+  pub readonly doublings: Size = 0,
   pub readonly row: Size? = 0,
   pub readonly column: Size? = none,
   pub readonly focus: Focus = :grid,

@@ -107,6 +107,12 @@ fn save_tests(path: Path, table_path: Path, edit app: App) {
 
 // Returns how many tests it saved.
 fn write_tests(path: Path, table_path: Path, checked: Analysis) -> Size {
+  claim before saving.save_tests(_, _, csv) {
+    any analysis.Analysis.test_sequences(of) returned tests {
+      of.machine == checked.machine and csv.bytes == csv_format.file(of.machine, tests)
+    }
+  }
+
   tests = checked.test_sequences()
   saving.save_tests(path, table_path, coverage.to_csv(checked.machine, tests)) catch problem {
     fail Refusal { message: "can't save tests in {path.display()}: {problem.message}" }
@@ -164,6 +170,36 @@ fn run(options: Options) -> ui.Ending {
 
 // Checks the table with no screen, and returns the exit code.
 fn run_check(options: Options) -> u8 {
+  // A build never goes on with a table that can go wrong, or without the tests that it asked for.
+  claim if result == 0 {
+    any saving.load_existing(from) returned table {
+      from == options.file.path() and report.is_sound(table)
+    }
+  }
+
+  claim if result == 0 and options.tests is not none { saving.replace_if returned _ }
+
+  // Nor is it stopped without cause.
+  claim result == 0
+    or saving.load_existing failed _
+    or write_tests failed _
+    or any report.analyze(_, _) returned checked {
+      not checked.is_finished() or not report.is_sound(checked.machine)
+    }
+
+  // It only writes the tests that were asked for, once it knows that they aren't the table's file.
+  claim never uses files except [files.read, saving.replace_if]
+  claim before saving.replace_if(to, _, _) {
+    options.tests is some(file)
+      and to == file.path()
+      and any io.is_within(inner, outer) returned false {
+        inner == to and outer == options.file.path()
+      }
+  }
+
+  claim never uses Stdin
+  claim never uses Terminal
+
   path = options.file.path()
   machine = saving.load_existing(path) catch problem { return complain(problem.message) }
   checked = report.analyze(machine)

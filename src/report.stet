@@ -1,20 +1,35 @@
 // What `--check` finds, and prints for a build's log.
 import ./analysis { Analysis, first_budget }
 import ./app { App }
+import ./failures { Problem, cannot_happen }
 import ./machine { Machine }
 import ./wording
 
 // Nobody is there to press +, so this does, for as long as that would help.
 pub fn analyze(take machine: Machine, budget: Size = first_budget) -> Frozen<Analysis> {
   require budget <= first_budget
+  claim result.machine == old machine
+  claim result.is_finished() or result.budget >= 16 * budget
 
   var app = App.new(machine, budget)
-  while not app.analysis.is_finished() and not app.is_at_search_limit() { app.search_further() }
+  while not app.analysis.is_finished() and not app.is_at_search_limit() {
+    invariant app.analysis.budget >= budget << app.doublings
+
+    app.search_further()
+  }
+
   app.analysis
+}
+
+// No sequence breaks a condition or meets an empty cell.
+pub spec fn is_sound(machine: Machine) -> Bool {
+  every problem: Problem { cannot_happen(machine, problem) }
 }
 
 // A search that stopped early may have missed a failure, so it can't pass.
 pub fn has_passed(analysis: Analysis) -> Bool {
+  claim result == (analysis.is_finished() and is_sound(analysis.machine))
+
   analysis.failures.is_empty() and analysis.is_finished()
 }
 
@@ -42,6 +57,8 @@ fn print_sequence(analysis: Analysis, failure: Size) {
 }
 
 fn last_line(analysis: Analysis) -> Text {
+  claim result.starts_with("PASSED") == (analysis.is_finished() and is_sound(analysis.machine))
+
   if has_passed(analysis) {
     return "PASSED: every condition holds and no event is unhandled"
   }
