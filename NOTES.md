@@ -47,8 +47,8 @@
 - Putting back an earlier version of the file counts as someone else's change. Saving the very table that's on the screen doesn't.
 - Saving tests replaces earlier tests or an empty file, but no other file. Earlier tests are known by their layout, so notes or results that someone has added are safe, unless they fit it, as another row of a test or a column of 0s and 1s does.
 - Tests are never saved under the table's own name, even before that file exists.
-- A check searches further, as `+` does, until nothing is left to search or the limit is reached, even once it has found a failure. Its counts and its tests are those that the screen gives by then.
-- A check lists each undecided condition after the failures, as in `Undecided: never heat`. If it's unfinished and has no failures, its last line is the screen's, which begins with UNFINISHED. With failures it begins with FAILED.
+- A check goes on searching further even once it has found a failure. Its counts and its tests are those that the screen gives after as many presses of `+`.
+- A check lists each undecided condition after the failures, as in `Undecided: never heat`. If it's unfinished and has failures, its last line begins with FAILED, as in `FAILED: 1 failure in the first 1,600,091 combinations`.
 - A check saves its tests before it prints, so a reader that stops early, such as `head`, doesn't lose them. If its output is cut short, the exit code isn't 0.
 - A check doesn't look for a recovery file.
 - In the editor, the exit code is 0 after `q` even if the table has failures, 130 after Ctrl-C, 1 if the file or the terminal can't be used, and 2 for a wrong command line. After a signal such as SIGTERM, the program finishes any search that's under way, saves and then ends by that signal. It's killed if a second SIGINT is sent, or after 10 minutes, as when the terminal has stopped taking output.

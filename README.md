@@ -42,6 +42,37 @@ A long finding or step wraps onto indented lines, and a name is only split if it
 | `+` | Search further, up to four times, if the search stopped early |
 | `?` `q` | List the keys, quit |
 
+## Checking a table from a build
+`--check` checks the table, prints the result and ends. It needs no terminal, and never changes the table or starts a new one. Options can come in any order.
+
+    $ tmp/main --check examples/thermostat.table
+    Broken: never heat without fan
+      0 startup -> idle []
+      1 cold -> purge [fan]
+      2 timer -> heating [heat fan]
+      3 fail -> fault [heat alarm]
+    Broken: never fault and heat
+      0 startup -> idle []
+      1 cold -> purge [fan]
+      2 timer -> heating [heat fan]
+      3 fail -> fault [heat alarm]
+    Unhandled: fail in cooldown
+      0 startup -> idle []
+      1 cold -> purge [fan]
+      2 warm -> cooldown [fan]
+      3 fail -> ? EMPTY
+    FAILED: 3 failures in 7 combinations
+
+| The last line | Exit code | When |
+|-|-|-|
+| `PASSED: every condition holds and no event is unhandled` | 0 | The search finished with no failures |
+| `FAILED: 3 failures in 7 combinations` | 1 | There are failures |
+| `UNFINISHED: 0 failures in the first 1,600,091 combinations` | 1 | No failure was found, but the table's search or a condition's reached its limit |
+
+Identical states, unreachable states and conditions that hold aren't printed, and don't fail the check. A search that stops early is taken as far as `+` can take it, and any condition that's still undecided is named above the last line. A table that's missing, unreadable or refused only gets its reason, on standard error, and exit code 1.
+
+With `--tests CSV`, a check also saves the tests there as `t` does, whether the table passes or fails. If they can't be saved, the result is still printed, the reason goes to standard error, and the exit code is 1. Without `--tests`, it saves none.
+
 ## Edits that can't be saved
 If a save fails, or someone else has changed the file, the screen says NOT SAVED. If the program then ends, by `q`, Ctrl-C, SIGTERM or the terminal closing, it tries once more. If that fails too, it writes the table to a recovery file and prints it. The closing message names the file, or says why it couldn't be written.
 
@@ -97,8 +128,13 @@ These are proved for every table. src/behavior.stet says what a table means, src
 - The last save either leaves the table's latest revision saved and writes no recovery file, or tries to write that table to one. A recovery file that's reported as written was given the whole table. That every way of ending leads to the last save, and which name the file gets, are only tested.
 - A recovery file is only written by a call that fails if its name is taken. All other files are written by one function. That it leaves other people's alone is only tested.
 
+**`--check`.** Reading the command line and the table's text, and what's printed, including that each failure has the screen's sequence, are only tested.
+- The exit code is only 0 if no sequence breaks a condition or meets an empty cell, and any tests that were asked for have been written. It's only anything else if the table can't be loaded, it has a failure, a search is unfinished or the tests can't be saved. This ends at the code that the check returns, and output that's lost can still change that.
+- A search is only left unfinished at a limit of 1,600,000 or more.
+- It saves no file but the one that `--tests` names, and only after finding that this isn't the table's own path, with links followed. It reads no keys, and doesn't use the terminal's controls.
+
 **Checked on every call:** the states that are offered for merging come from an unproved search, whose answer is checked each time. It's proved that if the check passes, then from the same outputs, no sequence can tell the two states' outputs apart or meet an empty cell from just one. The proofs about merges rest on this check.
 
-**Only tested,** besides what's named above: that no identical states are missed, which of two equally short sequences a failure gets, that adding or removing a condition changes no other finding and not the saved tests, which names are accepted, that no two columns of the saved tests have one name, and the text of tables and conditions, including that a saved table reads back the same. The checks and the screen's cells, findings and sequences are compared with a plain model on random tables. test/large.py runs the built program on 1,000 states by 50 events, and up to the search's limit, for a table and for a condition. test/recovery.py closes its terminal.
+**Only tested,** besides what's named above: that no identical states are missed, which of two equally short sequences a failure gets, that adding or removing a condition changes no other finding and not the saved tests, which names are accepted, that no two columns of the saved tests have one name, and the text of tables and conditions, including that a saved table reads back the same. The checks, what `--check` prints, and the screen's cells, findings and sequences are compared with a plain model on random tables. test/large.py runs the built program on 1,000 states by 50 events, and up to the search's limit, for a table and for a condition. test/check.py runs `--check` on 1,000 states and up to the table's limit. test/recovery.py closes the editor's terminal.
 
 Two copies of this program take turns to save. Another program doesn't, so if it writes the file in the instant before a save replaces it, its change is lost. No earlier versions are kept.
