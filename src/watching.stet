@@ -19,6 +19,7 @@ pub fn watch(machine: Machine, forbidden: Formula, budget: Size) -> Outcome {
   var memories: List<Memory> = [first], positions = Map<Situation, Size>(), expanded: Size = 0
   positions[Situation { combination: start, memory: first }] = 0
   while expanded < visits.size and visits.size < budget {
+    // Each visit has the memory that its sequence leaves, so a step can be judged from that alone.
     invariant has_memories(machine, forbidden, visits, memories)
 
     // No step from an expanded visit breaks the condition, so the first that does is the nearest.
