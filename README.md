@@ -112,25 +112,29 @@ These are proved for every table. src/behavior.stet says what a table means, src
 - Once the table's search has finished, every empty cell that can be reached is on the list, and so is each state that no sequence reaches. Each condition is listed as broken or holding, except that one with `since` may be undecided. The count of reachable cells is exact.
 - Finished or not, a condition that's called broken can be broken, and one that's said to hold can't, whichever forms it uses. A state that counts as reached can be reached, and one that's called unreachable can't.
 - An ignored event changes nothing, and is never reported as unhandled. An empty cell ends a sequence.
-- Each of the first four times, searching further at least doubles the limit, and finishes the table's search or at least doubles the combinations that it has found. After that it changes nothing but the message, until an edit, an undo or a redo. Neither the limit nor the table's search goes past 1,600,000 combinations plus 32 for each event. That a condition with `since` is given that limit, and is undecided just when it gets there, is only tested.
-- The findings are about the table that they're kept with. An edit, an undo or a redo replaces both together.
+- The findings are about the table as it is now, after any edit, undo or redo.
+
+**The search's limit.** It's only tested that each combination is counted once, that a condition with `since` gets the whole limit, and that `--check` searches as far as `+` can. A slip there could give a wrong count or a needless UNFINISHED, but couldn't make a broken table pass. These are proved:
+- Each of the first four times, searching further at least doubles the limit. The table's search then finishes, or at least doubles its count.
+- A fifth time only shows a message. An edit, an undo or a redo allows four more.
+- Neither the limit nor the table's search goes past 1,600,000 combinations plus 32 for each event.
 
 **Edits.** Which edit a key makes, and to what, is only tested.
 - Setting a cell or a condition, and adding, renaming or removing something, leave the other empty cells empty and the ignored ones ignored. The other transitions lead where they did and switch what they did, apart from an output that was removed. The one exception is that removing a state empties the cells that led to it. An add, a rename or a removal that's refused changes nothing.
 - A condition only names states, events and outputs that exist, and means the same after a removal or a merge renumbers them. No two states, events or outputs have the same name, and nor do a state and an output.
 - Setting startup changes nothing else.
-- A merge removes the lower of its two states in the table, and no other. After it, every sequence from startup gives the same outputs and breaks the same conditions as before, or meets an empty cell as it did before. That no merge is refused without cause is only tested.
-- Undo and redo move one table along the history, and lose none.
+- A merge removes whichever of its two states is further down the table, and no other. After it, every sequence from startup gives the same outputs and breaks the same conditions as before, or meets an empty cell as it did before. That no merge is refused without cause is only tested.
+- Undo and redo each move by one edit, and lose no version of the table.
 
-**Saving.** What reaches the disk, and when, is only tested.
+**Saving.** These proofs end at the text that's handed over to be written. What reaches the disk, and when, is only tested, for `--check` too.
 - The saved tests are of the table as it is now, and try every reachable cell. None runs on past an empty cell. Each row of the CSV text has the kind of cell, the state and the outputs that the table gives.
-- Every change to the table raises its revision number, and a save only marks that revision as saved once its table has been written without an error.
-- The last save either leaves the table's latest revision saved and writes no recovery file, or tries to write that table to one. A recovery file that's reported as written was given the whole table. That every way of ending leads to the last save, and which name the file gets, are only tested.
+- A change to the table only counts as saved once the table has been written without an error.
+- The editor's last save, as it ends, tries to write a recovery file just when the latest edit can't be saved. If it reports one, that file was given the table as it is now. That every way of ending leads to this save, and which name the file gets, are only tested.
 - A recovery file is only written by a call that fails if its name is taken. All other files are written by one function. That it leaves other people's alone is only tested.
 
 **`--check`.** Reading the command line and the table's text, and what's printed, including that each failure has the screen's sequence, are only tested.
-- The exit code is only 0 if no sequence breaks a condition or meets an empty cell, and any tests that were asked for have been written. It's only anything else if the table can't be loaded, it has a failure, a search is unfinished or the tests can't be saved. This ends at the code that the check returns, and output that's lost can still change that.
-- A search is only left unfinished at a limit of 1,600,000 or more.
+- A check only passes if no sequence breaks a condition or meets an empty cell. With `--tests`, that file must also have been written without an error.
+- It only fails if the table can't be loaded, it has a failure, a search is unfinished or the tests can't be saved. Outside the proof, the exit code also isn't 0 if the result can't be printed.
 - It saves no file but the one that `--tests` names, and only after finding that this isn't the table's own path, with links followed. It reads no keys, and doesn't use the terminal's controls.
 
 **Checked on every call:** the states that are offered for merging come from an unproved search, whose answer is checked each time. It's proved that if the check passes, then from the same outputs, no sequence can tell the two states' outputs apart or meet an empty cell from just one. The proofs about merges rest on this check.
