@@ -85,3 +85,114 @@ test "whatever the outputs are called, no two columns have one name" (
     expect is_only_tests(saved_tests(machine))
   }
 }
+
+// These try every cell of the example, but reset in fault only with the heat already off.
+const thermostat_cell_tests = """
+  test,step,event,cell,state,heat,fan,alarm
+  1,0,,startup,idle,0,0,0
+  1,1,cold,transition,purge,0,1,0
+  1,2,cold,ignored,purge,0,1,0
+  1,3,reset,ignored,purge,0,1,0
+  1,4,warm,transition,cooldown,0,1,0
+  1,5,warm,ignored,cooldown,0,1,0
+  1,6,reset,ignored,cooldown,0,1,0
+  1,7,cold,transition,purge,0,1,0
+  1,8,timer,transition,heating,1,1,0
+  1,9,cold,ignored,heating,1,1,0
+  1,10,timer,ignored,heating,1,1,0
+  1,11,reset,ignored,heating,1,1,0
+  1,12,warm,transition,cooldown,0,1,0
+  1,13,timer,transition,idle,0,0,0
+  1,14,warm,ignored,idle,0,0,0
+  1,15,timer,ignored,idle,0,0,0
+  1,16,reset,ignored,idle,0,0,0
+  1,17,fail,transition,fault,0,0,1
+  1,18,cold,ignored,fault,0,0,1
+  1,19,warm,ignored,fault,0,0,1
+  1,20,timer,ignored,fault,0,0,1
+  1,21,fail,ignored,fault,0,0,1
+  1,22,reset,transition,standby,0,0,0
+  1,23,warm,ignored,standby,0,0,0
+  1,24,timer,ignored,standby,0,0,0
+  1,25,reset,ignored,standby,0,0,0
+  1,26,cold,transition,purge,0,1,0
+  1,27,fail,transition,fault,0,0,1
+  2,0,,startup,idle,0,0,0
+  2,1,cold,transition,purge,0,1,0
+  2,2,timer,transition,heating,1,1,0
+  2,3,fail,transition,fault,1,0,1
+  3,0,,startup,idle,0,0,0
+  3,1,cold,transition,purge,0,1,0
+  3,2,warm,transition,cooldown,0,1,0
+  3,3,fail,unhandled,,,,
+  4,0,,startup,idle,0,0,0
+  4,1,fail,transition,fault,0,0,1
+  4,2,reset,transition,standby,0,0,0
+  4,3,fail,transition,fault,0,0,1
+
+  """
+
+test "the example's reset in fault is also tried with the heat on" {
+  more = saved_tests(samples.thermostat()).strip_prefix(thermostat_cell_tests)
+  expect more == """
+    5,0,,startup,idle,0,0,0
+    5,1,cold,transition,purge,0,1,0
+    5,2,timer,transition,heating,1,1,0
+    5,3,fail,transition,fault,1,0,1
+    5,4,reset,transition,standby,0,0,0
+
+    """
+}
+
+// Its cells for stop, warm and chill in idle, and for warm in busy, are given.
+fn heat_or_cool(idle: [Str; 3], busy_warm: Str = "ignore") -> Machine {
+  table_file.read("""
+    events stop warm chill
+    outputs heat cool
+    startup idle
+    state idle
+      stop: {idle[0]}
+      warm: {idle[1]}
+      chill: {idle[2]}
+    state busy
+      stop: idle -heat -cool
+      warm: {busy_warm}
+      chill: ignore
+    """)
+}
+
+test "a cell is tried once for each switch, if no sequence can show them together" {
+  expect saved_tests(heat_or_cool(["busy", "busy +heat", "busy +cool"])) == """
+    test,step,event,cell,state,heat,cool
+    1,0,,startup,idle,0,0
+    1,1,stop,transition,busy,0,0
+    1,2,warm,ignored,busy,0,0
+    1,3,chill,ignored,busy,0,0
+    1,4,stop,transition,idle,0,0
+    1,5,warm,transition,busy,1,0
+    2,0,,startup,idle,0,0
+    2,1,chill,transition,busy,0,1
+    3,0,,startup,idle,0,0
+    3,1,warm,transition,busy,1,0
+    3,2,stop,transition,idle,0,0
+    4,0,,startup,idle,0,0
+    4,1,chill,transition,busy,0,1
+    4,2,stop,transition,idle,0,0
+
+    """
+}
+
+test "no test is added for a switch that's been tried, or that no sequence can show" {
+  (cell, kind) = each(("ignore", "ignored"), ("busy +heat", "transition"))
+  expect saved_tests(heat_or_cool(["ignore", "ignore", "busy +heat +cool"], cell)) == """
+    test,step,event,cell,state,heat,cool
+    1,0,,startup,idle,0,0
+    1,1,stop,ignored,idle,0,0
+    1,2,warm,ignored,idle,0,0
+    1,3,chill,transition,busy,1,1
+    1,4,warm,{kind},busy,1,1
+    1,5,chill,ignored,busy,1,1
+    1,6,stop,transition,idle,0,0
+
+    """
+}
