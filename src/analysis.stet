@@ -6,6 +6,7 @@ import ./coverage
 import ./failures {
   Failure, Found, Problem, cannot_happen, is_accounted_for, is_shortest, is_stopped,
 }
+import ./firmware { MissingSwitch }
 import ./machine { Combination, Machine }
 import ./names { Refusal }
 import ./search { Search, explore, is_reachable, misses_nothing }
@@ -272,6 +273,10 @@ pub fn Analysis.test_sequences(self) -> List<List<Size>> {
 
   claim if succeeds {
     every events in result { coverage.can_be_run(@machine, events) }
+  }
+
+  claim if succeeds {
+    every missing: MissingSwitch { firmware.is_caught(@machine, missing, result) }
   }
 
   if not @search.is_complete() {

@@ -1,6 +1,7 @@
 // Test sequences that between them try every reachable cell.
 import ./behavior { after_events, ends_in_cell, leads_to_state }
 import ./csv_format
+import ./firmware { MissingSwitch }
 import ./machine { Combination, Machine }
 import ./search { Search }
 
@@ -15,6 +16,7 @@ pub fn plan(machine: Machine, search: Search) -> List<List<Size>> {
   proved require search.is_of(machine) and search.is_complete()
   claim every state in 0..machine.states.size { covers_row(machine, result, state) }
   claim every events in result { can_be_run(machine, events) }
+  claim every missing: MissingSwitch { firmware.is_caught(machine, missing, result) }
 
   var tests = List<List<Size>>(), tried = Set<(Size, Size)>()
   for state in 0..machine.states.size {

@@ -1,3 +1,4 @@
+import ./machine { Transition }
 import ./model
 import ./samples
 import ./saved_tests { is_only_tests }
@@ -195,4 +196,58 @@ test "no test is added for a switch that's been tried, or that no sequence can s
     1,6,stop,transition,idle,0,0
 
     """
+}
+
+// Returns each table that's this one with a single switch taken out, even from startup.
+fn with_a_switch_missing(machine: Machine) -> List<Machine> {
+  var all = List<Machine>()
+  for output in 0..machine.outputs.size {
+    var faulty = copy machine
+    faulty.set_startup(without_switch(machine.startup, output))
+    all.push(faulty)
+    for state, row in machine.states {
+      for event, cell in row.cells {
+        :go(transition) = cell else continue
+        faulty = copy machine
+        faulty.set_cell(state, event, :go(without_switch(transition, output)))
+        all.push(faulty)
+      }
+    }
+  }
+
+  all.filter(faulty => faulty != machine)
+}
+
+fn without_switch(take transition: Transition, output: Size) -> Transition {
+  transition.switches[output] = :keep
+  transition
+}
+
+// Runs the saved file on the firmware, as a test rig would.
+fn passes(faulty: Machine, csv: Str) -> Bool {
+  var events = List<Size>()
+  for line in csv.lines()[1..] {
+    fields = line.split(',').list()
+    if faulty.events.find(fields[2]) is some(event) { events.push(event) } else { events.clear() }
+    after = model.run(faulty, events) else continue
+    if fields[5..].map(field => field == "1") != after.outputs(faulty) { return false }
+  }
+
+  true
+}
+
+test "firmware that lacks a switch only passes if no sequence could show that" (seed: u32) {
+  machine = samples.random_machine(seed)
+  csv = saved_tests(machine)
+
+  // If two tables ever part ways, they do so at startup or one event on from a reachable position.
+  var sequences: List<List<Size>> = [[]]
+  for (_, events) in model.best_sequences(machine) {
+    for event in 0..machine.events.size { sequences.push(events + [event]) }
+  }
+
+  for faulty in with_a_switch_missing(machine) {
+    expect passes(faulty, csv)
+      == sequences.all(events => model.run(faulty, events) == model.run(machine, events))
+  }
 }
