@@ -8,7 +8,7 @@
 2. If the program says that a condition holds, or that no event is unhandled, then no sequence of events shows otherwise.
 3. An empty cell is never taken for an event that we ignore on purpose: not on the screen, in the file, in the checks or in the tests.
 4. Two states are offered for merging only if no sequence can tell their outputs apart, and merging them doesn't change what the thermostat does.
-5. The saved tests try every cell that can be reached, and expect what the table says.
+5. The saved tests try every cell that can be reached, and expect what the table says. Firmware that follows the table except for one missing switch fails one of them, if any sequence could show the difference.
 6. What I see is about the table as it is now, and not as it was before my last edit.
 7. My edits aren't lost, and saving them doesn't overwrite someone else's. The one exception is that another program's write in the instant before a save may be lost. No earlier versions are kept.
 8. If the program gets the chance to end and can write beside my table, my last edit is in the table's file or in a recovery file.
@@ -45,6 +45,8 @@
 - A folder or a broken link takes up a recovery file's name, as any file does. If the table was opened through a link, the recovery file goes beside the link.
 - If the table's file has been removed, the next save creates it again.
 - Putting back an earlier version of the file counts as someone else's change. Saving the very table that's on the screen doesn't.
+- A test for switches takes a shortest way to its first one, and goes on for as long as some event shows another that's untried. So there may be more tests than the fewest possible.
+- Startup's switches count too. A table with no events gets one test, of startup alone, if that switches an output on, and otherwise none.
 - Saving tests replaces earlier tests or an empty file, but no other file. Earlier tests are known by their layout, so notes or results that someone has added are safe, unless they fit it, as another row of a test or a column of 0s and 1s does.
 - Tests are never saved under the table's own name, even before that file exists.
 - A check goes on searching further even once it has found a failure. Its counts and its tests are those that the screen gives after as many presses of `+`.

@@ -1,5 +1,5 @@
 # Every State, Every Event
-A full-screen editor for a thermostat's table of states against events. After every edit it explores the combinations of state and outputs that startup can lead to. It reports broken conditions and unhandled events, each with a shortest sequence that reproduces it, and it finds states that are unreachable or behave identically. It also saves test sequences that cover the reachable cells.
+A full-screen editor for a thermostat's table of states against events. After every edit it explores the combinations of state and outputs that startup can lead to. It reports broken conditions and unhandled events, each with a shortest sequence that reproduces it, and it finds states that are unreachable or behave identically. It also saves test sequences that cover the reachable cells and their switches.
 
     stet build
     cp examples/thermostat.table tmp/my.table
@@ -100,12 +100,14 @@ A timer is only an event, and no time is measured. The condition above checks th
 
 The saved tests are CSV, with a row for each step: the event, the kind of cell (`startup`, `transition`, `ignored` or `unhandled`), and the state and outputs to expect after it. An empty cell has a test of its own, which ends there and expects nothing. An output's column has its name. If that's `test`, `step`, `event`, `cell` or `state`, it gets a prefix, as in `output.state`.
 
+The first tests try every reachable cell. Any after them try a switch that hasn't yet met its output the opposite way, if some sequence can arrange that. So firmware that follows the table except for one missing switch fails a test, if any sequence could show the difference. Firmware with a switch that the table lacks can still pass.
+
 Each output can double the number of combinations, so a search stops once it has found 100,000, and the top line says UNFINISHED. Its failures are still real and shortest. But no condition is said to hold, and no tests are saved, until you let it finish with `+`, which doubles the number each time. `+` works four times at most, to about 1,600,000 combinations, and a search that needs more stays UNFINISHED. An edit, an undo or a redo starts a new search, and gives four presses again.
 
 Each condition has that limit to itself. Toward it, a combination counts once for each way that the condition's own `since` parts can stand there, so each `since` can double the count. One without `since` is decided whenever the table's search finishes. One that reaches the limit unbroken is undecided, and the top line says UNFINISHED. `+` takes it further, within the same four presses. It doesn't hold up the other findings, or `t`. The top line's number only counts combinations of state and outputs.
 
 ## What's proved
-These are proved for every table. src/behavior.stet says what a table means, src/changes.stet what each edit does, and src/csv_format.stet what the saved tests hold. The proofs are about calls that return, so they don't rule out a panic.
+These are proved for every table. src/behavior.stet says what a table means, src/changes.stet what each edit does, src/csv_format.stet what the saved tests hold, and src/firmware.stet what they have to catch. The proofs are about calls that return, so they don't rule out a panic.
 
 **Findings.** These proofs end at the list and the steps that the screen is given. Wording, wrapping and drawing them are only tested.
 - Each failure's sequence reproduces it from startup, and no shorter sequence does. Its steps are startup and then each event in turn, with the cell that it meets and the state and outputs after it.
@@ -128,6 +130,7 @@ These are proved for every table. src/behavior.stet says what a table means, src
 
 **Saving.** These proofs end at the text that's handed over to be written. What reaches the disk, and when, is only tested, for `--check` too.
 - The saved tests are of the table as it is now, and try every reachable cell. None runs on past an empty cell. Each row of the CSV text has the kind of cell, the state and the outputs that the table gives.
+- If firmware follows the table except for one missing switch, in a cell or at startup, and any sequence could show that, then it differs from the table at some step of a saved test. The order of the tests is only tested.
 - A change to the table only counts as saved once the table has been written without an error.
 - The editor's last save, as it ends, tries to write a recovery file just when the latest edit can't be saved. If it reports one, that file was given the table as it is now. That every way of ending leads to this save, and which name the file gets, are only tested.
 - A recovery file is only written by a call that fails if its name is taken. All other files are written by one function. That it leaves other people's alone is only tested.

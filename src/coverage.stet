@@ -1,9 +1,10 @@
-// Test sequences that between them try every reachable cell.
+// Test sequences that between them try every reachable cell, and every switch that can show.
 import ./behavior { after_events, ends_in_cell, leads_to_state }
 import ./csv_format
 import ./firmware { MissingSwitch }
 import ./machine { Combination, Machine }
 import ./search { Search }
+import ./switch_coverage
 
 // A column for each output comes after these.
 pub const csv_header = "test,step,event,cell,state"
@@ -17,6 +18,15 @@ pub fn plan(machine: Machine, search: Search) -> List<List<Size>> {
   claim every state in 0..machine.states.size { covers_row(machine, result, state) }
   claim every events in result { can_be_run(machine, events) }
   claim every missing: MissingSwitch { firmware.is_caught(machine, missing, result) }
+
+  tests = cell_tests(machine, search)
+  tests + switch_coverage.plan(machine, search, tests)
+}
+
+fn cell_tests(machine: Machine, search: Search) -> List<List<Size>> {
+  proved require search.is_of(machine) and search.is_complete()
+  claim every state in 0..machine.states.size { covers_row(machine, result, state) }
+  claim every events in result { can_be_run(machine, events) }
 
   var tests = List<List<Size>>(), tried = Set<(Size, Size)>()
   for state in 0..machine.states.size {
@@ -166,7 +176,7 @@ spec fn is_row_tried(machine: Machine, tried: Set<(Size, Size)>, state: Size) ->
     or every event in 0..machine.events.size { tried.has((state, event)) }
 }
 
-proof fn leads_somewhere_can_be_run(machine: Machine, events: [Size]) {
+pub proof fn leads_somewhere_can_be_run(machine: Machine, events: [Size]) {
   require after_events(machine, events) is not none
   claim can_be_run(machine, events)
   decreases events.size

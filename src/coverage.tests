@@ -251,3 +251,9 @@ test "firmware that lacks a switch only passes if no sequence could show that" (
       == sequences.all(events => model.run(faulty, events) == model.run(machine, events))
   }
 }
+
+test "a table with no events gets a test of startup, if that switches anything on" {
+  (switch, rows) = each(("+fan", "1,0,,startup,a,1\n"), ("-fan", ""), ("", ""))
+  expect saved_tests(table_file.read("outputs fan\nstartup a {switch}\nstate a"))
+    == "test,step,event,cell,state,fan\n{rows}"
+}

@@ -1,5 +1,5 @@
 // Firmware that follows a table except for one missing switch, and what it takes to catch it, for
-// claims to refer to. None of this is built into the program.
+// claims to refer to. None of its functions is built into the program.
 import ./behavior { after_event, after_events, at_startup }
 import ./machine { Combination, Machine }
 

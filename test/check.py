@@ -4,7 +4,7 @@ import os
 import signal
 import subprocess
 
-from tables import chain, latches, listener, names
+from tables import chain, latches, listener, names, ring
 
 
 def check(lines, output=subprocess.PIPE):
@@ -32,6 +32,12 @@ assert tests and result == (
     + "FAILED: 1 failure in 2,000 combinations\n",
     "",
 )
+
+# Each of the 16,000 switches changes its output in some test.
+result, tests = check(ring(1000, 8))
+rows = [line.split(",") for line in tests.splitlines()[1:]]
+shown = {(was[4], row[2]) for was, row in zip(rows, rows[1:]) if row[2] and was[5:] != row[5:]}
+assert result[0] == 0 and len(shown) == 16_000
 
 # This search only finishes at the fourth doubling.
 result, tests = check(latches(20))

@@ -50,3 +50,16 @@ def listener(count):
     lines += [f"{event}: ignore" for event in events + ["r"]]
     lines += [f"never @{event} without (@{event} since @r)" for event in events]
     return lines
+
+
+def ring(states, outputs):
+    """Every state can switch each output on and off, and next leads on to the one after it."""
+    lines = [
+        "events " + " ".join(["next"] + names("off", outputs) + names("on", outputs)),
+        "outputs " + " ".join(names("o", outputs)),
+    ]
+    for state in range(states):
+        lines += [f"state s{state}", f"next: s{(state + 1) % states}"]
+        for i in range(outputs):
+            lines += [f"off{i}: s{state} -o{i}", f"on{i}: s{state} +o{i}"]
+    return lines
