@@ -26,6 +26,17 @@ pub const furnace_text = """
 
   """
 
+// It fails its condition if " +fan" is taken out.
+pub const heater_text = """
+  events go
+  outputs heat fan
+  startup a
+  never heat without fan
+  state a
+    go: a +heat +fan
+
+  """
+
 // It restarts the compressor without its rest.
 pub const heat_pump_text = """
   events call satisfied rested fault

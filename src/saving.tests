@@ -1,6 +1,8 @@
 // These tests run the real main on a simulated machine, where it can be killed or run twice.
 import extra/tui
-import server/scenarios { HostProcess, becomes_true, read_file, start_command, write_file }
+import server/scenarios {
+  HostProcess, becomes_true, read_file, remove_file, run_command, start_command, write_file,
+}
 import ./main
 import ./samples
 import ./table_file
@@ -265,5 +267,72 @@ test "a slow ending keeps my edit, even if I try again to end it" with scenarios
 
     expect editor.wait_for_exit(10m) is not none
     expect read_file("a.table.recovered") == our_furnace()
+  })
+}
+
+const file_changed = "FILE CHANGED: quit and open it again to see the new table"
+
+fn with_heater(scene: fn()) {
+  scenarios.run(main.main, autostart: false, files: [("a.table", samples.heater_text)], scene)
+}
+
+fn open_heater() -> HostProcess {
+  editor = start_command("a.table", has_terminal: true)
+  press(editor, "", "go in a")
+  editor
+}
+
+fn without_fan() -> Text { samples.heater_text.replace(" +fan", "") }
+
+// Returns the heater's tests, given the last four columns of the row for go.
+fn heater_tests(after_go: Str) -> Text {
+  "test,step,event,cell,state,heat,fan\n1,0,,startup,a,0,0\n1,1,go,{after_go}\n"
+}
+
+test "the screen says when the file has changed, and t waits until that's undone" with scenarios {
+  with_heater(() => {
+    editor = open_heater()
+    write_file("a.table", without_fan())
+    expect becomes_true(3s, () => screen(editor).contains(file_changed))
+    expect run_command("--check a.table --tests tests.csv").exit_code == 1
+    press(editor, "t", "the table's file has changed")
+    expect read_file("tests.csv") == heater_tests("transition,a,1,0")
+
+    write_file("a.table", samples.heater_text)
+    expect becomes_true(3s, () => not screen(editor).contains("FILE CHANGED"))
+    press(editor, "t", "saved 1 test")
+    expect read_file("tests.csv") == heater_tests("transition,a,1,1")
+
+    remove_file("tests.csv")
+    write_file("a.table", without_fan())
+    editor.type_text("tq")
+    expect editor.wait_for_exit(5s) == 0
+    expect all_files().keys() == ["a.table"] and read_file("a.table") == without_fan()
+  })
+}
+
+test "the same bytes aren't a change, and nor is a missing file" with scenarios {
+  with_heater(() => {
+    editor = open_heater()
+    if each(false, true) {
+      remove_file("a.table")
+    } else {
+      write_file("a.table", samples.heater_text)
+    }
+
+    expect scenarios.consistently(5s, () => not screen(editor).contains("FILE CHANGED"))
+    press(editor, "t", "saved 1 test")
+  })
+}
+
+test "with an unsaved edit, a changed file only says NOT SAVED, and t saves nothing"
+    with scenarios {
+  with_heater(() => {
+    editor = open_heater()
+    write_file("a.table", without_fan())
+    press(editor, "sb\r", "NOT SAVED")
+    press(editor, "t", "the table's file has changed")
+    expect scenarios.consistently(5s, () => not screen(editor).contains("FILE CHANGED"))
+    expect all_files().keys() == ["a.table"]
   })
 }
