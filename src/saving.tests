@@ -336,3 +336,60 @@ test "with an unsaved edit, a changed file only says NOT SAVED, and t saves noth
     expect all_files().keys() == ["a.table"]
   })
 }
+
+// What can happen to an open table. Only `edit_cell` is my doing.
+type Happening =
+  | edit_cell
+  | replaced
+  | emptied
+  | garbled
+  | put_back
+  | made_like_the_screen
+  | removed
+
+test "whatever happens to the file, the screen and t go by what it holds now" (
+  steps: [(Happening, Bool); 5],
+) with scenarios {
+  with_heater(() => {
+    editor = open_heater()
+    var shown = table_file.write(table_file.read(samples.heater_text))
+    var mine: List<Text> = [samples.heater_text, shown]
+    var after_go: Text = "transition,a,1,1", is_unsaved = false
+    for (happening, saves_tests) in steps {
+      match happening {
+        :edit_cell => {
+          (key, cell, row) = if shown.contains("ignore") {
+            ("x", "?", "unhandled,,,")
+          } else {
+            ("i", "ignore", "ignored,a,0,0")
+          }
+
+          (shown, after_go, is_unsaved) = ("{shown.cut_text("go: ").0}go: {cell}\n", row, true)
+          press(editor, key, if key == "x" { "is empty" } else { "is ignored" })
+        }
+        :replaced => write_file("a.table", without_fan())
+        :emptied => write_file("a.table", "")
+        :garbled => write_file("a.table", [0xff])
+        :put_back => write_file("a.table", mine[0])
+        :made_like_the_screen => write_file("a.table", shown)
+        :removed => if all_files().has("a.table") { remove_file("a.table") }
+      }
+
+      is_theirs = scenarios.read_file_bytes("a.table") is some(found)
+        and found != shown.bytes
+        and not mine.any(text => text.bytes == found)
+      write_file("tests.csv", "")
+      if saves_tests { editor.type_text("t") }
+      scenarios.wait(3s)
+      if is_unsaved and not is_theirs { (mine, is_unsaved) = ([shown], false) }
+      expect screen(editor).contains(file_changed) == (is_theirs and not is_unsaved)
+      expect screen(editor).contains("NOT SAVED") == is_unsaved
+      if saves_tests {
+        expect screen(editor).contains(if is_theirs { "file has changed" } else { "saved 1 test" })
+      }
+
+      expect read_file("tests.csv")
+        == if saves_tests and not is_theirs { heater_tests(after_go) } else { "" }
+    }
+  })
+}
