@@ -21,6 +21,7 @@
 15. A condition means the same after it's saved and opened again, and after any rename, removal or merge that's allowed. After a merge, the same sequences break the same conditions.
 16. Each failure that `--check` prints has the sequence that the screen gives it.
 17. A check never changes the table's file, and writes no file but the tests that I asked for.
+18. `t` never saves tests while the table's file holds someone else's change. It looks last thing before it writes them.
 
 ## Other rules that a user would notice
 - Names are C identifiers, other than ignore, never, and, or, not and without. A state and an output can't share one, but an event can share with either. After `@` a name is the event's, and anywhere else in a condition it's the state's or the output's.
@@ -39,12 +40,13 @@
 - A step that's too long for one line gives up the padding that lines up the arrows. A name that's nearly as wide as its pane gives up its indent, and may be parted from its brackets.
 - The findings and steps around the selected one are shown whole or not at all, so a pane can have blank lines while there's more to see.
 - A file with no startup line starts in its first state. The file has no comments, and an edit rewrites it in the program's own layout. It isn't touched if nothing is edited.
-- If a save fails, or someone else has changed the file, the screen says NOT SAVED and the save is tried again every 2 seconds. If it still fails at the end, the exit code is 1, with or without a recovery file, unless a signal ended the program.
+- The table's file is looked at every second, except that this waits for a search or a save, as keys do. While the file can't be read, FILE CHANGED stays as it was, and `t` saves nothing and says why.
+- If a save fails, or is refused because someone else has changed the file, the screen says NOT SAVED and the save is tried again every 2 seconds. If it still fails at the end, the exit code is 1, with or without a recovery file, unless a signal ended the program.
 - An edit that has been saved gets no recovery file, even if someone else changes the table's file afterwards.
 - The notice about a recovery file stays until the first key. Only the name without a number is looked for.
 - A folder or a broken link takes up a recovery file's name, as any file does. If the table was opened through a link, the recovery file goes beside the link.
 - If the table's file has been removed, the next save creates it again.
-- Putting back an earlier version of the file counts as someone else's change. Saving the very table that's on the screen doesn't.
+- Putting back an earlier version of the file counts as someone else's change. So does a change of layout alone. Saving the very table that's on the screen, in the program's own layout, doesn't, and my next edit is saved over it.
 - A test for switches takes a shortest way to its first one, and goes on for as long as some event shows another that's untried. So there may be more tests than the fewest possible.
 - Startup's switches count too. A table with no events gets one test, of startup alone, if that switches an output on, and otherwise none.
 - Saving tests replaces earlier tests or an empty file, but no other file. Earlier tests are known by their layout, so notes or results that someone has added are safe, unless they fit it, as another row of a test or a column of 0s and 1s does.

@@ -73,8 +73,11 @@ Identical states, unreachable states and conditions that hold aren't printed, an
 
 With `--tests CSV`, a check also saves the tests there as `t` does, whether the table passes or fails. If they can't be saved, the result is still printed, the reason goes to standard error, and the exit code is 1. Without `--tests`, it saves none.
 
+## When someone else changes the file
+Within 3 seconds, the screen says `FILE CHANGED: quit and open it again to see the new table`, or NOT SAVED if you have an unsaved edit. Nothing is reloaded, and `t` saves no tests, however recent the change. Undoing the change clears the warning and allows `t`. A missing file isn't a change, and a table that came from a pipe never changes.
+
 ## Edits that can't be saved
-If a save fails, or someone else has changed the file, the screen says NOT SAVED. If the program then ends, by `q`, Ctrl-C, SIGTERM or the terminal closing, it tries once more. If that fails too, it writes the table to a recovery file and prints it. The closing message names the file, or says why it couldn't be written.
+If a save fails, or is refused because someone else has changed the file, the screen says NOT SAVED. If the program then ends, by `q`, Ctrl-C, SIGTERM or the terminal closing, it tries once more. If that fails too, it writes the table to a recovery file and prints it. The closing message names the file, or says why it couldn't be written.
 
 For `a.table`, the recovery file is the first free one of `a.table.recovered`, `a.table.recovered-2`, `a.table.recovered-3` and so on. It's an ordinary table, and only you remove it. Opening `a.table` while `a.table.recovered` exists says so on the screen. A kill that can't be caught, or a folder that can't be written, leaves no recovery file.
 
@@ -131,6 +134,7 @@ These are proved for every table. src/behavior.stet says what a table means, src
 **Saving.** These proofs end at the text that's handed over to be written. What reaches the disk, and when, is only tested, for `--check` too.
 - The saved tests are of the table as it is now, and try every reachable cell. None runs on past an empty cell. Each row of the CSV text has the kind of cell, the state and the outputs that the table gives.
 - If firmware follows the table except for one missing switch, in a cell or at startup, and any sequence could show that, then it differs from the table at some step of a saved test. The order of the tests is only tested.
+- `t` only saves tests after asking whether someone else has changed the table's file, and getting a no. That the answer is right, and the warning on the screen, are only tested.
 - A change to the table only counts as saved once the table has been written without an error.
 - The editor's last save, as it ends, tries to write a recovery file just when the latest edit can't be saved. If it reports one, that file was given the table as it is now. That every way of ending leads to this save, and which name the file gets, are only tested.
 - A recovery file is only written by a call that fails if its name is taken. All other files are written by one function. That it leaves other people's alone is only tested.
@@ -144,4 +148,4 @@ These are proved for every table. src/behavior.stet says what a table means, src
 
 **Only tested,** besides what's named above: that no identical states are missed, which of two equally short sequences a failure gets, that adding or removing a condition changes no other finding and not the saved tests, which names are accepted, that no two columns of the saved tests have one name, and the text of tables and conditions, including that a saved table reads back the same. The checks, what `--check` prints, and the screen's cells, findings and sequences are compared with a plain model on random tables. test/large.py runs the built program on 1,000 states by 50 events, and up to the search's limit, for a table and for a condition. test/check.py runs `--check` on 1,000 states and up to the table's limit. test/recovery.py closes the editor's terminal.
 
-Two copies of this program take turns to save. Another program doesn't, so if it writes the file in the instant before a save replaces it, its change is lost. No earlier versions are kept.
+Two copies of this program take turns to save. Another program doesn't, so if it writes the file in the instant before a save replaces it, its change is lost. Nor can `t` see a change that comes while the tests are being written. No earlier versions are kept.

@@ -12,6 +12,7 @@ import ./analysis { Analysis }
 import ./app { App, Notice }
 import ./coverage
 import ./csv_format
+import ./machine { Machine }
 import ./names { Refusal }
 import ./report
 import ./saving { Saver }
@@ -39,6 +40,9 @@ const screen_options = ui.Options { uses_mouse: false, uses_alt: false }
 // How long to wait before trying a failed save again.
 const retry_interval = 2s
 
+// How often to look for someone else's change, which has to be on the screen within 3 seconds.
+const watch_interval = 1s
+
 // Every write first looks at what the file holds, or else only takes a name that's free.
 claim never uses files except [files.read, saving.replace_if, io.save_new]
 
@@ -57,7 +61,7 @@ fn save_changes(path: Path, edit state: State) {
   if state.saved_revision == state.app.revision { return }
   state.saver.save(path, state.app.machine())
   state.saved_revision = state.app.revision
-  state.app.save_problem = none
+  (state.app.save_problem, state.app.is_outdated) = (none, false)
 }
 
 // Saves after every edit. If that fails, editing goes on under a warning.
@@ -66,6 +70,13 @@ fn autosave(path: Path, edit state: State) {
   is_retry_due = state.app.save_problem is not none and ui.every("retry", retry_interval)
   if is_edited or is_retry_due {
     save_changes(path, edit state) catch problem { state.app.save_problem = "{problem.message}" }
+  }
+}
+
+fn watch_file(path: Path, edit state: State) {
+  if ui.every("watch", watch_interval) {
+    // While the file can't be read, what we last saw of it stands.
+    state.app.is_outdated = state.saver.is_outdated(path, state.app.machine()) catch _ { return }
   }
 }
 
@@ -92,29 +103,64 @@ fn keep_edits(path: Path, edit state: State) {
   }
 }
 
-fn save_tests(path: Path, table_path: Path, edit app: App) {
+fn save_tests(path: Path, table_path: Path, saver: Saver, edit app: App) {
   // What's saved is the file for tests of the table as it is now, which try all its reachable
   // cells.
-  claim before saving.save_tests(_, _, csv) {
+  claim before saving.save_tests(_, _, csv, _) {
     any analysis.Analysis.test_sequences(of) returned tests {
       of.machine == old app.machine() and csv.bytes == csv_format.file(of.machine, tests)
     }
   }
 
-  count = write_tests(path, table_path, app.analysis) catch e { return app.refuse(e.message) }
+  // A file is only written once the table's own has been found to hold nobody else's change.
+  claim not (saving.replace_if returned _)
+    or any saving.Saver.is_outdated(_, of, table) returned false {
+      of == table_path and table == old app.machine()
+    }
+
+  count = write_tests(
+    path,
+    table_path,
+    app.analysis,
+    () => confirm_unchanged(table_path, saver, app.machine()),
+  ) catch e {
+    return app.refuse(e.message)
+  }
+
   app.notice = Notice { text: "{wording.tests_summary(app.analysis, count)} in {path.display()}" }
 }
 
+// This looks again, since the screen's warning can be a moment behind.
+fn confirm_unchanged(path: Path, saver: Saver, machine: Machine) {
+  is_outdated = saver.is_outdated(path, machine) catch problem {
+    fail Refusal { message: "can't save tests: {problem.message}" }
+  }
+
+  if is_outdated {
+    fail Refusal { message: "can't save tests: the table's file has changed" }
+  }
+}
+
 // Returns how many tests it saved.
-fn write_tests(path: Path, table_path: Path, checked: Analysis) -> Size {
-  claim before saving.save_tests(_, _, csv) {
+fn write_tests(
+  path: Path,
+  table_path: Path,
+  checked: Analysis,
+  confirm: readonly fn() fails Refusal,
+) -> Size {
+  claim before saving.save_tests(_, _, csv, _) {
     any analysis.Analysis.test_sequences(of) returned tests {
       of.machine == checked.machine and csv.bytes == csv_format.file(of.machine, tests)
     }
   }
 
   tests = checked.test_sequences()
-  saving.save_tests(path, table_path, coverage.to_csv(checked.machine, tests)) catch problem {
+  saving.save_tests(
+    path,
+    table_path,
+    coverage.to_csv(checked.machine, tests),
+    confirm,
+  ) catch saving.FileProblem(problem) {
     fail Refusal { message: "can't save tests in {path.display()}: {problem.message}" }
   }
 
@@ -126,8 +172,12 @@ fn show(path: Path, tests_path: Path, name: Str, edit state: State) {
   claim before saving.replace_if(to, _, _) { to == path or to == tests_path }
   claim io.save_new never called
 
-  if view.show(edit state.app, name) is :save_tests { save_tests(tests_path, path, edit state.app) }
+  if view.show(edit state.app, name) is :save_tests {
+    save_tests(tests_path, path, state.saver, edit state.app)
+  }
+
   autosave(path, edit state)
+  watch_file(path, edit state)
 }
 
 fn run_editor(path: Path, tests_path: Path, name: Str, edit state: State) -> ui.Ending {
@@ -207,7 +257,7 @@ fn run_check(options: Options) -> u8 {
   // The tests come first, since printing ends the program if its reader has gone.
   var refusal: Refusal? = none
   if options.tests is some(file) {
-    _ = write_tests(file.path(), path, checked) catch e { refusal = e }
+    _ = write_tests(file.path(), path, checked, () => {}) catch e { refusal = e }
   }
 
   report.print(checked)

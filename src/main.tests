@@ -192,7 +192,7 @@ fn sample_tests(seed: u32) -> Text {
 test "the tests of any table can be replaced, whatever their line endings" (seed: u32) {
   run_as_written()
   Fs.files["tests.csv"] = sample_tests(seed).replace("\n", each("\n", "\r\n")).into_bytes()
-  saving.save_tests("tests.csv", "my.table", "new")
+  saving.save_tests("tests.csv", "my.table", "new", () => {})
   expect Fs.files["tests.csv"] == "new"
 }
 
@@ -210,6 +210,6 @@ test "tests with a note anywhere in them are left alone" (seed: u32, row: u8, co
 
   annotated = rows.map(fields => fields.join(",") + "\n").join("")
   Fs.files["tests.csv"] = copy annotated.bytes
-  expect saving.save_tests("tests.csv", "my.table", "new") fails saving.FileProblem { .. }
+  expect saving.save_tests("tests.csv", "my.table", "new", () => {}) fails saving.FileProblem { .. }
   expect Fs.files["tests.csv"] == annotated
 }

@@ -1,26 +1,32 @@
 // Reads and writes the table's file, its recovery files and its tests, without overwriting what
 // someone else has put there.
+import file_details
 import io
 import system
 import ./machine { Machine }
+import ./names { Refusal }
 import ./saved_tests
 import ./table_file
 
 // It's worded for the user.
 pub data FileProblem { message: LogLine }
 
-// `ours` has what the file may hold if nobody else has changed it. That's more than one version
-// after a failed save, which may or may not have taken effect.
-pub type Saver { ours: List<Frozen<Text>> }
+// `ours` has what the file may hold if nobody else has changed it. At first that's the table as it
+// was read and in our own layout. A failed save adds a version, as it may have taken effect.
+pub type Saver { ours: List<Frozen<Text>>, is_piped: Bool = false }
 
 // A missing file is a new table, and isn't created until that's edited.
 pub fn load(path: Path) -> (Machine, Saver) {
   text = io.read_text(path) catch e {
     if e.reason is not :missing { fail unreadable(e) }
-    return (Machine.new("idle") catch _ { panic("idle is a good name") }, Saver { ours: [] })
+    machine = Machine.new("idle") catch _ { panic("idle is a good name") }
+    return (machine, Saver { ours: [Frozen.of(table_file.write(machine))] })
   }
 
-  (parse(text), Saver { ours: [Frozen.of(text)] })
+  machine = parse(text)
+  stat = io.stat(path) catch e { fail unreadable(e) }
+  is_piped = stat is some(source) and source.kind is not :file
+  (machine, Saver { ours: [Frozen.of(text), Frozen.of(table_file.write(machine))], is_piped })
 }
 
 // For a table that has to be there, and won't be saved.
@@ -52,7 +58,7 @@ pub fn Saver.save(edit self, path: Path, machine: Machine) {
   replace_if(
     path,
     text.value,
-    found => found == text.value.bytes or @ours.any(version => version.value.bytes == found),
+    found => found is not some(held) or @is_ours(held, machine),
   ) catch e {
     match e {
       // This version wasn't written, so if it turns up in the file later, it's someone else's.
@@ -65,6 +71,23 @@ pub fn Saver.save(edit self, path: Path, machine: Machine) {
   }
 
   @ours = [text]
+}
+
+// Whether saving this table would be refused, because someone else has changed its file.
+pub fn Saver.is_outdated(self, path: Path, machine: Machine) -> Bool {
+  if @is_piped { return false }
+
+  // Unlike `io.read`, this can't wait forever on a pipe that has taken the file's place.
+  found = file_details.open_regular_file(path).read_all() catch e {
+    if e.reason is :missing { return false }
+    fail unreadable(e)
+  }
+
+  not @is_ours(found, machine)
+}
+
+fn Saver.is_ours(self, found: [u8], machine: Machine) -> Bool {
+  @ours.any(version => version.value.bytes == found) or found == table_file.write(machine).bytes
 }
 
 // Writes the table under the first free recovery name beside its own file, and returns that.
@@ -108,28 +131,31 @@ fn recovery_path(table_path: Path, number: Int) -> Path {
   if number == 1 { "{table_path}.recovered" } else { "{table_path}.recovered-{number}" }
 }
 
-// Earlier tests are replaced, but any other file is left alone.
-pub fn save_tests(path: Path, table_path: Path, csv: Str) {
+// Earlier tests are replaced, but any other file is left alone. `confirm` can still stop the save
+// once it's our turn to write, so that nobody can save newer tests between it and ours.
+pub fn save_tests(path: Path, table_path: Path, csv: Str, confirm: readonly fn() fails Refusal) {
   // Unlike `is_same_file`, this also knows a new table's file, which isn't there yet.
   is_table = io.is_within(path, table_path) catch e { fail FileProblem { message: "{e}" } }
   if is_table { fail FileProblem { message: "that's the table's own file" } }
 
-  replace_if(path, csv, found => saved_tests.is_only_tests(found)) catch e {
-    fail FileProblem {
-      message: match e {
-        NotOurs(_) => "that file holds something else"
-        io.Error(error) => "{error}"
-      },
+  replace_if(path, csv, found => {
+    confirm()
+    found is not some(held) or saved_tests.is_only_tests(held)
+  }) catch e {
+    match e {
+      Refusal(refusal) => fail refusal
+      NotOurs(_) => fail FileProblem { message: "that file holds something else" }
+      io.Error(error) => fail FileProblem { message: "{error}" }
     }
   }
 }
 
 type NotOurs {}
 
-// Saves `text` if the file is missing, or if `may_replace` accepts what it holds.
-fn replace_if(path: Path, text: Str, may_replace: pure fn([u8]) -> Bool) {
-  io.update(path, wait: 1s, contents => {
-    if contents is some(found) and not may_replace(found) { fail NotOurs {} }
+// Saves `text` if `may_replace` accepts what the file holds, which is none if it's missing.
+fn replace_if<E>(path: Path, text: Str, may_replace: readonly fn([u8]?) -> Bool fails E) {
+  io.update(path, wait: 1s, found => {
+    if not may_replace(found) { fail NotOurs {} }
     copy text.bytes
   })
 }

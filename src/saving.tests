@@ -337,6 +337,44 @@ test "with an unsaved edit, a changed file only says NOT SAVED, and t saves noth
   })
 }
 
+test "the warning comes while a dialog is open, and takes away no notice" with scenarios {
+  (keys, expected) =
+    each(("stimer", "timer"), ("\r", "Next state"), ("t", "saved 1 test"), ("?", "undo"))
+  with_heater(() => {
+    editor = open_heater()
+    press(editor, keys, expected)
+    write_file("a.table", without_fan())
+    expect becomes_true(3s, () => screen(editor).contains(file_changed))
+    expect screen(editor).contains(expected)
+  })
+}
+
+test "t saves nothing if it can't tell whether the file has changed" with scenarios {
+  with_heater(() => {
+    editor = open_heater()
+    write_file("a.table", without_fan())
+    expect becomes_true(3s, () => screen(editor).contains(file_changed))
+    scenarios.main_host().edit_disk(disk => disk.denied.push("a.table"))
+    press(editor, "t", "can't save tests")
+    expect scenarios.consistently(5s, () => screen(editor).contains(file_changed))
+    expect read_file("tests.csv") is none
+  })
+}
+
+test "t notices a change that comes while it waits for a check to save" with scenarios {
+  with_heater(() => {
+    editor = open_heater()
+    scenarios.set_disk_fault(:slow(300ms))
+    check = start_command("--check a.table --tests tests.csv")
+    scenarios.wait(50ms)
+    editor.type_text("t")
+    scenarios.wait(50ms)
+    write_file("a.table", without_fan())
+    press(editor, "", "the table's file has changed")
+    expect check.wait_for_exit(5s) == 0
+  })
+}
+
 // What can happen to an open table. Only `edit_cell` is my doing.
 type Happening =
   | edit_cell
