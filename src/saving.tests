@@ -1,4 +1,5 @@
 // These tests run the real main on a simulated machine, where it can be killed or run twice.
+import system { FileTime }
 import extra/tui
 import server/scenarios {
   HostProcess, becomes_true, read_file, remove_file, run_command, start_command, write_file,
@@ -278,7 +279,7 @@ fn with_heater(scene: fn()) {
 
 fn open_heater() -> HostProcess {
   editor = start_command("a.table", has_terminal: true)
-  press(editor, "", "go in a")
+  press(editor, "", "Outputs: heat fan")
   editor
 }
 
@@ -429,5 +430,33 @@ test "whatever happens to the file, the screen and t go by what it holds now" (
       expect read_file("tests.csv")
         == if saves_tests and not is_theirs { heater_tests(after_go) } else { "" }
     }
+  })
+}
+
+fn write_at_minute(name: Str, minute: Int) {
+  write_file(name, "my edits")
+  time = FileTime.from_seconds(1_800_000_000 + 60 * minute)
+  scenarios.main_host().run_function(() => file_details.set_times("./{name}", time, time))
+}
+
+// Returns what the editor says about recovery files as it opens.
+fn recovery_notice() -> Text? {
+  text = screen(open_heater())
+  Text((try text.lines().first_where(line => line.starts_with("found"))).trim())
+}
+
+test "the notice names the newest recovery file, whatever numbers are missing" with scenarios {
+  with_heater(() => {
+    for other in ["a.table.recovered-old", "a.table.recovered.bak", "b.table.recovered"] {
+      write_at_minute(other, 5)
+    }
+
+    expect recovery_notice() is none
+    write_at_minute("a.table.recovered-3", 0)
+    expect recovery_notice() == "found a.table.recovered-3, which may have unsaved edits"
+    write_at_minute("a.table.recovered", 1)
+    expect recovery_notice() == "found 2 recovery files, and the newest is a.table.recovered"
+    write_at_minute("a.table.recovered", 0)
+    expect recovery_notice() == "found 2 recovery files, and the newest is a.table.recovered-3"
   })
 }
