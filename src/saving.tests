@@ -460,3 +460,33 @@ test "the notice names the newest recovery file, whatever numbers are missing" w
     expect recovery_notice() == "found 2 recovery files, and the newest is a.table.recovered-3"
   })
 }
+
+type Minute = Int where 0 <= it <= 2
+
+test "the notice counts just the names that we could have given, and picks the newest" (
+  minutes: [Minute?; 5],
+  has_stray: [Bool; 9],
+) with scenarios {
+  ours = ["", "-2", "-9", "-10", "-1000000"].map(suffix => "a.table.recovered{suffix}")
+  strays = ["-0", "-1", "-02", "-+3", "--4", "-", "-5.bak", "-2.recovered-6"].map(
+    suffix => "a.table.recovered{suffix}"
+  ) + ["data.table.recovered-7"]
+  with_heater(() => {
+    var count = 0, newest: (Int, Text)? = none
+    for at, name in ours {
+      minute = minutes[at] else continue
+      write_at_minute(name, minute)
+      count += 1
+      if newest is not some((latest, _)) or minute >= latest { newest = (minute, name) }
+    }
+
+    for at, name in strays {
+      if has_stray[at] { write_at_minute(name, 3) }
+    }
+
+    expect recovery_notice() == newest.map(((_, name)) => match count {
+      1 => "found {name}, which may have unsaved edits"
+      else => "found {count} recovery files, and the newest is {name}"
+    })
+  })
+}
