@@ -43,8 +43,8 @@
 - The table's file is looked at every second, except that this waits for a search or a save, as keys do. While the file can't be read, FILE CHANGED stays as it was, and `t` saves nothing and says why.
 - If a save fails, or is refused because someone else has changed the file, the screen says NOT SAVED and the save is tried again every 2 seconds. If it still fails at the end, the exit code is 1, with or without a recovery file, unless a signal ended the program.
 - An edit that has been saved gets no recovery file, even if someone else changes the table's file afterwards.
-- The notice about a recovery file stays until the first key. Only the name without a number is looked for.
-- A folder or a broken link takes up a recovery file's name, as any file does. If the table was opened through a link, the recovery file goes beside the link.
+- The notice about a recovery file stays until the first key. In a folder that can't be listed, only the name without a number is looked for. A name that can't be looked up isn't counted.
+- A folder or a broken link takes up a recovery file's name, as any file does, and the notice counts it. A link has its own time, and not its target's. If the table was opened through a link, the recovery file goes beside the link.
 - If the table's file has been removed, the next save creates it again.
 - Putting back an earlier version of the file counts as someone else's change. So does a change of layout alone. Saving the very table that's on the screen, in the program's own layout, doesn't, and my next edit is saved over it.
 - A test for switches takes a shortest way to its first one, and goes on for as long as some event shows another that's untried. So there may be more tests than the fewest possible.

@@ -79,7 +79,7 @@ Within 3 seconds, the screen says `FILE CHANGED: quit and open it again to see t
 ## Edits that can't be saved
 If a save fails, or is refused because someone else has changed the file, the screen says NOT SAVED. If the program then ends, by `q`, Ctrl-C, SIGTERM or the terminal closing, it tries once more. If that fails too, it writes the table to a recovery file and prints it. The closing message names the file, or says why it couldn't be written.
 
-For `a.table`, the recovery file is the first free one of `a.table.recovered`, `a.table.recovered-2`, `a.table.recovered-3` and so on. It's an ordinary table, and only you remove it. Opening `a.table` while `a.table.recovered` exists says so on the screen. A kill that can't be caught, or a folder that can't be written, leaves no recovery file.
+For `a.table`, the recovery file is the first free one of `a.table.recovered`, `a.table.recovered-2`, `a.table.recovered-3` and so on. It's an ordinary table, and only you remove it. Opening `a.table` while any of those names is taken says so on the screen, whatever numbers are missing. If there are several, it counts them and names the one that was modified last, or in a tie the one with the higher number. A kill that can't be caught, or a folder that can't be written, leaves no recovery file.
 
 ## Tables, conditions and tests
 Outputs are off at power-up, and each stays as it is until a cell switches it. A cell is a next state with its switches (`fault -fan +alarm`), or `ignore`, or empty (`?`). The file is plain text, as in examples/thermostat.table, and a cell that it leaves out is empty.
@@ -136,7 +136,7 @@ These are proved for every table. src/behavior.stet says what a table means, src
 - If firmware follows the table except for one missing switch, in a cell or at startup, and any sequence could show that, then it differs from the table at some step of a saved test. The order of the tests is only tested.
 - `t` only saves tests after asking whether someone else has changed the table's file, and getting a no. That the answer is right, and the warning on the screen, are only tested.
 - A change to the table only counts as saved once the table has been written without an error.
-- The editor's last save, as it ends, tries to write a recovery file just when the latest edit can't be saved. If it reports one, that file was given the table as it is now. That every way of ending leads to this save, and which name the file gets, are only tested.
+- The editor's last save, as it ends, tries to write a recovery file just when the latest edit can't be saved. If it reports one, that file was given the table as it is now. That every way of ending leads to this save, which name the file gets, and finding it again are only tested.
 - A recovery file is only written by a call that fails if its name is taken. All other files are written by one function. That it leaves other people's alone is only tested.
 
 **`--check`.** Reading the command line and the table's text, and what's printed, including that each failure has the screen's sequence, are only tested.

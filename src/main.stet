@@ -191,8 +191,13 @@ fn run(options: Options) -> ui.Ending {
   tests_path: Path = if options.tests is some(file) { file.path() } else { "tests.csv" }
   (machine, saver) = saving.load(path) catch problem { fail Failure { message: problem.message } }
   var state = State { app: App.new(machine), saver }, unsaved: Failure? = none
-  if saving.find_recovery(path) is some(file) {
-    text = "found {file}, which may have unsaved edits"
+  recoveries = saving.find_recoveries(path, "{options.file.setting().parent_folder()}")
+  if recoveries.last() is some(newest) {
+    text = match recoveries.size {
+      1 => "found {newest}, which may have unsaved edits"
+      count => "found {count} recovery files, and the newest is {newest}"
+    }
+
     state.app.notice = Notice { text, is_warning: true }
   }
 

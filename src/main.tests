@@ -1,4 +1,5 @@
 // These tests run the real main on a fake terminal. Time is simulated, so waiting takes no time.
+import file_details
 import sockets { FakeSignals }
 import system { FakeDisk, FakeEnv, FakeLog, FakeStdin, FakeStdout }
 import unix { FakeTerminal }
@@ -11,7 +12,7 @@ fn disk_with_example() -> FakeDisk {
 }
 
 with Env = FakeEnv { vars: Map(), arguments: ["my.table"] },
-  Fs, Disk, FileInfo = disk_with_example(),
+  Fs, Disk, FileInfo, FileControl = disk_with_example(),
   Log = FakeLog.new(),
   Signals = FakeSignals.new(),
   Stdin = FakeStdin { input: [], stays_open: true },
@@ -104,6 +105,16 @@ test "a table opens even if its recovery file can't be looked for" {
   Fs.denied = ["my.table.recovered"]
   Stdin.after(1s, "q")
   expect main() == 0 and not Stdout.out.contains("recovered")
+}
+
+test "the first recovery file is found even in a folder that can't be listed" {
+  run_as_written()
+  Env.arguments = ["shut/my.table"]
+  for name in ["my.table", "my.table.recovered"] { Fs.files["shut/{name}"] = copy "state a".bytes }
+  file_details.chmod("shut", 0o300)
+  expect io.list_names("shut") fails io.Error { reason: :denied, .. }
+  Stdin.after(1s, "q")
+  expect main() == 0 and Stdout.out.contains("found my.table.recovered, which")
 }
 
 test "a file that can't be read isn't taken for a new table" {

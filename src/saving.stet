@@ -118,13 +118,25 @@ pub fn write_recovery(table_path: Path, machine: Machine) -> Path {
   }
 }
 
-// Returns the name of the table's first recovery file, if that's there.
-pub fn find_recovery(table_path: Path) -> system.FileName? {
-  path = recovery_path(table_path, 1)
+// Returns the names of the table's recovery files, with the newest last. `folder` is the table's.
+// Failures are passed over, such as a name that's too long, since they mustn't keep the table shut.
+pub fn find_recoveries(table_path: Path, folder: Path) -> List<system.FileName> {
+  // The listing only suggests numbers to look up, so that `recovery_path` alone says which names
+  // count. The first needs no listing.
+  var numbers = Set.of([1])
+  for name in io.list_names(folder) catch _ { [] } {
+    if name.cut_last('-') is (stem, some(digits)) and stem.ends_with(".recovered") {
+      if digits.to_int() is some(number) and number > 1 { numbers.add(number) }
+    }
+  }
 
-  // A name that can't be looked up, such as one that's too long, mustn't keep the table shut.
-  is_there = io.exists(path) catch _ { false }
-  if is_there { path.name() } else { none }
+  var found = List<(system.FileTime, Int)>()
+  for number in numbers {
+    stat = io.stat_no_follow(recovery_path(table_path, number)) catch _ { continue }
+    if stat is some(file) { found.push((file.modified, number)) }
+  }
+
+  found.sorted().filter_map(((_, number)) => recovery_path(table_path, number).name())
 }
 
 fn recovery_path(table_path: Path, number: Int) -> Path {

@@ -30,13 +30,13 @@ def wait_for(keyboard, text):
         output += os.read(keyboard, 65536)
 
 
-def close_after_unsaved_edit(path, table):
+def close_after_unsaved_edit(path, table, notice):
     write(path, table)
     process, keyboard = pty.fork()
     if process == 0:
         fcntl.ioctl(0, termios.TIOCSWINSZ, struct.pack("4H", 24, 80, 0, 0))
         os.execv(os.environ["PROGRAM"], ["everystate", path])
-    wait_for(keyboard, "Outputs")
+    wait_for(keyboard, notice)
     write(path, THEIRS)
     os.write(keyboard, b"x\x0c")  # Ctrl-L sends the whole screen again, in one piece.
     wait_for(keyboard, "NOT SAVED")
@@ -51,6 +51,8 @@ with tempfile.TemporaryDirectory() as folder:
     os.mkdir(f"{path}.recovered")
     os.symlink("missing", f"{path}.recovered-2")
     os.symlink(os.path.abspath("elsewhere"), f"{path}.recovered-3")
-    close_after_unsaved_edit(path, TABLE)
+    close_after_unsaved_edit(path, TABLE, "found 3 recovery files")
     assert read(f"{path}.recovered-4") == TABLE.replace("ignore", "?")
     assert len(os.listdir(folder)) == 5 and not os.path.exists("elsewhere")
+    os.remove(f"{path}.recovered-2")
+    close_after_unsaved_edit(path, TABLE, "3 recovery files, and the newest is a.table.recovered-4")
