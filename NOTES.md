@@ -50,7 +50,7 @@
 - A test for switches takes a shortest way to its first one, and goes on for as long as some event shows another that's untried. So there may be more tests than the fewest possible.
 - Startup's switches count too. A table with no events gets one test, of startup alone, if that switches an output on, and otherwise none.
 - Saving tests replaces earlier tests or an empty file, but no other file. Earlier tests are known by their layout, so notes or results that someone has added are safe, unless they fit it, as another row of a test or a column of 0s and 1s does.
-- Tests are never saved under the table's own name, even before that file exists.
+- Tests are never saved in the table's own file, by any name or link, even before that file exists.
 - A check goes on searching further even once it has found a failure. Its counts and its tests are those that the screen gives after as many presses of `+`.
 - A check lists each undecided condition after the failures, as in `Undecided: never heat`. If it's unfinished and has failures, its last line begins with FAILED, as in `FAILED: 1 failure in the first 1,600,091 combinations`.
 - A check saves its tests before it prints, so a reader that stops early, such as `head`, doesn't lose them. If its output is cut short, the exit code isn't 0.

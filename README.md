@@ -71,7 +71,7 @@ A long finding or step wraps onto indented lines, and a name is only split if it
 
 Identical states, unreachable states and conditions that hold aren't printed, and don't fail the check. A search that stops early is taken as far as `+` can take it, and any condition that's still undecided is named above the last line. A table that's missing, unreadable or refused only gets its reason, on standard error, and exit code 1.
 
-With `--tests CSV`, a check also saves the tests there as `t` does, whether the table passes or fails. If they can't be saved, the result is still printed, the reason goes to standard error, and the exit code is 1. Without `--tests`, it saves none.
+With `--tests CSV`, a check also saves the tests there as `t` does, whether the table passes or fails. If they can't be saved, the result is still printed, the reason goes to standard error, and the exit code is 1. Without `--tests`, it saves none. The table can come from a pipe, as in `--check <(git show HEAD:a.table)`.
 
 ## When someone else changes the file
 Within 3 seconds, the screen says `FILE CHANGED: quit and open it again to see the new table`, or NOT SAVED if you have an unsaved edit. Nothing is reloaded, and `t` saves no tests, however recent the change. Undoing the change clears the warning and allows `t`. A missing file isn't a change, and a table that came from a pipe never changes.
@@ -142,10 +142,10 @@ These are proved for every table. src/behavior.stet says what a table means, src
 **`--check`.** Reading the command line and the table's text, and what's printed, including that each failure has the screen's sequence, are only tested.
 - A check only passes if no sequence breaks a condition or meets an empty cell. With `--tests`, that file must also have been written without an error.
 - It only fails if the table can't be loaded, it has a failure, a search is unfinished or the tests can't be saved. Outside the proof, the exit code also isn't 0 if the result can't be printed.
-- It saves no file but the one that `--tests` names, and only after finding that this isn't the table's own path, with links followed. It reads no keys, and doesn't use the terminal's controls.
+- It saves no file but the one that `--tests` names, and only after finding that this isn't the table's own file, with links followed. It reads no keys, and doesn't use the terminal's controls.
 
 **Checked on every call:** the states that are offered for merging come from an unproved search, whose answer is checked each time. It's proved that if the check passes, then from the same outputs, no sequence can tell the two states' outputs apart or meet an empty cell from just one. The proofs about merges rest on this check.
 
-**Only tested,** besides what's named above: that no identical states are missed, which of two equally short sequences a failure gets, that adding or removing a condition changes no other finding and not the saved tests, which names are accepted, that no two columns of the saved tests have one name, and the text of tables and conditions, including that a saved table reads back the same. The checks, what `--check` prints, and the screen's cells, findings and sequences are compared with a plain model on random tables. test/large.py runs the built program on 1,000 states by 50 events, and up to the search's limit, for a table and for a condition. test/check.py runs `--check` on 1,000 states and up to the table's limit. test/recovery.py closes the editor's terminal.
+**Only tested,** besides what's named above: that no identical states are missed, which of two equally short sequences a failure gets, that adding or removing a condition changes no other finding and not the saved tests, which names are accepted, that no two columns of the saved tests have one name, and the text of tables and conditions, including that a saved table reads back the same. The checks, what `--check` prints, and the screen's cells, findings and sequences are compared with a plain model on random tables. test/large.py runs the built program on 1,000 states by 50 events, and up to the search's limit, for a table and for a condition. test/check.py runs `--check` on 1,000 states and up to the table's limit. test/recovery.py closes the editor's terminal, and test/pipes.py hands tables over by pipes.
 
 Two copies of this program take turns to save. Another program doesn't, so if it writes the file in the instant before a save replaces it, its change is lost. Nor can `t` see a change that comes while the tests are being written. No earlier versions are kept.

@@ -245,11 +245,14 @@ fn run_check(options: Options) -> u8 {
   // It only writes the tests that were asked for, once it knows that they aren't the table's file.
   claim never uses files except [files.read, saving.replace_if]
   claim before saving.replace_if(to, _, _) {
-    options.tests is some(file)
-      and to == file.path()
-      and any io.is_within(inner, outer) returned false {
-        inner == to and outer == options.file.path()
-      }
+    options.tests is some(file) and to == file.path() and any io.stat(table) returned found {
+      table == options.file.path()
+        and if found is none {
+          any io.is_within(inner, outer) returned false { inner == to and outer == table }
+        } else {
+          any io.is_same_file(first, second) returned false { first == to and second == table }
+        }
+    }
   }
 
   claim never uses Stdin

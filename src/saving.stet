@@ -146,8 +146,7 @@ fn recovery_path(table_path: Path, number: Int) -> Path {
 // Earlier tests are replaced, but any other file is left alone. `confirm` can still stop the save
 // once it's our turn to write, so that nobody can save newer tests between it and ours.
 pub fn save_tests(path: Path, table_path: Path, csv: Str, confirm: readonly fn() fails Refusal) {
-  // Unlike `is_same_file`, this also knows a new table's file, which isn't there yet.
-  is_table = io.is_within(path, table_path) catch e { fail FileProblem { message: "{e}" } }
+  is_table = is_table_file(path, table_path) catch e { fail FileProblem { message: "{e}" } }
   if is_table { fail FileProblem { message: "that's the table's own file" } }
 
   replace_if(path, csv, found => {
@@ -159,6 +158,15 @@ pub fn save_tests(path: Path, table_path: Path, csv: Str, confirm: readonly fn()
       NotOurs(_) => fail FileProblem { message: "that file holds something else" }
       io.Error(error) => fail FileProblem { message: "{error}" }
     }
+  }
+}
+
+// A pipe may have no path to compare, and a new table has nothing else.
+fn is_table_file(path: Path, table_path: Path) -> Bool {
+  if io.stat(table_path) is none {
+    io.is_within(path, table_path)
+  } else {
+    io.is_same_file(path, table_path)
   }
 }
 
