@@ -1,5 +1,6 @@
 // These tests run the real main with --check, on a simulated machine with no terminal.
 import system { FakeStdout }
+import unix
 import server/scenarios { CommandResult, read_file, run_command, start_command, write_file }
 import ./machine { Machine }
 import ./main
@@ -165,6 +166,41 @@ test "two checks at once both save whole tests" with scenarios {
     checks = List.filled_by(2, _ => start_command("--check a.table --tests out.csv"))
     for check in checks { expect check.wait_for_exit(5s) == 0 }
     expect read_file("out.csv") == tests
+  })
+}
+
+type Stop = term | interrupt | hangup
+type Tenths = Int where 0 <= it <= 25
+
+// Each sync takes a second, so the signal can come before, between or after them.
+test "whenever a signal comes, a check leaves whole tests and no other file" (
+  stop: Stop,
+  delay: Tenths,
+  has_earlier: Bool,
+) with scenarios {
+  with_table(sound_pump(), () => {
+    tests = tests_from_the_screen()
+    if has_earlier {
+      write_file("out.csv", "test,step,event,cell,state\n1,0,,startup,a\n")
+    }
+
+    before = all_files()
+    var after = copy before
+    after["out.csv"] = tests.into_bytes()
+
+    scenarios.set_disk_fault(:slow(1s), optional: true)
+    check = start_command("--check a.table --tests out.csv")
+    scenarios.wait(100ms * delay)
+    is_running = check.exit_code() is none
+    (signal, code) = match stop {
+      :term => (unix.SignalKind.term, 143)
+      :interrupt => (unix.SignalKind.int, 130)
+      :hangup => (unix.SignalKind.hup, 129)
+    }
+
+    if is_running { check.signal(signal) }
+    expect check.wait_for_exit(1m) == if is_running { code } else { 0 }
+    expect all_files() == before or all_files() == after
   })
 }
 
