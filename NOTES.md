@@ -20,7 +20,7 @@
 14. Conditions only watch. For the same presses of `+`, adding or removing one never changes another's verdict or sequence, the unhandled, unreachable and identical findings, or the saved tests.
 15. A condition means the same after it's saved and opened again, and after any rename, removal or merge that's allowed. After a merge, the same sequences break the same conditions.
 16. Each failure that `--check` prints has the sequence that the screen gives it.
-17. A check never changes the table's file, and writes no file but the tests that I asked for.
+17. A check never changes the table's file, and writes no file but the tests that I asked for. One SIGTERM, SIGINT or SIGHUP leaves those as they were or complete, and leaves no other file.
 18. `t` never saves tests while the table's file holds someone else's change. It looks last thing before it writes them.
 
 ## Other rules that a user would notice
@@ -54,5 +54,6 @@
 - A check goes on searching further even once it has found a failure. Its counts and its tests are those that the screen gives after as many presses of `+`.
 - A check lists each undecided condition after the failures, as in `Undecided: never heat`. If it's unfinished and has failures, its last line begins with FAILED, as in `FAILED: 1 failure in the first 1,600,091 combinations`.
 - A check saves its tests before it prints, so a reader that stops early, such as `head`, doesn't lose them. If its output is cut short, the exit code isn't 0.
+- A check that gets a signal while it saves prints nothing. It's killed if the save takes 10 minutes more.
 - A check doesn't look for a recovery file.
 - In the editor, the exit code is 0 after `q` even if the table has failures, 130 after Ctrl-C, 1 if the file or the terminal can't be used, and 2 for a wrong command line. After a signal such as SIGTERM, the program finishes any search that's under way, saves and then ends by that signal. It's killed if a second SIGINT is sent, or after 10 minutes, as when the terminal has stopped taking output.

@@ -73,6 +73,8 @@ Identical states, unreachable states and conditions that hold aren't printed, an
 
 With `--tests CSV`, a check also saves the tests there as `t` does, whether the table passes or fails. If they can't be saved, the result is still printed, the reason goes to standard error, and the exit code is 1. Without `--tests`, it saves none. The table can come from a pipe, as in `--check <(git show HEAD:a.table)`.
 
+After one SIGTERM, SIGINT or SIGHUP, a check leaves the CSV as it was or complete, leaves no other file, and ends by that signal. It finishes a save that's under way, and otherwise ends at once. A kill that can't be caught, a second signal or another kind of signal may leave a hidden file such as `.out.csv.124e433cd265dd6d.saving~`, which the next save removes.
+
 ## When someone else changes the file
 Within 3 seconds, the screen says `FILE CHANGED: quit and open it again to see the new table`, or NOT SAVED if you have an unsaved edit. Nothing is reloaded, and `t` saves no tests, however recent the change. Undoing the change clears the warning and allows `t`. A missing file isn't a change, and a table that came from a pipe never changes.
 
@@ -141,11 +143,11 @@ These are proved for every table. src/behavior.stet says what a table means, src
 
 **`--check`.** Reading the command line and the table's text, and what's printed, including that each failure has the screen's sequence, are only tested.
 - A check only passes if no sequence breaks a condition or meets an empty cell. With `--tests`, that file must also have been written without an error.
-- It only fails if the table can't be loaded, it has a failure, a search is unfinished or the tests can't be saved. Outside the proof, the exit code also isn't 0 if the result can't be printed.
+- It only fails if the table can't be loaded, it has a failure, a search is unfinished or the tests can't be saved. Outside the proof, the exit code also isn't 0 if the result can't be printed, or a signal ends the check. What a signal leaves behind is only tested.
 - It saves no file but the one that `--tests` names, and only after finding that this isn't the table's own file, with links followed. It reads no keys, and doesn't use the terminal's controls.
 
 **Checked on every call:** the states that are offered for merging come from an unproved search, whose answer is checked each time. It's proved that if the check passes, then from the same outputs, no sequence can tell the two states' outputs apart or meet an empty cell from just one. The proofs about merges rest on this check.
 
-**Only tested,** besides what's named above: that no identical states are missed, which of two equally short sequences a failure gets, that adding or removing a condition changes no other finding and not the saved tests, which names are accepted, that no two columns of the saved tests have one name, and the text of tables and conditions, including that a saved table reads back the same. The checks, what `--check` prints, and the screen's cells, findings and sequences are compared with a plain model on random tables. test/large.py runs the built program on 1,000 states by 50 events, and up to the search's limit, for a table and for a condition. test/check.py runs `--check` on 1,000 states and up to the table's limit. test/recovery.py closes the editor's terminal, and test/pipes.py hands tables over by pipes.
+**Only tested,** besides what's named above: that no identical states are missed, which of two equally short sequences a failure gets, that adding or removing a condition changes no other finding and not the saved tests, which names are accepted, that no two columns of the saved tests have one name, and the text of tables and conditions, including that a saved table reads back the same. The checks, what `--check` prints, and the screen's cells, findings and sequences are compared with a plain model on random tables. test/large.py runs the built program on 1,000 states by 50 events, and up to the search's limit, for a table and for a condition. test/check.py runs `--check` on 1,000 states and up to the table's limit. test/recovery.py closes the editor's terminal, test/pipes.py hands tables over by pipes, and test/signals.py stops a check while it searches and while it saves.
 
 Two copies of this program take turns to save. Another program doesn't, so if it writes the file in the instant before a save replaces it, its change is lost. Nor can `t` see a change that comes while the tests are being written. No earlier versions are kept.

@@ -4,6 +4,7 @@
 import cli
 import io
 import screen_io { ScreenIo }
+import sockets
 import system
 import tasks
 import terminal
@@ -118,16 +119,20 @@ fn save_tests(path: Path, table_path: Path, saver: Saver, edit app: App) {
       of == table_path and table == old app.machine()
     }
 
-  count = write_tests(
+  tests = app.analysis.test_sequences() catch e { return app.refuse(e.message) }
+  csv = coverage.to_csv(app.machine(), tests)
+  write_tests(
     path,
     table_path,
-    app.analysis,
+    csv,
     () => confirm_unchanged(table_path, saver, app.machine()),
   ) catch e {
     return app.refuse(e.message)
   }
 
-  app.notice = Notice { text: "{wording.tests_summary(app.analysis, count)} in {path.display()}" }
+  app.notice = Notice {
+    text: "{wording.tests_summary(app.analysis, tests.size)} in {path.display()}",
+  }
 }
 
 // This looks again, since the screen's warning can be a moment behind.
@@ -141,30 +146,10 @@ fn confirm_unchanged(path: Path, saver: Saver, machine: Machine) {
   }
 }
 
-// Returns how many tests it saved.
-fn write_tests(
-  path: Path,
-  table_path: Path,
-  checked: Analysis,
-  confirm: readonly fn() fails Refusal,
-) -> Size {
-  claim before saving.save_tests(_, _, csv, _) {
-    any analysis.Analysis.test_sequences(of) returned tests {
-      of.machine == checked.machine and csv.bytes == csv_format.file(of.machine, tests)
-    }
-  }
-
-  tests = checked.test_sequences()
-  saving.save_tests(
-    path,
-    table_path,
-    coverage.to_csv(checked.machine, tests),
-    confirm,
-  ) catch saving.FileProblem(problem) {
+fn write_tests(path: Path, table_path: Path, csv: Str, confirm: readonly fn() fails Refusal) {
+  saving.save_tests(path, table_path, csv, confirm) catch saving.FileProblem(problem) {
     fail Refusal { message: "can't save tests in {path.display()}: {problem.message}" }
   }
-
-  tests.size
 }
 
 // Draws the screen, and handles one key or timer.
@@ -237,7 +222,7 @@ fn run_check(options: Options) -> u8 {
   // Nor is it stopped without cause.
   claim result == 0
     or saving.load_existing failed _
-    or write_tests failed _
+    or save_check_tests failed _
     or any report.analyze(_, _) returned checked {
       not checked.is_finished() or not report.is_sound(checked.machine)
     }
@@ -265,12 +250,37 @@ fn run_check(options: Options) -> u8 {
   // The tests come first, since printing ends the program if its reader has gone.
   var refusal: Refusal? = none
   if options.tests is some(file) {
-    _ = write_tests(file.path(), path, checked, () => {}) catch e { refusal = e }
+    save_check_tests(file.path(), path, checked) catch e { refusal = e }
   }
 
   report.print(checked)
   if refusal is some(reason) { return complain(system.unquoted_line(reason.message)) }
   if report.has_passed(checked) { 0 } else { 1 }
+}
+
+// A signal would leave the save's hidden file behind, so it has to wait until that's gone. At any
+// other time it ends a check at once.
+fn save_check_tests(path: Path, table_path: Path, checked: Analysis) {
+  claim before saving.save_tests(_, _, csv, _) {
+    any analysis.Analysis.test_sequences(of) returned tests {
+      of.machine == checked.machine and csv.bytes == csv_format.file(of.machine, tests)
+    }
+  }
+
+  csv = coverage.to_csv(checked.machine, checked.test_sequences())
+  var refusal: Refusal? = none
+  (_, received) = sockets.until_signal([:term, :int, :hup], time_to_stop, () => {
+    tasks.uncanceled(forever, () => write_tests(path, table_path, csv, () => {})) catch e {
+      refusal = e
+    }
+  })
+
+  if received is some(signal) {
+    Signals.exit_with_signal(signal)
+    tasks.quit(signal.exit_code())
+  }
+
+  if refusal is some(reason) { fail reason }
 }
 
 fn complain(message: LogLine) -> u8 { io.report(1, "everystate: {message}") }

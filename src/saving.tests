@@ -490,3 +490,16 @@ test "the notice counts just the names that we could have given, and picks the n
     })
   })
 }
+
+test "a signal while t is saving leaves no other file either" with scenarios {
+  with_heater(() => {
+    editor = open_heater()
+    scenarios.set_disk_fault(:slow(1s))
+    editor.type_text("t")
+    scenarios.wait(each(500ms, 1500ms))
+    end(editor, each(Ending.term, :interrupt, :hangup))
+    expect editor.wait_for_exit(1m) is not none
+    expect all_files().keys().all(name => name is "a.table" | "tests.csv")
+    expect read_file("tests.csv") is not some(csv) or csv == heater_tests("transition,a,1,1")
+  })
+}
