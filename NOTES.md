@@ -1,7 +1,7 @@
 # Notes
 
 ## Open questions about the spec
-1. What should `--check` do with a table whose search stops early? The ticket says that a table with no failures passes, but nobody is there to press `+`, and rule 2 forbids the PASSED line until the search has finished. For now, a check searches as far as `+` can. If that isn't enough, it says UNFINISHED and exits with 1, so such a table can't pass a build.
+None.
 
 ## Rules that must always hold
 1. Every failure comes with a sequence that reproduces it from startup, and no shorter sequence does. That includes conditions with `+x`, `-x`, `@e` and `since`, which are judged at startup and after each event that doesn't meet an empty cell.
@@ -51,7 +51,7 @@
 - Startup's switches count too. A table with no events gets one test, of startup alone, if that switches an output on, and otherwise none.
 - Saving tests replaces earlier tests or an empty file, but no other file. Earlier tests are known by their layout, so notes or results that someone has added are safe, unless they fit it, as another row of a test or a column of 0s and 1s does.
 - Tests are never saved in the table's own file, by any name or link, even before that file exists.
-- A check goes on searching further even once it has found a failure. Its counts and its tests are those that the screen gives after as many presses of `+`.
+- A check searches as far as `+` can, and one that's still unfinished never passes. It goes on searching further even once it has found a failure. Its counts and its tests are those that the screen gives after as many presses of `+`.
 - A check lists each undecided condition after the failures, as in `Undecided: never heat`. If it's unfinished and has failures, its last line begins with FAILED, as in `FAILED: 1 failure in the first 1,600,091 combinations`.
 - A check saves its tests before it prints, so a reader that stops early, such as `head`, doesn't lose them. If its output is cut short, the exit code isn't 0.
 - A check that gets a signal while it saves prints nothing. It's killed if the save takes 10 minutes more.
