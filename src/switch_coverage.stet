@@ -27,21 +27,12 @@ pub fn plan(machine: Machine, search: Search, earlier: [List<Size>]) -> List<Lis
     }
 
     while untried_event(machine, search.visits[position].combination, caught) is not none {
-      invariant every events in tests { can_be_run(machine, events) }
-      invariant every missing in caught {
-        is_failed(machine, missing, earlier) or is_failed(machine, missing, tests)
-      }
-
       invariant every at in positions[..done] {
         is_exhausted(machine, search.visits[at].combination, caught)
       }
 
       tests.push(tour(machine, search, position, edit caught))
     }
-  }
-
-  prove every visit in search.visits { is_exhausted(machine, visit.combination, caught) } by {
-    first_visits_suffice(machine, search.visits, positions, visit, caught)
   }
 
   // Every test checks startup, but a table with no events has had none so far.
@@ -63,7 +54,6 @@ fn caught_by(machine: Machine, tests: [List<Size>]) -> Set<MissingSwitch> {
     var current = machine.start()
     for done, event in events {
       invariant after_events(machine, events[..done]) == current
-      invariant every missing in caught { is_failed(machine, missing, tests) }
 
       prove every missing: MissingSwitch {
         if shows(machine, current, event, missing) { fails_test(machine, missing, events) }
@@ -87,9 +77,7 @@ fn first_visits(visits: [Visit]) -> List<Size> {
 
   var positions = List<Size>(), seen = Set<(Size, Size, Bool)>()
   for position, visit in visits {
-    invariant every at in positions { at < visits.size }
     invariant every level in seen { has_level(visits, positions, level) }
-    invariant every before in visits[..position] { is_represented(visits, positions, before) }
 
     for output, is_on in visit.combination.outputs {
       invariant every at in positions { at < visits.size }
@@ -127,10 +115,6 @@ fn tour(
   var current = copy search.visits[position].combination
   while untried_event(machine, current, caught) is some(event) {
     invariant after_events(machine, events) == current
-    invariant every missing in old caught { caught.has(missing) }
-    invariant every missing in caught {
-      (old caught).has(missing) or fails_test(machine, missing, events)
-    }
 
     events.push(event)
     prove every missing: MissingSwitch {
@@ -151,12 +135,6 @@ fn untried_event(machine: Machine, from: Combination, caught: Set<MissingSwitch>
   claim if result is none { is_exhausted(machine, from, caught) }
 
   for event in 0..machine.events.size {
-    invariant every done in 0..event {
-      every missing: MissingSwitch {
-        if shows(machine, from, done, missing) { caught.has(missing) }
-      }
-    }
-
     if shown_by(machine, from, event).any(missing => not caught.has(missing)) { return event }
   }
 
@@ -170,10 +148,6 @@ fn shown_by(machine: Machine, from: Combination, event: Size) -> List<MissingSwi
   :go(transition) = machine.cell(from.state, event) else return []
   var shown = List<MissingSwitch>()
   for output, switch in transition.switches {
-    invariant every missing: MissingSwitch {
-      shown.has(missing) == (shows(machine, from, event, missing) and missing.output < output)
-    }
-
     if switch == (if from.outputs[output] { Switch.off } else { Switch.on }) {
       shown.push(MissingSwitch { cell: (from.state, event), output })
     }

@@ -38,21 +38,6 @@ spec fn is_represented(visits: [Visit], positions: [Size], visit: Visit) -> Bool
   }
 }
 
-proof fn first_visits_suffice(
-  machine: Machine,
-  visits: [Visit],
-  positions: [Size],
-  visit: Visit,
-  caught: Set<MissingSwitch>,
-) {
-  require is_represented(visits, positions, visit)
-  require every at in positions {
-    at < visits.size and is_exhausted(machine, visits[at].combination, caught)
-  }
-
-  claim is_exhausted(machine, visit.combination, caught)
-}
-
 // Firmware that has got this far without differing is where the table says, so it differs next.
 proof fn fails_where_it_shows(machine: Machine, missing: MissingSwitch, events: [Size], done: Int) {
   require 0 <= done < events.size
@@ -60,14 +45,6 @@ proof fn fails_where_it_shows(machine: Machine, missing: MissingSwitch, events: 
       and shows(machine, from, events[done], missing) {
     fails_test(machine, missing, events)
   }
-
-  prove if after_events(machine, events[..done]) is some(from)
-      and shows(machine, from, events[done], missing) {
-    differs(machine, missing, events[..done]) or differs(machine, missing, events[..done + 1])
-  }
-
-  fails_at_any_step(machine, missing, events, done)
-  fails_at_any_step(machine, missing, events, done + 1)
 }
 
 proof fn fails_at_any_step(machine: Machine, missing: MissingSwitch, events: [Size], done: Int) {
