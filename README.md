@@ -25,7 +25,7 @@ If the table's file isn't there, you get a new table. Every edit is saved as you
 
 The example has faults for you to mend. Press Tab to go to the first, and then Enter, Down, `-` and Enter to have that cell switch the heat off.
 
-A long finding or step wraps onto indented lines, and a name is only split if it's wider than its pane. One that's taller than its whole pane, which has six lines at 80 by 24, ends in `…`. A larger window shows the rest.
+A long finding or step wraps onto indented lines, and a name is only split if it's wider than its pane.
 
 | Key | What it does |
 |-|-|
@@ -73,7 +73,7 @@ Identical states, unreachable states and conditions that hold aren't printed, an
 
 With `--tests CSV`, a check also saves the tests there as `t` does, whether the table passes or fails. If they can't be saved, the result is still printed, the reason goes to standard error, and the exit code is 1. Without `--tests`, it saves none. The table can come from a pipe, as in `--check <(git show HEAD:a.table)`.
 
-After one SIGTERM, SIGINT or SIGHUP, a check leaves the CSV as it was or complete, leaves no other file, and ends by that signal. It finishes a save that's under way, and otherwise ends at once. A kill that can't be caught, a second signal or another kind of signal may leave a hidden file such as `.out.csv.124e433cd265dd6d.saving~`, which the next save removes.
+After one SIGTERM, SIGINT or SIGHUP, a check leaves the CSV as it was or complete, leaves no other file, and ends by that signal. It finishes a save that's under way, and otherwise ends at once.
 
 ## When someone else changes the file
 Within 3 seconds, the screen says `FILE CHANGED: quit and open it again to see the new table`, or NOT SAVED if you have an unsaved edit. Nothing is reloaded, and `t` saves no tests, however recent the change. Undoing the change clears the warning and allows `t`. A missing file isn't a change, and a table that came from a pipe never changes.
@@ -81,7 +81,7 @@ Within 3 seconds, the screen says `FILE CHANGED: quit and open it again to see t
 ## Edits that can't be saved
 If a save fails, or is refused because someone else has changed the file, the screen says NOT SAVED. If the program then ends, by `q`, Ctrl-C, SIGTERM or the terminal closing, it tries once more. If that fails too, it writes the table to a recovery file and prints it. The closing message names the file, or says why it couldn't be written.
 
-For `a.table`, the recovery file is the first free one of `a.table.recovered`, `a.table.recovered-2`, `a.table.recovered-3` and so on. It's an ordinary table, and only you remove it. Opening `a.table` while any of those names is taken says so on the screen, whatever numbers are missing. If there are several, it counts them and names the one that was modified last, or in a tie the one with the higher number. A kill that can't be caught, or a folder that can't be written, leaves no recovery file.
+For `a.table`, the recovery file is the first free one of `a.table.recovered`, `a.table.recovered-2`, `a.table.recovered-3` and so on. It's an ordinary table, and only you remove it. Opening `a.table` while any of those names is taken says so on the screen, whatever numbers are missing. If there are several, it counts them and names the one that was modified last, or in a tie the one with the higher number.
 
 ## Tables, conditions and tests
 Outputs are off at power-up, and each stays as it is until a cell switches it. A cell is a next state with its switches (`fault -fan +alarm`), or `ignore`, or empty (`?`). The file is plain text, as in examples/thermostat.table, and a cell that it leaves out is empty.
@@ -101,15 +101,38 @@ A condition can also be about events, changes and their order. This one says tha
 
 A sign goes directly before one name. `since` joins exactly two parts, which can be any conditions. Mixing it with `and`, `or`, `without` or another `since` takes parentheses, and so does a `not` in front: write `(not A) since B` or `not (A since B)`. An empty cell ends its sequence, and no condition is judged there. A shortest sequence may pass through a combination twice.
 
-A timer is only an event, and no time is measured. The condition above checks that `rested` arrives between a stop and the next start, and not how long that took.
+The saved tests are CSV, with a row for each step: the event, the kind of cell (`startup`, `transition`, `ignored` or `unhandled`), and the state and outputs to expect after it. An empty cell has a test of its own, which ends there and expects nothing. An output's column has its name. If that's `test`, `step`, `event`, `cell` or `state`, it gets a prefix, as in `output.state`. Saving tests replaces earlier tests or an empty file, and refuses to replace any other file.
 
-The saved tests are CSV, with a row for each step: the event, the kind of cell (`startup`, `transition`, `ignored` or `unhandled`), and the state and outputs to expect after it. An empty cell has a test of its own, which ends there and expects nothing. An output's column has its name. If that's `test`, `step`, `event`, `cell` or `state`, it gets a prefix, as in `output.state`.
+The first tests try every reachable cell. Any after them try a switch that hasn't yet met its output the opposite way, if some sequence can arrange that. So firmware that follows the table except for one missing switch fails a test, if any sequence could show the difference.
 
-The first tests try every reachable cell. Any after them try a switch that hasn't yet met its output the opposite way, if some sequence can arrange that. So firmware that follows the table except for one missing switch fails a test, if any sequence could show the difference. Firmware with a switch that the table lacks can still pass.
+## Limits
+**The search**
+- Each output can double the number of combinations, so a search stops once it has found 100,000, and the top line says UNFINISHED. Its failures are still real and shortest. But no condition is said to hold, and no tests are saved, until you let it finish with `+`, which doubles the number each time.
+- `+` works four times at most, to about 1,600,000 combinations, and a search that needs more stays UNFINISHED. An edit, an undo or a redo starts a new search at 100,000, and gives four presses again.
+- Each condition has that limit to itself. Toward it, a combination counts once for each way that the condition's own `since` parts can stand there, so each `since` can double the count. A condition without `since` is decided whenever the table's search finishes.
+- A condition that reaches the limit unbroken is undecided, and the top line says UNFINISHED, though its number only counts the table's combinations. `+` takes it further, within the same four presses. It doesn't hold up the other findings, or `t`.
+- Keys wait until a search or a save is done, even Ctrl-C. So does the FILE CHANGED line, which can then take more than 3 seconds.
+- A check searches on after a failure, which can be slow.
 
-Each output can double the number of combinations, so a search stops once it has found 100,000, and the top line says UNFINISHED. Its failures are still real and shortest. But no condition is said to hold, and no tests are saved, until you let it finish with `+`, which doubles the number each time. `+` works four times at most, to about 1,600,000 combinations, and a search that needs more stays UNFINISHED. An edit, an undo or a redo starts a new search, and gives four presses again.
+**Tables and findings**
+- A timer is only an event, and no time is measured. A condition can check that `rested` arrives between a stop and the next start, but not how long that took.
+- A condition can nest about 1,000 deep.
+- Each identical state is only offered with the topmost one like it.
+- A finding or a step that's taller than its whole pane, which has six lines at 80 by 24, ends in `…`. A larger window shows the rest.
 
-Each condition has that limit to itself. Toward it, a combination counts once for each way that the condition's own `since` parts can stand there, so each `since` can double the count. One without `since` is decided whenever the table's search finishes. One that reaches the limit unbroken is undecided, and the top line says UNFINISHED. `+` takes it further, within the same four presses. It doesn't hold up the other findings, or `t`. The top line's number only counts combinations of state and outputs.
+**The saved tests**
+- Earlier tests are only known by their layout. So saving tests replaces a CSV with an added test or column of 0s and 1s, without a word. Keep your results in a copy.
+- Firmware with a switch that the table lacks can still pass the tests.
+- There may be more tests than the fewest possible.
+
+**Files**
+- A file that's cut inside its last cell can still be a valid table.
+- No earlier versions of a table are kept.
+- Two copies of this program take turns to save. Another program doesn't, so if it writes the file in the instant before a save replaces it, its change is lost. Nor can `t` see a change that comes while the tests are being written.
+- A kill that can't be caught, or a folder that can't be written, leaves no recovery file.
+- A recovery file doesn't get its table's permissions.
+- A check doesn't look for recovery files, so it can pass a table that lacks someone's last edits.
+- If a save is stopped by a kill that can't be caught, a second signal, or a signal other than SIGTERM, SIGINT and SIGHUP, it may leave a hidden file such as `.out.csv.124e433cd265dd6d.saving~`. The next save removes that.
 
 ## What's proved
 These are proved for every table. src/behavior.stet says what a table means, src/changes.stet what each edit does, src/csv_format.stet what the saved tests hold, and src/firmware.stet what they have to catch. The proofs are about calls that return, so they don't rule out a panic.
@@ -149,5 +172,3 @@ These are proved for every table. src/behavior.stet says what a table means, src
 **Checked on every call:** the states that are offered for merging come from an unproved search, whose answer is checked each time. It's proved that if the check passes, then from the same outputs, no sequence can tell the two states' outputs apart or meet an empty cell from just one. The proofs about merges rest on this check.
 
 **Only tested,** besides what's named above: that no identical states are missed, which of two equally short sequences a failure gets, that adding or removing a condition changes no other finding and not the saved tests, which names are accepted, that no two columns of the saved tests have one name, and the text of tables and conditions, including that a saved table reads back the same. The checks, what `--check` prints, and the screen's cells, findings and sequences are compared with a plain model on random tables. test/large.py runs the built program on 1,000 states by 50 events, and up to the search's limit, for a table and for a condition. test/check.py runs `--check` on 1,000 states and up to the table's limit. test/recovery.py closes the editor's terminal, test/pipes.py hands tables over by pipes, and test/signals.py stops a check while it searches and while it saves.
-
-Two copies of this program take turns to save. Another program doesn't, so if it writes the file in the instant before a save replaces it, its change is lost. Nor can `t` see a change that comes while the tests are being written. No earlier versions are kept.
