@@ -1,12 +1,11 @@
 // These tests run the real main with --check, on a simulated machine with no terminal.
 import system { FakeStdout }
-import unix
 import server/scenarios { CommandResult, read_file, run_command, start_command, write_file }
 import ./machine { Machine }
-import ./main
 import ./model
 import ./notation
 import ./samples
+import ./simulated { Stop, all_files, with_table }
 import ./table_file
 
 const passed = CommandResult { stdout: "PASSED: every condition holds and no event is unhandled\n" }
@@ -14,12 +13,6 @@ const passed = CommandResult { stdout: "PASSED: every condition holds and no eve
 fn failed(lines: [Str]) -> CommandResult {
   CommandResult { exit_code: 1, stdout: lines.join("\n") + "\n" }
 }
-
-fn with_table(text: Str, scene: fn()) {
-  scenarios.run(main.main, autostart: false, files: [("a.table", text)], scene)
-}
-
-fn all_files() -> Map<Text, List<u8>> { scenarios.main_host().edit_disk(disk => copy disk.files) }
 
 // Runs a command that has to leave every file as it was, and add none.
 fn run_read_only(arguments: Str) -> CommandResult {
@@ -169,7 +162,6 @@ test "two checks at once both save whole tests" with scenarios {
   })
 }
 
-type Stop = term | interrupt | hangup
 type Tenths = Int where 0 <= it <= 25
 
 // Each sync takes a second, so the signal can come before, between or after them.
@@ -192,14 +184,8 @@ test "whenever a signal comes, a check leaves whole tests and no other file" (
     check = start_command("--check a.table --tests out.csv")
     scenarios.wait(100ms * delay)
     is_running = check.exit_code() is none
-    (signal, code) = match stop {
-      :term => (unix.SignalKind.term, 143)
-      :interrupt => (unix.SignalKind.int, 130)
-      :hangup => (unix.SignalKind.hup, 129)
-    }
-
-    if is_running { check.signal(signal) }
-    expect check.wait_for_exit(1m) == if is_running { code } else { 0 }
+    if is_running { check.signal(stop.signal) }
+    expect check.wait_for_exit(1m) == if is_running { stop.exit_code } else { 0 }
     expect all_files() == before or all_files() == after
   })
 }

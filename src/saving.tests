@@ -1,39 +1,11 @@
 // These tests run the real main on a simulated machine, where it can be killed or run twice.
 import system { FileTime }
-import extra/tui
 import server/scenarios {
   HostProcess, becomes_true, read_file, remove_file, run_command, start_command, write_file,
 }
-import ./main
 import ./samples
+import ./simulated { Stop, all_files, open_editor, press, screen, with_table }
 import ./table_file
-
-fn with_example(scene: fn()) {
-  scenarios.run(
-    main.main,
-    autostart: false,
-    files: [("my.table", samples.thermostat_text())],
-    scene,
-  )
-}
-
-fn screen(editor: HostProcess) -> Text {
-  var pane = tui.Pane.new(80, 24, 0)
-  _ = pane.push(editor.terminal_output().bytes)
-  pane.frame(0).text()
-}
-
-// Types the keys, and waits for the screen to show the text.
-fn press(editor: HostProcess, keys: Str, expected: Str) {
-  editor.type_text(keys)
-  expect becomes_true(5s, () => screen(editor).contains(expected))
-}
-
-fn start_editor() -> HostProcess {
-  editor = start_command("my.table", has_terminal: true)
-  press(editor, "", "cold in idle")
-  editor
-}
 
 // Returns the example with another first cell.
 fn edited(cell: Str) -> Text {
@@ -41,18 +13,18 @@ fn edited(cell: Str) -> Text {
 }
 
 test "an edit that's on the screen survives a kill" with scenarios {
-  with_example(() => {
-    editor = start_editor()
+  with_table(samples.thermostat_text(), () => {
+    editor = open_editor("cold in idle")
     press(editor, "x", "cold in idle is empty")
     editor.signal(:kill)
-    expect read_file("my.table") == edited("?")
-    press(start_editor(), "", "Unhandled: cold in idle")
+    expect read_file("a.table") == edited("?")
+    press(open_editor("cold in idle"), "", "Unhandled: cold in idle")
   })
 }
 
 test "when two people edit at once, one is saved and the other is warned" with scenarios {
-  with_example(() => {
-    (first, second) = (start_editor(), start_editor())
+  with_table(samples.thermostat_text(), () => {
+    (first, second) = (open_editor("cold in idle"), open_editor("cold in idle"))
     first.type_text("x")
     press(second, "i", "is ignored")
     press(first, "", "is empty")
@@ -60,66 +32,61 @@ test "when two people edit at once, one is saved and the other is warned" with s
     expect warned[0] != warned[1]
     for editor in [first, second] { editor.type_text("q") }
     expect [first, second].map(editor => editor.wait_for_exit(5s) == 1) == warned
-    expect read_file("my.table") == edited(if warned[0] { "ignore" } else { "?" })
+    expect read_file("a.table") == edited(if warned[0] { "ignore" } else { "?" })
   })
 }
 
 test "a failed save is tried again, and its warning goes away" with scenarios {
-  with_example(() => {
-    editor = start_editor()
-    write_file("my.table", "state other")
+  with_table(samples.thermostat_text(), () => {
+    editor = open_editor("cold in idle")
+    write_file("a.table", "state other")
     press(editor, "x", "NOT SAVED")
-    write_file("my.table", samples.thermostat_text())
+    write_file("a.table", samples.thermostat_text())
     expect becomes_true(2500ms, () => not screen(editor).contains("NOT SAVED"))
-    expect read_file("my.table") == edited("?")
+    expect read_file("a.table") == edited("?")
   })
 }
 
 test "someone else's table is kept, even if we once tried to save the same one" with scenarios {
-  with_example(() => {
-    editor = start_editor()
-    write_file("my.table", "state other")
+  with_table(samples.thermostat_text(), () => {
+    editor = open_editor("cold in idle")
+    write_file("a.table", "state other")
     press(editor, "x", "NOT SAVED")
     press(editor, "i", "is ignored")
-    write_file("my.table", edited("?"))
+    write_file("a.table", edited("?"))
     editor.type_text("q")
     expect editor.wait_for_exit(5s) == 1
-    expect read_file("my.table") == edited("?")
+    expect read_file("a.table") == edited("?")
   })
 }
 
 test "if someone puts back an earlier table of ours, that's their edit too" with scenarios {
-  with_example(() => {
-    editor = start_editor()
+  with_table(samples.thermostat_text(), () => {
+    editor = open_editor("cold in idle")
     press(editor, "x", "is empty")
-    write_file("my.table", samples.thermostat_text())
+    write_file("a.table", samples.thermostat_text())
     press(editor, "i", "NOT SAVED: someone else")
-    expect read_file("my.table") == samples.thermostat_text()
+    expect read_file("a.table") == samples.thermostat_text()
   })
 }
 
 test "there's no warning if someone else has made the very same edit" with scenarios {
-  with_example(() => {
-    editor = start_editor()
-    write_file("my.table", edited("?"))
+  with_table(samples.thermostat_text(), () => {
+    editor = open_editor("cold in idle")
+    write_file("a.table", edited("?"))
     press(editor, "x", "is empty")
     expect not screen(editor).contains("NOT SAVED")
   })
 }
 
 test "a new table isn't saved over a file that has appeared since" with scenarios {
-  with_example(() => {
-    editor = start_command("new.table", has_terminal: true)
-    press(editor, "", "State idle")
+  with_table(samples.thermostat_text(), () => {
+    editor = open_editor("State idle", "new.table")
     theirs = each("", "state other")
     write_file("new.table", theirs)
     press(editor, "etimer\r", "NOT SAVED: someone else")
     expect read_file("new.table") == theirs
   })
-}
-
-fn with_furnace(scene: fn()) {
-  scenarios.run(main.main, autostart: false, files: [("a.table", samples.furnace_text)], scene)
 }
 
 fn their_furnace() -> Text { samples.furnace_text + "state theirs\n" }
@@ -132,31 +99,29 @@ fn our_furnace() -> Text {
 
 // Opens the furnace's table, and empties its first cell after someone else has changed the file.
 fn start_unsaved_edit() -> HostProcess {
-  editor = start_command("a.table", has_terminal: true)
-  press(editor, "", "» ST_IDLE")
+  editor = open_editor("» ST_IDLE")
   write_file("a.table", their_furnace())
   press(editor, "x", "NOT SAVED")
   editor
 }
 
 test "closing the terminal leaves an unsaved edit in a recovery file" with scenarios {
-  with_furnace(() => {
+  with_table(samples.furnace_text, () => {
     editor = start_unsaved_edit()
     editor.signal(:hup)
     expect editor.wait_for_exit(5s) == 129
     expect read_file("a.table") == their_furnace()
     expect read_file("a.table.recovered") == our_furnace()
-    press(start_command("a.table", has_terminal: true), "", "found a.table.recovered")
-    press(start_command("a.table.recovered", has_terminal: true), "", "in ST_IDLE is empty")
+    _ = open_editor("found a.table.recovered")
+    _ = open_editor("in ST_IDLE is empty", "a.table.recovered")
   })
 }
 
 test "a recovery file is named on the screen, however long its folder's name is" with scenarios {
-  with_furnace(() => {
+  with_table(samples.furnace_text, () => {
     path = "firmware/".repeat(9) + "a.table"
     write_file("{path}.recovered", "my notes")
-    editor = start_command(path, has_terminal: true)
-    press(editor, "", "found a.table.recovered")
+    editor = open_editor("found a.table.recovered", path)
     press(editor, "etimer\r", "timer in idle is empty")
     editor.type_text("q")
     expect editor.wait_for_exit(5s) == 0 and read_file("{path}.recovered") == "my notes"
@@ -164,7 +129,7 @@ test "a recovery file is named on the screen, however long its folder's name is"
 }
 
 test "a recovery file takes the next free name, and the closing message gives it" with scenarios {
-  with_furnace(() => {
+  with_table(samples.furnace_text, () => {
     write_file("a.table.recovered", "my notes")
     editor = start_unsaved_edit()
     editor.type_text("q")
@@ -177,7 +142,7 @@ test "a recovery file takes the next free name, and the closing message gives it
 }
 
 test "there's no recovery file if the last save works" with scenarios {
-  with_furnace(() => {
+  with_table(samples.furnace_text, () => {
     editor = start_unsaved_edit()
     write_file("a.table", samples.furnace_text)
     editor.type_text("q")
@@ -187,7 +152,7 @@ test "there's no recovery file if the last save works" with scenarios {
 }
 
 test "two people who end at once each get a recovery file, even on a slow disk" with scenarios {
-  with_furnace(() => {
+  with_table(samples.furnace_text, () => {
     first = start_unsaved_edit()
     write_file("a.table", samples.furnace_text + "\n")
     second = start_unsaved_edit()
@@ -203,20 +168,16 @@ test "two people who end at once each get a recovery file, even on a slow disk" 
 // What stands in the way of saving the table.
 type Obstacle = nothing | their_edit | denied_file
 
-type Ending = quit | ctrl_c | closed_input | term | hangup | interrupt
+type Ending = quit | ctrl_c | closed_input | signal(Stop)
 
 fn end(editor: HostProcess, ending: Ending) {
   match ending {
     :quit => editor.type_text("q")
     :ctrl_c => editor.type_text("\x03")
     :closed_input => editor.close_input()
-    :term => editor.signal(:term)
-    :hangup => editor.signal(:hup)
-    :interrupt => editor.signal(:int)
+    :signal(stop) => editor.signal(stop.signal)
   }
 }
-
-fn all_files() -> Map<Text, List<u8>> { scenarios.main_host().edit_disk(disk => copy disk.files) }
 
 test "however it ends, my last edit is in a file, and no other file changes" (
   obstacle: Obstacle,
@@ -225,9 +186,8 @@ test "however it ends, my last edit is in a file, and no other file changes" (
   is_ignored_last: Bool,
 ) with scenarios {
   names: List<Text> = ["", "-2", "-3", "-4"].map(suffix => "a.table.recovered{suffix}")
-  with_furnace(() => {
-    editor = start_command("a.table", has_terminal: true)
-    press(editor, "", "» ST_IDLE")
+  with_table(samples.furnace_text, () => {
+    editor = open_editor("» ST_IDLE")
     for at in 0..3 {
       if is_taken[at] { write_file(names[at], ["my notes", "", our_furnace()][at]) }
     }
@@ -257,14 +217,13 @@ test "however it ends, my last edit is in a file, and no other file changes" (
 
 // A slow disk stands in for anything that keeps the program busy, such as a long search.
 test "a slow ending keeps my edit, even if I try again to end it" with scenarios {
-  with_furnace(() => {
+  with_table(samples.furnace_text, () => {
     editor = start_unsaved_edit()
     scenarios.set_disk_fault(:slow(20s))
-    end(editor, each(Ending.quit, :ctrl_c, :term, :hangup))
+    end(editor, each(Ending.quit, :ctrl_c, :signal(:term), :signal(:hangup)))
     scenarios.wait(1s)
-    if each(none, some(Ending.ctrl_c), some(:term), some(:hangup)) is some(again) {
-      end(editor, again)
-    }
+    again = each(none, some(Ending.ctrl_c), some(:signal(:term)), some(:signal(:hangup)))
+    if again is some(ending) { end(editor, ending) }
 
     expect editor.wait_for_exit(10m) is not none
     expect read_file("a.table.recovered") == our_furnace()
@@ -272,16 +231,6 @@ test "a slow ending keeps my edit, even if I try again to end it" with scenarios
 }
 
 const file_changed = "FILE CHANGED: quit and open it again to see the new table"
-
-fn with_heater(scene: fn()) {
-  scenarios.run(main.main, autostart: false, files: [("a.table", samples.heater_text)], scene)
-}
-
-fn open_heater() -> HostProcess {
-  editor = start_command("a.table", has_terminal: true)
-  press(editor, "", "Outputs: heat fan")
-  editor
-}
 
 fn without_fan() -> Text { samples.heater_text.replace(" +fan", "") }
 
@@ -291,8 +240,8 @@ fn heater_tests(after_go: Str) -> Text {
 }
 
 test "the screen says when the file has changed, and t waits until that's undone" with scenarios {
-  with_heater(() => {
-    editor = open_heater()
+  with_table(samples.heater_text, () => {
+    editor = open_editor("Outputs: heat fan")
     write_file("a.table", without_fan())
     expect becomes_true(3s, () => screen(editor).contains(file_changed))
     expect run_command("--check a.table --tests tests.csv").exit_code == 1
@@ -313,8 +262,8 @@ test "the screen says when the file has changed, and t waits until that's undone
 }
 
 test "the same bytes aren't a change, and nor is a missing file" with scenarios {
-  with_heater(() => {
-    editor = open_heater()
+  with_table(samples.heater_text, () => {
+    editor = open_editor("Outputs: heat fan")
     if each(false, true) {
       remove_file("a.table")
     } else {
@@ -328,8 +277,8 @@ test "the same bytes aren't a change, and nor is a missing file" with scenarios 
 
 test "with an unsaved edit, a changed file only says NOT SAVED, and t saves nothing"
     with scenarios {
-  with_heater(() => {
-    editor = open_heater()
+  with_table(samples.heater_text, () => {
+    editor = open_editor("Outputs: heat fan")
     write_file("a.table", without_fan())
     press(editor, "sb\r", "NOT SAVED")
     press(editor, "t", "the table's file has changed")
@@ -341,8 +290,8 @@ test "with an unsaved edit, a changed file only says NOT SAVED, and t saves noth
 test "the warning comes while a dialog is open, and takes away no notice" with scenarios {
   (keys, expected) =
     each(("stimer", "timer"), ("\r", "Next state"), ("t", "saved 1 test"), ("?", "undo"))
-  with_heater(() => {
-    editor = open_heater()
+  with_table(samples.heater_text, () => {
+    editor = open_editor("Outputs: heat fan")
     press(editor, keys, expected)
     write_file("a.table", without_fan())
     expect becomes_true(3s, () => screen(editor).contains(file_changed))
@@ -351,8 +300,8 @@ test "the warning comes while a dialog is open, and takes away no notice" with s
 }
 
 test "t saves nothing if it can't tell whether the file has changed" with scenarios {
-  with_heater(() => {
-    editor = open_heater()
+  with_table(samples.heater_text, () => {
+    editor = open_editor("Outputs: heat fan")
     write_file("a.table", without_fan())
     expect becomes_true(3s, () => screen(editor).contains(file_changed))
     scenarios.main_host().edit_disk(disk => disk.denied.push("a.table"))
@@ -363,8 +312,8 @@ test "t saves nothing if it can't tell whether the file has changed" with scenar
 }
 
 test "t notices a change that comes while it waits for a check to save" with scenarios {
-  with_heater(() => {
-    editor = open_heater()
+  with_table(samples.heater_text, () => {
+    editor = open_editor("Outputs: heat fan")
     scenarios.set_disk_fault(:slow(300ms))
     check = start_command("--check a.table --tests tests.csv")
     scenarios.wait(50ms)
@@ -389,8 +338,8 @@ type Happening =
 test "whatever happens to the file, the screen and t go by what it holds now" (
   steps: [(Happening, Bool); 5],
 ) with scenarios {
-  with_heater(() => {
-    editor = open_heater()
+  with_table(samples.heater_text, () => {
+    editor = open_editor("Outputs: heat fan")
     var shown = table_file.write(table_file.read(samples.heater_text))
     var mine: List<Text> = [samples.heater_text, shown]
     var after_go: Text = "transition,a,1,1", is_unsaved = false
@@ -441,12 +390,12 @@ fn write_at_minute(name: Str, minute: Int) {
 
 // Returns what the editor says about recovery files as it opens.
 fn recovery_notice() -> Text? {
-  text = screen(open_heater())
+  text = screen(open_editor("Outputs: heat fan"))
   Text((try text.lines().first_where(line => line.starts_with("found"))).trim())
 }
 
 test "the notice names the newest recovery file, whatever numbers are missing" with scenarios {
-  with_heater(() => {
+  with_table(samples.heater_text, () => {
     for other in ["a.table.recovered-old", "a.table.recovered.bak", "b.table.recovered"] {
       write_at_minute(other, 5)
     }
@@ -471,7 +420,7 @@ test "the notice counts just the names that we could have given, and picks the n
   strays = ["-0", "-1", "-02", "-+3", "--4", "-", "-5.bak", "-2.recovered-6"].map(
     suffix => "a.table.recovered{suffix}"
   ) + ["data.table.recovered-7"]
-  with_heater(() => {
+  with_table(samples.heater_text, () => {
     var count = 0, newest: (Int, Text)? = none
     for at, name in ours {
       minute = minutes[at] else continue
@@ -492,12 +441,12 @@ test "the notice counts just the names that we could have given, and picks the n
 }
 
 test "a signal while t is saving leaves no other file either" with scenarios {
-  with_heater(() => {
-    editor = open_heater()
+  with_table(samples.heater_text, () => {
+    editor = open_editor("Outputs: heat fan")
     scenarios.set_disk_fault(:slow(1s))
     editor.type_text("t")
     scenarios.wait(each(500ms, 1500ms))
-    end(editor, each(Ending.term, :interrupt, :hangup))
+    editor.signal(each(Stop.all).signal)
     expect editor.wait_for_exit(1m) is not none
     expect all_files().keys().all(name => name is "a.table" | "tests.csv")
     expect read_file("tests.csv") is not some(csv) or csv == heater_tests("transition,a,1,1")
