@@ -1,9 +1,9 @@
 // These tests run the real main with --check, on a simulated machine with no terminal.
 import system { FakeStdout }
 import server/scenarios { CommandResult, read_file, run_command, start_command, write_file }
+import ./expected
 import ./machine { Machine }
 import ./model
-import ./notation
 import ./samples
 import ./simulated { Stop, all_files, with_table }
 import ./table_file
@@ -129,11 +129,11 @@ test "a check saves the tests that t does, and changes nothing else" with scenar
       write_file("out.csv", "test,step,event,cell,state\n1,0,,startup,a\n")
     }
 
-    var expected = all_files()
-    expected["out.csv"] = tests.into_bytes()
+    var after = all_files()
+    after["out.csv"] = tests.into_bytes()
     arguments = each("--check a.table --tests out.csv", "--tests out.csv a.table --check")
     expect run_command(arguments) == outcome
-    expect all_files() == expected
+    expect all_files() == after
   })
 }
 
@@ -203,47 +203,16 @@ test "step numbers aren't padded" with scenarios {
   })
 }
 
-// Returns a failure's lines, as the model runs its sequence.
-fn expected_failure(machine: Machine, title: Str, events: [Size]) -> Text {
-  var text = "{title}\n"
-  for done in 0..=events.size {
-    trigger = if done == 0 { Text("startup") } else { machine.events[events[done - 1]] }
-    at = model.run(machine, events[..done]) else return text + "  {done} {trigger} -> ? EMPTY\n"
-    var lit = List<Text>()
-    for output, is_on in at.outputs(machine) {
-      if is_on { lit.push(machine.outputs[output]) }
-    }
-
-    text.add("  {done} {trigger} -> {machine.states[at.state].name} [{lit.join(" ")}]\n")
-  }
-
-  text
-}
-
-// view.tests holds the screen to the same model.
 fn expected_result(machine: Machine) -> CommandResult {
-  var failures = List<Text>()
-  for forbidden in machine.conditions {
-    events = model.best_breaking(machine, forbidden) else continue
-    title = "Broken: never {notation.formula_text(machine, forbidden)}"
-    failures.push(expected_failure(machine, title, events))
-  }
-
-  best = model.best_sequences(machine)
-  for state, row in machine.states {
-    (_, events) = best.first_where(((at, _)) => at.state == state) else continue
-    for event, cell in row.cells {
-      title = "Unhandled: {machine.events[event]} in {row.name}"
-      if cell is :empty {
-        failures.push(expected_failure(machine, title, events + [event]))
-      }
-    }
-  }
-
+  failures = expected.failures(machine)
   if failures.is_empty() { return passed }
+  lines = failures.flat_map(
+    failure => [failure.title]
+      + expected.steps(machine, failure.events, "->").map(step => "  {step}")
+  )
   count = failures.size.with_noun("failure", "failures")
-  combinations = best.size.with_noun("combination", "combinations")
-  failed(["{failures.join("")}FAILED: {count} in {combinations}"])
+  combinations = model.best_sequences(machine).size.with_noun("combination", "combinations")
+  failed([lines.join("\n"), "FAILED: {count} in {combinations}"])
 }
 
 test "a check prints the model's failures, however long their names" (seed: u32) with scenarios {

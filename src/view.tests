@@ -1,8 +1,8 @@
 // A Session runs the view with no terminal.
 import ./analysis
 import ./coverage
+import ./expected
 import ./machine { Machine }
-import ./model
 import ./names { name_characters }
 import ./notation
 import ./samples
@@ -269,62 +269,6 @@ fn Editor.panes(edit self) -> (List<Text>, List<Text>) {
   (list[1..], detail)
 }
 
-// Returns the lines that show this sequence, as the model runs it.
-fn expected_sequence(machine: Machine, events: [Size]) -> List<Text> {
-  var lines: List<Text> = ["Shortest sequence: {events.size.with_noun("event", "events")}"]
-  for done in 0..=events.size {
-    trigger = if done == 0 { Text("startup") } else { machine.events[events[done - 1]] }
-    at = model.run(machine, events[..done]) else return lines + ["{done} {trigger} → ? EMPTY"]
-    var lit = List<Text>()
-    for output, is_on in at.outputs(machine) {
-      if is_on { lit.push(machine.outputs[output]) }
-    }
-
-    lines.push("{done} {trigger} → {machine.states[at.state].name} [{lit.join(" ")}]")
-  }
-
-  lines
-}
-
-// Returns each line of the list by the model, with what the other pane shows when it's selected.
-fn expected_findings(machine: Machine) -> List<(Text, List<Text>)> {
-  var failures = List<(Text, List<Text>)>(), twins = failures, lost = failures, held = failures
-  best = model.best_sequences(machine)
-  for forbidden in machine.conditions {
-    text = "never {notation.formula_text(machine, forbidden)}"
-    if model.best_breaking(machine, forbidden) is some(events) {
-      failures.push(("✗ Broken: {text}", expected_sequence(machine, events)))
-    } else {
-      held.push(("✓ Holds: {text}", ["No sequence of events from startup breaks this condition."]))
-    }
-  }
-
-  for state, row in machine.states {
-    empty_count = row.cells.count(cell => cell is :empty)
-    if best.first_where(((at, _)) => at.state == state) is some((_, events)) {
-      for event, cell in row.cells {
-        if cell is not :empty { continue }
-        headline = "✗ Unhandled: {machine.events[event]} in {row.name}"
-        failures.push((headline, expected_sequence(machine, events + [event])))
-      }
-    } else {
-      count = empty_count.with_noun("empty cell", "empty cells")
-      note = "No sequence of events leads from startup to {row.name}. It has {count}."
-      lost.push(("! Unreachable: {row.name}", [note]))
-    }
-
-    if machine.outputs.is_empty() or empty_count == row.cells.size { continue }
-    earlier = List.filled_by(state, original => model.behave_alike(machine, original, state))
-    if earlier.find(true) is some(original) {
-      name = machine.states[original].name
-      note = "If both start with the same outputs on, no sequence of events can tell the outputs of {row.name} from those of {name}."
-      twins.push(("= Identical: {row.name} and {name}", [note]))
-    }
-  }
-
-  failures + twins + lost + held
-}
-
 // Returns the words in each of the table's cells, a row at a time.
 fn Editor.cells(edit self) -> List<List<Text>> {
   screen = @press("").replace("▶", "│")
@@ -344,7 +288,7 @@ fn Editor.expect_to_show_the_model(edit self) {
     :go(to) => notation.transition_text(machine, to)
   }))
 
-  findings = expected_findings(machine)
+  findings = expected.findings(machine)
   failure_count = findings.count(((headline, _)) => headline.starts_with("✗"))
   expect @press("").lines()[0].contains(" {failure_count.with_noun("failure", "failures")} in ")
   expect @panes().0 == findings.map(((headline, _)) => headline)
@@ -648,7 +592,7 @@ test "each finding and step can be read when it's selected, whatever the names a
   machine = samples.with_long_names(samples.random_machine(seed), seed)
   var editor = Editor.new(table_file.write(machine), (columns, rows + 5))
   editor.press("\t")
-  findings = expected_findings(machine)
+  findings = expected.findings(machine)
   for position, (headline, detail) in findings {
     editor.expect_in_sight(0, findings.map(finding => finding.0), position)
     if headline.starts_with("✗") {
