@@ -8,34 +8,29 @@ test "failures come first, and the conditions that hold come last" {
     == [:failure(0), :failure(1), :failure(2), :twin(0), :unreachable(6), :holds(2)]
 }
 
-// One combination, where each event but r has a since of its own.
-fn with_events_to_remember(conditions: Str) -> Machine {
-  table_file.read(
-    "events a b c r\nstate s\na: ignore\nb: ignore\nc: ignore\nr: ignore\n{conditions}"
-  )
-}
+fn listener(conditions: Str) -> Machine { table_file.read(samples.listener_text(3) + conditions) }
 
 test "a combination counts once for each way that the condition's since parts can stand" {
   (condition, ways) = each(
-    ("+s and @a", 1),
-    ("@a without (@a since @r)", 2),
-    ("@r and (@a since @r) and (@a since @r)", 2),
-    ("-s and (@a since @r) and (@b since @r) and (@c since @r)", 8),
+    ("+s and @e0", 1),
+    ("@e0 without (@e0 since @r)", 2),
+    ("@r and (@e0 since @r) and (@e0 since @r)", 2),
+    ("-s and (@e0 since @r) and (@e1 since @r) and (@e2 since @r)", 8),
   )
-  machine = with_events_to_remember("never {condition}")
+  machine = listener("never {condition}")
   expect Analysis.of(machine, budget: ways).findings() == [:undecided(0)]
   expect Analysis.of(machine, budget: ways + 1).findings() == [:holds(0)]
 }
 
 test "a condition that reaches the limit holds up no other, and doesn't stop the tests" {
   analysis = Analysis.of(
-    with_events_to_remember(
-      "never -s and (@a since @r) and (@b since @r)\nnever @r and (@a since @r)\nstate lost"
+    listener(
+      "never -s and (@e0 since @r) and (@e1 since @r)\nnever @r and (@e0 since @r)\nstate lost"
     ),
     budget: 3,
   )
   expect analysis.findings() == [:undecided(0), :unreachable(1), :holds(1)]
-  expect analysis.test_sequences() == Analysis.of(with_events_to_remember("")).test_sequences()
+  expect analysis.test_sequences() == Analysis.of(listener("")).test_sequences()
 }
 
 test "an unfinished search says that nothing holds, is unreachable or is covered" {

@@ -190,14 +190,8 @@ test "whenever a signal comes, a check leaves whole tests and no other file" (
   })
 }
 
-// Each state leads to the next, and the last one's cell is empty.
-fn chain(count: Size) -> Machine {
-  states = List.filled_by(count - 1, state => "state s{state}\nnext: s{state + 1}\n")
-  table_file.read("events next\n{states.join("")}state s{count - 1}")
-}
-
 test "step numbers aren't padded" with scenarios {
-  with_table(table_file.write(chain(10)), () => {
+  with_table(samples.chain_text(10), () => {
     expect run_command("--check a.table").stdout
       .contains("\n  9 next -> s9 []\n  10 next -> ? EMPTY\nFAILED: 1 failure in 10 combinations\n")
   })
@@ -223,25 +217,25 @@ test "a check prints the model's failures, however long their names" (seed: u32)
 }
 
 // A budget of 3 stands in for the real one, and four doublings take it to 48.
-fn printed_with_small_budget(machine: Machine) -> Text {
+fn printed_with_small_budget(text: Str) -> Text {
   var output = FakeStdout.new()
-  with Console = edit output { print(analyze(machine, budget: 3)) }
+  with Console = edit output { print(analyze(table_file.read(text), budget: 3)) }
   output.out.utf8_lossy()
 }
 
 test "a check searches as far as + can" {
-  expect printed_with_small_budget(chain(47))
+  expect printed_with_small_budget(samples.chain_text(47))
     .ends_with("47 next -> ? EMPTY\nFAILED: 1 failure in 47 combinations\n")
 }
 
 test "a search that stopped early doesn't pass, even with no conditions" {
-  expect printed_with_small_budget(chain(200))
+  expect printed_with_small_budget(samples.chain_text(200))
     == "UNFINISHED: 0 failures in the first 48 combinations\n"
 }
 
 test "a search that stopped early gives its failures, and names what's undecided" {
-  machine = table_file.read(table_file.write(chain(200)) + "never s199\nnever s0")
-  expect printed_with_small_budget(machine).lines() == [
+  text = samples.chain_text(200) + "never s199\nnever s0"
+  expect printed_with_small_budget(text).lines() == [
     "Broken: never s0",
     "  0 startup -> s0 []",
     "Undecided: never s199",
@@ -249,15 +243,11 @@ test "a search that stopped early gives its failures, and names what's undecided
   ]
 }
 
-// It holds, but has 2 to the power of `count` ways to stand.
-fn long_condition(count: Size) -> Text {
-  "never -s and " + List.filled_by(count, event => "(@e{event} since @r)").join(" and ")
-}
-
 test "a condition's own search is taken further too, and has to finish for a pass" {
-  events = List.filled_by(6, event => "e{event}") + ["r"]
-  text = "events {events.join(" ")}\nstate s\n" + events.map(event => "{event}: ignore\n").join("")
-  expect printed_with_small_budget(table_file.read(text + long_condition(5))) == passed.stdout
-  expect printed_with_small_budget(table_file.read(text + long_condition(6)))
-    == "Undecided: {long_condition(6)}\nUNFINISHED: 0 failures in 1 combination\n"
+  // Both hold, since s is never left.
+  shorter = "never -s and {samples.all_heard(5)}"
+  longer = "never -s and {samples.all_heard(6)}"
+  expect printed_with_small_budget(samples.listener_text(6) + shorter) == passed.stdout
+  expect printed_with_small_budget(samples.listener_text(6) + longer)
+    == "Undecided: {longer}\nUNFINISHED: 0 failures in 1 combination\n"
 }

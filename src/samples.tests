@@ -67,6 +67,27 @@ pub const heat_pump_text = """
 
 pub const rest_condition = "+comp without (@rested since -comp)"
 
+// Each state leads to the one after it, and the last one's cell is empty.
+pub fn chain_text(count: Size) -> Text {
+  states = List.filled_by(count - 1, state => "state s{state}\nnext: s{state + 1}\n")
+  "events next\n{states.join("")}state s{count - 1}\n"
+}
+
+// A chain whose last state leads back to its first.
+pub fn ring_text(count: Size) -> Text { chain_text(count) + "next: s0\n" }
+
+// It has one combination, and ignores its events, which are e0, e1 and so on, and then r.
+pub fn listener_text(count: Size) -> Text {
+  events = List.filled_by(count, event => "e{event}") + ["r"]
+  "events {events.join(" ")}\nstate s\n" + events.map(event => "{event}: ignore\n").join("")
+}
+
+// A condition for the listener, which has 2 to the power of `count` ways to stand. The last of them
+// makes it true.
+pub fn all_heard(count: Size) -> Text {
+  List.filled_by(count, event => "(@e{event} since @r)").join(" and ")
+}
+
 // Returns a table that's small enough to try every short sequence on. Its cells often do little, so
 // that some states behave alike and some can't be reached.
 pub fn random_machine(seed: u32) -> Machine {

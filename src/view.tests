@@ -16,8 +16,12 @@ const escape = "\x1b"
 
 type Editor { app: App, session: ui.Session }
 
-fn Editor.new(table_text: Str, size: (Int, Int) = (80, 24)) -> Editor {
-  Editor { app: App.new(table_file.read(table_text)), session: ui.Session.new(size) }
+fn Editor.new(
+  table_text: Str,
+  size: (Int, Int) = (80, 24),
+  budget: Size = analysis.first_budget,
+) -> Editor {
+  Editor { app: App.new(table_file.read(table_text), budget), session: ui.Session.new(size) }
 }
 
 fn Editor.frame(edit self) -> tui.Frame {
@@ -106,8 +110,7 @@ test "stepping through a sequence moves the table's cursor along it" {
 }
 
 test "an unfinished search says so, and + carries it on" {
-  text = samples.thermostat_text()
-  var editor = Editor { ..example(), app: App.new(table_file.read(text), budget: 2) }
+  var editor = Editor.new(samples.thermostat_text(), budget: 2)
   screen = editor.press("")
   expect screen.contains("UNFINISHED")
     and screen.contains("Undecided")
@@ -347,23 +350,19 @@ test "a form opens on what's there, and accepting it as it is changes nothing" {
 }
 
 test "a long sequence scrolls to the step that's selected" {
-  var text = Text("events next\n")
-  for state in 0..20 { text.add("state s{state}\nnext: s{state + 1}\n") }
-  var editor = Editor.new(text + "state s20")
+  var editor = Editor.new(samples.chain_text(21))
   expect shows(editor.press("\t"), ["▶? EMPTY", "21 next    → ? EMPTY"])
   expect editor.press(left.repeat(11)).contains("10 next    → s10")
 }
 
 test "a state that an unfinished search hasn't got to isn't called unreachable" {
-  var editor = Editor { ..example(), app: App.new(samples.thermostat(), budget: 2) }
+  var editor = Editor.new(samples.thermostat_text(), budget: 2)
   expect editor.press("hjj").contains("State heating hasn't been reached so far")
   expect editor.press("kk").contains("State idle is reached with 1 setting of the outputs so far")
 }
 
 test "each + doubles the number of combinations" {
-  var text = Text("events next\n")
-  for state in 0..20 { text.add("state s{state}\nnext: s{(state + 1) % 20}\n") }
-  var editor = Editor { ..example(), app: App.new(table_file.read(text), budget: 3) }
+  var editor = Editor.new(samples.ring_text(20), budget: 3)
   expect editor.press("+").contains("UNFINISHED: 0 failures in the first 6 combinations")
   expect editor.press("+").contains("UNFINISHED: 0 failures in the first 12 combinations")
   expect editor.press("+").contains("  0 failures in 20 combinations")
@@ -435,7 +434,7 @@ test "only a finished search with no failures is green" {
     ("next: a", 2, "UNFINISHED", "Undecided", tui.Color.yellow),
     ("next: a +heat", 9, "1 failure", "Broken", tui.Color.red),
   )
-  var editor = Editor { ..example(), app: App.new(table_file.read(table_text + last_cell), budget) }
+  var editor = Editor.new(table_text + last_cell, budget: budget)
   expect editor.style_of(summary).color == color and editor.style_of(finding).color == color
 }
 
@@ -470,7 +469,7 @@ test "Left and Right go opposite ways round the next states, as the page keys do
 }
 
 test "each undecided condition is listed, and the cursor follows one that + breaks" {
-  var editor = Editor { ..example(), app: App.new(samples.thermostat(), budget: 2) }
+  var editor = Editor.new(samples.thermostat_text(), budget: 2)
   expect shows(editor.press("\t"), [
     "Undecided: never heat without fan",
     "Undecided: never fault and heat",
@@ -608,11 +607,7 @@ test "each finding and step can be read when it's selected, whatever the names a
 }
 
 // Returns an editor whose search has stopped at 3 of 200 combinations.
-fn with_long_search() -> Editor {
-  var text = Text("events next\nnever s199\n")
-  for state in 0..200 { text.add("state s{state}\nnext: s{(state + 1) % 200}\n") }
-  Editor { ..example(), app: App.new(table_file.read(text), budget: 3) }
-}
+fn with_long_search() -> Editor { Editor.new(samples.ring_text(200) + "never s199", budget: 3) }
 
 test "+ searches further four times, and then says that the limit has been reached" {
   var editor = with_long_search()
@@ -639,11 +634,8 @@ test "only a key that starts a new search lifts the limit" {
 // Returns an editor with one combination and a budget of 3. Its first condition has 2 ways to
 // stand, and its second has 2 to the power of `count`, the last of which breaks it.
 fn with_many_sinces(count: Size) -> Editor {
-  events = List.filled_by(count, event => "e{event}")
-  all_seen = events.map(event => "(@{event} since @r)").join(" and ")
-  var text = "events {events.join(" ")} r\nnever @e0 without (@e0 since @r)\nnever {all_seen}\n"
-  text.add("state s\nr: ignore\n" + events.map(event => "{event}: ignore\n").join(""))
-  Editor { ..example(), app: App.new(table_file.read(text), budget: 3) }
+  conditions = "never @e0 without (@e0 since @r)\nnever {samples.all_heard(count)}"
+  Editor.new(samples.listener_text(count) + conditions, budget: 3)
 }
 
 test "an undecided condition makes the top line say UNFINISHED, until + decides it" {
@@ -673,7 +665,7 @@ fn reported(
   budget: Size,
   presses: Size,
 ) -> (List<(Text, List<Size>)>, List<List<Size>>?) {
-  var editor = Editor { ..example(), app: App.new(machine, budget) }
+  var editor = Editor.new(table_file.write(machine), budget: budget)
   editor.press("+".repeat(presses))
   checked = editor.app.analysis
   findings = checked.findings().map(
