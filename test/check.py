@@ -4,21 +4,20 @@ import os
 import signal
 import subprocess
 
+from running import PROGRAM, read, write
 from tables import chain, latches, listener, names, ring
 
 
 def check(lines, output=subprocess.PIPE):
     """Returns the exit code, standard output and standard error, and then any saved tests."""
-    with open("a.table", "w") as file:
-        file.write("\n".join(lines))
+    write("a.table", "\n".join(lines))
     ended = subprocess.run(
-        [os.environ["PROGRAM"], "--check", "a.table", "--tests", "out.csv"],
+        [PROGRAM, "--check", "a.table", "--tests", "out.csv"],
         stdin=subprocess.DEVNULL, stdout=output, stderr=subprocess.PIPE, text=True,
     )
     tests = None
     if os.path.exists("out.csv"):
-        with open("out.csv") as file:
-            tests = file.read()
+        tests = read("out.csv")
         os.remove("out.csv")
     return (ended.returncode, ended.stdout, ended.stderr), tests
 

@@ -1,56 +1,25 @@
 #!/usr/bin/env python3
 """Opens tables far larger than a thermostat's in the built program, $PROGRAM, and edits them."""
 import csv
-import fcntl
 import os
-import pty
-import select
-import struct
-import subprocess
-import termios
 import time
 
+from running import PROGRAM, Terminal, read, write
 from tables import chain, latches, listener, names, switchboard
 
-REDRAW = "\x0c"  # Ctrl-L sends the whole screen again, so that its text arrives in one piece.
 
+class Editor(Terminal):
+    """Opens a table, and prints how long each press takes."""
 
-class Editor:
     def __init__(self, name, lines):
         self.name = name
-        with open(name, "w") as file:
-            file.write("\n".join(lines))
-        self.keyboard, terminal = pty.openpty()
-        fcntl.ioctl(terminal, termios.TIOCSWINSZ, struct.pack("4H", 40, 140, 0, 0))
-        self.program = subprocess.Popen(
-            [os.environ["PROGRAM"], name, "--tests", "large.csv"], stdin=terminal, stdout=terminal
-        )
-        os.close(terminal)
+        write(name, "\n".join(lines))
+        super().__init__([PROGRAM, name, "--tests", "large.csv"], rows=40, columns=140)
 
     def press(self, keys, *expected):
-        started, output = time.monotonic(), b""
-        if keys:
-            os.write(self.keyboard, (keys + REDRAW).encode())
-        while not all(text.encode() in output for text in expected):
-            if not select.select([self.keyboard], [], [], 60)[0]:
-                self.program.kill()
-                raise AssertionError(f"{self.name} didn't show {expected}: {output[-3000:]}")
-            output += os.read(self.keyboard, 65536)
+        started = time.monotonic()
+        super().press(keys, *expected)
         print(f"{self.name} {keys!r}: {time.monotonic() - started:.2f} s")
-
-    def quit(self):
-        os.write(self.keyboard, b"q")
-        try:
-            while os.read(self.keyboard, 65536):
-                pass
-        except OSError:
-            pass  # This is how a read says that the program has closed the terminal.
-        assert self.program.wait() == 0
-
-
-def saved_tests():
-    with open("large.csv", "rb") as file:
-        return file.read()
 
 
 editor = Editor("switchboard.table", switchboard(18))
@@ -86,7 +55,7 @@ editor.quit()
 editor = Editor("listener.table", listener(24))
 editor.press("", "0 failures in 1 combination", "Finding 1 of 24", "Holds: never @e0 without")
 editor.press("t", "25 reachable cells")
-tests = saved_tests()
+tests = read("large.csv")
 os.remove("large.csv")
 unfinished = "UNFINISHED: 0 failures in 1 combination"
 all_seen = " and ".join(f"(@{event} since @r)" for event in names("e", 24))
@@ -95,7 +64,7 @@ editor.press("++++", unfinished, "Undecided", "reached")
 editor.press("+", unfinished, "limit has been reached")
 editor.press("\tj", "Finding 2 of 25", "Holds: never @e0 without")  # The rest are listed after it.
 editor.press("t", "25 reachable cells")
-assert saved_tests() == tests
+assert read("large.csv") == tests
 editor.quit()
 
 editor = Editor("chain.table", chain(1000, 50, 20))

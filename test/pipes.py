@@ -1,22 +1,14 @@
 #!/usr/bin/env python3
 """Gives the built program, $PROGRAM, a table with no path of its own, as bash's <(…) does."""
-import fcntl
 import os
-import pty
-import select
-import struct
 import subprocess
-import termios
 import time
+
+from running import Terminal, read, write
 
 TABLE = "events go\noutputs heat fan\nstartup a\nnever heat without fan\nstate a\n  go: a +heat +fan\n"
 TESTS = "test,step,event,cell,state,heat,fan\n1,0,,startup,a,0,0\n1,1,go,transition,a,1,1\n"
 PASSED = "PASSED: every condition holds and no event is unhandled\n"
-
-
-def read(path):
-    with open(path) as file:
-        return file.read()
 
 
 def check(command):
@@ -24,16 +16,7 @@ def check(command):
     return ended.returncode, ended.stdout, ended.stderr
 
 
-def wait_for(keyboard, text):
-    output = b""
-    while text.encode() not in output:
-        assert select.select([keyboard], [], [], 60)[0], f"it didn't show {text}: {output}"
-        output += os.read(keyboard, 65536)
-    return output
-
-
-with open("a.table", "w") as file:
-    file.write(TABLE)
+write("a.table", TABLE)
 os.mkfifo("named")
 os.symlink("a.table", "link")
 os.link("a.table", "hard_link")
@@ -71,18 +54,13 @@ for number, command in enumerate([
     'cat a.table > named & exec "$PROGRAM" named',
     'exec 3< a.table "$PROGRAM" /dev/fd/3',
 ]):
-    keyboard, terminal = pty.openpty()
-    fcntl.ioctl(terminal, termios.TIOCSWINSZ, struct.pack("4H", 24, 80, 0, 0))
-    arguments = ["bash", "-c", f"{command} --tests {number}.csv"]
-    editors.append((subprocess.Popen(arguments, stdin=terminal, stdout=terminal), keyboard))
+    editors.append(Terminal(["bash", "-c", f"{command} --tests {number}.csv"]))
 try:
     time.sleep(5)
-    for number, (editor, keyboard) in enumerate(editors):
-        os.write(keyboard, b"t\x0c")  # Ctrl-L sends the whole screen again, in one piece.
-        assert b"CHANGED" not in wait_for(keyboard, "saved 1 test")
+    for number, editor in enumerate(editors):
+        assert b"CHANGED" not in editor.press("t", "saved 1 test")
         assert read(f"{number}.csv") == TESTS
-        os.write(keyboard, b"q")
-        assert editor.wait(60) == 0
+        editor.quit()
 finally:
-    for editor, _ in editors:
-        editor.kill()
+    for editor in editors:
+        editor.program.kill()

@@ -6,43 +6,38 @@ import subprocess
 import tempfile
 import time
 
-from tables import latches, names
+from running import PROGRAM, read, write
+from tables import latches, sparse_ring
 
-EARLIER = b"test,step,event,cell,state\n1,0,,startup,a\n"
+EARLIER = "test,step,event,cell,state\n1,0,,startup,a\n"
 SIGNALS = [signal.SIGTERM, signal.SIGINT, signal.SIGHUP]
 
 # Its 20,000 empty cells each have a test, so saving them takes a while.
-LOOP = ["events " + " ".join(["next"] + names("e", 40))]
-for state in range(500):
-    LOOP += [f"state s{state}", f"next: s{(state + 1) % 500}"]
+SLOW_TO_SAVE = sparse_ring(500, 40)
 
 
 def start_check(lines):
-    with open("a.table", "w") as file:
-        file.write("\n".join(lines))
-    with open("out.csv", "wb") as file:
-        file.write(EARLIER)
+    write("a.table", "\n".join(lines))
+    write("out.csv", EARLIER)
     arguments = [PROGRAM, "--check", "a.table", "--tests", "out.csv"]
     return subprocess.Popen(arguments, stdout=subprocess.DEVNULL)
 
 
 def saved_tests():
     assert sorted(os.listdir()) == ["a.table", "out.csv"], os.listdir()
-    with open("out.csv", "rb") as file:
-        return file.read()
+    return read("out.csv")
 
 
 # A shell can start us with some of these ignored, which the program would inherit.
 for number in SIGNALS:
     signal.signal(number, signal.SIG_DFL)
 
-PROGRAM = os.path.abspath(os.environ["PROGRAM"])
 with tempfile.TemporaryDirectory() as folder:
     os.chdir(folder)
-    assert start_check(LOOP).wait(120) == 1
+    assert start_check(SLOW_TO_SAVE).wait(120) == 1
     complete = saved_tests()
     for number in SIGNALS:
-        check = start_check(LOOP)
+        check = start_check(SLOW_TO_SAVE)
         while len(os.listdir()) == 2 and check.poll() is None:
             pass
         check.send_signal(number)

@@ -63,3 +63,8 @@ def ring(states, outputs):
         for i in range(outputs):
             lines += [f"off{i}: s{state} -o{i}", f"on{i}: s{state} +o{i}"]
     return lines
+
+
+def sparse_ring(states, events):
+    """A ring with no outputs, and with more events whose cells are all empty."""
+    return ring(states, 0) + ["events " + " ".join(names("e", events))]
