@@ -6,40 +6,10 @@ import ./machine { Machine }
 import ./names { name_characters }
 import ./notation
 import ./samples
+import ./session {
+  Editor, ScreenRows, down, escape, example, has_in_order, left, right, roomy, single_spaced, up,
+}
 import ./table_file
-
-const up = "\x1b[A"
-const down = "\x1b[B"
-const right = "\x1b[C"
-const left = "\x1b[D"
-const escape = "\x1b"
-
-type Editor { app: App, session: ui.Session }
-
-fn Editor.new(
-  table_text: Str,
-  size: (Int, Int) = (80, 24),
-  budget: Size = analysis.first_budget,
-) -> Editor {
-  Editor { app: App.new(table_file.read(table_text), budget), session: ui.Session.new(size) }
-}
-
-fn Editor.frame(edit self) -> tui.Frame {
-  @session.render((edit provider) => with ui.View = edit provider {
-    _ = show(edit @app, "my.table")
-  })
-}
-
-// Types the keys, and returns the text on the screen.
-fn Editor.press(edit self, keys: Str) -> ignorable Text {
-  @session.send_keys(keys, uses_alt: false)
-  @frame().text()
-}
-
-// Returns the words that are drawn in reverse video.
-fn Editor.selection(edit self) -> Text { ui.highlighted_text(@frame()).words().list().join(" ") }
-
-fn example() -> Editor { Editor.new(samples.thermostat_text()) }
 
 test "an empty cell looks and reads differently from an ignored one" {
   var editor = example()
@@ -73,16 +43,9 @@ test "a screen of any size can be drawn" (seed: u32, columns: u8, rows: u8) {
   editor.press("jl")
 }
 
-// Whether these pieces of text are on the screen, in this order.
-fn shows(screen: Str, pieces: [Str]) -> Bool {
-  var rest = screen
-  for piece in pieces { rest = rest.cut_text(piece).1 else return false }
-  true
-}
-
 test "the findings are listed, with the first failure's sequence" {
   screen = example().press("")
-  expect shows(screen, [
+  expect has_in_order(screen, [
     "3 failures in 7 combinations",
     "✗ Broken: never heat without fan",
     "✗ Broken: never fault and heat",
@@ -90,14 +53,14 @@ test "the findings are listed, with the first failure's sequence" {
     "= Identical: standby and idle",
     "✓ Holds: never heating and alarm",
   ])
-  expect shows(screen, [
+  expect has_in_order(screen, [
     "Shortest sequence: 3 events",
     "0 startup → idle []",
     "1 cold    → purge [fan]",
     "2 timer   → heating [heat fan]",
     "3 fail    → fault [heat alarm]",
   ])
-  expect shows(screen, ["▶purge", "▶heating", "▶fault"]) and screen.count("▶") == 3
+  expect has_in_order(screen, ["▶purge", "▶heating", "▶fault"]) and screen.count("▶") == 3
 }
 
 test "stepping through a sequence moves the table's cursor along it" {
@@ -105,8 +68,14 @@ test "stepping through a sequence moves the table's cursor along it" {
   expect editor.press("\t").contains("fail in heating → fault -fan +alarm")
   expect editor.press(left).contains("timer in purge → heating +heat")
   expect editor.press(left.repeat(5)).contains("Startup → idle")
-  expect shows(editor.press(down + down), ["fail in cooldown is empty", "3 fail    → ? EMPTY"])
-  expect shows(editor.press(down), ["State standby", "If both start with the same outputs on"])
+  expect has_in_order(editor.press(down + down), [
+    "fail in cooldown is empty",
+    "3 fail    → ? EMPTY",
+  ])
+  expect has_in_order(editor.press(down), [
+    "State standby",
+    "If both start with the same outputs on",
+  ])
 }
 
 test "an unfinished search says so, and + carries it on" {
@@ -118,11 +87,9 @@ test "an unfinished search says so, and + carries it on" {
   expect editor.press("+++") == example().press("")
 }
 
-fn Editor.table_text(self) -> Text { table_file.write(@app.machine()) }
-
 test "mending the failures from their list checks the table again after each edit" {
   var editor = example()
-  expect shows(editor.press("\t\r"), ["fail in heating", "Next state", "‹ fault ›", "heat"])
+  expect has_in_order(editor.press("\t\r"), ["fail in heating", "Next state", "‹ fault ›", "heat"])
   screen = editor.press(down + "-\r")
   expect screen.contains("1 failure in 6 combinations") and screen.contains("✓ Holds: never fault")
   expect screen.contains("fail in cooldown is empty")
@@ -140,7 +107,7 @@ test "i ignores an event and x empties its cell, and only the empty one is a fai
   expect not screen.contains("Unhandled: cold in idle")
 
   // The heating can now only start by way of a fault.
-  expect shows(screen, ["5 events", "1 fail", "2 reset", "3 cold", "4 timer", "5 fail"])
+  expect has_in_order(screen, ["5 events", "1 fail", "2 reset", "3 cold", "4 timer", "5 fail"])
 }
 
 test "Escape leaves a cell as it was, and a dialog takes the table's keys" {
@@ -167,7 +134,7 @@ test "a table can be built from nothing" {
   var editor = Editor.new("state idle")
   editor.press("oheat\rofan\recold\rsheating\ri")
   editor.press("k\rh" + down + "+\r")
-  expect shows(editor.press("cheat and not fan\r"), ["✗ Broken: never heat without fan"])
+  expect has_in_order(editor.press("cheat and not fan\r"), ["✗ Broken: never heat without fan"])
   expect editor.table_text() == """
     events cold
     outputs heat fan
@@ -217,7 +184,10 @@ test "m merges the selected twins, and nothing else" {
   var editor = example()
   editor.press("m\tm")
   expect editor.table_text() == samples.thermostat_text()
-  expect shows(editor.press("jjjm"), ["3 failures in 6 combinations", "merged standby into idle"])
+  expect has_in_order(editor.press("jjjm"), [
+    "3 failures in 6 combinations",
+    "merged standby into idle",
+  ])
   expect not editor.table_text().contains("standby")
   expect editor.table_text().contains("reset: idle -heat -alarm")
 }
@@ -246,30 +216,6 @@ test "a new table says how to begin, and ? lists the keys" {
   expect editor.press("").contains("Press s to add a state")
   expect editor.press("?").contains("undo, redo")
   expect not editor.press("q").contains("undo, redo") and not editor.session.has_quit()
-}
-
-// Every cell and finding of a sample table fits on a screen of this size.
-const roomy = (240, 120)
-
-fn single_spaced(text: Str) -> Text { text.words().list().join(" ") }
-
-// Returns the lines of the two panes below the table, without the list's title.
-fn Editor.panes(edit self) -> (List<Text>, List<Text>) {
-  screen = @press("")
-  lines = screen.lines()
-  top = lines.find_where(line => line.starts_with("─")) else panic("the panes have a title")
-  var list = List<Text>(), detail = List<Text>()
-  for line in lines[top..roomy.1 - 1] {
-    var halves = [Text(), Text()]
-    for column, c in line.char_list() {
-      if c != '─' { halves[2 * column / roomy.0].push_char(c) }
-    }
-
-    if not halves[0].is_blank() { list.push(single_spaced(halves[0])) }
-    if not halves[1].is_blank() { detail.push(single_spaced(halves[1])) }
-  }
-
-  (list[1..], detail)
 }
 
 // Returns the words in each of the table's cells, a row at a time.
@@ -343,7 +289,7 @@ test "x removes the unreachable state or the event that's selected" {
 test "a form opens on what's there, and accepting it as it is changes nothing" {
   text = samples.thermostat_text().replace("startup idle", "startup fault -heat +alarm")
   var editor = Editor.new(text)
-  expect shows(editor.press("kh\r"), [
+  expect has_in_order(editor.press("kh\r"), [
     "‹ fault ›", "heat", "- switch off", "fan", "· leave", "alarm", "+ switch on",
   ])
   expect editor.press("\r").contains("» fault") and editor.table_text() == text
@@ -351,7 +297,7 @@ test "a form opens on what's there, and accepting it as it is changes nothing" {
 
 test "a long sequence scrolls to the step that's selected" {
   var editor = Editor.new(samples.chain_text(21))
-  expect shows(editor.press("\t"), ["▶? EMPTY", "21 next    → ? EMPTY"])
+  expect has_in_order(editor.press("\t"), ["▶? EMPTY", "21 next    → ? EMPTY"])
   expect editor.press(left.repeat(11)).contains("10 next    → s10")
 }
 
@@ -386,9 +332,6 @@ test "the form's selected line is in sight on a short screen" {
 
 type OutputCount = Int where 1 <= it <= 30
 
-// The form's border and its help leave two lines on the shortest of these.
-type ScreenRows = Int where 7 <= it <= 30
-
 test "all that a key can change in the form is in sight" (
   output_count: OutputCount,
   rows: ScreenRows,
@@ -417,15 +360,6 @@ test "all that a key can change in the form is in sight" (
   }
 }
 
-// Returns the style of the first piece of the screen that has this text.
-fn Editor.style_of(edit self, text: Str) -> tui.Style {
-  for row in @frame().runs() {
-    if row.first_where(run => run.text.contains(text)) is some(run) { return run.style }
-  }
-
-  panic("the screen doesn't show {text}")
-}
-
 test "only a finished search with no failures is green" {
   table_text =
     "events next\noutputs heat\nnever heat\nstate a\nnext: b\nstate b\nnext: c\nstate c\n"
@@ -440,7 +374,11 @@ test "only a finished search with no failures is green" {
 
 test "a table that has scrolled has the right names beside its cells" {
   var editor = Editor.new(samples.thermostat_text(), (40, 12))
-  expect shows(editor.press("jjjjllll"), ["‹fail", "│reset", "fault    │· ignore    │standby"])
+  expect has_in_order(editor.press("jjjjllll"), [
+    "‹fail",
+    "│reset",
+    "fault    │· ignore    │standby",
+  ])
 }
 
 test "m merges the second pair of twins if that's the one selected" {
@@ -470,7 +408,7 @@ test "Left and Right go opposite ways round the next states, as the page keys do
 
 test "each undecided condition is listed, and the cursor follows one that + breaks" {
   var editor = Editor.new(samples.thermostat_text(), budget: 2)
-  expect shows(editor.press("\t"), [
+  expect has_in_order(editor.press("\t"), [
     "Undecided: never heat without fan",
     "Undecided: never fault and heat",
     "Undecided: never heating and alarm",
@@ -517,7 +455,7 @@ test "long names can be read in full at 80 by 24, and Left still moves by one st
 
 test "at 200 columns, the same finding and its steps take a line each" {
   var editor = Editor.new(samples.furnace_text, (200, 24))
-  expect shows(editor.press("\t"), [
+  expect has_in_order(editor.press("\t"), [
     "✗ Broken: never OUT_GAS_VALVE without OUT_BLOWER_FAN",
     "0 startup                → ST_IDLE []",
     "1 EV_TEMP_BELOW_SETPOINT → ST_HEATING [OUT_BLOWER_FAN OUT_GAS_VALVE]",
@@ -611,9 +549,9 @@ fn with_long_search() -> Editor { Editor.new(samples.ring_text(200) + "never s19
 
 test "+ searches further four times, and then says that the limit has been reached" {
   var editor = with_long_search()
-  expect shows(editor.press("+++"), ["first 24 combinations", "Press +", "+ search further"])
+  expect has_in_order(editor.press("+++"), ["first 24 combinations", "Press +", "+ search further"])
   expect editor.press("+").contains("UNFINISHED: 0 failures in the first 48 combinations")
-  expect shows(editor.press("+".repeat(20)), [
+  expect has_in_order(editor.press("+".repeat(20)), [
     "UNFINISHED: 0 failures in the first 48 combinations",
     "the search's limit has been reached",
     "Undecided: never s199",
@@ -641,18 +579,18 @@ fn with_many_sinces(count: Size) -> Editor {
 test "an undecided condition makes the top line say UNFINISHED, until + decides it" {
   var editor = with_many_sinces(4)
   unfinished = ["UNFINISHED: 0 failures in 1 combination", "Undecided", "Holds", "+ search further"]
-  expect shows(editor.press(""), unfinished) and shows(editor.press("++"), unfinished)
+  expect has_in_order(editor.press(""), unfinished) and has_in_order(editor.press("++"), unfinished)
   expect editor.style_of("UNFINISHED").color == tui.Color.yellow
 
   screen = editor.press("+")
-  expect shows(screen, ["  1 failure in 1 combination", "Shortest sequence: 4 events"])
+  expect has_in_order(screen, ["  1 failure in 1 combination", "Shortest sequence: 4 events"])
   expect not screen.contains("UNFINISHED") and not screen.contains("search further")
 }
 
 test "a condition gets the same four presses of +" {
   var editor = with_many_sinces(7)
   expect not editor.press("++++").contains("+")
-  expect shows(editor.press("+".repeat(20)), [
+  expect has_in_order(editor.press("+".repeat(20)), [
     "UNFINISHED: 0 failures in 1 combination",
     "the search's limit has been reached",
     "Undecided",
@@ -721,13 +659,13 @@ const restart: List<Text> = [
 test "the new forms are shown while a condition is typed, and beside its refusal" {
   var editor = example()
   screen = editor.press("cfan and heat since idle\r")
-  expect shows(screen, ["use parentheses", "+x  -x", "@e", "A since B", "enter accept"])
-  expect shows(example().press("c"), ["+x  -x", "@e", "A since B", "(@rested since -comp)"])
+  expect has_in_order(screen, ["use parentheses", "+x  -x", "@e", "A since B", "enter accept"])
+  expect has_in_order(example().press("c"), ["+x  -x", "@e", "A since B", "(@rested since -comp)"])
 }
 
 test "the guide to the forms doesn't push the condition or its refusal off a short screen" {
   var editor = Editor.new(samples.thermostat_text(), (each(40, 80), each(7..=24)))
-  expect shows(editor.press("c+heat and cold\r"), ["never +heat and cold", "write @cold"])
+  expect has_in_order(editor.press("c+heat and cold\r"), ["never +heat and cold", "write @cold"])
 }
 
 test "the compressor's rest is broken by passing through a combination twice" {
