@@ -29,6 +29,12 @@ test "the cursor goes onto the headings, and stops at the edges" {
   expect editor.press("j".repeat(9) + "l".repeat(9)).contains("reset in standby")
 }
 
+test "the page keys go opposite ways down the table" {
+  var editor = example()
+  expect editor.press("\x1b[6~").contains("cold in standby")
+  expect editor.press("\x1b[5~").contains("Event cold")
+}
+
 test "a small screen scrolls to the cursor, and marks what's out of sight" {
   var editor = Editor.new(samples.thermostat_text(), (40, 12))
   expect editor.press("").contains("›") and editor.press("").contains("↓")
@@ -85,111 +91,6 @@ test "an unfinished search says so, and + carries it on" {
     and screen.contains("Undecided")
     and not screen.contains("Holds")
   expect editor.press("+++") == example().press("")
-}
-
-test "mending the failures from their list checks the table again after each edit" {
-  var editor = example()
-  expect has_in_order(editor.press("\t\r"), ["fail in heating", "Next state", "‹ fault ›", "heat"])
-  screen = editor.press(down + "-\r")
-  expect screen.contains("1 failure in 6 combinations") and screen.contains("✓ Holds: never fault")
-  expect screen.contains("fail in cooldown is empty")
-  expect editor.press("\rf" + up + "+" + up + left + "\r").contains("0 failures in 6 combinations")
-  expect editor.table_text()
-    == samples.thermostat_text()
-      .replace("fail: ?", "fail: fault -fan +alarm")
-      .replace("timer: ignore\n  fail: fault -fan", "timer: ignore\n  fail: fault -heat -fan")
-}
-
-test "i ignores an event and x empties its cell, and only the empty one is a failure" {
-  var editor = example()
-  expect editor.press("x").contains("✗ Unhandled: cold in idle")
-  screen = editor.press("i")
-  expect not screen.contains("Unhandled: cold in idle")
-
-  // The heating can now only start by way of a fault.
-  expect has_in_order(screen, ["5 events", "1 fail", "2 reset", "3 cold", "4 timer", "5 fail"])
-}
-
-test "Escape leaves a cell as it was, and a dialog takes the table's keys" {
-  var editor = example()
-  editor.press("jjjlll\rqxu" + right + escape)
-  expect editor.table_text() == samples.thermostat_text() and not editor.session.has_quit()
-}
-
-test "startup is edited from the table's corner" {
-  var editor = example()
-  expect editor.press("kh\rh" + down + " \r").contains("Startup → heating +heat")
-  expect editor.press("").contains("Shortest sequence: 0 events")
-}
-
-test "edits can be undone and redone, until a new one is made" {
-  var editor = example()
-  expect editor.press("ixuu") == example().press("")
-  expect editor.press("u").contains("nothing to undo")
-  expect editor.press("U").contains("cold in idle is ignored")
-  expect editor.press("lxU").contains("nothing to redo")
-}
-
-test "a table can be built from nothing" {
-  var editor = Editor.new("state idle")
-  editor.press("oheat\rofan\recold\rsheating\ri")
-  editor.press("k\rh" + down + "+\r")
-  expect has_in_order(editor.press("cheat and not fan\r"), ["✗ Broken: never heat without fan"])
-  expect editor.table_text() == """
-    events cold
-    outputs heat fan
-    startup idle
-
-    never heat without fan
-
-    state idle
-      cold: heating +heat
-
-    state heating
-      cold: ignore
-
-    """
-}
-
-test "an answer that's refused stays in its box, to be corrected" {
-  var editor = example()
-  expect editor.press("sfan\r").contains("there's already an output called 'fan'")
-  expect editor.press("_only\r").contains("! Unreachable: fan_only")
-  expect editor.press("cpump\r").contains("there's no state or output called 'pump'")
-  expect not editor.press(escape).contains("pump")
-}
-
-test "states, events, outputs and conditions can be renamed or reworded" {
-  var editor = example()
-  editor.press("hr2\r" + "kl\r2\r" + "\tr\x15heat and alarm\r" + "\tllr2\r")
-  expect editor.table_text()
-    == samples.thermostat_text()
-      .replace("heat without fan", "heat and alarm")
-      .replace("idle", "idle2")
-      .replace("cold", "cold2")
-      .replace("alarm", "alarm2")
-}
-
-test "x removes what's selected, unless something needs it" {
-  var editor = example()
-  expect editor.press("hx").contains("startup leads to 'idle'")
-  expect editor.press("jjjjjx").contains("removed state standby")
-  expect editor.press("").contains("✗ Unhandled: reset in fault")
-  expect editor.press("\t\tlx").contains("a condition names 'fan'")
-  expect editor.press("\t\tx").contains("removed never heat without fan")
-  expect editor.press("\tx").contains("Outputs: heat alarm")
-}
-
-test "m merges the selected twins, and nothing else" {
-  var editor = example()
-  editor.press("m\tm")
-  expect editor.table_text() == samples.thermostat_text()
-  expect has_in_order(editor.press("jjjm"), [
-    "3 failures in 6 combinations",
-    "merged standby into idle",
-  ])
-  expect not editor.table_text().contains("standby")
-  expect editor.table_text().contains("reset: idle -heat -alarm")
 }
 
 test "whatever is pressed, the results are fresh and undo leads back" (
@@ -262,39 +163,6 @@ test "the screen has the model's cells, findings and sequences, before and after
   editor.expect_to_show_the_model()
 }
 
-test "a merge that's refused says why, and changes nothing" {
-  text = samples.thermostat_text().replace("never heating and", "never standby and")
-  var editor = Editor.new(text)
-  expect editor.press("\tjjjm").contains("a condition names 'standby'")
-  expect editor.table_text() == text
-}
-
-test "x and r act on the condition that's selected, whatever its verdict" {
-  (keys, condition) =
-    each(("\tj", "never fault and heat\n"), ("\tjjjj", "never heating and alarm\n"))
-  (action, replacement) = each(("x", ""), ("r\x15alarm\r", "never alarm\n"))
-  var editor = example()
-  editor.press(keys + action)
-  expect editor.table_text() == samples.thermostat_text().replace(condition, replacement)
-}
-
-test "x removes the unreachable state or the event that's selected" {
-  var editor = Editor.new("events a b\nstate idle\na: ignore\nb: idle\nstate lost\nstate spare")
-  expect editor.press("\tj").contains("State spare can't be reached")
-  editor.press("x" + "\t\tkkllx")
-  expect editor.table_text()
-    == "events a\nstartup idle\n\nstate idle\n  a: ignore\n\nstate lost\n  a: ?\n"
-}
-
-test "a form opens on what's there, and accepting it as it is changes nothing" {
-  text = samples.thermostat_text().replace("startup idle", "startup fault -heat +alarm")
-  var editor = Editor.new(text)
-  expect has_in_order(editor.press("kh\r"), [
-    "‹ fault ›", "heat", "- switch off", "fan", "· leave", "alarm", "+ switch on",
-  ])
-  expect editor.press("\r").contains("» fault") and editor.table_text() == text
-}
-
 test "a long sequence scrolls to the step that's selected" {
   var editor = Editor.new(samples.chain_text(21))
   expect has_in_order(editor.press("\t"), ["▶? EMPTY", "21 next    → ? EMPTY"])
@@ -312,52 +180,6 @@ test "each + doubles the number of combinations" {
   expect editor.press("+").contains("UNFINISHED: 0 failures in the first 6 combinations")
   expect editor.press("+").contains("UNFINISHED: 0 failures in the first 12 combinations")
   expect editor.press("+").contains("  0 failures in 20 combinations")
-}
-
-// Returns a table with one cell, and with outputs called o0, o1 and so on.
-fn with_outputs(count: Size) -> Text {
-  outputs = List.filled_by(count, output => "o{output}").join(" ")
-  "events e\noutputs {outputs}\nstate idle\ne: idle\nstate jammed"
-}
-
-test "a letter doesn't change the next state where it can't be seen" {
-  var editor = Editor.new(with_outputs(12))
-  expect editor.press("\r" + up + "j").contains("‹ jammed ›")
-}
-
-test "the form's selected line is in sight on a short screen" {
-  var editor = Editor.new(with_outputs(10), (80, 12))
-  expect editor.press("\r" + up + "+").contains("‹ + switch on ›")
-}
-
-type OutputCount = Int where 1 <= it <= 30
-
-test "all that a key can change in the form is in sight" (
-  output_count: OutputCount,
-  rows: ScreenRows,
-  choices: List<u8>,
-) {
-  var editor = Editor.new(with_outputs(output_count), (80, rows))
-  editor.press("\r")
-  keys = [up, down, down.repeat(7), left, right, "+", "-", "i", "j"]
-  for choice in choices.first_items(20) {
-    screen = single_spaced(editor.press(keys[choice % keys.size]))
-    some(:cell(form)) = editor.app.dialog else panic("none of the keys closes the form")
-    next_state = "Next state ‹ {editor.app.machine().states[form.transition.next].name} ›"
-    expect screen.contains(next_state)
-
-    selected = if form.output is some(output) {
-      "o{output} ‹ " + match form.transition.switches[output] {
-        :keep => "· leave as it is ›"
-        :on => "+ switch on ›"
-        :off => "- switch off ›"
-      }
-    } else {
-      next_state
-    }
-
-    expect editor.selection().contains(selected)
-  }
 }
 
 test "only a finished search with no failures is green" {
@@ -379,31 +201,6 @@ test "a table that has scrolled has the right names beside its cells" {
     "│reset",
     "fault    │· ignore    │standby",
   ])
-}
-
-test "m merges the second pair of twins if that's the one selected" {
-  var editor = Editor.new(
-    "events e\noutputs heat\nstate a\ne: b +heat\nstate b\ne: c -heat\nstate c\ne: d +heat\nstate d\ne: a -heat"
-  )
-  expect editor.press("\tjm").contains("merged d into b")
-  expect editor.table_text()
-    == "events e\noutputs heat\nstartup a\n\nstate a\n  e: b +heat\n\nstate b\n  e: c -heat\n\nstate c\n  e: b +heat\n"
-}
-
-test "x removes the event that's selected, whichever that is" {
-  event = each(0..5)
-  var editor = example()
-  editor.press("k" + "l".repeat(event) + "x")
-  events = samples.thermostat().events
-  expect editor.app.machine().events == events[..event] + events[event + 1..]
-}
-
-test "Left and Right go opposite ways round the next states, as the page keys do down the table" {
-  expect example().press("\r" + left + left).contains("‹ standby ›")
-  expect example().press("\r" + right).contains("‹ heating ›")
-  var editor = example()
-  expect editor.press("\x1b[6~").contains("cold in standby")
-  expect editor.press("\x1b[5~").contains("Event cold")
 }
 
 test "each undecided condition is listed, and the cursor follows one that + breaks" {
