@@ -37,6 +37,11 @@ pub const heater_text = """
 
   """
 
+// Returns the heater's tests, given the last four columns of the row for go.
+pub fn heater_tests(after_go: Str) -> Text {
+  "test,step,event,cell,state,heat,fan\n1,0,,startup,a,0,0\n1,1,go,{after_go}\n"
+}
+
 // It restarts the compressor without its rest.
 pub const heat_pump_text = """
   events call satisfied rested fault

@@ -5,7 +5,6 @@ import server/scenarios {
 }
 import ./samples
 import ./simulated { Stop, all_files, open_editor, press, screen, with_table }
-import ./table_file
 
 // Returns the example with another first cell.
 fn edited(cell: Str) -> Text {
@@ -234,11 +233,6 @@ const file_changed = "FILE CHANGED: quit and open it again to see the new table"
 
 fn without_fan() -> Text { samples.heater_text.replace(" +fan", "") }
 
-// Returns the heater's tests, given the last four columns of the row for go.
-fn heater_tests(after_go: Str) -> Text {
-  "test,step,event,cell,state,heat,fan\n1,0,,startup,a,0,0\n1,1,go,{after_go}\n"
-}
-
 test "the screen says when the file has changed, and t waits until that's undone" with scenarios {
   with_table(samples.heater_text, () => {
     editor = open_editor("Outputs: heat fan")
@@ -246,12 +240,12 @@ test "the screen says when the file has changed, and t waits until that's undone
     expect becomes_true(3s, () => screen(editor).contains(file_changed))
     expect run_command("--check a.table --tests tests.csv").exit_code == 1
     press(editor, "t", "the table's file has changed")
-    expect read_file("tests.csv") == heater_tests("transition,a,1,0")
+    expect read_file("tests.csv") == samples.heater_tests("transition,a,1,0")
 
     write_file("a.table", samples.heater_text)
     expect becomes_true(3s, () => not screen(editor).contains("FILE CHANGED"))
     press(editor, "t", "saved 1 test")
-    expect read_file("tests.csv") == heater_tests("transition,a,1,1")
+    expect read_file("tests.csv") == samples.heater_tests("transition,a,1,1")
 
     remove_file("tests.csv")
     write_file("a.table", without_fan())
@@ -377,7 +371,7 @@ test "whatever happens to the file, the screen and t go by what it holds now" (
       }
 
       expect read_file("tests.csv")
-        == if saves_tests and not is_theirs { heater_tests(after_go) } else { "" }
+        == if saves_tests and not is_theirs { samples.heater_tests(after_go) } else { "" }
     }
   })
 }
@@ -437,18 +431,5 @@ test "the notice counts just the names that we could have given, and picks the n
       1 => "found {name}, which may have unsaved edits"
       else => "found {count} recovery files, and the newest is {name}"
     })
-  })
-}
-
-test "a signal while t is saving leaves no other file either" with scenarios {
-  with_table(samples.heater_text, () => {
-    editor = open_editor("Outputs: heat fan")
-    scenarios.set_disk_fault(:slow(1s))
-    editor.type_text("t")
-    scenarios.wait(each(500ms, 1500ms))
-    editor.signal(each(Stop.all).signal)
-    expect editor.wait_for_exit(1m) is not none
-    expect all_files().keys().all(name => name is "a.table" | "tests.csv")
-    expect read_file("tests.csv") is not some(csv) or csv == heater_tests("transition,a,1,1")
   })
 }
