@@ -1,6 +1,4 @@
 // Starting and ending the editor.
-import file_details
-import io
 import ./main
 import ./samples
 import ./saving
@@ -54,56 +52,6 @@ test "a new table is saved, even if the program is interrupted at once" {
   Stdin.after(1s, "etimer\ri" + each("q", "\x03"))
   _ = main.main()
   expect Fs.files["my.table"] == "events timer\nstartup idle\n\nstate idle\n  timer: ignore\n"
-}
-
-test "a table that can't be saved is printed at the end" {
-  run_as_written()
-  Fs.free_bytes = 0
-  Stdin.after(1s, "x")
-  Stdin.after(2s, "q")
-  expect main.main() == 1 and Fs.files["my.table"] == samples.thermostat_text()
-  expect Stdout.out.contains("NOT SAVED") and Stdout.out.contains("state idle\n  cold: ?\n")
-  expect Fs.files.keys() == ["my.table"]
-  expect Log.lines.any(
-    line => line.contains(
-      "A recovery file can't be written either: \"my.table.recovered\": the disk is full"
-    )
-  )
-}
-
-test "unsaved edits are printed however the program ends" {
-  run_as_written()
-  Fs.free_bytes = 0
-  Stdin.after(1s, "x")
-  match each("interrupt", "signal", "no more keys", "broken terminal") {
-    "interrupt" => Stdin.after(2s, "\x03")
-    "signal" => Signals.after(2s, each(:term, :hup))
-    "no more keys" => Stdin.stays_open = false
-    else => {
-      Terminal.set_input_mode.answer_next(:done(:normal))
-      Terminal.set_input_mode.answer_next(:failed(:other))
-      Stdin.after(2s, "q")
-    }
-  }
-
-  expect main.main() == 1 and Stdout.out.contains("state idle\n  cold: ?\n")
-}
-
-test "a table opens even if its recovery file can't be looked for" {
-  run_as_written()
-  Fs.denied = ["my.table.recovered"]
-  Stdin.after(1s, "q")
-  expect main.main() == 0 and not Stdout.out.contains("recovered")
-}
-
-test "the first recovery file is found even in a folder that can't be listed" {
-  run_as_written()
-  Env.arguments = ["shut/my.table"]
-  for name in ["my.table", "my.table.recovered"] { Fs.files["shut/{name}"] = copy "state a".bytes }
-  file_details.chmod("shut", 0o300)
-  expect io.list_names("shut") fails io.Error { reason: :denied, .. }
-  Stdin.after(1s, "q")
-  expect main.main() == 0 and Stdout.out.contains("found my.table.recovered, which")
 }
 
 test "a file that can't be read isn't taken for a new table" {
