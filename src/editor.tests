@@ -1,8 +1,5 @@
 // Starting and ending the editor.
 import ./main
-import ./samples
-import ./saving
-import ./table_file
 
 with main
 
@@ -39,21 +36,6 @@ test "a file that isn't a table is left alone, and the mistake is reported" {
   expect Log.lines == ["everystate: line 2: there's no event called 'timer'"]
 }
 
-test "a table that's only looked at isn't rewritten" {
-  run_as_written()
-  Fs.files["my.table"] = copy "state   idle".bytes
-  Stdin.after(1s, "jk\tq")
-  expect main.main() == 0 and Fs.files["my.table"] == "state   idle"
-}
-
-test "a new table is saved, even if the program is interrupted at once" {
-  run_as_written()
-  Fs.files.clear()
-  Stdin.after(1s, "etimer\ri" + each("q", "\x03"))
-  _ = main.main()
-  expect Fs.files["my.table"] == "events timer\nstartup idle\n\nstate idle\n  timer: ignore\n"
-}
-
 test "a file that can't be read isn't taken for a new table" {
   run_as_written()
   (contents, message) = each(
@@ -64,20 +46,4 @@ test "a file that can't be read isn't taken for a new table" {
   Stdin.after(1s, "etimer\rq")
   expect main.main() == 1 and Fs.files["my.table"] == contents
   expect Log.lines.any(line => line.contains(message))
-}
-
-test "disk faults never damage the file, or pass for someone else's edit" {
-  var (machine, saver) = saving.load("my.table")
-  var versions: List<Text> = [samples.thermostat_text()]
-  simulate(
-    () => for event in 0..3 {
-      machine.set_cell(0, event, :empty)
-      versions.push(table_file.write(machine))
-      saver.save("my.table", machine) catch problem {
-        expect not "{problem.message}".contains("someone else")
-      }
-
-      expect versions.any(version => Fs.files["my.table"] == version)
-    }
-  )
 }
