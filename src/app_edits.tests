@@ -130,6 +130,17 @@ test "m merges the second pair of twins if that's the one selected" {
     == "events e\noutputs heat\nstartup a\n\nstate a\n  e: b +heat\n\nstate b\n  e: c -heat\n\nstate c\n  e: b +heat\n"
 }
 
+test "three identical states are each offered with the first, and merged into it" {
+  states = ["a", "b", "c"].map(name => "state {name}\ngo: a +x\n")
+  var editor = Editor.new("events go\noutputs x\n" + states.join(""))
+  screen = editor.press("")
+  expect has_in_order(screen, ["Identical: b and a", "Identical: c and a"])
+  expect screen.count("Identical") == 2
+  expect editor.press("\tm").contains("merged b into a")
+  expect editor.press("m").contains("merged c into a")
+  expect editor.table_text() == "events go\noutputs x\nstartup a\n\nstate a\n  go: a +x\n"
+}
+
 test "a merge that's refused says why, and changes nothing" {
   text = samples.thermostat_text().replace("never heating and", "never standby and")
   var editor = Editor.new(text)

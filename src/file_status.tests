@@ -8,12 +8,10 @@ import ./table_file
 
 const file_changed = "FILE CHANGED: quit and open it again to see the new table"
 
-fn without_fan() -> Text { samples.heater_text.replace(" +fan", "") }
-
 test "the screen says when the file has changed, and t waits until that's undone" with scenarios {
   with_table(samples.heater_text, () => {
     editor = open_editor("Outputs: heat fan")
-    write_file("a.table", without_fan())
+    write_file("a.table", samples.heater_without_fan())
     expect becomes_true(3s, () => screen(editor).contains(file_changed))
     expect run_command("--check a.table --tests tests.csv").exit_code == 1
     press(editor, "t", "the table's file has changed")
@@ -25,10 +23,11 @@ test "the screen says when the file has changed, and t waits until that's undone
     expect read_file("tests.csv") == samples.heater_tests("transition,a,1,1")
 
     remove_file("tests.csv")
-    write_file("a.table", without_fan())
+    write_file("a.table", samples.heater_without_fan())
     editor.type_text("tq")
     expect editor.wait_for_exit(5s) == 0
-    expect all_files().keys() == ["a.table"] and read_file("a.table") == without_fan()
+    expect all_files().keys() == ["a.table"]
+      and read_file("a.table") == samples.heater_without_fan()
   })
 }
 
@@ -50,11 +49,39 @@ test "with an unsaved edit, a changed file only says NOT SAVED, and t saves noth
     with scenarios {
   with_table(samples.heater_text, () => {
     editor = open_editor("Outputs: heat fan")
-    write_file("a.table", without_fan())
+    write_file("a.table", samples.heater_without_fan())
     press(editor, "sb\r", "NOT SAVED")
     press(editor, "t", "the table's file has changed")
     expect scenarios.consistently(5s, () => not screen(editor).contains("FILE CHANGED"))
     expect all_files().keys() == ["a.table"]
+  })
+}
+
+test "t gives a changed table as its reason, before a CSV that holds something else"
+    with scenarios {
+  with_table(samples.heater_text, () => {
+    write_file("tests.csv", "my notes")
+    editor = open_editor("Outputs: heat fan")
+    write_file("a.table", samples.heater_text + "\n")
+    press(editor, "", file_changed)
+    press(editor, "t", "can't save tests: the table's file has changed")
+    write_file("a.table", samples.heater_text)
+    press(editor, "t", "can't save tests in tests.csv: that file holds something else")
+    expect read_file("tests.csv") == "my notes"
+  })
+}
+
+test "if my edit was saved before the change, that's only FILE CHANGED" with scenarios {
+  with_table(samples.heater_text, () => {
+    editor = open_editor("Outputs: heat fan")
+    press(editor, "i", "is ignored")
+    expect read_file("a.table") == samples.heater_with("ignore")
+    write_file("a.table", samples.heater_text)
+    press(editor, "", file_changed)
+    expect not screen(editor).contains("NOT SAVED")
+    editor.type_text("q")
+    expect editor.wait_for_exit(5s) == 0
+    expect all_files().keys() == ["a.table"] and read_file("a.table") == samples.heater_text
   })
 }
 
@@ -64,7 +91,7 @@ test "the warning comes while a dialog is open, and takes away no notice" with s
   with_table(samples.heater_text, () => {
     editor = open_editor("Outputs: heat fan")
     press(editor, keys, expected)
-    write_file("a.table", without_fan())
+    write_file("a.table", samples.heater_without_fan())
     expect becomes_true(3s, () => screen(editor).contains(file_changed))
     expect screen(editor).contains(expected)
   })
@@ -73,7 +100,7 @@ test "the warning comes while a dialog is open, and takes away no notice" with s
 test "t saves nothing if it can't tell whether the file has changed" with scenarios {
   with_table(samples.heater_text, () => {
     editor = open_editor("Outputs: heat fan")
-    write_file("a.table", without_fan())
+    write_file("a.table", samples.heater_without_fan())
     expect becomes_true(3s, () => screen(editor).contains(file_changed))
     scenarios.main_host().edit_disk(disk => disk.denied.push("a.table"))
     press(editor, "t", "can't save tests")
@@ -90,7 +117,7 @@ test "t notices a change that comes while it waits for a check to save" with sce
     scenarios.wait(50ms)
     editor.type_text("t")
     scenarios.wait(50ms)
-    write_file("a.table", without_fan())
+    write_file("a.table", samples.heater_without_fan())
     press(editor, "", "the table's file has changed")
     expect check.wait_for_exit(5s) == 0
   })
@@ -126,7 +153,7 @@ test "whatever happens to the file, the screen and t go by what it holds now" (
           (shown, after_go, is_unsaved) = ("{shown.cut_text("go: ").0}go: {cell}\n", row, true)
           press(editor, key, if key == "x" { "is empty" } else { "is ignored" })
         }
-        :replaced => write_file("a.table", without_fan())
+        :replaced => write_file("a.table", samples.heater_without_fan())
         :emptied => write_file("a.table", "")
         :garbled => write_file("a.table", [0xff])
         :put_back => write_file("a.table", mine[0])

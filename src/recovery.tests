@@ -2,10 +2,12 @@
 import file_details
 import io
 import system { FileTime }
-import server/scenarios { HostProcess, read_file, write_file }
+import server/scenarios { HostProcess, read_file, run_command, write_file }
 import ./main
 import ./samples
-import ./simulated { Stop, all_files, open_editor, press, screen, with_table }
+import ./simulated {
+  Stop, all_files, is_link, make_link, open_editor, passed, press, screen, with_table,
+}
 import ./table_file
 
 fn their_furnace() -> Text { samples.furnace_text + "state theirs\n" }
@@ -46,6 +48,23 @@ test "a recovery file takes the next free name, and the closing message gives it
     expect read_file("a.table.recovered-2") == our_furnace()
     expect editor.stdout().contains(our_furnace())
     expect editor.stderr().contains("It's also kept in ./a.table.recovered-2")
+  })
+}
+
+test "a table is saved through its link, and a recovery file goes beside the link" with scenarios {
+  with_table(samples.heater_text, () => {
+    scenarios.main_host().run_function(() => io.make_folders("mine"))
+    make_link("mine/link", "../a.table")
+    editor = open_editor("Outputs: heat fan", "mine/link")
+    press(editor, "i", "is ignored")
+    expect read_file("a.table") == samples.heater_with("ignore") and is_link("mine/link")
+
+    write_file("a.table", samples.heater_text)
+    press(editor, "x", "NOT SAVED")
+    editor.type_text("q")
+    expect editor.wait_for_exit(5s) == 1 and read_file("a.table") == samples.heater_text
+    expect read_file("mine/link.recovered") == samples.heater_with("?")
+    expect read_file("a.table.recovered") is none
   })
 }
 
@@ -226,6 +245,20 @@ test "the notice counts just the names that we could have given, and picks the n
       1 => "found {name}, which may have unsaved edits"
       else => "found {count} recovery files, and the newest is {name}"
     })
+  })
+}
+
+test "the notice stays until a key other than Ctrl-L, and a check gives none" with scenarios {
+  notice = "found a.table.recovered, which may have unsaved edits"
+  with_table(samples.heater_text, () => {
+    write_file("a.table.recovered", samples.heater_without_fan())
+    expect run_command("--check a.table") == passed
+    editor = open_editor(notice)
+    expect scenarios.consistently(3s, () => screen(editor).contains(notice))
+    editor.type_text("\x0c")
+    expect scenarios.consistently(1s, () => screen(editor).contains(notice))
+    press(editor, "h", "State a")
+    expect not screen(editor).contains("recovered")
   })
 }
 

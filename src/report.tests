@@ -5,10 +5,8 @@ import ./expected
 import ./machine { Machine }
 import ./model
 import ./samples
-import ./simulated { Stop, all_files, with_table }
+import ./simulated { Stop, all_files, passed, with_table }
 import ./table_file
-
-const passed = CommandResult { stdout: "PASSED: every condition holds and no event is unhandled\n" }
 
 fn failed(lines: [Str]) -> CommandResult {
   CommandResult { exit_code: 1, stdout: lines.join("\n") + "\n" }

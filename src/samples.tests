@@ -37,6 +37,13 @@ pub const heater_text = """
 
   """
 
+pub fn heater_without_fan() -> Text { heater_text.replace(" +fan", "") }
+
+// Returns the heater with another cell, in the program's own layout.
+pub fn heater_with(cell: Str) -> Text {
+  "events go\noutputs heat fan\nstartup a\n\nnever heat without fan\n\nstate a\n  go: {cell}\n"
+}
+
 // Returns the heater's tests, given the last four columns of the row for go.
 pub fn heater_tests(after_go: Str) -> Text {
   "test,step,event,cell,state,heat,fan\n1,0,,startup,a,0,0\n1,1,go,{after_go}\n"

@@ -101,6 +101,19 @@ test "a new table is saved, even if the program is interrupted at once" with mai
   expect Fs.files["my.table"] == "events timer\nstartup idle\n\nstate idle\n  timer: ignore\n"
 }
 
+test "a new mode isn't someone else's edit, and a save keeps it" with scenarios {
+  with_table(samples.heater_text, () => {
+    editor = open_editor("Outputs: heat fan")
+    scenarios.main_host().run_function(() => file_details.chmod("a.table", 0o640))
+    expect scenarios.consistently(3s, () => not screen(editor).contains("FILE CHANGED"))
+    press(editor, "i", "is ignored")
+    expect not screen(editor).contains("NOT SAVED")
+    expect read_file("a.table") == samples.heater_with("ignore")
+    saved = scenarios.main_host().run_function(() => file_details.metadata("a.table", true))
+    expect saved?.mode == 0o640
+  })
+}
+
 test "disk faults never damage the file, or pass for someone else's edit" with main {
   var (machine, saver) = load("my.table")
   var versions: List<Text> = [samples.thermostat_text()]

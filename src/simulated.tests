@@ -1,8 +1,15 @@
 // Helpers for running the real main on a simulated machine, where it can be killed or run twice.
+import file_details
+import io
 import unix
 import extra/tui
-import server/scenarios { HostProcess, becomes_true, start_command }
+import server/scenarios { CommandResult, HostProcess, becomes_true, start_command }
 import ./main
+
+// How a check of a table with no failures ends.
+pub const passed = CommandResult {
+  stdout: "PASSED: every condition holds and no event is unhandled\n",
+}
 
 // Runs the scene on a machine whose only file is a.table, with this text.
 pub fn with_table(text: Str, scene: fn()) {
@@ -11,6 +18,14 @@ pub fn with_table(text: Str, scene: fn()) {
 
 pub fn all_files() -> Map<Text, List<u8>> {
   scenarios.main_host().edit_disk(disk => copy disk.files)
+}
+
+pub fn make_link(at: Path, target: Path) {
+  scenarios.main_host().run_function(() => file_details.make_symlink(target, at))
+}
+
+pub fn is_link(path: Path) -> Bool {
+  scenarios.main_host().run_function(() => io.stat_no_follow(path))?.kind == :link
 }
 
 pub fn screen(editor: HostProcess) -> Text {

@@ -1,12 +1,12 @@
 // Saving tests, and which files they may replace. file_status.tests has what t does once the
 // table's file has changed.
-import server/scenarios { read_file }
+import server/scenarios { read_file, run_command, write_file }
 import ./analysis
 import ./coverage
 import ./main
 import ./samples
 import ./saving
-import ./simulated { Stop, all_files, open_editor, with_table }
+import ./simulated { Stop, all_files, is_link, make_link, open_editor, passed, with_table }
 
 test "t saves tests of the table as it is now, over any earlier ones" with main {
   run_as_written()
@@ -87,6 +87,15 @@ test "tests with a note anywhere in them are left alone" (seed: u32, row: u8, co
   Fs.files["tests.csv"] = copy annotated.bytes
   expect saving.save_tests("tests.csv", "my.table", "new", () => {}) fails saving.FileProblem { .. }
   expect Fs.files["tests.csv"] == annotated
+}
+
+test "tests are saved through a link, which stays a link" with scenarios {
+  with_table(samples.heater_text, () => {
+    write_file("real.csv", "test,step,event,cell,state\n")
+    make_link("out.csv", "real.csv")
+    expect run_command("--check a.table --tests out.csv") == passed
+    expect is_link("out.csv") and read_file("real.csv") == samples.heater_tests("transition,a,1,1")
+  })
 }
 
 test "a signal while t is saving leaves no other file either" with scenarios {
