@@ -8,7 +8,7 @@ import ./failures {
 }
 import ./firmware { MissingSwitch }
 import ./machine { Combination, Machine }
-import ./names { Refusal }
+import ./refusal { Refusal }
 import ./search { Search, explore, is_reachable, misses_nothing }
 import ./twins { Twin, are_twins, breaks_the_same_conditions }
 

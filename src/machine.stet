@@ -7,7 +7,8 @@ part machine_edits
 import ./behavior { is_unmentioned }
 import ./changes
 import ./formula { Formula, Signal, fits_a_larger_table }
-import ./names { Kind, Refusal }
+import ./names { Kind }
+import ./refusal { Refusal }
 
 pub type Switch = keep | on | off
 

@@ -14,7 +14,7 @@ import ./app { App, Notice }
 import ./coverage
 import ./csv_format
 import ./machine { Machine }
-import ./names { Refusal }
+import ./refusal { Refusal }
 import ./report
 import ./saving { Saver }
 import ./table_file
@@ -47,8 +47,6 @@ const watch_interval = 1s
 // Every write first looks at what the file holds, or else only takes a name that's free.
 claim never uses files except [files.read, saving.replace_if, io.save_new]
 
-type Failure { message: LogLine }
-
 // The file holds the table as it was at `saved_revision`.
 type State { app: App, saver: Saver, saved_revision: Int = 0 }
 
@@ -70,7 +68,7 @@ fn autosave(path: Path, edit state: State) {
   is_edited = ui.has_changed("revision", "{state.app.revision}")
   is_retry_due = state.app.save_problem is not none and ui.every("retry", retry_interval)
   if is_edited or is_retry_due {
-    save_changes(path, edit state) catch problem { state.app.save_problem = "{problem.message}" }
+    save_changes(path, edit state) catch problem { state.app.save_problem = problem.message }
   }
 }
 
@@ -95,12 +93,14 @@ fn keep_edits(path: Path, edit state: State) {
   }
 
   save_changes(path, edit state) catch problem {
-    unsaved: LogLine = "can't save the table, so it's printed above: {problem.message}"
+    unsaved = "can't save the table, so it's printed above: {problem.message}"
     recovery = saving.write_recovery(path, state.app.machine()) catch e {
-      fail Failure { message: "{unsaved}. A recovery file can't be written either: {e.message}" }
+      fail Refusal { message: "{unsaved}. A recovery file can't be written either: {e.message}" }
     }
 
-    fail Failure { message: "{unsaved}. It's also kept in {recovery.display()}" }
+    // A LogLine puts quotes around a name that isn't one plain word.
+    kept: LogLine = "It's also kept in {recovery.display()}"
+    fail Refusal { message: "{unsaved}. {kept}" }
   }
 }
 
@@ -121,7 +121,7 @@ fn save_tests(path: Path, table_path: Path, saver: Saver, edit app: App) {
 
   tests = app.analysis.test_sequences() catch e { return app.refuse(e.message) }
   csv = coverage.to_csv(app.machine(), tests)
-  write_tests(
+  saving.save_tests(
     path,
     table_path,
     csv,
@@ -143,12 +143,6 @@ fn confirm_unchanged(path: Path, saver: Saver, machine: Machine) {
 
   if is_outdated {
     fail Refusal { message: "can't save tests: the table's file has changed" }
-  }
-}
-
-fn write_tests(path: Path, table_path: Path, csv: Str, confirm: readonly fn() fails Refusal) {
-  saving.save_tests(path, table_path, csv, confirm) catch saving.FileProblem(problem) {
-    fail Refusal { message: "can't save tests in {path.display()}: {problem.message}" }
   }
 }
 
@@ -174,8 +168,8 @@ fn run_editor(path: Path, tests_path: Path, name: Str, edit state: State) -> ui.
 fn run(options: Options) -> ui.Ending {
   path = options.file.path()
   tests_path: Path = if options.tests is some(file) { file.path() } else { "tests.csv" }
-  (machine, saver) = saving.load(path) catch problem { fail Failure { message: problem.message } }
-  var state = State { app: App.new(machine), saver }, unsaved: Failure? = none
+  (machine, saver) = saving.load(path)
+  var state = State { app: App.new(machine), saver }, unsaved: Refusal? = none
   recoveries = saving.find_recoveries(path, "{options.file.setting().parent_folder()}")
   if recoveries.last() is some(newest) {
     text = match recoveries.size {
@@ -194,15 +188,15 @@ fn run(options: Options) -> ui.Ending {
     tasks.uncanceled(forever, () => keep_edits(path, edit state)) catch e { unsaved = e }
     how
   }) catch e {
-    fail Failure { message: "can't use the terminal: {e}" }
+    fail Refusal { message: "can't use the terminal: {e}" }
   }
 
   // If a signal stopped the program, it exits by that signal once main has returned.
   if received is some(signal) { Signals.exit_with_signal(signal) }
 
-  if unsaved is some(failure) {
+  if unsaved is some(refusal) {
     Console.print(table_file.write(state.app.machine()))
-    fail failure
+    fail refusal
   }
 
   ending
@@ -244,7 +238,7 @@ fn run_check(options: Options) -> u8 {
   claim never uses Terminal
 
   path = options.file.path()
-  machine = saving.load_existing(path) catch problem { return complain(problem.message) }
+  machine = saving.load_existing(path) catch problem { return complain(problem) }
   checked = report.analyze(machine)
 
   // The tests come first, since printing ends the program if its reader has gone.
@@ -254,7 +248,7 @@ fn run_check(options: Options) -> u8 {
   }
 
   report.print(checked)
-  if refusal is some(reason) { return complain(system.unquoted_line(reason.message)) }
+  if refusal is some(reason) { return complain(reason) }
   if report.has_passed(checked) { 0 } else { 1 }
 }
 
@@ -270,7 +264,7 @@ fn save_check_tests(path: Path, table_path: Path, checked: Analysis) {
   csv = coverage.to_csv(checked.machine, checked.test_sequences())
   var refusal: Refusal? = none
   (_, received) = sockets.until_signal([:term, :int, :hup], time_to_stop, () => {
-    tasks.uncanceled(forever, () => write_tests(path, table_path, csv, () => {})) catch e {
+    tasks.uncanceled(forever, () => saving.save_tests(path, table_path, csv, () => {})) catch e {
       refusal = e
     }
   })
@@ -283,12 +277,14 @@ fn save_check_tests(path: Path, table_path: Path, checked: Analysis) {
   if refusal is some(reason) { fail reason }
 }
 
-fn complain(message: LogLine) -> u8 { io.report(1, "everystate: {message}") }
+fn complain(refusal: Refusal) -> u8 {
+  io.report(1, "everystate: {system.unquoted_line(refusal.message)}")
+}
 
 fn main() -> u8 {
   options = cli.read<Options>("everystate") catch e { return cli.report(e) }
   if options.check { return run_check(options) }
-  ending = run(options) catch failure { return complain(failure.message) }
+  ending = run(options) catch refusal { return complain(refusal) }
   match ending {
     :quit => 0
     :interrupted => 130  // as a shell reports Ctrl-C

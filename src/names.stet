@@ -1,13 +1,11 @@
 // What states, events and outputs may be called.
+import ./refusal { Refusal }
 
 pub table Kind | with_article: Str {
   state        | "a state"
   event        | "an event"
   output       | "an output"
 }
-
-// Why an edit, or a line of a table's file, wasn't accepted. It's worded for the user.
-pub data Refusal { message: Text }
 
 pub const name_characters = ascii_set_where(c => c is 'a'..='z' | 'A'..='Z' | '0'..='9' | '_')
 

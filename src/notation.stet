@@ -2,7 +2,8 @@
 import scan
 import ./formula { Formula, Signal }
 import ./machine { Cell, Machine, Switch, Transition }
-import ./names { Kind, Refusal }
+import ./names { Kind }
+import ./refusal { Refusal }
 
 // Each switch is a sign and an output, as in "+heat -fan".
 pub fn switches_text(machine: Machine, switches: [Switch]) -> Text {

@@ -51,6 +51,16 @@ test "a recovery file takes the next free name, and the closing message gives it
   })
 }
 
+test "the closing message quotes a name that has a space in it" with main {
+  run_as_written()
+  Env.arguments = ["my new.table"]
+  Stdin.after(1s, "etimer\rq")
+  Fs.files["my new.table"] = copy "state a".bytes
+  file_details.chmod("my new.table", 0o400)
+  expect main.main() == 1
+  expect Log.lines.any(line => line.ends_with(`It's also kept in "my new.table.recovered"`))
+}
+
 test "a table is saved through its link, and a recovery file goes beside the link" with scenarios {
   with_table(samples.heater_text, () => {
     scenarios.main_host().run_function(() => io.make_folders("mine"))

@@ -4,12 +4,9 @@ import file_details
 import io
 import system
 import ./machine { Machine }
-import ./names { Refusal }
+import ./refusal { Refusal }
 import ./saved_tests
 import ./table_file
-
-// It's worded for the user.
-pub data FileProblem { message: LogLine }
 
 // `ours` has what the file may hold if nobody else has changed it. At first that's the table as it
 // was read and in our own layout. A failed save adds a version, as it may have taken effect.
@@ -34,15 +31,13 @@ pub fn load_existing(path: Path) -> Machine {
   parse(io.read_text(path) catch e { fail unreadable(e) })
 }
 
-fn unreadable(error: io.Error) -> FileProblem {
-  FileProblem { message: "can't read the table: {error}" }
-}
+fn unreadable(error: io.Error) -> Refusal { Refusal { message: "can't read the table: {error}" } }
 
 fn parse(text: Str) -> Machine {
   table_file.read(text) catch e {
-    fail FileProblem {
+    fail Refusal {
       message: match e {
-        table_file.BadLine(line) => "line {line.number}: {system.unquoted_line(line.message)}"
+        table_file.BadLine(line) => "line {line.number}: {line.message}"
         table_file.NoStates(_) => "the table has no state line"
       },
     }
@@ -62,10 +57,10 @@ pub fn Saver.save(edit self, path: Path, machine: Machine) {
   ) catch e {
     match e {
       // This version wasn't written, so if it turns up in the file later, it's someone else's.
-      NotOurs(_) => fail FileProblem { message: "someone else has changed the file" }
+      NotOurs(_) => fail Refusal { message: "someone else has changed the file" }
       io.Error(error) => {
         @ours.push_unique(text)
-        fail FileProblem { message: "{error}" }
+        fail Refusal { message: "{error}" }
       }
     }
   }
@@ -109,7 +104,7 @@ pub fn write_recovery(table_path: Path, machine: Machine) -> Path {
 
     // There's no later try, so this waits for as long as another copy is writing the same name.
     io.save_new(path, text) catch e {
-      if e.reason is not :exists { fail FileProblem { message: "{e}" } }
+      if e.reason is not :exists { fail Refusal { message: "{e}" } }
       number += 1
       continue
     }
@@ -146,8 +141,8 @@ fn recovery_path(table_path: Path, number: Int) -> Path {
 // Earlier tests are replaced, but any other file is left alone. `confirm` can still stop the save
 // once it's our turn to write, so that nobody can save newer tests between it and ours.
 pub fn save_tests(path: Path, table_path: Path, csv: Str, confirm: readonly fn() fails Refusal) {
-  is_table = is_table_file(path, table_path) catch e { fail FileProblem { message: "{e}" } }
-  if is_table { fail FileProblem { message: "that's the table's own file" } }
+  is_table = is_table_file(path, table_path) catch e { fail cannot_save_in(path, "{e}") }
+  if is_table { fail cannot_save_in(path, "that's the table's own file") }
 
   replace_if(path, csv, found => {
     confirm()
@@ -155,10 +150,14 @@ pub fn save_tests(path: Path, table_path: Path, csv: Str, confirm: readonly fn()
   }) catch e {
     match e {
       Refusal(refusal) => fail refusal
-      NotOurs(_) => fail FileProblem { message: "that file holds something else" }
-      io.Error(error) => fail FileProblem { message: "{error}" }
+      NotOurs(_) => fail cannot_save_in(path, "that file holds something else")
+      io.Error(error) => fail cannot_save_in(path, "{error}")
     }
   }
+}
+
+fn cannot_save_in(path: Path, reason: Str) -> Refusal {
+  Refusal { message: "can't save tests in {path.display()}: {reason}" }
 }
 
 // A pipe may have no path to compare, and a new table has nothing else.

@@ -122,7 +122,7 @@ test "disk faults never damage the file, or pass for someone else's edit" with m
       machine.set_cell(0, event, :empty)
       versions.push(table_file.write(machine))
       saver.save("my.table", machine) catch problem {
-        expect not "{problem.message}".contains("someone else")
+        expect not problem.message.contains("someone else")
       }
 
       expect versions.any(version => Fs.files["my.table"] == version)

@@ -1,7 +1,7 @@
 // The text file that a table is kept in. examples/thermostat.table shows the format.
 import ./machine { Machine }
-import ./names { Kind, Refusal }
 import ./notation
+import ./refusal { Refusal }
 
 pub data BadLine { number: Int, message: Text }
 pub data NoStates {}

@@ -4,6 +4,7 @@ import server/scenarios { read_file, run_command, write_file }
 import ./analysis
 import ./coverage
 import ./main
+import ./refusal { Refusal }
 import ./samples
 import ./saving
 import ./simulated { Stop, all_files, is_link, make_link, open_editor, passed, with_table }
@@ -85,7 +86,10 @@ test "tests with a note anywhere in them are left alone" (seed: u32, row: u8, co
 
   annotated = rows.map(fields => fields.join(",") + "\n").join("")
   Fs.files["tests.csv"] = copy annotated.bytes
-  expect saving.save_tests("tests.csv", "my.table", "new", () => {}) fails saving.FileProblem { .. }
+  expect saving.save_tests("tests.csv", "my.table", "new", () => {}) fails Refusal {
+    message: "can't save tests in tests.csv: that file holds something else",
+  }
+
   expect Fs.files["tests.csv"] == annotated
 }
 

@@ -1,6 +1,6 @@
 import random
 import ./model
-import ./names { Refusal }
+import ./refusal { Refusal }
 import ./samples
 import ./table_file
 
