@@ -1,11 +1,11 @@
 // Typing conditions into the editor, and what edits do to them. notation.tests has their syntax,
 // and failures.tests has their meaning.
-import ./coverage
 import ./machine { Machine }
 import ./notation
 import ./samples
 import ./session { Editor, example, has_in_order, roomy }
 import ./table_file
+import ./tests_csv
 import ./wording
 
 fn heat_pump() -> Editor { Editor.new(samples.heat_pump_text, roomy) }
@@ -15,7 +15,7 @@ fn Editor.add_condition(edit self, text: Str) -> ignorable Text { @press("c{text
 fn Editor.reopened(self) -> Editor { Editor.new(@table_text(), roomy) }
 
 fn Editor.saved_tests(self) -> Text {
-  coverage.to_csv(@app.machine(), @app.analysis.test_sequences())
+  tests_csv.write(@app.machine(), @app.analysis.test_sequences())
 }
 
 const restart: List<Text> = [

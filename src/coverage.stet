@@ -1,16 +1,9 @@
 // Test sequences that between them try every reachable cell, and every switch that can show.
 import ./behavior { after_events, ends_in_cell, leads_to_state }
-import ./csv_format
 import ./firmware { MissingSwitch }
-import ./machine { Combination, Machine }
+import ./machine { Machine }
 import ./search { Search }
 import ./switch_coverage
-
-// A column for each output comes after these.
-pub const csv_header = "test,step,event,cell,state"
-
-// This goes before the name of an output that would repeat one of those. No name has a dot.
-pub const output_prefix = "output."
 
 // Each test is a list of events from startup. A cell is a state and an event.
 pub fn plan(machine: Machine, search: Search) -> List<List<Size>> {
@@ -84,69 +77,6 @@ fn untried_event(machine: Machine, state: Size, tried: Set<(Size, Size)>) -> Siz
   }
 
   leaving
-}
-
-// Returns a row for startup and for each step of each test, with the state and the outputs to
-// expect after it. There's nothing to expect of an empty cell.
-pub fn to_csv(machine: Machine, tests: [List<Size>]) -> Text {
-  proved require every events in tests { can_be_run(machine, events) }
-  claim result.bytes == csv_format.file(machine, tests)
-
-  var text = Text(csv_header)
-  for output in machine.outputs { text.add(",{column_name(output)}") }
-  text.add("\n")
-  for index, events in tests {
-    invariant text.bytes == csv_format.file(machine, tests[..index])
-
-    var current = machine.start()
-    text.add("{index + 1},0,,startup,{expectation(machine, current)}\n")
-    for step, event in events {
-      invariant text.bytes
-        == csv_format.file(machine, tests[..index])
-          + csv_format.rows(machine, index + 1, events[..step])
-      invariant step == events.size or after_events(machine, events[..step]) == current
-
-      // If another event follows, this one doesn't meet an empty cell.
-      prove step + 1 == events.size or after_events(machine, events[..step + 1]) is not none
-      prove after_events(machine, events[..step + 1])
-        == behavior.after_event(machine, current, event)
-      kind = match machine.cell(current.state, event) {
-        :empty => "unhandled"
-        :ignore => "ignored"
-        :go(_) => "transition"
-      }
-
-      text.add("{index + 1},{step + 1},{machine.events[event]},{kind},")
-      if machine.step(current, event) is some(next) {
-        text.add(expectation(machine, next))
-        current = next
-      } else {
-        text.add(",".repeat(machine.outputs.size))
-      }
-
-      text.add("\n")
-    }
-  }
-
-  text
-}
-
-fn column_name(output: Str) -> Text {
-  claim result.bytes == csv_format.column(output)
-
-  is_taken = output is "test" | "step" | "event" | "cell" | "state"
-  if is_taken { "{output_prefix}{output}" } else { output }
-}
-
-fn expectation(machine: Machine, combination: Combination) -> Text {
-  claim result.bytes == csv_format.expected(machine, combination)
-
-  var text = copy machine.states[combination.state].name
-  for is_on in combination.outputs {
-    text.add(if is_on { ",1" } else { ",0" })
-  }
-
-  text
 }
 
 // Each event is one of the table's, and only the last can meet an empty cell.

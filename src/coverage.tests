@@ -1,28 +1,7 @@
 import ./machine { Transition }
 import ./model
-import ./samples
-import ./saved_tests { is_only_tests }
-import ./search { explore }
+import ./samples { saved_tests }
 import ./table_file
-
-fn saved_tests(machine: Machine) -> Text { to_csv(machine, plan(machine, explore(machine, 1000))) }
-
-test "transitions, ignored events and empty cells each have their own kind of row" {
-  machine = table_file.read(
-    "events x y\noutputs heat fan\nstartup a +fan\nstate a\nx: b +heat\ny: ignore\nstate b\ny: a -fan\nstate lost\nx: a"
-  )
-  expect saved_tests(machine) == """
-    test,step,event,cell,state,heat,fan
-    1,0,,startup,a,0,1
-    1,1,x,transition,b,1,1
-    1,2,y,transition,a,1,0
-    1,3,y,ignored,a,1,0
-    2,0,,startup,a,0,1
-    2,1,x,transition,b,1,1
-    2,2,x,unhandled,,,
-
-    """
-}
 
 test "the saved file tries just the reachable cells, and expects what the model does" (seed: u32) {
   machine = samples.random_machine(seed)
@@ -57,34 +36,6 @@ test "the saved file tries just the reachable cells, and expects what the model 
   }
 
   expect tried == reachable
-}
-
-test "an output that's called state doesn't take the state's column" {
-  expect saved_tests(table_file.read("events x\noutputs state heat\nstate a\nx: a +state")) == """
-    test,step,event,cell,state,output.state,heat
-    1,0,,startup,a,0,0
-    1,1,x,transition,a,1,0
-
-    """
-}
-
-fn columns(machine: Machine) -> List<Text> {
-  saved_tests(machine).lines()[0].split(',').map(column => Text(column))
-}
-
-test "whatever the outputs are called, no two columns have one name" (
-  seed: u32,
-  choices: List<u8>,
-) {
-  var machine = samples.random_machine(seed)
-
-  // An output can only clash by taking a column's name, so those are the names to try.
-  for choice in choices.first_items(10) {
-    taken = columns(machine)
-    machine.add(:output, taken[choice % taken.size]) catch _ { continue }
-    expect Set.of(columns(machine)).size == taken.size + 1
-    expect is_only_tests(saved_tests(machine))
-  }
 }
 
 // These try every cell of the example, but reset in fault only with the heat already off.

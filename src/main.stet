@@ -11,13 +11,13 @@ import terminal
 import extra/term_ui as ui
 import ./analysis { Analysis }
 import ./app { App, Notice }
-import ./coverage
 import ./csv_format
 import ./machine { Machine }
 import ./refusal { Refusal }
 import ./report
 import ./saving { Saver }
 import ./table_file
+import ./tests_csv
 import ./view
 import ./wording
 
@@ -120,7 +120,7 @@ fn save_tests(path: Path, table_path: Path, saver: Saver, edit app: App) {
     }
 
   tests = app.analysis.test_sequences() catch e { return app.refuse(e.message) }
-  csv = coverage.to_csv(app.machine(), tests)
+  csv = tests_csv.write(app.machine(), tests)
   saving.save_tests(
     path,
     table_path,
@@ -261,7 +261,7 @@ fn save_check_tests(path: Path, table_path: Path, checked: Analysis) {
     }
   }
 
-  csv = coverage.to_csv(checked.machine, checked.test_sequences())
+  csv = tests_csv.write(checked.machine, checked.test_sequences())
   var refusal: Refusal? = none
   (_, received) = sockets.until_signal([:term, :int, :hup], time_to_stop, () => {
     tasks.uncanceled(forever, () => saving.save_tests(path, table_path, csv, () => {})) catch e {

@@ -1,9 +1,11 @@
 // Tables for the tests.
 import random
+import ./analysis { Analysis }
 import ./formula { Formula, Signal }
 import ./machine { Cell, Machine, Switch, Transition }
 import ./names { Kind }
 import ./table_file
+import ./tests_csv
 
 const thermostat_bytes: [u8] = embed "../examples/thermostat.table"
 
@@ -187,4 +189,9 @@ pub fn random_formula(
     1 => :fell(named)
     else => :signal(named)
   }
+}
+
+// Returns the CSV that the program saves for the table.
+pub fn saved_tests(machine: Machine) -> Text {
+  tests_csv.write(machine, Analysis.of(machine).test_sequences())
 }

@@ -5,8 +5,8 @@ import io
 import system
 import ./machine { Machine }
 import ./refusal { Refusal }
-import ./saved_tests
 import ./table_file
+import ./tests_csv
 
 // `ours` has what the file may hold if nobody else has changed it. At first that's the table as it
 // was read and in our own layout. A failed save adds a version, as it may have taken effect.
@@ -146,7 +146,7 @@ pub fn save_tests(path: Path, table_path: Path, csv: Str, confirm: readonly fn()
 
   replace_if(path, csv, found => {
     confirm()
-    found is not some(held) or saved_tests.is_only_tests(held)
+    found is not some(held) or tests_csv.is_only_tests(held)
   }) catch e {
     match e {
       Refusal(refusal) => fail refusal

@@ -1,8 +1,6 @@
 // Saving tests, and which files they may replace. file_status.tests has what t does once the
 // table's file has changed.
 import server/scenarios { read_file, run_command, write_file }
-import ./analysis
-import ./coverage
 import ./main
 import ./refusal { Refusal }
 import ./samples
@@ -59,10 +57,7 @@ test "t leaves alone earlier tests that someone has written their results in" wi
   expect Stdout.out.contains("that file holds something else")
 }
 
-fn sample_tests(seed: u32) -> Text {
-  machine = samples.random_machine(seed)
-  coverage.to_csv(machine, analysis.Analysis.of(machine).test_sequences())
-}
+fn sample_tests(seed: u32) -> Text { samples.saved_tests(samples.random_machine(seed)) }
 
 test "the tests of any table can be replaced, whatever their line endings" (seed: u32) with main {
   run_as_written()
