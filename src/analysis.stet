@@ -272,7 +272,7 @@ pub fn Analysis.test_sequences(self) -> List<List<Size>> {
   }
 
   claim if succeeds {
-    every events in result { coverage.can_be_run(@machine, events) }
+    every events in result { behavior.can_be_run(@machine, events) }
   }
 
   claim if succeeds {

@@ -105,6 +105,23 @@ pub spec fn is_unmentioned(machine: Machine, signal: Signal) -> Bool {
   every condition in machine.conditions { not mentions(condition, signal) }
 }
 
+// Each event is one of the table's, and only the last can meet an empty cell.
+pub spec fn can_be_run(machine: Machine, events: [Size]) -> Bool {
+  every done, event in events {
+    event < machine.events.size and after_events(machine, events[..done]) is not none
+  }
+}
+
+pub proof fn leads_somewhere_can_be_run(machine: Machine, events: [Size]) {
+  require after_events(machine, events) is not none
+  claim can_be_run(machine, events)
+  decreases events.size
+
+  if events.size > 0 {
+    leads_somewhere_can_be_run(machine, events[..events.size - 1])
+  }
+}
+
 pub spec fn leads_to_state(machine: Machine, events: [Size], state: Size) -> Bool {
   after_events(machine, events) is some(reached) and reached.state == state
 }

@@ -1,5 +1,5 @@
 // Test sequences that between them try every reachable cell, and every switch that can show.
-import ./behavior { after_events, ends_in_cell, leads_to_state }
+import ./behavior { can_be_run, ends_in_cell, leads_somewhere_can_be_run, leads_to_state }
 import ./firmware { MissingSwitch }
 import ./machine { Machine }
 import ./search { Search }
@@ -30,7 +30,7 @@ fn cell_tests(machine: Machine, search: Search) -> List<List<Size>> {
       invariant every done in 0..event { tried.has((state, done)) }
 
       if not tried.has((state, event)) {
-        tests.push(tour(machine, approach, (state, event), edit tried))
+        tests.push(tour_of_cells(machine, approach, (state, event), edit tried))
       }
     }
   }
@@ -40,7 +40,7 @@ fn cell_tests(machine: Machine, search: Search) -> List<List<Size>> {
 
 // Follows `approach` with one cell, and then goes on for as long as it meets untried ones. An empty
 // cell ends a test, so it's only ever tried first, and doesn't spoil a test of the others.
-fn tour(
+fn tour_of_cells(
   machine: Machine,
   approach: [Size],
   first: (Size, Size),
@@ -61,13 +61,13 @@ fn tour(
     events.push(cell.1)
     tried.add(cell)
     state = machine.next_state(cell.0, cell.1) else return events
-    event = untried_event(machine, state, tried) else return events
+    event = event_of_untried_cell(machine, state, tried) else return events
     cell = (state, event)
   }
 }
 
 // Events that stay in the state come first, since that saves coming back for them.
-fn untried_event(machine: Machine, state: Size, tried: Set<(Size, Size)>) -> Size? {
+fn event_of_untried_cell(machine: Machine, state: Size, tried: Set<(Size, Size)>) -> Size? {
   var leaving: Size? = none
   for event in 0..machine.events.size {
     next = machine.next_state(state, event) else continue
@@ -77,13 +77,6 @@ fn untried_event(machine: Machine, state: Size, tried: Set<(Size, Size)>) -> Siz
   }
 
   leaving
-}
-
-// Each event is one of the table's, and only the last can meet an empty cell.
-pub spec fn can_be_run(machine: Machine, events: [Size]) -> Bool {
-  every done, event in events {
-    event < machine.events.size and after_events(machine, events[..done]) is not none
-  }
 }
 
 // Either no sequence leads to the state, or each of its cells is in a test.
@@ -104,14 +97,4 @@ spec fn tries(machine: Machine, events: [Size], cell: (Size, Size)) -> Bool {
 spec fn is_row_tried(machine: Machine, tried: Set<(Size, Size)>, state: Size) -> Bool {
   behavior.is_unreachable(machine, state)
     or every event in 0..machine.events.size { tried.has((state, event)) }
-}
-
-pub proof fn leads_somewhere_can_be_run(machine: Machine, events: [Size]) {
-  require after_events(machine, events) is not none
-  claim can_be_run(machine, events)
-  decreases events.size
-
-  if events.size > 0 {
-    leads_somewhere_can_be_run(machine, events[..events.size - 1])
-  }
 }

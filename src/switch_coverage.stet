@@ -1,8 +1,7 @@
 // More test sequences, so that each switch is tried where leaving it out would show.
 part proofs/switch_coverage
 
-import ./behavior { after_events }
-import ./coverage { can_be_run }
+import ./behavior { after_events, can_be_run }
 import ./firmware { MissingSwitch, differs, fails_test }
 import ./machine { Combination, Machine, Switch }
 import ./search { Search, Visit, misses_nothing }
@@ -26,12 +25,13 @@ pub fn plan(machine: Machine, search: Search, earlier: [List<Size>]) -> List<Lis
       is_exhausted(machine, search.visits[at].combination, caught)
     }
 
-    while untried_event(machine, search.visits[position].combination, caught) is not none {
+    while event_of_uncaught_switch(machine, search.visits[position].combination, caught)
+        is not none {
       invariant every at in positions[..done] {
         is_exhausted(machine, search.visits[at].combination, caught)
       }
 
-      tests.push(tour(machine, search, position, edit caught))
+      tests.push(tour_of_switches(machine, search, position, edit caught))
     }
   }
 
@@ -98,7 +98,7 @@ fn first_visits(visits: [Visit]) -> List<Size> {
 }
 
 // Goes to the visit, and then on for as long as some event shows a switch that no test has.
-fn tour(
+fn tour_of_switches(
   machine: Machine,
   search: Search,
   position: Size,
@@ -113,7 +113,7 @@ fn tour(
 
   var events = search.events_to(machine, position)
   var current = copy search.visits[position].combination
-  while untried_event(machine, current, caught) is some(event) {
+  while event_of_uncaught_switch(machine, current, caught) is some(event) {
     invariant after_events(machine, events) == current
 
     events.push(event)
@@ -127,11 +127,15 @@ fn tour(
     current = machine.step(current, event) else panic("an empty cell has no switches")
   }
 
-  proof coverage.leads_somewhere_can_be_run(machine, events)
+  proof behavior.leads_somewhere_can_be_run(machine, events)
   events
 }
 
-fn untried_event(machine: Machine, from: Combination, caught: Set<MissingSwitch>) -> Size? {
+fn event_of_uncaught_switch(
+  machine: Machine,
+  from: Combination,
+  caught: Set<MissingSwitch>,
+) -> Size? {
   claim if result is none { is_exhausted(machine, from, caught) }
 
   for event in 0..machine.events.size {

@@ -1,7 +1,6 @@
 // The CSV that tests are saved in: writing it, and knowing it again. csv_format.stet says what it
 // has to hold.
-import ./behavior { after_events }
-import ./coverage { can_be_run }
+import ./behavior { after_events, can_be_run }
 import ./csv_format
 import ./machine { Combination, Machine }
 import ./names { name_characters }
