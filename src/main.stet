@@ -11,13 +11,11 @@ import terminal
 import extra/term_ui as ui
 import ./analysis { Analysis }
 import ./app { App, Notice }
-import ./csv_format
-import ./machine { Machine }
 import ./refusal { Refusal }
 import ./report
 import ./saving { Saver }
 import ./table_file
-import ./tests_csv
+import ./test_saving { Tests }
 import ./view
 import ./wording
 
@@ -104,14 +102,9 @@ fn keep_edits(path: Path, edit state: State) {
   }
 }
 
+// What the t key does.
 fn save_tests(path: Path, table_path: Path, saver: Saver, edit app: App) {
-  // What's saved is the file for tests of the table as it is now, which try all its reachable
-  // cells.
-  claim before saving.save_tests(_, _, csv, _) {
-    any analysis.Analysis.test_sequences(of) returned tests {
-      of.machine == old app.machine() and csv.bytes == csv_format.file(of.machine, tests)
-    }
-  }
+  claim before saving.replace_if(_, text, _) { test_saving.is_csv_for(old app.machine(), text) }
 
   // A file is only written once the table's own has been found to hold nobody else's change.
   claim not (saving.replace_if returned _)
@@ -119,30 +112,10 @@ fn save_tests(path: Path, table_path: Path, saver: Saver, edit app: App) {
       of == table_path and table == old app.machine()
     }
 
-  tests = app.analysis.test_sequences() catch e { return app.refuse(e.message) }
-  csv = tests_csv.write(app.machine(), tests)
-  saving.save_tests(
-    path,
-    table_path,
-    csv,
-    () => confirm_unchanged(table_path, saver, app.machine()),
-  ) catch e {
-    return app.refuse(e.message)
-  }
-
+  tests = Tests.of(app.analysis) catch e { return app.refuse(e.message) }
+  tests.save(path, table_path, saver) catch e { return app.refuse(e.message) }
   app.notice = Notice {
-    text: "{wording.tests_summary(app.analysis, tests.size)} in {path.display()}",
-  }
-}
-
-// This looks again, since the screen's warning can be a moment behind.
-fn confirm_unchanged(path: Path, saver: Saver, machine: Machine) {
-  is_outdated = saver.is_outdated(path, machine) catch problem {
-    fail Refusal { message: "can't save tests: {problem.message}" }
-  }
-
-  if is_outdated {
-    fail Refusal { message: "can't save tests: the table's file has changed" }
+    text: "{wording.tests_summary(app.analysis, tests.count)} in {path.display()}",
   }
 }
 
@@ -255,18 +228,12 @@ fn run_check(options: Options) -> u8 {
 // A signal would leave the save's hidden file behind, so it has to wait until that's gone. At any
 // other time it ends a check at once.
 fn save_check_tests(path: Path, table_path: Path, checked: Analysis) {
-  claim before saving.save_tests(_, _, csv, _) {
-    any analysis.Analysis.test_sequences(of) returned tests {
-      of.machine == checked.machine and csv.bytes == csv_format.file(of.machine, tests)
-    }
-  }
+  claim before saving.replace_if(_, text, _) { test_saving.is_csv_for(checked.machine, text) }
 
-  csv = tests_csv.write(checked.machine, checked.test_sequences())
+  tests = Tests.of(checked)
   var refusal: Refusal? = none
   (_, received) = sockets.until_signal([:term, :int, :hup], time_to_stop, () => {
-    tasks.uncanceled(forever, () => saving.save_tests(path, table_path, csv, () => {})) catch e {
-      refusal = e
-    }
+    tasks.uncanceled(forever, () => tests.save(path, table_path)) catch e { refusal = e }
   })
 
   if received is some(signal) {

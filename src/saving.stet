@@ -1,4 +1,4 @@
-// Reads and writes the table's file, its recovery files and its tests, without overwriting what
+// Reads and writes the table's file and its recovery files, without overwriting what
 // someone else has put there.
 import file_details
 import io
@@ -6,7 +6,6 @@ import system
 import ./machine { Machine }
 import ./refusal { Refusal }
 import ./table_file
-import ./tests_csv
 
 // `ours` has what the file may hold if nobody else has changed it. At first that's the table as it
 // was read and in our own layout. A failed save adds a version, as it may have taken effect.
@@ -138,41 +137,11 @@ fn recovery_path(table_path: Path, number: Int) -> Path {
   if number == 1 { "{table_path}.recovered" } else { "{table_path}.recovered-{number}" }
 }
 
-// Earlier tests are replaced, but any other file is left alone. `confirm` can still stop the save
-// once it's our turn to write, so that nobody can save newer tests between it and ours.
-pub fn save_tests(path: Path, table_path: Path, csv: Str, confirm: readonly fn() fails Refusal) {
-  is_table = is_table_file(path, table_path) catch e { fail cannot_save_in(path, "{e}") }
-  if is_table { fail cannot_save_in(path, "that's the table's own file") }
-
-  replace_if(path, csv, found => {
-    confirm()
-    found is not some(held) or tests_csv.is_only_tests(held)
-  }) catch e {
-    match e {
-      Refusal(refusal) => fail refusal
-      NotOurs(_) => fail cannot_save_in(path, "that file holds something else")
-      io.Error(error) => fail cannot_save_in(path, "{error}")
-    }
-  }
-}
-
-fn cannot_save_in(path: Path, reason: Str) -> Refusal {
-  Refusal { message: "can't save tests in {path.display()}: {reason}" }
-}
-
-// A pipe may have no path to compare, and a new table has nothing else.
-fn is_table_file(path: Path, table_path: Path) -> Bool {
-  if io.stat(table_path) is none {
-    io.is_within(path, table_path)
-  } else {
-    io.is_same_file(path, table_path)
-  }
-}
-
-type NotOurs {}
+// The file holds something that we may not replace.
+pub data NotOurs {}
 
 // Saves `text` if `may_replace` accepts what the file holds, which is none if it's missing.
-fn replace_if<E>(path: Path, text: Str, may_replace: readonly fn([u8]?) -> Bool fails E) {
+pub fn replace_if<E>(path: Path, text: Str, may_replace: readonly fn([u8]?) -> Bool fails E) {
   io.update(path, wait: 1s, found => {
     if not may_replace(found) { fail NotOurs {} }
     copy text.bytes

@@ -2,9 +2,7 @@
 // table's file has changed.
 import server/scenarios { read_file, run_command, write_file }
 import ./main
-import ./refusal { Refusal }
 import ./samples
-import ./saving
 import ./simulated { Stop, all_files, is_link, make_link, open_editor, passed, with_table }
 
 test "t saves tests of the table as it is now, over any earlier ones" with main {
@@ -59,10 +57,16 @@ test "t leaves alone earlier tests that someone has written their results in" wi
 
 fn sample_tests(seed: u32) -> Text { samples.saved_tests(samples.random_machine(seed)) }
 
+// Saves this text as the example's tests.
+fn save_text(csv: Str) {
+  machine = samples.thermostat()
+  Tests { machine, count: 1, csv }.save("tests.csv", "my.table")
+}
+
 test "the tests of any table can be replaced, whatever their line endings" (seed: u32) with main {
   run_as_written()
   Fs.files["tests.csv"] = sample_tests(seed).replace("\n", each("\n", "\r\n")).into_bytes()
-  saving.save_tests("tests.csv", "my.table", "new", () => {})
+  save_text("new")
   expect Fs.files["tests.csv"] == "new"
 }
 
@@ -81,7 +85,7 @@ test "tests with a note anywhere in them are left alone" (seed: u32, row: u8, co
 
   annotated = rows.map(fields => fields.join(",") + "\n").join("")
   Fs.files["tests.csv"] = copy annotated.bytes
-  expect saving.save_tests("tests.csv", "my.table", "new", () => {}) fails Refusal {
+  expect save_text("new") fails Refusal {
     message: "can't save tests in tests.csv: that file holds something else",
   }
 
