@@ -11,6 +11,7 @@ import terminal
 import extra/term_ui as ui
 import ./analysis { Analysis }
 import ./app { App, Notice }
+import ./recovery
 import ./refusal { Refusal }
 import ./report
 import ./saving { Saver }
@@ -80,24 +81,22 @@ fn watch_file(path: Path, edit state: State) {
 // The last save. If it fails, the table goes into a recovery file, and the failure says where.
 fn keep_edits(path: Path, edit state: State) {
   claim if succeeds {
-    state.saved_revision == state.app.revision and saving.write_recovery never called
+    state.saved_revision == state.app.revision and recovery.write never called
   } else {
-    saving.write_recovery called
+    recovery.write called
   }
 
   claim before saving.replace_if(to, _, _) { to == path }
-  claim before saving.write_recovery(beside, table) {
-    beside == path and table == old state.app.machine()
-  }
+  claim before recovery.write(beside, table) { beside == path and table == old state.app.machine() }
 
   save_changes(path, edit state) catch problem {
     unsaved = "can't save the table, so it's printed above: {problem.message}"
-    recovery = saving.write_recovery(path, state.app.machine()) catch e {
+    kept_in = recovery.write(path, state.app.machine()) catch e {
       fail Refusal { message: "{unsaved}. A recovery file can't be written either: {e.message}" }
     }
 
     // A LogLine puts quotes around a name that isn't one plain word.
-    kept: LogLine = "It's also kept in {recovery.display()}"
+    kept: LogLine = "It's also kept in {kept_in.display()}"
     fail Refusal { message: "{unsaved}. {kept}" }
   }
 }
@@ -143,13 +142,7 @@ fn run(options: Options) -> ui.Ending {
   tests_path: Path = if options.tests is some(file) { file.path() } else { "tests.csv" }
   (machine, saver) = saving.load(path)
   var state = State { app: App.new(machine), saver }, unsaved: Refusal? = none
-  recoveries = saving.find_recoveries(path, "{options.file.setting().parent_folder()}")
-  if recoveries.last() is some(newest) {
-    text = match recoveries.size {
-      1 => "found {newest}, which may have unsaved edits"
-      count => "found {count} recovery files, and the newest is {newest}"
-    }
-
+  if recovery.notice(path, "{options.file.setting().parent_folder()}") is some(text) {
     state.app.notice = Notice { text, is_warning: true }
   }
 

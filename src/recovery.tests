@@ -1,6 +1,5 @@
 // Keeping an edit that can't be saved when the editor ends, and finding it again.
 import file_details
-import io
 import system { FileTime }
 import server/scenarios { HostProcess, read_file, run_command, write_file }
 import ./main
@@ -8,7 +7,6 @@ import ./samples
 import ./simulated {
   Stop, all_files, is_link, make_link, open_editor, passed, press, screen, with_table,
 }
-import ./table_file
 
 fn their_furnace() -> Text { samples.furnace_text + "state theirs\n" }
 

@@ -1,8 +1,7 @@
-// Reads and writes the table's file and its recovery files, without overwriting what
+// Reads and writes the table's file, without overwriting what
 // someone else has put there.
 import file_details
 import io
-import system
 import ./machine { Machine }
 import ./refusal { Refusal }
 import ./table_file
@@ -82,59 +81,6 @@ pub fn Saver.is_outdated(self, path: Path, machine: Machine) -> Bool {
 
 fn Saver.is_ours(self, found: [u8], machine: Machine) -> Bool {
   @ours.any(version => version.value.bytes == found) or found == table_file.write(machine).bytes
-}
-
-// Writes the table under the first free recovery name beside its own file, and returns that.
-pub fn write_recovery(table_path: Path, machine: Machine) -> Path {
-  claim if succeeds {
-    any io.save_new(to, text, _) returned _ {
-      to == result and text == table_file.write(machine).bytes
-    }
-  }
-
-  claim before io.save_new(to, _, _) {
-    any recovery_path(beside, _) returned name { beside == table_path and to == name }
-  }
-
-  text = table_file.write(machine)
-  var number = 1
-  loop {
-    path = recovery_path(table_path, number)
-
-    // There's no later try, so this waits for as long as another copy is writing the same name.
-    io.save_new(path, text) catch e {
-      if e.reason is not :exists { fail Refusal { message: "{e}" } }
-      number += 1
-      continue
-    }
-
-    return path
-  }
-}
-
-// Returns the names of the table's recovery files, with the newest last. `folder` is the table's.
-// Failures are passed over, such as a name that's too long, since they mustn't keep the table shut.
-pub fn find_recoveries(table_path: Path, folder: Path) -> List<system.FileName> {
-  // The listing only suggests numbers to look up, so that `recovery_path` alone says which names
-  // count. The first needs no listing.
-  var numbers = Set.of([1])
-  for name in io.list_names(folder) catch _ { [] } {
-    if name.cut_last('-') is (stem, some(digits)) and stem.ends_with(".recovered") {
-      if digits.to_int() is some(number) and number > 1 { numbers.add(number) }
-    }
-  }
-
-  var found = List<(system.FileTime, Int)>()
-  for number in numbers {
-    stat = io.stat_no_follow(recovery_path(table_path, number)) catch _ { continue }
-    if stat is some(file) { found.push((file.modified, number)) }
-  }
-
-  found.sorted().filter_map(((_, number)) => recovery_path(table_path, number).name())
-}
-
-fn recovery_path(table_path: Path, number: Int) -> Path {
-  if number == 1 { "{table_path}.recovered" } else { "{table_path}.recovered-{number}" }
 }
 
 // The file holds something that we may not replace.
