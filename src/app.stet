@@ -40,10 +40,6 @@ pub type App {
   pub notice: Notice? = none,
   // This goes up with each edit, undo and redo.
   pub readonly revision: Int = 0,
-  // Why the table on the screen isn't in its file.
-  pub save_problem: Text? = none,
-  // Whether someone else had changed the file, when we last looked.
-  pub is_outdated: Bool = false,
   // The tables that undo and redo go back to, with the nearest last.
   past: List<Frozen<Machine>> = [],
   future: List<Frozen<Machine>> = [],

@@ -11,6 +11,7 @@ import terminal
 import extra/term_ui as ui
 import ./analysis { Analysis }
 import ./app { App, Notice }
+import ./file_status { FileStatus }
 import ./recovery
 import ./refusal { Refusal }
 import ./report
@@ -46,42 +47,42 @@ const watch_interval = 1s
 // Every write first looks at what the file holds, or else only takes a name that's free.
 claim never uses files except [files.read, saving.replace_if, io.save_new]
 
-// The file holds the table as it was at `saved_revision`.
-type State { app: App, saver: Saver, saved_revision: Int = 0 }
+type State { app: App, saver: Saver, status: FileStatus = FileStatus.new() }
 
 fn save_changes(path: Path, edit state: State) {
   // A revision only counts as saved once its table has been.
-  claim state.saved_revision == if succeeds { state.app.revision } else { old state.saved_revision }
-  claim if succeeds and state.saved_revision != old state.saved_revision {
+  claim state.status.saved_revision
+    == if succeeds { state.app.revision } else { old state.status.saved_revision }
+  claim if succeeds and state.status.saved_revision != old state.status.saved_revision {
     any saving.Saver.save(_, to, table) returned _ { to == path and table == state.app.machine() }
   }
 
-  if state.saved_revision == state.app.revision { return }
+  if state.status.saved_revision == state.app.revision { return }
   state.saver.save(path, state.app.machine())
-  state.saved_revision = state.app.revision
-  (state.app.save_problem, state.app.is_outdated) = (none, false)
+  state.status.note_save(state.app.revision)
 }
 
 // Saves after every edit. If that fails, editing goes on under a warning.
 fn autosave(path: Path, edit state: State) {
   is_edited = ui.has_changed("revision", "{state.app.revision}")
-  is_retry_due = state.app.save_problem is not none and ui.every("retry", retry_interval)
+  is_retry_due = state.status.has_failed_save() and ui.every("retry", retry_interval)
   if is_edited or is_retry_due {
-    save_changes(path, edit state) catch problem { state.app.save_problem = problem.message }
+    save_changes(path, edit state) catch e { state.status.note_failed_save(e.message) }
   }
 }
 
 fn watch_file(path: Path, edit state: State) {
   if ui.every("watch", watch_interval) {
     // While the file can't be read, what we last saw of it stands.
-    state.app.is_outdated = state.saver.is_outdated(path, state.app.machine()) catch _ { return }
+    is_outdated = state.saver.is_outdated(path, state.app.machine()) catch _ { return }
+    state.status.note_look(is_outdated)
   }
 }
 
 // The last save. If it fails, the table goes into a recovery file, and the failure says where.
 fn keep_edits(path: Path, edit state: State) {
   claim if succeeds {
-    state.saved_revision == state.app.revision and recovery.write never called
+    state.status.saved_revision == state.app.revision and recovery.write never called
   } else {
     recovery.write called
   }
@@ -123,7 +124,7 @@ fn show(path: Path, tests_path: Path, name: Str, edit state: State) {
   claim before saving.replace_if(to, _, _) { to == path or to == tests_path }
   claim io.save_new never called
 
-  if view.show(edit state.app, name) is :save_tests {
+  if view.show(edit state.app, name, state.status) is :save_tests {
     save_tests(tests_path, path, state.saver, edit state.app)
   }
 

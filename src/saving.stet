@@ -6,9 +6,14 @@ import ./machine { Machine }
 import ./refusal { Refusal }
 import ./table_file
 
-// `ours` has what the file may hold if nobody else has changed it. At first that's the table as it
-// was read and in our own layout. A failed save adds a version, as it may have taken effect.
-pub type Saver { ours: List<Frozen<Text>>, is_piped: Bool = false }
+pub type Saver {
+  // What the file may hold if nobody else has changed it. At first that's the table as it was read
+  // and in our own layout. A failed save adds a version, as it may have taken effect.
+  ours: List<Frozen<Text>>,
+  // The table came from something other than a regular file, such as a pipe, a terminal or another
+  // device. Reading that again wouldn't give the table, so it never counts as changed.
+  is_from_stream: Bool = false,
+}
 
 // A missing file is a new table, and isn't created until that's edited.
 pub fn load(path: Path) -> (Machine, Saver) {
@@ -20,8 +25,8 @@ pub fn load(path: Path) -> (Machine, Saver) {
 
   machine = parse(text)
   stat = io.stat(path) catch e { fail unreadable(e) }
-  is_piped = stat is some(source) and source.kind is not :file
-  (machine, Saver { ours: [Frozen.of(text), Frozen.of(table_file.write(machine))], is_piped })
+  is_from_stream = stat is some(source) and source.kind is not :file
+  (machine, Saver { ours: [Frozen.of(text), Frozen.of(table_file.write(machine))], is_from_stream })
 }
 
 // For a table that has to be there, and won't be saved.
@@ -68,7 +73,7 @@ pub fn Saver.save(edit self, path: Path, machine: Machine) {
 
 // Whether saving this table would be refused, because someone else has changed its file.
 pub fn Saver.is_outdated(self, path: Path, machine: Machine) -> Bool {
-  if @is_piped { return false }
+  if @is_from_stream { return false }
 
   // Unlike `io.read`, this can't wait forever on a pipe that has taken the file's place.
   found = file_details.open_regular_file(path).read_all() catch e {

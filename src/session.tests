@@ -4,6 +4,7 @@ import extra/term_ui as ui
 import extra/tui
 import ./analysis
 import ./app { App }
+import ./file_status { FileStatus }
 import ./samples
 import ./table_file
 import ./view
@@ -34,7 +35,7 @@ pub fn example() -> Editor { Editor.new(samples.thermostat_text()) }
 
 pub fn Editor.frame(edit self) -> tui.Frame {
   @session.render((edit provider) => with ui.View = edit provider {
-    _ = view.show(edit @app, "my.table")
+    _ = view.show(edit @app, "my.table", FileStatus.new())
   })
 }
 

@@ -3,6 +3,7 @@ import extra/term_ui as ui
 import extra/tui { Key }
 import ./app { App }
 import ./dialogs
+import ./file_status { FileStatus }
 import ./findings_view
 import ./grid_view
 import ./look
@@ -14,14 +15,9 @@ const page_size = 10
 pub type Request = nothing | save_tests
 
 // This runs again after every key, so the state may only change inside a handler.
-pub fn show(edit app: App, file_name: Str) -> Request {
+pub fn show(edit app: App, file_name: Str, status: FileStatus) -> Request {
   title_line(app, file_name)
-  if app.save_problem is some(problem) {
-    ui.label("NOT SAVED: {problem}", style: look.bad)
-  } else if app.is_outdated {
-    ui.label("FILE CHANGED: quit and open it again to see the new table", style: look.bad)
-  }
-
+  if status.warning() is some(warning) { ui.label(warning, style: look.bad) }
   ui.canvas(height: :fixed(1), (edit frame) => draw_outputs(edit frame, app))
   ui.canvas((edit frame) => grid_view.draw(edit frame, app))
   detail_line(app)
