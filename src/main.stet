@@ -11,7 +11,7 @@ import terminal
 import extra/term_ui as ui
 import ./analysis { Analysis }
 import ./app { App, Notice }
-import ./file_status { FileStatus }
+import ./autosave { OpenTable }
 import ./recovery
 import ./refusal { Refusal }
 import ./report
@@ -38,69 +38,8 @@ const time_to_stop = 10m
 // The mouse is left to the terminal, so that a sequence can be selected and copied.
 const screen_options = ui.Options { uses_mouse: false, uses_alt: false }
 
-// How long to wait before trying a failed save again.
-const retry_interval = 2s
-
-// How often to look for someone else's change, which has to be on the screen within 3 seconds.
-const watch_interval = 1s
-
 // Every write first looks at what the file holds, or else only takes a name that's free.
 claim never uses files except [files.read, saving.replace_if, io.save_new]
-
-type State { app: App, saver: Saver, status: FileStatus = FileStatus.new() }
-
-fn save_changes(path: Path, edit state: State) {
-  // A revision only counts as saved once its table has been.
-  claim state.status.saved_revision
-    == if succeeds { state.app.revision } else { old state.status.saved_revision }
-  claim if succeeds and state.status.saved_revision != old state.status.saved_revision {
-    any saving.Saver.save(_, to, table) returned _ { to == path and table == state.app.machine() }
-  }
-
-  if state.status.saved_revision == state.app.revision { return }
-  state.saver.save(path, state.app.machine())
-  state.status.note_save(state.app.revision)
-}
-
-// Saves after every edit. If that fails, editing goes on under a warning.
-fn autosave(path: Path, edit state: State) {
-  is_edited = ui.has_changed("revision", "{state.app.revision}")
-  is_retry_due = state.status.has_failed_save() and ui.every("retry", retry_interval)
-  if is_edited or is_retry_due {
-    save_changes(path, edit state) catch e { state.status.note_failed_save(e.message) }
-  }
-}
-
-fn watch_file(path: Path, edit state: State) {
-  if ui.every("watch", watch_interval) {
-    // While the file can't be read, what we last saw of it stands.
-    is_outdated = state.saver.is_outdated(path, state.app.machine()) catch _ { return }
-    state.status.note_look(is_outdated)
-  }
-}
-
-// The last save. If it fails, the table goes into a recovery file, and the failure says where.
-fn keep_edits(path: Path, edit state: State) {
-  claim if succeeds {
-    state.status.saved_revision == state.app.revision and recovery.write never called
-  } else {
-    recovery.write called
-  }
-
-  claim before saving.replace_if(to, _, _) { to == path }
-  claim before recovery.write(beside, table) { beside == path and table == old state.app.machine() }
-
-  save_changes(path, edit state) catch problem {
-    unsaved = "can't save the table, so it's printed above: {problem.message}"
-    kept_in = recovery.write(path, state.app.machine()) catch e {
-      fail Refusal { message: "{unsaved}. A recovery file can't be written either: {e.message}" }
-    }
-
-    // A LogLine puts quotes around a name that isn't one plain word.
-    kept: LogLine = "It's also kept in {kept_in.display()}"
-    fail Refusal { message: "{unsaved}. {kept}" }
-  }
-}
 
 // What the t key does.
 fn save_tests(path: Path, table_path: Path, saver: Saver, edit app: App) {
@@ -120,20 +59,20 @@ fn save_tests(path: Path, table_path: Path, saver: Saver, edit app: App) {
 }
 
 // Draws the screen, and handles one key or timer.
-fn show(path: Path, tests_path: Path, name: Str, edit state: State) {
+fn show(path: Path, tests_path: Path, name: Str, edit open: OpenTable) {
   claim before saving.replace_if(to, _, _) { to == path or to == tests_path }
   claim io.save_new never called
 
-  if view.show(edit state.app, name, state.status) is :save_tests {
-    save_tests(tests_path, path, state.saver, edit state.app)
+  if view.show(edit open.app, name, open.status) is :save_tests {
+    save_tests(tests_path, path, open.saver, edit open.app)
   }
 
-  autosave(path, edit state)
-  watch_file(path, edit state)
+  autosave.save_if_due(path, edit open)
+  autosave.watch_file(path, edit open)
 }
 
-fn run_editor(path: Path, tests_path: Path, name: Str, edit state: State) -> ui.Ending {
-  ui.run(edit state, screen_options, (edit draft, edit provider) => with ui.View = edit provider {
+fn run_editor(path: Path, tests_path: Path, name: Str, edit open: OpenTable) -> ui.Ending {
+  ui.run(edit open, screen_options, (edit draft, edit provider) => with ui.View = edit provider {
     show(path, tests_path, name, edit draft)
   })
 }
@@ -142,17 +81,17 @@ fn run(options: Options) -> ui.Ending {
   path = options.file.path()
   tests_path: Path = if options.tests is some(file) { file.path() } else { "tests.csv" }
   (machine, saver) = saving.load(path)
-  var state = State { app: App.new(machine), saver }, unsaved: Refusal? = none
+  var open = OpenTable { app: App.new(machine), saver }, unsaved: Refusal? = none
   if recovery.notice(path, "{options.file.setting().parent_folder()}") is some(text) {
-    state.app.notice = Notice { text, is_warning: true }
+    open.app.notice = Notice { text, is_warning: true }
   }
 
   name = Text(options.file.text())
   (ending, received) = terminal.full_screen(time_to_stop, screen => with ScreenIo = screen.io() {
-    how = run_editor(path, tests_path, name, edit state)
+    how = run_editor(path, tests_path, name, edit open)
 
     // Signals are only caught while the screen is open, so after that, one would cut this short.
-    tasks.uncanceled(forever, () => keep_edits(path, edit state)) catch e { unsaved = e }
+    tasks.uncanceled(forever, () => autosave.keep_edits(path, edit open)) catch e { unsaved = e }
     how
   }) catch e {
     fail Refusal { message: "can't use the terminal: {e}" }
@@ -162,7 +101,7 @@ fn run(options: Options) -> ui.Ending {
   if received is some(signal) { Signals.exit_with_signal(signal) }
 
   if unsaved is some(refusal) {
-    Console.print(table_file.write(state.app.machine()))
+    Console.print(table_file.write(open.app.machine()))
     fail refusal
   }
 
