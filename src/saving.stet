@@ -6,6 +6,10 @@ import ./machine { Machine }
 import ./refusal { Refusal }
 import ./table_file
 
+// How long the program has to finish after a signal such as SIGTERM. A search that's under way has
+// to end before the last save can start.
+pub const time_to_stop = 10m
+
 pub type Saver {
   // What the file may hold if nobody else has changed it. At first that's the table as it was read
   // and in our own layout. A failed save adds a version, as it may have taken effect.

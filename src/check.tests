@@ -4,6 +4,7 @@ import server/scenarios { CommandResult, read_file, run_command, start_command, 
 import ./expected
 import ./machine { Machine }
 import ./model
+import ./report
 import ./samples
 import ./simulated { Stop, all_files, passed, with_table }
 import ./table_file
@@ -217,7 +218,10 @@ test "a check prints the model's failures, however long their names" (seed: u32)
 // A budget of 3 stands in for the real one, and four doublings take it to 48.
 fn printed_with_small_budget(text: Str) -> Text {
   var output = FakeStdout.new()
-  with Console = edit output { print(analyze(table_file.read(text), budget: 3)) }
+  with Console = edit output {
+    report.print(report.analyze(table_file.read(text), budget: 3))
+  }
+
   output.out.utf8_lossy()
 }
 
