@@ -1,5 +1,7 @@
 // A table together with all that's known about it. Keeping them in one value means that no result
 // can outlive the table that it's about.
+part search_limit
+
 import ./behavior { acts_like, after_events, at_startup, is_unreachable, leads_to_state }
 import ./changes { names_of }
 import ./coverage
@@ -12,13 +14,12 @@ import ./refusal { Refusal }
 import ./search { Search, explore, is_reachable, misses_nothing }
 import ./twins { Twin, are_twins, breaks_the_same_conditions }
 
-// How many combinations a search may find before it stops to let the user carry on editing.
-pub const first_budget = 100_000
-
 pub type Analysis {
   pub readonly machine: Machine,
   // The table's search had this to itself, and so did each condition's.
   pub readonly budget: Size,
+  // How many times the search has been taken further.
+  pub readonly doublings: Size,
   pub readonly search: Search,
   pub readonly failures: List<Failure>,
   // The conditions whose own search stopped early.
@@ -44,9 +45,21 @@ pub type Analysis {
   claim every state, is_reached in @is_reached {
     if is_reached { not is_unreachable(@machine, state) }
   }
+  // However it's taken further, a search stops at about 1,600,000 combinations.
+  claim @search.visits.size <= 1_600_000 + 32 * @machine.events.size
+  claim @budget <= 1_600_000 + 32 * @machine.events.size
+  claim is_allowed(@machine, max(@budget, @search.visits.size), @doublings)
 
 pub fn Analysis.of(take machine: Machine, budget: Size = first_budget) -> Analysis {
-  claim result.machine == old machine and result.budget == budget
+  require budget <= first_budget
+  claim result.machine == old machine and result.budget == budget and result.doublings == 0
+
+  analyze(machine, budget, 0)
+}
+
+fn analyze(take machine: Machine, budget: Size, doublings: Size) -> Analysis {
+  proved require is_allowed(machine, max(budget, 1) + machine.events.size, doublings)
+  claim result.machine == old machine and result.budget == budget and result.doublings == doublings
   claim result.search.is_complete() or result.search.visits.size >= budget
   claim result.search.visits.size <= max(budget, 1) + result.machine.events.size
 
@@ -59,7 +72,7 @@ pub fn Analysis.of(take machine: Machine, budget: Size = first_budget) -> Analys
 
   Found { failures, stopped } = failures.find(machine, search, budget)
   twins = twins.find(machine)
-  Analysis { machine, budget, search, failures, stopped, twins, is_reached }
+  Analysis { machine, budget, doublings, search, failures, stopped, twins, is_reached }
 }
 
 // Whether there's nothing left for a larger budget to find.

@@ -8,9 +8,6 @@ import ./machine { Cell, Machine, Transition }
 import ./names { Kind }
 import ./notation
 
-// How many times a search can be taken further. Each doubles the time and the memory that it takes.
-const max_doublings = 4
-
 // The part of the screen that the arrow keys act on.
 pub type Focus = grid | findings | outputs
 
@@ -27,8 +24,6 @@ pub data Notice { text: Text, is_warning: Bool = false }
 // column of none is the states' headings, and the corner where they meet is startup.
 pub type App {
   pub readonly analysis: Frozen<Analysis>,
-  // How many times the analysis's search has been taken further.
-  pub readonly doublings: Size = 0,
   pub readonly row: Size? = 0,
   pub readonly column: Size? = none,
   pub readonly focus: Focus = :grid,
@@ -49,25 +44,18 @@ pub type App {
     @revision > old @revision
       or (@revision == old @revision and @analysis.machine == old @analysis.machine)
   }
-  // Whatever is pressed, a search stops at about 1,600,000 combinations. It goes a little past its
-  // budget, since it tries every event in a combination before it stops.
-  claim @analysis.search.visits.size <= 1_600_000 + 32 * @analysis.machine.events.size
-  claim @analysis.budget <= 1_600_000 + 32 * @analysis.machine.events.size
-  claim @doublings <= max_doublings and is_within_budget(@analysis, @doublings)
   // Each new search can be taken as far as the first, and nothing else lifts the limit.
   claim every method {
-    if @revision == old @revision { @doublings >= old @doublings } else { @doublings == 0 }
+    if @revision == old @revision {
+      @analysis.doublings >= old @analysis.doublings
+    } else {
+      @analysis.doublings == 0
+    }
   }
-
-spec fn is_within_budget(checked: Analysis, doublings: Size) -> Bool {
-  overrun = checked.machine.events.size
-  max(checked.budget, checked.search.visits.size) + overrun
-    <= (analysis.first_budget + 2 * overrun) << doublings
-}
 
 pub fn App.new(take machine: Machine, budget: Size = analysis.first_budget) -> App {
   require budget <= analysis.first_budget
-  claim result.doublings == 0
+  claim result.analysis.doublings == 0
 
   column: Size? = if machine.events.is_empty() { none } else { 0 }
   App { analysis: Frozen.of(Analysis.of(machine, budget)), column }
@@ -160,13 +148,11 @@ fn App.select_step(edit self, position: Int) {
   (@row, @column) = (steps[@step].state, steps[@step].event)
 }
 
-pub fn App.is_at_search_limit(self) -> Bool { @doublings == max_doublings }
-
 // Lets a search that stopped early find twice as many combinations.
 pub fn App.search_further(edit self) {
   claim @machine() == old @machine() and @revision == old @revision
-  claim @doublings == min(old @doublings + 1, 4)
-  claim if old @doublings < 4 {
+  claim @analysis.doublings == min(old @analysis.doublings + 1, 4)
+  claim if old @analysis.doublings < 4 {
     @analysis.budget >= 2 * old @analysis.budget
       and (@analysis.search.is_complete()
         or @analysis.search.visits.size >= 2 * old @analysis.search.visits.size)
@@ -174,13 +160,8 @@ pub fn App.search_further(edit self) {
     identical(self, App { ..old self, notice: @notice })
   }
 
-  if @is_at_search_limit() { return @refuse("the search's limit has been reached") }
-  @doublings += 1
-
-  // How far a condition's search got plays no part, or one condition could change another's
-  // verdict.
-  budget = 2 * max(@analysis.budget, @analysis.search.visits.size)
-  @analysis = Frozen.of(Analysis.of(@machine(), budget))
+  if @analysis.is_at_search_limit() { return @refuse("the search's limit has been reached") }
+  @analysis = Frozen.of(@analysis.searched_further())
   if @focus is :findings { @select_finding(@finding) }
 }
 

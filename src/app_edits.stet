@@ -10,7 +10,6 @@ fn App.replace_machine(edit self, take machine: Machine) {
   @output = within(@output, machine.outputs.size)
   @revision += 1
   @analysis = Frozen.of(Analysis.of(machine))
-  @doublings = 0
   @finding = within(@finding, @analysis.findings().size)
   if @focus is :findings { @select_finding(@finding) }
 }

@@ -24,7 +24,7 @@ pub fn run(options: Options) -> u8 {
   claim result == 0
     or saving.load_existing failed _
     or save_tests failed _
-    or any report.analyze(_, _) returned checked {
+    or any Analysis.up_to_the_limit(_, _) returned checked {
       not checked.is_finished() or not report.is_sound(checked.machine)
     }
 
@@ -46,7 +46,7 @@ pub fn run(options: Options) -> u8 {
 
   path = options.file.path()
   machine = saving.load_existing(path) catch problem { return complain(problem) }
-  checked = report.analyze(machine)
+  checked = Analysis.up_to_the_limit(machine)
 
   // The tests come first, since printing ends the program if its reader has gone.
   var refusal: Refusal? = none

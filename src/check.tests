@@ -1,10 +1,8 @@
 // These tests run the real main with --check, on a simulated machine with no terminal.
-import system { FakeStdout }
 import server/scenarios { CommandResult, read_file, run_command, start_command, write_file }
 import ./expected
 import ./machine { Machine }
 import ./model
-import ./report
 import ./samples
 import ./simulated { Stop, all_files, passed, with_table }
 import ./table_file
@@ -213,43 +211,4 @@ test "a check prints the model's failures, however long their names" (seed: u32)
   with_table(text, () => {
     expect run_read_only("--check a.table") == expected_result(table_file.read(text))
   })
-}
-
-// A budget of 3 stands in for the real one, and four doublings take it to 48.
-fn printed_with_small_budget(text: Str) -> Text {
-  var output = FakeStdout.new()
-  with Console = edit output {
-    report.print(report.analyze(table_file.read(text), budget: 3))
-  }
-
-  output.out.utf8_lossy()
-}
-
-test "a check searches as far as + can" {
-  expect printed_with_small_budget(samples.chain_text(47))
-    .ends_with("47 next -> ? EMPTY\nFAILED: 1 failure in 47 combinations\n")
-}
-
-test "a search that stopped early doesn't pass, even with no conditions" {
-  expect printed_with_small_budget(samples.chain_text(200))
-    == "UNFINISHED: 0 failures in the first 48 combinations\n"
-}
-
-test "a search that stopped early gives its failures, and names what's undecided" {
-  text = samples.chain_text(200) + "never s199\nnever s0"
-  expect printed_with_small_budget(text).lines() == [
-    "Broken: never s0",
-    "  0 startup -> s0 []",
-    "Undecided: never s199",
-    "FAILED: 1 failure in the first 48 combinations",
-  ]
-}
-
-test "a condition's own search is taken further too, and has to finish for a pass" {
-  // Both hold, since s is never left.
-  shorter = "never -s and {samples.all_heard(5)}"
-  longer = "never -s and {samples.all_heard(6)}"
-  expect printed_with_small_budget(samples.listener_text(6) + shorter) == passed.stdout
-  expect printed_with_small_budget(samples.listener_text(6) + longer)
-    == "Undecided: {longer}\nUNFINISHED: 0 failures in 1 combination\n"
 }

@@ -138,7 +138,7 @@ fn prompt_dialog(edit app: App) {
 fn keys_dialog(edit app: App) {
   ui.dialog("keys", "Keys", width: :fixed(68), () => {
     for (keys, meaning) in key_guide {
-      if keys == "+" and app.is_at_search_limit() { continue }
+      if keys == "+" and app.analysis.is_at_search_limit() { continue }
       ui.styled_text(
         [tui.Run { text: fitted(" {keys}", 14), style: look.accent }, tui.Run { text: meaning }],
         wraps: false,

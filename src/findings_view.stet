@@ -15,7 +15,7 @@ pub fn show(app: App) {
       none => note("Press s to add a state, e an event, o an output or c a condition.")
       some(:failure(position)) =>
         ui.canvas((edit frame) => draw_sequence(edit frame, app, position))
-      some(finding) => note(wording.explanation(app, finding))
+      some(finding) => note(wording.explanation(app.analysis, finding))
     }
   })
 }
@@ -66,7 +66,7 @@ fn finding_style(finding: Finding) -> Style {
 
 fn draw_sequence(edit frame: Frame, app: App, failure: Size) {
   has_focus = app.focus is :findings
-  draw_title(edit frame, wording.explanation(app, :failure(failure)), has_focus)
+  draw_title(edit frame, wording.explanation(app.analysis, :failure(failure)), has_focus)
   steps = app.replay()
   machine = app.machine()
   triggers = steps.map(step => wording.trigger_text(machine, step))

@@ -1,25 +1,8 @@
-// What `--check` finds, and prints for a build's log.
-import ./analysis { Analysis, first_budget }
-import ./app { App }
+// Whether a table passes `--check`, and what that prints for a build's log.
+import ./analysis { Analysis }
 import ./failures { Problem, cannot_happen }
 import ./machine { Machine }
 import ./wording
-
-// Nobody is there to press +, so this does, for as long as that would help.
-pub fn analyze(take machine: Machine, budget: Size = first_budget) -> Frozen<Analysis> {
-  require budget <= first_budget
-  claim result.machine == old machine
-  claim result.is_finished() or result.budget >= 16 * budget
-
-  var app = App.new(machine, budget)
-  while not app.analysis.is_finished() and not app.is_at_search_limit() {
-    invariant app.analysis.budget >= budget << app.doublings
-
-    app.search_further()
-  }
-
-  app.analysis
-}
 
 // No sequence breaks a condition or meets an empty cell.
 pub spec fn is_sound(machine: Machine) -> Bool {

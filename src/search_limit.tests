@@ -1,7 +1,42 @@
 // What a search that stops early reports, and how far it can be taken.
+import system { FakeStdout }
 import extra/tui
+import ./report
 import ./samples
 import ./session { Editor, example, has_in_order }
+import ./simulated { passed }
+import ./table_file
+
+fn listener(conditions: Str) -> Machine { table_file.read(samples.listener_text(3) + conditions) }
+
+test "a combination counts once for each way that the condition's since parts can stand" {
+  (condition, ways) = each(
+    ("+s and @e0", 1),
+    ("@e0 without (@e0 since @r)", 2),
+    ("@r and (@e0 since @r) and (@e0 since @r)", 2),
+    ("-s and (@e0 since @r) and (@e1 since @r) and (@e2 since @r)", 8),
+  )
+  machine = listener("never {condition}")
+  expect Analysis.of(machine, budget: ways).findings() == [:undecided(0)]
+  expect Analysis.of(machine, budget: ways + 1).findings() == [:holds(0)]
+}
+
+test "a condition that reaches the limit holds up no other, and doesn't stop the tests" {
+  analysis = Analysis.of(
+    listener(
+      "never -s and (@e0 since @r) and (@e1 since @r)\nnever @r and (@e0 since @r)\nstate lost"
+    ),
+    budget: 3,
+  )
+  expect analysis.findings() == [:undecided(0), :unreachable(1), :holds(1)]
+  expect analysis.test_sequences() == Analysis.of(listener("")).test_sequences()
+}
+
+test "an unfinished search says that nothing holds, is unreachable or is covered" {
+  analysis = Analysis.of(with_spare_state(), budget: 2)
+  expect analysis.findings() == [:undecided(0), :undecided(1), :undecided(2), :twin(0)]
+  expect analysis.test_sequences() fails Refusal { .. }
+}
 
 test "an unfinished search says so, and + carries it on" {
   var editor = Editor.new(samples.thermostat_text(), budget: 2)
@@ -86,4 +121,43 @@ test "a condition gets the same four presses of +" {
     "the search's limit has been reached",
     "Undecided",
   ])
+}
+
+// A budget of 3 stands in for the real one, and four doublings take it to 48.
+fn printed_with_small_budget(text: Str) -> Text {
+  var output = FakeStdout.new()
+  with Console = edit output {
+    report.print(Analysis.up_to_the_limit(table_file.read(text), budget: 3))
+  }
+
+  output.out.utf8_lossy()
+}
+
+test "a check searches as far as + can" {
+  expect printed_with_small_budget(samples.chain_text(47))
+    .ends_with("47 next -> ? EMPTY\nFAILED: 1 failure in 47 combinations\n")
+}
+
+test "a search that stopped early doesn't pass, even with no conditions" {
+  expect printed_with_small_budget(samples.chain_text(200))
+    == "UNFINISHED: 0 failures in the first 48 combinations\n"
+}
+
+test "a search that stopped early gives its failures, and names what's undecided" {
+  text = samples.chain_text(200) + "never s199\nnever s0"
+  expect printed_with_small_budget(text).lines() == [
+    "Broken: never s0",
+    "  0 startup -> s0 []",
+    "Undecided: never s199",
+    "FAILED: 1 failure in the first 48 combinations",
+  ]
+}
+
+test "a condition's own search is taken further too, and has to finish for a pass" {
+  // Both hold, since s is never left.
+  shorter = "never -s and {samples.all_heard(5)}"
+  longer = "never -s and {samples.all_heard(6)}"
+  expect printed_with_small_budget(samples.listener_text(6) + shorter) == passed.stdout
+  expect printed_with_small_budget(samples.listener_text(6) + longer)
+    == "Undecided: {longer}\nUNFINISHED: 0 failures in 1 combination\n"
 }

@@ -46,7 +46,7 @@ fn handle_keys(edit app: App) {
   if ui.is_pressed(:char('U')) { app.redo() }
   if ui.is_pressed(:tab, help: "pane") { app.next_focus() }
   if not app.analysis.is_finished() {
-    help = if app.is_at_search_limit() { "" } else { "search further" }
+    help = if app.analysis.is_at_search_limit() { "" } else { "search further" }
     if ui.is_pressed(:char('+'), help: help) { app.search_further() }
   }
 

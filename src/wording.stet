@@ -1,6 +1,5 @@
 // The sentences that describe a table and what was found in it.
 import ./analysis { Analysis, Finding, Step }
-import ./app { App }
 import ./machine { Machine }
 import ./notation
 
@@ -111,13 +110,12 @@ pub fn outcome_text(machine: Machine, step: Step) -> Text {
   "{machine.states[after.state].name} {outputs_text(machine, after.outputs)}"
 }
 
-pub fn explanation(app: App, finding: Finding) -> Text {
-  analysis = app.analysis
+pub fn explanation(analysis: Analysis, finding: Finding) -> Text {
   states = analysis.machine.states
   match finding {
     :failure(position) =>
       "Shortest sequence: {analysis.failures[position].events.size.with_noun("event", "events")}"
-    :undecided(_) => if app.is_at_search_limit() {
+    :undecided(_) => if analysis.is_at_search_limit() {
       "The search has reached its limit, and hasn't broken this condition. A sequence that it didn't try still might."
     } else {
       "The search stopped early, and hasn't broken this condition so far. Press + to search further."
