@@ -30,7 +30,7 @@ pub type Analysis {
 }
   claim @search.is_of(@machine)
   claim every failure in @failures { is_shortest(@machine, failure) }
-  claim if @search.is_complete() {
+  claim if @search.has_every_combination() {
     every problem: Problem {
       is_accounted_for(@machine, @failures, problem) or is_stopped(@stopped, problem)
     }
@@ -60,7 +60,7 @@ pub fn Analysis.of(take machine: Machine, budget: Size = first_budget) -> Analys
 fn analyze(take machine: Machine, budget: Size, doublings: Size) -> Analysis {
   proved require is_allowed(machine, max(budget, 1) + machine.events.size, doublings)
   claim result.machine == old machine and result.budget == budget and result.doublings == doublings
-  claim result.search.is_complete() or result.search.visits.size >= budget
+  claim result.search.has_every_combination() or result.search.visits.size >= budget
   claim result.search.visits.size <= max(budget, 1) + result.machine.events.size
 
   search = explore(machine, budget)
@@ -75,8 +75,11 @@ fn analyze(take machine: Machine, budget: Size, doublings: Size) -> Analysis {
   Analysis { machine, budget, doublings, search, failures, stopped, twins, is_reached }
 }
 
-// Whether there's nothing left for a larger budget to find.
-pub fn Analysis.is_finished(self) -> Bool { @search.is_complete() and @stopped.is_empty() }
+// Every combination has been found and every condition decided, so a larger budget would add
+// nothing.
+pub fn Analysis.is_finished(self) -> Bool {
+  @search.has_every_combination() and @stopped.is_empty()
+}
 
 // `failure` and `twin` hold positions in the analysis's lists.
 pub type Finding =
@@ -97,7 +100,7 @@ pub fn Analysis.findings(self) -> List<Finding> {
 
   // Once the search has finished, nothing can go wrong that the list doesn't have, as a failure or
   // as an undecided condition.
-  claim if @search.is_complete() {
+  claim if @search.has_every_combination() {
     every problem: Problem {
       cannot_happen(@machine, problem)
         or (problem is :broken(condition)
@@ -142,8 +145,9 @@ pub spec fn Analysis.is_to_report(self, finding: Finding) -> Bool {
   match finding {
     :failure(position) => position < @failures.size
     :twin(position) => position < @twins.size
-    :unreachable(state) =>
-      state < @machine.states.size and @search.is_complete() and is_unreachable(@machine, state)
+    :unreachable(state) => state < @machine.states.size
+      and @search.has_every_combination()
+      and is_unreachable(@machine, state)
     :holds(condition) => condition < @machine.conditions.size
       and @is_searched_for(condition)
       and cannot_happen(@machine, :broken(condition))
@@ -200,31 +204,31 @@ pub fn Analysis.verdict(self, condition: Size) -> Verdict {
   claim if result is not :broken { (result is :holds) == @is_searched_for(condition) }
 
   if @failures.any(failure => failure.problem == :broken(condition)) { return :broken }
-  if @search.is_complete() and not @stopped.has(condition) { :holds } else { :undecided }
+  if @search.has_every_combination() and not @stopped.has(condition) { :holds } else { :undecided }
 }
 
 // Neither the table's search nor the condition's own stopped early.
 pub spec fn Analysis.is_searched_for(self, condition: Size) -> Bool {
-  @search.is_complete() and not @stopped.has(condition)
+  @search.has_every_combination() and not @stopped.has(condition)
 }
 
 pub fn Analysis.is_known_unreachable(self, state: Size) -> Bool {
-  claim result == (@search.is_complete() and is_unreachable(@machine, state))
+  claim result == (@search.has_every_combination() and is_unreachable(@machine, state))
 
   proof reached_is_exact(self, state)
-  @search.is_complete() and not @is_reached[state]
+  @search.has_every_combination() and not @is_reached[state]
 }
 
 // Counts the cells of the states that the search got to, which is all of them once it has finished.
 pub fn Analysis.reachable_cell_count(self) -> Int {
-  claim if @search.is_complete() {
+  claim if @search.has_every_combination() {
     result
       == @machine.events.size
         * range_list(0, @machine.states.size).count(state => not is_unreachable(@machine, state))
   }
 
   prove every state in 0..@machine.states.size {
-    if @search.is_complete() { @is_reached[state] == not is_unreachable(@machine, state) }
+    if @search.has_every_combination() { @is_reached[state] == not is_unreachable(@machine, state) }
   } by {
     reached_is_exact(self, state)
   }
@@ -238,7 +242,7 @@ pub data Step { state: Size? = none, event: Size? = none, after: Combination? }
 
 // Returns startup, and then a step for each event of the failure at this position.
 pub fn Analysis.replay(self, position: Size) -> List<Step> {
-  claim position < @failures.size and shows(@machine, result, @failures[position].events)
+  claim position < @failures.size and is_replay(@machine, result, @failures[position].events)
 
   var steps: List<Step> = [Step { after: @machine.start() }]
   for event in @failures[position].events {
@@ -251,7 +255,7 @@ pub fn Analysis.replay(self, position: Size) -> List<Step> {
 
 // The steps are startup and then each event in turn, with the cell that it meets and where it
 // leads.
-pub spec fn shows(machine: Machine, steps: [Step], events: [Size]) -> Bool {
+pub spec fn is_replay(machine: Machine, steps: [Step], events: [Size]) -> Bool {
   steps.size == events.size + 1
     and steps[0].state is none
     and steps[0].event is none
@@ -279,7 +283,7 @@ pub fn Analysis.merged(self, position: Size) -> Machine {
 }
 
 pub fn Analysis.test_sequences(self) -> List<List<Size>> {
-  claim succeeds == @search.is_complete()
+  claim succeeds == @search.has_every_combination()
   claim if succeeds {
     every state in 0..@machine.states.size { coverage.covers_row(@machine, result, state) }
   }
@@ -292,7 +296,7 @@ pub fn Analysis.test_sequences(self) -> List<List<Size>> {
     every missing: MissingSwitch { firmware.is_caught(@machine, missing, result) }
   }
 
-  if not @search.is_complete() {
+  if not @search.has_every_combination() {
     fail Refusal { message: "the search isn't finished, so tests could miss cells" }
   }
 
@@ -300,12 +304,12 @@ pub fn Analysis.test_sequences(self) -> List<List<Size>> {
 }
 
 proof fn reached_is_exact(analysis: Analysis, state: Size) {
-  claim if analysis.search.is_complete() and analysis.is_reached.get(state) == false {
+  claim if analysis.search.has_every_combination() and analysis.is_reached.get(state) == false {
     is_unreachable(analysis.machine, state)
   }
 
   prove every events: List<Size> {
-    if analysis.search.is_complete() and leads_to_state(analysis.machine, events, state) {
+    if analysis.search.has_every_combination() and leads_to_state(analysis.machine, events, state) {
       analysis.is_reached.get(state) == true
     }
   } by {

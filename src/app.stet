@@ -96,7 +96,7 @@ pub fn App.is_on_transition(self) -> Bool {
 pub fn App.replay(self) -> List<Step> {
   claim if @selected_finding() is some(:failure(position)) {
     position < @analysis.failures.size
-      and analysis.shows(@analysis.machine, result, @analysis.failures[position].events)
+      and analysis.is_replay(@analysis.machine, result, @analysis.failures[position].events)
   } else {
     result.is_empty()
   }
@@ -154,7 +154,7 @@ pub fn App.search_further(edit self) {
   claim @analysis.doublings == min(old @analysis.doublings + 1, 4)
   claim if old @analysis.doublings < 4 {
     @analysis.budget >= 2 * old @analysis.budget
-      and (@analysis.search.is_complete()
+      and (@analysis.search.has_every_combination()
         or @analysis.search.visits.size >= 2 * old @analysis.search.visits.size)
   } else {
     identical(self, App { ..old self, notice: @notice })

@@ -14,7 +14,7 @@ pub fn run(options: Options) -> u8 {
   // A build never goes on with a table that can go wrong, or without the tests that it asked for.
   claim if result == 0 {
     any saving.load_existing(from) returned table {
-      from == options.file.path() and report.is_sound(table)
+      from == options.file.path() and report.cannot_fail(table)
     }
   }
 
@@ -25,7 +25,7 @@ pub fn run(options: Options) -> u8 {
     or saving.load_existing failed _
     or save_tests failed _
     or any Analysis.up_to_the_limit(_, _) returned checked {
-      not checked.is_finished() or not report.is_sound(checked.machine)
+      not checked.is_finished() or not report.cannot_fail(checked.machine)
     }
 
   // It only writes the tests that were asked for, once it knows that they aren't the table's file.

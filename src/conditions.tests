@@ -128,7 +128,7 @@ fn reported(
       if finding is :failure(at) { checked.failures[at].events } else { List<Size>() },
     )
   )
-  (findings, if checked.search.is_complete() { checked.test_sequences() } else { none })
+  (findings, if checked.search.has_every_combination() { checked.test_sequences() } else { none })
 }
 
 type SmallBudget = Int where 1 <= it <= 8

@@ -7,7 +7,7 @@ import ./switch_coverage
 
 // Each test is a list of events from startup. A cell is a state and an event.
 pub fn plan(machine: Machine, search: Search) -> List<List<Size>> {
-  proved require search.is_of(machine) and search.is_complete()
+  proved require search.is_of(machine) and search.has_every_combination()
   claim every state in 0..machine.states.size { covers_row(machine, result, state) }
   claim every events in result { can_be_run(machine, events) }
   claim every missing: MissingSwitch { firmware.is_caught(machine, missing, result) }
@@ -17,7 +17,7 @@ pub fn plan(machine: Machine, search: Search) -> List<List<Size>> {
 }
 
 fn cell_tests(machine: Machine, search: Search) -> List<List<Size>> {
-  proved require search.is_of(machine) and search.is_complete()
+  proved require search.is_of(machine) and search.has_every_combination()
   claim every state in 0..machine.states.size { covers_row(machine, result, state) }
   claim every events in result { can_be_run(machine, events) }
 

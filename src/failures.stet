@@ -3,7 +3,7 @@ import ./behavior { after_events, breaks, ends_in_cell, has_since }
 import ./formula { Formula }
 import ./machine { Combination, Machine }
 import ./memory { Observation, is_true_at }
-import ./search { Search, misses_nothing, watch }
+import ./search { Search, explore_since, misses_nothing }
 
 pub type Problem = broken(condition: Size) | unhandled(state: Size, event: Size)
 
@@ -46,7 +46,7 @@ pub spec fn is_stopped(stopped: [Size], problem: Problem) -> Bool {
 pub fn find(machine: Machine, search: Search, budget: Size) -> Found {
   proved require search.is_of(machine)
   claim every failure in result.failures { is_shortest(machine, failure) }
-  claim if search.is_complete() {
+  claim if search.has_every_combination() {
     every problem: Problem {
       is_accounted_for(machine, result.failures, problem) or is_stopped(result.stopped, problem)
     }
@@ -59,7 +59,7 @@ pub fn find(machine: Machine, search: Search, budget: Size) -> Found {
   var failures = List<Failure>(), stopped = List<Size>()
   for condition, forbidden in machine.conditions {
     if forbidden.has_since() {
-      match watch(machine, forbidden, budget) {
+      match explore_since(machine, forbidden, budget) {
         :broken(events) => failures.push(Failure { problem: :broken(condition), events })
         :undecided => stopped.push(condition)
         :holds => {}
@@ -70,7 +70,7 @@ pub fn find(machine: Machine, search: Search, budget: Size) -> Found {
   }
 
   for state in 0..machine.states.size {
-    invariant if search.is_complete() {
+    invariant if search.has_every_combination() {
       (every done in 0..machine.conditions.size {
         is_accounted_for(machine, failures, :broken(done)) or stopped.has(done)
       })
@@ -93,7 +93,7 @@ fn broken_condition(machine: Machine, search: Search, condition: Size) -> Failur
   proved require machine.conditions.get(condition) is some(own) and not has_since(own)
   claim match result {
     some(failure) => failure.problem == :broken(condition) and is_shortest(machine, failure)
-    none => not search.is_complete() or cannot_happen(machine, :broken(condition))
+    none => not search.has_every_combination() or cannot_happen(machine, :broken(condition))
   }
 
   forbidden = machine.conditions[condition]
@@ -111,7 +111,11 @@ spec fn is_best(machine: Machine, search: Search, forbidden: Formula, found: Lis
   (found is none or (found is some(events) and breaks(machine, events, forbidden)))
     and every other: List<Size> {
       if breaks(machine, other, forbidden) {
-        if found is some(events) { events.size <= other.size } else { not search.is_complete() }
+        if found is some(events) {
+          events.size <= other.size
+        } else {
+          not search.has_every_combination()
+        }
       }
     }
 }
@@ -121,14 +125,14 @@ fn to_breaking_combination(machine: Machine, search: Search, forbidden: Formula)
   claim is_best(machine, search, forbidden, result)
 
   found = search.visits.find_where(
-    visit => forbidden.is_true(visit.combination.state, visit.combination.outputs)
+    visit => forbidden.evaluate_plain(visit.combination.state, visit.combination.outputs)
   )
   prove every other: List<Size> {
     if breaks(machine, other, forbidden) {
       if found is some(at) {
         search.visits[at].depth <= other.size
       } else {
-        not search.is_complete()
+        not search.has_every_combination()
       }
     }
   } by {
@@ -168,7 +172,7 @@ fn to_breaking_step(machine: Machine, search: Search, forbidden: Formula) -> Lis
   }
 
   prove every other: List<Size> {
-    if breaks(machine, other, forbidden) { not search.is_complete() }
+    if breaks(machine, other, forbidden) { not search.has_every_combination() }
   } by {
     misses_nothing(machine, search, other[..max(other.size - 1, 0)])
   }
@@ -195,7 +199,7 @@ spec fn is_safe_from(
 fn unhandled_events(machine: Machine, search: Search, state: Size) -> List<Failure> {
   proved require search.is_of(machine)
   claim every failure in result { is_shortest(machine, failure) }
-  claim if search.is_complete() {
+  claim if search.has_every_combination() {
     every event in 0..machine.events.size {
       is_accounted_for(machine, result, :unhandled(state, event))
     }

@@ -55,8 +55,9 @@ pub proof fn fits_a_larger_table(formula: Formula, states: Int, events: Int, out
   }
 }
 
-// This is only for a plain formula, and is quicker than `memory.advance`, which can judge any.
-pub fn Formula.is_true(self, state: Size, outputs: [Bool]) -> Bool {
+// Whether a plain formula is true in this combination. It panics on any other. It's quicker than
+// `memory.advance`, which can judge any.
+pub fn Formula.evaluate_plain(self, state: Size, outputs: [Bool]) -> Bool {
   claim every run: AnyRun {
     if run.steps.last()?.combination is some(last)
         and last.state == state
@@ -68,9 +69,9 @@ pub fn Formula.is_true(self, state: Size, outputs: [Bool]) -> Bool {
   match self {
     :signal(:state(named)) => state == named
     :signal(:output(named)) => outputs[named]
-    :negated(inner) => not inner.is_true(state, outputs)
-    :all_of(parts) => parts.all(part => part.is_true(state, outputs))
-    :any_of(parts) => parts.any(part => part.is_true(state, outputs))
+    :negated(inner) => not inner.evaluate_plain(state, outputs)
+    :all_of(parts) => parts.all(part => part.evaluate_plain(state, outputs))
+    :any_of(parts) => parts.any(part => part.evaluate_plain(state, outputs))
     :signal(:event(_)) | :rose(_) | :fell(_) | :since(_, _) => panic("the formula isn't plain")
   }
 }

@@ -42,7 +42,7 @@ test "a condition means what it says" {
     ("not (heat and cool) or idle", not (heat and cool) or state == 0),
   )
   formula = read_formula(thermostat(), text)
-  expect formula.is_true(state, [heat, cool, fan]) == expected
+  expect formula.evaluate_plain(state, [heat, cool, fan]) == expected
   expect read_formula(thermostat(), formula_text(thermostat(), formula)) == formula
 }
 

@@ -5,13 +5,13 @@ import ./machine { Machine }
 import ./wording
 
 // No sequence breaks a condition or meets an empty cell.
-pub spec fn is_sound(machine: Machine) -> Bool {
+pub spec fn cannot_fail(machine: Machine) -> Bool {
   every problem: Problem { cannot_happen(machine, problem) }
 }
 
 // A search that stopped early may have missed a failure, so it can't pass.
 pub fn has_passed(analysis: Analysis) -> Bool {
-  claim result == (analysis.is_finished() and is_sound(analysis.machine))
+  claim result == (analysis.is_finished() and cannot_fail(analysis.machine))
 
   analysis.failures.is_empty() and analysis.is_finished()
 }
@@ -40,7 +40,7 @@ fn print_sequence(analysis: Analysis, failure: Size) {
 }
 
 fn last_line(analysis: Analysis) -> Text {
-  claim result.starts_with("PASSED") == (analysis.is_finished() and is_sound(analysis.machine))
+  claim result.starts_with("PASSED") == (analysis.is_finished() and cannot_fail(analysis.machine))
 
   if has_passed(analysis) {
     return "PASSED: every condition holds and no event is unhandled"

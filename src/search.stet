@@ -1,5 +1,5 @@
 // A breadth-first search of the combinations of state and outputs that startup can lead to.
-part watching, proofs/watching
+part since_search, proofs/since_search
 
 import ./behavior { after_event, after_events, at_startup, breaks, leads_to_state, run_of }
 import ./formula { Formula }
@@ -12,13 +12,14 @@ pub data Visit { combination: Combination, depth: Size, parent: Size, event: Siz
 // Every event has been tried in the first `expanded` visits.
 pub data Search { visits: List<Visit>, expanded: Size }
 
-pub fn Search.is_complete(self) -> Bool { @expanded == @visits.size }
+// The table's own search didn't stop early. A condition's still may have.
+pub fn Search.has_every_combination(self) -> Bool { @expanded == @visits.size }
 
 // Each output can double the number of combinations, so the search stops early once it has found
 // `budget` of them.
 pub fn explore(machine: Machine, budget: Size) -> Search {
   claim result.is_of(machine)
-  claim result.is_complete() or result.visits.size >= budget
+  claim result.has_every_combination() or result.visits.size >= budget
   claim result.visits.size <= max(budget, 1) + machine.events.size
 
   start = machine.start()
@@ -92,7 +93,7 @@ pub fn Search.events_to_state(self, machine: Machine, state: Size) -> List<Size>
   claim if result is some(events) { leads_to_state(machine, events, state) }
   claim every other: List<Size> {
     if leads_to_state(machine, other, state) {
-      if result is some(events) { events.size <= other.size } else { not @is_complete() }
+      if result is some(events) { events.size <= other.size } else { not @has_every_combination() }
     }
   } by {
     misses_nothing(machine, self, other)

@@ -16,10 +16,10 @@ test "each reachable combination is found once, by a shortest sequence" (seed: u
     found.add(position)
   }
 
-  expect search.is_complete() and found == reachable and search.visits.size == found.size
+  expect search.has_every_combination() and found == reachable and search.visits.size == found.size
 }
 
 test "a search that runs out of budget says that it's incomplete" {
-  expect not explore(samples.thermostat(), each(0, 1, 5)).is_complete()
-  expect explore(samples.thermostat(), 8).is_complete()
+  expect not explore(samples.thermostat(), each(0, 1, 5)).has_every_combination()
+  expect explore(samples.thermostat(), 8).has_every_combination()
 }

@@ -15,7 +15,8 @@ pub fn Analysis.searched_further(self) -> Analysis {
   proved require not @is_at_search_limit()
   claim result.machine == @machine and result.doublings == @doublings + 1
   claim result.budget >= 2 * @budget
-  claim result.search.is_complete() or result.search.visits.size >= 2 * @search.visits.size
+  claim result.search.has_every_combination()
+    or result.search.visits.size >= 2 * @search.visits.size
 
   // How far a condition's search got plays no part, or one condition could change another's
   // verdict.

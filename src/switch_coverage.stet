@@ -8,7 +8,7 @@ import ./search { Search, Visit, misses_nothing }
 
 // Returns the tests to add after `earlier`.
 pub fn plan(machine: Machine, search: Search, earlier: [List<Size>]) -> List<List<Size>> {
-  proved require search.is_of(machine) and search.is_complete()
+  proved require search.is_of(machine) and search.has_every_combination()
   proved require every events in earlier { can_be_run(machine, events) }
   claim every events in result { can_be_run(machine, events) }
   claim every missing: MissingSwitch { firmware.is_caught(machine, missing, earlier + result) }
@@ -56,7 +56,7 @@ fn caught_by(machine: Machine, tests: [List<Size>]) -> Set<MissingSwitch> {
       invariant after_events(machine, events[..done]) == current
 
       prove every missing: MissingSwitch {
-        if shows(machine, current, event, missing) { fails_test(machine, missing, events) }
+        if switch_shows(machine, current, event, missing) { fails_test(machine, missing, events) }
       } by {
         fails_where_it_shows(machine, missing, events, done)
       }
@@ -118,7 +118,7 @@ fn tour_of_switches(
 
     events.push(event)
     prove every missing: MissingSwitch {
-      if shows(machine, current, event, missing) { fails_test(machine, missing, events) }
+      if switch_shows(machine, current, event, missing) { fails_test(machine, missing, events) }
     } by {
       fails_where_it_shows(machine, missing, events, events.size - 1)
     }
@@ -147,7 +147,9 @@ fn event_of_uncaught_switch(
 
 // Returns the switches of the event's cell that find their output the other way.
 fn shown_by(machine: Machine, from: Combination, event: Size) -> List<MissingSwitch> {
-  claim every missing: MissingSwitch { result.has(missing) == shows(machine, from, event, missing) }
+  claim every missing: MissingSwitch {
+    result.has(missing) == switch_shows(machine, from, event, missing)
+  }
 
   :go(transition) = machine.cell(from.state, event) else return []
   var shown = List<MissingSwitch>()

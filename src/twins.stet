@@ -45,10 +45,9 @@ pub fn find(machine: Machine) -> List<Twin> {
 pub fn merge(machine: Machine, twin: Twin) -> Machine {
   proved require are_twins(machine, twin)
   claim if succeeds {
-    result.states.size == machine.states.size - 1 and acts_like(result, machine)
+    acts_like(result, machine) and breaks_the_same_conditions(result, machine)
   }
 
-  claim if succeeds { breaks_the_same_conditions(result, machine) }
   claim if succeeds {
     names_of(result, :state) == names_of(machine, :state).without(twin.state)
   }
@@ -140,7 +139,7 @@ fn agree(leaders: [Size], first: Size, second: Size) -> Bool {
 // Returns each node's leader, which is the first node that no sequence can tell from it. The
 // splitting isn't proved, so its answer is checked.
 fn classify(machine: Machine, output: Size) -> List<Size> {
-  claim is_sound(machine, output, result)
+  claim is_valid_partition(machine, output, result)
 
   moves: Moves = List.filled_by(
     2 * machine.states.size,

@@ -46,7 +46,7 @@ fn state_detail(analysis: Analysis, state: Size) -> Text {
     }
   }
 
-  so_far = if analysis.search.is_complete() { "" } else { " so far" }
+  so_far = if analysis.search.has_every_combination() { "" } else { " so far" }
   total = count.with_noun("setting", "settings")
   "State {name} is reached with {total} of the outputs{so_far}: {settings.join(" ")}"
 }
@@ -58,7 +58,7 @@ pub fn summary(analysis: Analysis) -> Text {
 pub fn counts(analysis: Analysis) -> Text {
   failures = analysis.failures.size.with_noun("failure", "failures")
   combinations = analysis.search.visits.size.with_noun("combination", "combinations")
-  if analysis.search.is_complete() {
+  if analysis.search.has_every_combination() {
     "{failures} in {combinations}"
   } else {
     "{failures} in the first {combinations}"

@@ -2,7 +2,12 @@
 part of switch_coverage
 
 // The switch is in the event's cell, and would change its output.
-spec fn shows(machine: Machine, from: Combination, event: Size, missing: MissingSwitch) -> Bool {
+spec fn switch_shows(
+  machine: Machine,
+  from: Combination,
+  event: Size,
+  missing: MissingSwitch,
+) -> Bool {
   row = machine.states.get(from.state) else return false
   some(:go(transition)) = row.cells.get(event) else return false
   switch = transition.switches.get(missing.output) else return false
@@ -18,7 +23,7 @@ spec fn is_failed(machine: Machine, missing: MissingSwitch, tests: [List<Size>])
 spec fn is_exhausted(machine: Machine, from: Combination, caught: Set<MissingSwitch>) -> Bool {
   every event in 0..machine.events.size {
     every missing: MissingSwitch {
-      if shows(machine, from, event, missing) { caught.has(missing) }
+      if switch_shows(machine, from, event, missing) { caught.has(missing) }
     }
   }
 }
@@ -42,7 +47,7 @@ spec fn is_represented(visits: [Visit], positions: [Size], visit: Visit) -> Bool
 proof fn fails_where_it_shows(machine: Machine, missing: MissingSwitch, events: [Size], done: Int) {
   require 0 <= done < events.size
   claim if after_events(machine, events[..done]) is some(from)
-      and shows(machine, from, events[done], missing) {
+      and switch_shows(machine, from, events[done], missing) {
     fails_test(machine, missing, events)
   }
 }
@@ -65,7 +70,7 @@ proof fn differs_only_if_caught(
   events: [Size],
   caught: Set<MissingSwitch>,
 ) {
-  require search.is_of(machine), search.is_complete()
+  require search.is_of(machine), search.has_every_combination()
   require every visit in search.visits { is_exhausted(machine, visit.combination, caught) }
   claim if differs(machine, missing, events) {
     caught.has(missing) or differs(machine, missing, [])
@@ -79,7 +84,7 @@ proof fn differs_only_if_caught(
     misses_nothing(machine, search, earlier)
     prove if differs(machine, missing, events) and not differs(machine, missing, earlier) {
       after_events(machine, earlier) is some(from)
-        and shows(machine, from, events[events.size - 1], missing)
+        and switch_shows(machine, from, events[events.size - 1], missing)
     }
   }
 }
@@ -91,7 +96,7 @@ proof fn catches_all(
   tests: [List<Size>],
   caught: Set<MissingSwitch>,
 ) {
-  require search.is_of(machine), search.is_complete()
+  require search.is_of(machine), search.has_every_combination()
   require every visit in search.visits { is_exhausted(machine, visit.combination, caught) }
   require if caught.has(missing) { is_failed(machine, missing, tests) }
   require tests.size > 0 or not machine.startup.switches.has(:on)

@@ -25,7 +25,7 @@ spec fn class_after(
   leaders.get(try node_after(machine, output, node, event))
 }
 
-spec fn is_sound(machine: Machine, output: Int, leaders: [Size]) -> Bool {
+spec fn is_valid_partition(machine: Machine, output: Int, leaders: [Size]) -> Bool {
   leaders.size == 2 * machine.states.size and every node, leader in leaders {
     leader < leaders.size and leader % 2 == node % 2 and every event in 0..machine.events.size {
       class_after(machine, output, leaders, node, event)
@@ -45,7 +45,7 @@ spec fn follows_leader(moves: Moves, leaders: [Size], node: Int) -> Bool {
 
 spec fn are_sound(machine: Machine, classes: [List<Size>]) -> Bool {
   classes.size == machine.outputs.size > 0
-    and every output, leaders in classes { is_sound(machine, output, leaders) }
+    and every output, leaders in classes { is_valid_partition(machine, output, leaders) }
 }
 
 spec fn class_in(leaders: [Size], output: Int, combination: Combination) -> Size? {
@@ -75,7 +75,7 @@ proof fn one_step(
   b: Combination,
   event: Size,
 ) {
-  require is_sound(machine, output, leaders), 0 <= output < machine.outputs.size
+  require is_valid_partition(machine, output, leaders), 0 <= output < machine.outputs.size
   require is_in(machine, a),
     is_in(machine, b),
     class_in(leaders, output, a) == class_in(leaders, output, b)

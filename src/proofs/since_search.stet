@@ -147,7 +147,7 @@ proof fn path_ends_there(
 
 // A sequence breaks nothing and ends in a situation that's been found by one that's no longer,
 // unless the search stopped before it got that deep.
-proof fn watch_misses_nothing(
+proof fn since_search_misses_nothing(
   machine: Machine,
   forbidden: Formula,
   visits: [Visit],
@@ -170,6 +170,13 @@ proof fn watch_misses_nothing(
   decreases events.size
 
   if events.size > 0 {
-    watch_misses_nothing(machine, forbidden, visits, memories, expanded, events[..events.size - 1])
+    since_search_misses_nothing(
+      machine,
+      forbidden,
+      visits,
+      memories,
+      expanded,
+      events[..events.size - 1],
+    )
   }
 }

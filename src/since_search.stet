@@ -8,7 +8,7 @@ pub type Outcome = broken(events: List<Size>) | holds | undecided
 data Situation { combination: Combination, memory: Memory }
 
 // Looks for a shortest sequence that breaks the condition, and stops early after `budget` visits.
-pub fn watch(machine: Machine, forbidden: Formula, budget: Size) -> Outcome {
+pub fn explore_since(machine: Machine, forbidden: Formula, budget: Size) -> Outcome {
   claim is_right(machine, forbidden, result)
 
   start = machine.start()
@@ -26,7 +26,7 @@ pub fn watch(machine: Machine, forbidden: Formula, budget: Size) -> Outcome {
     invariant are_all_tried(machine, forbidden, visits, memories, expanded)
 
     breaking =
-      expand_watching(machine, forbidden, edit visits, edit memories, edit positions, expanded)
+      expand_situation(machine, forbidden, edit visits, edit memories, edit positions, expanded)
     if breaking is some(event) {
       events = events_along(machine, visits, expanded) + [event]
       proof path_leads_there(machine, visits, expanded)
@@ -35,7 +35,7 @@ pub fn watch(machine: Machine, forbidden: Formula, budget: Size) -> Outcome {
       prove every other: List<Size> {
         if breaks(machine, other, forbidden) { events.size <= other.size }
       } by {
-        watch_misses_nothing(machine, forbidden, visits, memories, expanded, other)
+        since_search_misses_nothing(machine, forbidden, visits, memories, expanded, other)
       }
 
       return :broken(events)
@@ -46,7 +46,7 @@ pub fn watch(machine: Machine, forbidden: Formula, budget: Size) -> Outcome {
 
   if expanded < visits.size { return :undecided }
   prove every events: List<Size> { not breaks(machine, events, forbidden) } by {
-    watch_misses_nothing(machine, forbidden, visits, memories, expanded, events)
+    since_search_misses_nothing(machine, forbidden, visits, memories, expanded, events)
   }
 
   :holds
@@ -54,7 +54,7 @@ pub fn watch(machine: Machine, forbidden: Formula, budget: Size) -> Outcome {
 
 // Tries the events in one visit, and adds the situations that are new. It stops at an event that
 // breaks the condition, and returns that.
-fn expand_watching(
+fn expand_situation(
   machine: Machine,
   forbidden: Formula,
   edit visits: List<Visit>,
