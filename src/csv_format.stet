@@ -9,7 +9,7 @@ pub spec fn file(machine: Machine, tests: [List<Size>]) -> [u8] {
   file(machine, tests[..tests.size - 1]) + rows(machine, tests.size, last)
 }
 
-spec fn header(machine: Machine) -> [u8] {
+pub spec fn header(machine: Machine) -> [u8] {
   "test,step,event,cell,state".bytes
     + machine.outputs.flat_map(name => ",".bytes + column(name))
     + "\n".bytes

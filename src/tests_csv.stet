@@ -7,6 +7,7 @@ import ./names { name_characters }
 
 // A column for each output comes after these.
 const fixed_columns: List<Text> = ["test", "step", "event", "cell", "state"]
+const fixed_header: Text = fixed_columns.join(",")
 
 // This goes before the name of an output that would repeat one of those. No name has a dot.
 const output_prefix = "output."
@@ -17,9 +18,7 @@ pub fn write(machine: Machine, tests: [List<Size>]) -> Text {
   proved require every events in tests { can_be_run(machine, events) }
   claim result.bytes == csv_format.file(machine, tests)
 
-  var text = fixed_columns.join(",")
-  for output in machine.outputs { text.add(",{column_name(output)}") }
-  text.add("\n")
+  var text = header_line(machine)
   for index, events in tests {
     invariant text.bytes == csv_format.file(machine, tests[..index])
 
@@ -56,6 +55,14 @@ pub fn write(machine: Machine, tests: [List<Size>]) -> Text {
   text
 }
 
+fn header_line(machine: Machine) -> Text {
+  claim result.bytes == csv_format.header(machine)
+
+  var text = copy fixed_header
+  for output in machine.outputs { text.add(",{column_name(output)}") }
+  text + "\n"
+}
+
 fn column_name(output: Str) -> Text {
   claim result.bytes == csv_format.column(output)
 
@@ -87,7 +94,7 @@ pub fn is_only_tests(contents: [u8]) -> Bool {
 }
 
 fn output_columns(header: Str) -> List<Str>? {
-  rest = try header.strip_prefix(fixed_columns.join(","))
+  rest = try header.strip_prefix(fixed_header)
   if rest.is_empty() { [] } else { (try rest.strip_prefix(",")).split(',').list() }
 }
 
