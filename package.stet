@@ -4,5 +4,5 @@ stet 55 sha384:26ddffcae810c9e652173bd82c143449b901fbec22662ef3d37be99e9c436ea6b
 limits src/main.stet
   may run nothing
   // A recovery file goes beside the table, wherever that is, and no narrower line allows that. The
-  // claims in src/main.stet and src/saving.stet say which files are written.
+  // claims in main, editor, check, autosave and recovery say which files are written.
   may edit anything
