@@ -186,13 +186,13 @@ The compiler proves everything in this section for every table. The proofs are a
 - It saves no file but the one that `--tests` names, and only after finding that this isn't the table's own. It reads no keys.
 
 ## What's checked on every call
-The search for identical states isn't proved, so the program checks its answer each time, and stops with an error if that's wrong. These are proved of any answer that passes the check:
+The search for identical states isn't proved, so the program checks its answer each time, and panics if that's wrong. These are proved of any answer that passes the check:
 - From the same outputs, no sequence can tell the two states' outputs apart, or meet an empty cell from just one of them.
 - A merge removes the lower of the two states, and no other. Every sequence from startup then gives the same outputs and breaks the same conditions as before, or meets an empty cell as it did before.
 
 ## What's only tested
 Everything else is only tested. That includes:
-- **The screen and the printed report:** how findings are worded, wrapped and drawn, which edit each key makes, and that a check prints the screen's sequences.
+- **The screen and the printed report:** how findings are worded, wrapped and drawn, what each key does, and that a check prints the screen's sequences.
 - **Reading and writing text:** the command line, which names are accepted, that a saved table reads back the same, and that no two columns of the CSV have one name.
 - **The search:** that each combination is counted once, which of two equally short sequences a failure gets, that one condition never affects another finding or the tests, that a condition with `since` gets the whole limit, and that a check searches as far as `+` can.
 - **Identical states:** that none are missed, and that no merge is refused without cause.
